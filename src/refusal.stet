@@ -1,0 +1,7 @@
+// Why a request was refused. The client gets "ERR" and the case's name, and nothing has changed.
+pub type Refusal =
+  | unknown  // There's no such command.
+  | args     // It has the wrong number of arguments.
+  | bad      // An argument is malformed or out of range.
+  | exists   // That name is taken.
+  | full     // The alignment would go over one of its limits.

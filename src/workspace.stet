@@ -1,0 +1,50 @@
+// Everything that the server saves, and the commands that change it. Nothing here waits.
+import bytes { Bytes }
+import server/state_machine
+import ./alignment { Alignment }
+import ./names { Name }
+import ./protocol { Command }
+
+pub type Workspace {
+  pub readonly alignment: Alignment = Alignment(),
+  pub readonly revision: Int = 0,  // How many commands have been accepted.
+}
+
+pub fn Workspace.new() -> Workspace { Workspace {} }
+
+pub fn Workspace.apply(edit self, command: Command) {
+  // The engine doesn't roll anything back, so a refusal has to come before the first edit.
+  claim if fails { identical(self, old self) }
+
+  match command {
+    :add_row(name, cells) => @alignment.add_row(name, cells.bytes)
+  }
+
+  @revision += 1
+}
+
+// ## Snapshots
+
+pub type Saved = revision(Int) | row(name: Name, cells: List<u8>)
+
+pub Saved is Bytes
+
+pub Workspace is state_machine.InRows {
+  Row = Saved
+
+  fn each_row(self, save: fn(take Saved)) {
+    save(:revision(@revision))
+    for row in @alignment.rows { save(:row(row.name, row.cells)) }
+  }
+
+  fn restore(edit self, saved: Saved) {
+    {
+      match saved {
+        :revision(revision) => @revision = revision
+        :row(name, cells) => @alignment.add_row(name, cells)
+      }
+    } catch _ {
+      panic("a snapshot only holds what was once accepted")
+    }
+  }
+}
