@@ -1,5 +1,6 @@
 // Parses a line into a request. README.md lists the commands.
 import bytes { Bytes }
+import ./anchors { Anchor, Block, Blocks, LetterIndex, Offset }
 import ./names { Name }
 import ./refusal { Refusal }
 import ./rows { RowText }
@@ -7,7 +8,7 @@ import ./rows { RowText }
 pub type Request = command(Command) | export
 
 // A request that changes the workspace. It's saved in the log as it is.
-pub type Command = add_row(name: Name, cells: RowText)
+pub type Command = add_row(name: Name, cells: RowText) | slide(blocks: Blocks, target: Anchor)
 
 pub Command is Bytes
 
@@ -16,12 +17,50 @@ pub fn parse(line: [u8]) -> Request {
   match text.words().list()[..] {
     ["ROW", name, cells] =>
       :command(:add_row(parse_name(name), RowText.of(cells) else fail Refusal.bad))
+    ["SLIDE", blocks, target] => :command(:slide(parse_blocks(blocks), parse_anchor(target)))
     ["EXPORT"] => :export
     [word, ..] if is_command(word) => fail Refusal.args
     else => fail Refusal.unknown
   }
 }
 
-fn is_command(word: Str) -> Bool { word is "ROW" | "EXPORT" }
+fn is_command(word: Str) -> Bool { word is "ROW" | "SLIDE" | "EXPORT" }
 
 fn parse_name(word: Str) -> Name { Name.of(word) else fail Refusal.bad }
+
+fn parse_number(word: Str) -> Size {
+  Size.of(word.parse_digits(10) else fail Refusal.bad) else fail Refusal.bad
+}
+
+fn parse_letter(word: Str) -> LetterIndex {
+  LetterIndex.of(parse_number(word) - 1) else fail Refusal.bad
+}
+
+// Splits a word such as "catta:12+3" into its row and the rest.
+fn cut_row(word: Str) -> (Name, Str) {
+  (row, rest) = word.cut(':')
+  (parse_name(row), rest else fail Refusal.bad)
+}
+
+// Reads "catta:12", "catta:12+3" or "catta:12-3".
+fn parse_anchor(word: Str) -> Anchor {
+  (row, rest) = cut_row(word)
+  sign_at = rest.find('+')
+    else rest.find('-')
+    else return Anchor { row, letter: parse_letter(rest) }
+  offset = Offset.of(rest[sign_at..].to_int() else fail Refusal.bad) else fail Refusal.bad
+  Anchor { row, letter: parse_letter(rest[..sign_at]), offset }
+}
+
+// Reads "catta:5..9", or "catta:5" for a single letter.
+fn parse_block(word: Str) -> Block {
+  (row, rest) = cut_row(word)
+  (first_word, last_word) = rest.cut_text("..")
+  (first, last) = (parse_letter(first_word), parse_letter(last_word else first_word))
+  if first > last { fail Refusal.bad }
+  Block { row, first, last }
+}
+
+fn parse_blocks(word: Str) -> Blocks {
+  Blocks.of(word.split(',').map(parse_block)) else fail Refusal.bad
+}

@@ -4,4 +4,7 @@ pub type Refusal =
   | args     // It has the wrong number of arguments.
   | bad      // An argument is malformed or out of range.
   | exists   // That name is taken.
+  | missing  // There's no such row or letter.
+  | edge     // The edit would reach past either end of the alignment.
+  | blocked  // Other letters are in the way.
   | full     // The alignment would go over one of its limits.

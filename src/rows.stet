@@ -1,6 +1,7 @@
 // One row of the alignment: a sequence, and the gaps that have been put among its letters.
 // Letters and columns count from 0 here, and from 1 in the protocol.
 import ./names { Name }
+import ./refusal { Refusal }
 
 pub const max_columns = 32_768  // A lemur's mitochondrial genome has about 17,000 letters.
 pub const gap: u8 = '-'
@@ -32,6 +33,27 @@ pub fn Row.new(name: Name, cells: [u8]) -> Row {
   Row { name, sequence: cells.filter(cell => cell != gap), cells }
 }
 
+// Whether that letter of the sequence is in this column.
+pub spec fn holds_letter(cells: [u8], column: Int, letter: Int) -> Bool {
+  0 <= column < cells.size and cells[column] != gap and ungapped(cells[..column]).size == letter
+}
+
+pub fn Row.column_of(self, letter: Size) -> Size {
+  claim succeeds == (letter < @sequence.size)
+  claim if succeeds { holds_letter(@cells, result, letter) }
+
+  var letters_passed = 0
+  for column, cell in @cells {
+    invariant letters_passed == ungapped(@cells[..column]).size and letters_passed <= letter
+
+    if cell == gap { continue }
+    if letters_passed == letter { return column }
+    letters_passed += 1
+  }
+
+  fail Refusal.missing
+}
+
 fn gaps(count: Size) -> List<u8> {
   claim result.size == count and every cell in result { cell == gap }
   claim ungapped(result).size == 0
@@ -53,4 +75,63 @@ pub fn Row.with_gaps_inserted(self, at: Size, count: ColumnCount) -> Row {
   }
 
   Row { ..self, cells: @cells[..at] + gaps(count) + @cells[at..] }
+}
+
+// Moves the cells in `start..end` to the right by `distance`, or to the left if that's negative.
+// The gaps that they pass over go to their other side.
+pub fn Row.with_cells_slid(self, start: Size, end: Size, distance: Int) -> Row {
+  require start <= end <= @cells.size
+
+  spec from = min(start, start + distance)
+  spec to = max(end, end + distance)
+
+  // It works exactly when the cells stay inside the row, and pass over nothing but gaps.
+  claim succeeds
+    == (0 <= from
+      and to <= @cells.size
+      and every i in from..to { start <= i < end or @cells[i] == gap })
+  claim if succeeds {
+    same_but_for_gaps(result, self) and result.cells.size == @cells.size
+  }
+
+  claim if succeeds {
+    every i, cell in result.cells {
+      cell
+        == if start + distance <= i < end + distance {
+          @cells[i - distance]
+        } else if from <= i < to {
+          gap
+        } else {
+          @cells[i]
+        }
+    }
+  }
+
+  if distance < -start or distance > @cells.size - end { fail Refusal.edge }
+  if distance >= 0 {
+    if not is_all_gaps(@cells[end..end + distance]) { fail Refusal.blocked }
+    Row { ..self, cells: swapped(@cells, start, end, end + distance) }
+  } else {
+    if not is_all_gaps(@cells[start + distance..start]) { fail Refusal.blocked }
+    Row { ..self, cells: swapped(@cells, start + distance, start, end) }
+  }
+}
+
+fn is_all_gaps(cells: [u8]) -> Bool {
+  claim result == every cell in cells { cell == gap }
+  claim if result { ungapped(cells).size == 0 }
+
+  cells.all(cell => cell == gap)
+}
+
+// Exchanges the cells in `from..middle` with those in `middle..to`.
+fn swapped(cells: [u8], from: Size, middle: Size, to: Size) -> List<u8> {
+  require from <= middle <= to <= cells.size
+  claim result == cells[..from] + cells[middle..to] + cells[from..middle] + cells[to..]
+  claim if ungapped(cells[from..middle]).size == 0 or ungapped(cells[middle..to]).size == 0 {
+    ungapped(result) == ungapped(cells)
+  }
+
+  prove cells == cells[..from] + cells[from..middle] + cells[middle..to] + cells[to..]
+  cells[..from] + cells[middle..to] + cells[from..middle] + cells[to..]
 }

@@ -18,6 +18,7 @@ pub fn Workspace.apply(edit self, command: Command) {
 
   match command {
     :add_row(name, cells) => @alignment.add_row(name, cells.bytes)
+    :slide(blocks, target) => @alignment.slide(blocks, target)
   }
 
   @revision += 1

@@ -1,0 +1,65 @@
+import ./helpers { accept, grid, send, state_after }
+
+test "a block slides either way, and keeps the gaps inside it" {
+  var state = state_after(["ROW a AC-G--T", "ROW b ACGTACG"])
+  accept(edit state, "SLIDE a:2..3 b:4")
+  expect grid(state) == "A--C-GT ACGTACG"
+  accept(edit state, "SLIDE a:2 a:2-2")
+  expect grid(state) == "AC---GT ACGTACG"
+  accept(edit state, "SLIDE a:3..4 b:1+2")
+  expect grid(state) == "ACGT--- ACGTACG"
+}
+
+test "blocks in several rows slide together, or not at all" {
+  var state = state_after(["ROW a AC--", "ROW b -G-T"])
+  expect send(edit state, "SLIDE a:1..2,b:1 a:1+2") == "ERR blocked\n"
+  expect grid(state) == "AC-- -G-T"
+  accept(edit state, "SLIDE a:1..2,b:1 a:1+1")
+  expect grid(state) == "-AC- --GT"
+}
+
+test "a slide goes to the letter that it names, even if that has moved since" {
+  var state = state_after(["ROW a G----", "ROW b --G--"])
+  accept(edit state, "SLIDE b:1 b:1+2")
+  accept(edit state, "SLIDE a:1 b:1")
+  expect grid(state) == "----G ----G"
+}
+
+test "when two people make the same correction, it's made once" {
+  var state = state_after(["ROW a GT----", "ROW b -GT---"])
+  for _ in 0..2 { accept(edit state, "SLIDE a:1..2 b:1") }
+  expect grid(state) == "-GT--- -GT---"
+}
+
+test "a refused edit is told why, and changes nothing" {
+  var state = state_after(["ROW a A-CG-", "ROW b ACGTA"])
+  before = copy state
+  for (line, refusal) in [
+    ("", "unknown"),
+    ("ROW c", "args"),
+    ("ROW c ACXT", "bad"),
+    ("ROW c ---", "bad"),
+    ("ROW c:1 A", "bad"),
+    ("ROW c {"A".repeat(max_columns + 1)}", "full"),
+    ("SLIDE a:1", "args"),
+    ("SLIDE a b:1", "bad"),
+    ("SLIDE a:0 b:1", "bad"),
+    ("SLIDE a:2..1 b:1", "bad"),
+    ("SLIDE a:1,a:2 b:1", "bad"),
+    ("SLIDE a:1, b:1", "bad"),
+    ("SLIDE a:1 b:1+", "bad"),
+    ("SLIDE a:1 b:1+-1", "bad"),
+    ("SLIDE a:1 b:1+99999999999999999999", "bad"),
+    ("SLIDE c:1 b:1", "missing"),
+    ("SLIDE a:1..4 b:1", "missing"),
+    ("SLIDE a:1 b:6", "missing"),
+    ("SLIDE a:1 b:1-1", "edge"),
+    ("SLIDE a:2..3 b:5", "edge"),
+    ("SLIDE a:1 b:3", "blocked"),
+    ("SLIDE a:1 b:5", "blocked"),
+    ("SLIDE a:3 b:2", "blocked"),
+  ] {
+    expect send(edit state, line) == "ERR {refusal}\n"
+    expect state == before
+  }
+}

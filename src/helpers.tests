@@ -1,0 +1,28 @@
+// Drives a Workspace by the protocol's lines, without a network or a disk.
+import ./protocol
+import ./replies
+import ./workspace { Workspace }
+
+pub fn send(edit state: Workspace, line: Str) -> Text {
+  respond(edit state, line) catch e { "ERR {e.name}\n" }
+}
+
+fn respond(edit state: Workspace, line: Str) -> Text {
+  match protocol.parse(line) {
+    :command(command) => replies.execute(edit state, command)
+    :export => replies.look_up(state, :export)
+  }
+}
+
+pub fn accept(edit state: Workspace, line: Str) { expect send(edit state, line).starts_with("OK ") }
+
+pub fn state_after(lines: [Str]) -> Workspace {
+  var state = Workspace()
+  for line in lines { accept(edit state, line) }
+  state
+}
+
+// Returns the rows' cells, with a space between rows.
+pub fn grid(state: Workspace) -> Text {
+  state.alignment.rows.map(row => row.cells.utf8_lossy()).join(" ")
+}
