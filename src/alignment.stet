@@ -1,5 +1,5 @@
 // The shared alignment. Other modules can only change it through these methods.
-import ./anchors { Anchor, Blocks }
+import ./anchors { Anchor, Block, Blocks }
 import ./names { Name }
 import ./refusal { Refusal }
 import ./rows { ColumnCount, max_columns, Row }
@@ -11,6 +11,10 @@ pub type Alignment {
   pub readonly width: ColumnCount = 0,
 }
   claim @rows.size <= max_rows
+
+  claim every i in 0..@rows.size {
+    every j in 0..i { @rows[i].name != @rows[j].name }
+  }
 
   // All rows are the same length.
   claim every row in @rows { row.cells.size == @width }
@@ -65,18 +69,46 @@ pub fn Alignment.slide(edit self, blocks: Blocks, target: Anchor) {
   claim if fails { identical(self, old self) }
   claim same_rows(@rows, old @rows) and @width == old @width
 
-  lead = Anchor { row: blocks[0].row, letter: blocks[0].first }
-  distance = @column_at(target) - @column_at(lead)
+  // The letters that were named move as far as they were told to, and no others move.
+  claim if succeeds {
+    are_slid(old @rows, @rows, blocks, (old self).distance_to(target, blocks[0]))
+  }
 
+  distance = @distance_to(target, blocks[0])
   var slid = @rows
-  for block in blocks {
+  for done, block in blocks {
     invariant same_rows(slid, @rows) and every row in slid { row.cells.size == @width }
+    invariant are_slid(@rows, slid, blocks[..done], distance)
 
     index = @find_row(block.row)
-    row = @rows[index]
-    (start, end) = (row.column_of(block.first), row.column_of(block.last) + 1)
-    slid[index] = Frozen.of(row.with_cells_slid(start, end, distance))
+    slid[index] = Frozen.of(@rows[index].with_letters_slid(block.first, block.last, distance))
   }
 
   @rows = slid
+}
+
+fn Alignment.distance_to(self, target: Anchor, block: Block) -> Int {
+  claim if succeeds {
+    any row in @rows {
+      row.name == block.row
+        and rows.holds_letter(row.cells, @column_at(target) - result, block.first)
+    }
+  }
+
+  @column_at(target) - @column_at(Anchor { row: block.row, letter: block.first })
+}
+
+spec fn are_slid(
+  before: [Frozen<Row>],
+  after: [Frozen<Row>],
+  blocks: [Block],
+  distance: Int,
+) -> Bool {
+  before.size == after.size and every i, row in before {
+    (after[i].cells == row.cells or any block in blocks { block.row == row.name })
+      and every block in blocks {
+        block.row != row.name
+          or rows.is_slid(row.cells, after[i].cells, block.first, block.last, distance)
+      }
+  }
 }

@@ -1,6 +1,7 @@
 // How an edit says where it applies. It names letters and never columns, since a letter keeps its
 // number whatever anyone does to the gaps.
 import bytes { Bytes }
+import ./alignment { max_rows }
 import ./names { Name }
 import ./rows { max_columns }
 
@@ -16,8 +17,10 @@ pub data Anchor is Bytes { row: Name, letter: LetterIndex, offset: Offset = 0 }
 pub data Block is Bytes { row: Name, first: LetterIndex, last: LetterIndex } where first <= last
 
 // Blocks that slide together, each in a different row.
-pub type Blocks = List<Block> where it.size > 0 and has_distinct_rows(it)
+pub type Blocks = List<Block> where 1 <= it.size <= max_rows and has_distinct_rows(it)
 
 fn has_distinct_rows(blocks: [Block]) -> Bool {
-  Set.of(blocks.map(block => block.row)).size == blocks.size
+  every i in 0..blocks.size {
+    every j in 0..i { blocks[i].row != blocks[j].row }
+  }
 }

@@ -1,5 +1,7 @@
 // One row of the alignment: a sequence, and the gaps that have been put among its letters.
 // Letters and columns count from 0 here, and from 1 in the protocol.
+part proofs/rows
+
 import ./names { Name }
 import ./refusal { Refusal }
 
@@ -77,34 +79,59 @@ pub fn Row.with_gaps_inserted(self, at: Size, count: ColumnCount) -> Row {
   Row { ..self, cells: @cells[..at] + gaps(count) + @cells[at..] }
 }
 
-// Moves the cells in `start..end` to the right by `distance`, or to the left if that's negative.
-// The gaps that they pass over go to their other side.
-pub fn Row.with_cells_slid(self, start: Size, end: Size, distance: Int) -> Row {
-  require start <= end <= @cells.size
+// Whether the letters from `first` to `last` have moved by `distance`, and no others have moved.
+pub spec fn is_slid(before: [u8], after: [u8], first: Int, last: Int, distance: Int) -> Bool {
+  every column, cell in before {
+    letter = ungapped(before[..column]).size
+    moved_by = if first <= letter <= last { distance } else { 0 }
+    cell == gap or holds_letter(after, column + moved_by, letter)
+  }
+}
 
-  spec from = min(start, start + distance)
-  spec to = max(end, end + distance)
-
-  // It works exactly when the cells stay inside the row, and pass over nothing but gaps.
-  claim succeeds
-    == (0 <= from
-      and to <= @cells.size
-      and every i in from..to { start <= i < end or @cells[i] == gap })
+pub fn Row.with_letters_slid(self, first: Size, last: Size, distance: Int) -> Row {
+  require first <= last
   claim if succeeds {
     same_but_for_gaps(result, self) and result.cells.size == @cells.size
   }
 
-  claim if succeeds {
-    every i, cell in result.cells {
+  claim if succeeds { is_slid(@cells, result.cells, first, last, distance) }
+
+  (start, end) = (@column_of(first), @column_of(last) + 1)
+  slid = @with_cells_slid(start, end, distance)
+  proof cells_slid_with_letters(@cells, slid.cells, start, end, first, last, distance)
+  slid
+}
+
+// Whether the cells in `start..end` would stay inside the row, and pass over nothing but gaps.
+spec fn can_cells_slide(cells: [u8], start: Int, end: Int, distance: Int) -> Bool {
+  (from, to) = (min(start, start + distance), max(end, end + distance))
+  0 <= from and to <= cells.size and every i in from..to { start <= i < end or cells[i] == gap }
+}
+
+spec fn are_cells_slid(before: [u8], after: [u8], start: Int, end: Int, distance: Int) -> Bool {
+  (from, to) = (min(start, start + distance), max(end, end + distance))
+  can_cells_slide(before, start, end, distance)
+    and after.size == before.size
+    and ungapped(after) == ungapped(before)
+    and every i, cell in after {
       cell
         == if start + distance <= i < end + distance {
-          @cells[i - distance]
+          before[i - distance]
         } else if from <= i < to {
           gap
         } else {
-          @cells[i]
+          before[i]
         }
     }
+}
+
+// Moves the cells in `start..end` to the right by `distance`, or to the left if that's negative.
+// The gaps that they pass over go to their other side.
+fn Row.with_cells_slid(self, start: Size, end: Size, distance: Int) -> Row {
+  require start <= end <= @cells.size
+  claim succeeds == can_cells_slide(@cells, start, end, distance)
+  claim if succeeds {
+    same_but_for_gaps(result, self) and are_cells_slid(@cells, result.cells, start, end, distance)
   }
 
   if distance < -start or distance > @cells.size - end { fail Refusal.edge }

@@ -1,0 +1,80 @@
+// Why sliding a range of cells moves exactly the letters in it.
+part of rows
+
+proof fn cells_slid_with_letters(
+  before: [u8],
+  after: [u8],
+  start: Int,
+  end: Int,
+  first: Int,
+  last: Int,
+  distance: Int,
+) {
+  require holds_letter(before, start, first), holds_letter(before, end - 1, last), start < end
+  require are_cells_slid(before, after, start, end, distance)
+  claim is_slid(before, after, first, last, distance)
+
+  prove every column in 0..before.size {
+    letter = ungapped(before[..column]).size
+    moved_by = if first <= letter <= last { distance } else { 0 }
+    before[column] == gap or holds_letter(after, column + moved_by, letter)
+  } by {
+    cell_slid_with_letter(before, after, start, end, first, last, distance, column)
+  }
+}
+
+proof fn cell_slid_with_letter(
+  before: [u8],
+  after: [u8],
+  start: Int,
+  end: Int,
+  first: Int,
+  last: Int,
+  distance: Int,
+  column: Int,
+) {
+  require holds_letter(before, start, first), holds_letter(before, end - 1, last), start < end
+  require are_cells_slid(before, after, start, end, distance), 0 <= column < before.size
+
+  spec letter = ungapped(before[..column]).size
+  spec moved_by = if first <= letter <= last { distance } else { 0 }
+  claim before[column] == gap or holds_letter(after, column + moved_by, letter)
+
+  from = min(start, start + distance)
+  to = max(end, end + distance)
+  if before[column] == gap { return }
+  prove ungapped(before[..column + 1]).size == letter + 1
+  prove ungapped(before[..end]).size == last + 1
+  if column < start {
+    letters_add_up(before, column + 1, start)
+    prove after[..column] == before[..column]
+  } else if column < end {
+    letters_add_up(before, start, column)
+    letters_add_up(before, column + 1, end)
+    no_letters_in(before, from, start)
+    no_letters_in(after, from, start + distance)
+    prove after[..from] == before[..from]
+    letters_add_up(after, start + distance, column + distance)
+    prove after[start + distance..column + distance] == before[start..column]
+  } else {
+    letters_add_up(before, end, column)
+    letters_add_up(before, column, before.size)
+    letters_add_up(after, column, after.size)
+    prove after[column..after.size] == before[column..before.size]
+  }
+}
+
+proof fn letters_add_up(cells: [u8], from: Int, to: Int) {
+  require 0 <= from <= to <= cells.size
+  claim ungapped(cells[..to]).size == ungapped(cells[..from]).size + ungapped(cells[from..to]).size
+
+  prove cells[..to] == cells[..from] + cells[from..to]
+}
+
+proof fn no_letters_in(cells: [u8], from: Int, to: Int) {
+  require 0 <= from <= to <= cells.size, every i in from..to { cells[i] == gap }
+  claim ungapped(cells[..to]).size == ungapped(cells[..from]).size
+
+  letters_add_up(cells, from, to)
+  filter_none(cells[from..to], cell => cell != gap)
+}
