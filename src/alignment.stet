@@ -112,3 +112,41 @@ spec fn are_slid(
       }
   }
 }
+
+// Inserts columns of gaps, so that the first is at `anchor`.
+pub fn Alignment.insert_columns(edit self, anchor: Anchor, count: ColumnCount) {
+  claim if fails { identical(self, old self) }
+  claim same_rows(@rows, old @rows)
+  claim if succeeds {
+    has_gap_columns(@rows, old @rows, (old self).column_at(anchor), count)
+  }
+
+  at = @column_at(anchor)
+  if not 0 <= at <= @width { fail Refusal.edge }
+  if count > max_columns - @width { fail Refusal.full }
+
+  @rows = @rows.map(row => Frozen.of(row.with_gaps_inserted(at, count)))
+  @width += count
+}
+
+// Deletes columns from `anchor` on, which have to hold nothing but gaps.
+pub fn Alignment.delete_columns(edit self, anchor: Anchor, count: ColumnCount) {
+  claim if fails { identical(self, old self) }
+  claim same_rows(@rows, old @rows)
+  claim if succeeds {
+    has_gap_columns(old @rows, @rows, (old self).column_at(anchor), count)
+  }
+
+  at = @column_at(anchor)
+  if not 0 <= at <= @width - count { fail Refusal.edge }
+
+  @rows = @rows.map(row => Frozen.of(row.with_gaps_removed(at, count)))
+  @width -= count
+}
+
+// Whether `wide` is `narrow` with `count` more columns at `at`, which hold nothing but gaps.
+spec fn has_gap_columns(wide: [Frozen<Row>], narrow: [Frozen<Row>], at: Int, count: Int) -> Bool {
+  wide.size == narrow.size and every i in 0..wide.size {
+    rows.has_gaps_added(wide[i].cells, narrow[i].cells, at, count)
+  }
+}

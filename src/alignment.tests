@@ -31,6 +31,30 @@ test "when two people make the same correction, it's made once" {
   expect grid(state) == "-GT--- -GT---"
 }
 
+test "columns of gaps are inserted and deleted beside a letter, wherever it is by then" {
+  var state = state_after(["ROW a AC-G", "ROW b ACTG"])
+  accept(edit state, "INSERT a:1 2")
+  expect grid(state) == "--AC-G --ACTG"
+  accept(edit state, "INSERT b:3 1")
+  expect grid(state) == "--AC--G --AC-TG"
+  accept(edit state, "INSERT a:3+1 1")
+  expect grid(state) == "--AC--G- --AC-TG-"
+  accept(edit state, "DELETE a:1-2 2")
+  accept(edit state, "DELETE b:4+1 1")
+  expect grid(state) == "AC--G AC-TG"
+}
+
+test "the alignment can grow to its limits, and no further" {
+  var state = state_after(["ROW a A", "INSERT a:1 {max_columns - 1}"])
+  expect send(edit state, "INSERT a:1 1") == "ERR full\n"
+  accept(edit state, "SLIDE a:1 a:1-{max_columns - 1}")
+  accept(edit state, "DELETE a:1+1 {max_columns - 1}")
+  expect grid(state) == "A"
+
+  for i in 1..max_rows { accept(edit state, "ROW r{i} A") }
+  expect send(edit state, "ROW last A") == "ERR full\n"
+}
+
 test "a refused edit is told why, and changes nothing" {
   var state = state_after(["ROW a A-CG-", "ROW b ACGTA"])
   before = copy state
@@ -58,6 +82,13 @@ test "a refused edit is told why, and changes nothing" {
     ("SLIDE a:1 b:3", "blocked"),
     ("SLIDE a:1 b:5", "blocked"),
     ("SLIDE a:3 b:2", "blocked"),
+    ("INSERT a:1 0", "bad"),
+    ("INSERT a:1 {max_columns + 1}", "bad"),
+    ("INSERT a:1-1 1", "edge"),
+    ("INSERT b:5+2 1", "edge"),
+    ("DELETE a:1-1 1", "edge"),
+    ("DELETE b:5 2", "edge"),
+    ("DELETE a:1+1 1", "blocked"),
   ] {
     expect send(edit state, line) == "ERR {refusal}\n"
     expect state == before

@@ -3,12 +3,16 @@ import bytes { Bytes }
 import ./anchors { Anchor, Block, Blocks, LetterIndex, Offset }
 import ./names { Name }
 import ./refusal { Refusal }
-import ./rows { RowText }
+import ./rows { ColumnCount, RowText }
 
 pub type Request = command(Command) | export
 
 // A request that changes the workspace. It's saved in the log as it is.
-pub type Command = add_row(name: Name, cells: RowText) | slide(blocks: Blocks, target: Anchor)
+pub type Command =
+  | add_row(name: Name, cells: RowText)
+  | slide(blocks: Blocks, target: Anchor)
+  | insert_columns(at: Anchor, count: ColumnCount)
+  | delete_columns(at: Anchor, count: ColumnCount)
 
 pub Command is Bytes
 
@@ -18,18 +22,26 @@ pub fn parse(line: [u8]) -> Request {
     ["ROW", name, cells] =>
       :command(:add_row(parse_name(name), RowText.of(cells) else fail Refusal.bad))
     ["SLIDE", blocks, target] => :command(:slide(parse_blocks(blocks), parse_anchor(target)))
+    ["INSERT", at, count] => :command(:insert_columns(parse_anchor(at), parse_count(count)))
+    ["DELETE", at, count] => :command(:delete_columns(parse_anchor(at), parse_count(count)))
     ["EXPORT"] => :export
     [word, ..] if is_command(word) => fail Refusal.args
     else => fail Refusal.unknown
   }
 }
 
-fn is_command(word: Str) -> Bool { word is "ROW" | "SLIDE" | "EXPORT" }
+fn is_command(word: Str) -> Bool { word is "ROW" | "SLIDE" | "INSERT" | "DELETE" | "EXPORT" }
 
 fn parse_name(word: Str) -> Name { Name.of(word) else fail Refusal.bad }
 
 fn parse_number(word: Str) -> Size {
   Size.of(word.parse_digits(10) else fail Refusal.bad) else fail Refusal.bad
+}
+
+fn parse_count(word: Str) -> ColumnCount {
+  count = ColumnCount.of(parse_number(word)) else fail Refusal.bad
+  if count == 0 { fail Refusal.bad }
+  count
 }
 
 fn parse_letter(word: Str) -> LetterIndex {

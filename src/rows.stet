@@ -68,15 +68,34 @@ pub spec fn same_but_for_gaps(a: Row, b: Row) -> Bool {
   a.name == b.name and a.sequence == b.sequence
 }
 
+// Whether `wide` is `narrow` with `count` more gaps at `at`.
+pub spec fn has_gaps_added(wide: [u8], narrow: [u8], at: Int, count: Int) -> Bool {
+  0 <= at <= narrow.size
+    and count >= 0
+    and wide.size == narrow.size + count
+    and every i, cell in wide {
+      cell == if i < at { narrow[i] } else if i < at + count { gap } else { narrow[i - count] }
+    }
+}
+
 pub fn Row.with_gaps_inserted(self, at: Size, count: ColumnCount) -> Row {
   require at <= @cells.size
   claim same_but_for_gaps(result, self)
-  claim result.cells.size == @cells.size + count
-  claim every i, cell in result.cells {
-    cell == if i < at { @cells[i] } else if i < at + count { gap } else { @cells[i - count] }
-  }
+  claim has_gaps_added(result.cells, @cells, at, count)
 
   Row { ..self, cells: @cells[..at] + gaps(count) + @cells[at..] }
+}
+
+pub fn Row.with_gaps_removed(self, at: Size, count: ColumnCount) -> Row {
+  require at + count <= @cells.size
+  claim succeeds == every i in at..at + count { @cells[i] == gap }
+  claim if succeeds {
+    same_but_for_gaps(result, self) and has_gaps_added(@cells, result.cells, at, count)
+  }
+
+  if not is_all_gaps(@cells[at..at + count]) { fail Refusal.blocked }
+  prove @cells == @cells[..at] + @cells[at..at + count] + @cells[at + count..]
+  Row { ..self, cells: @cells[..at] + @cells[at + count..] }
 }
 
 // Whether the letters from `first` to `last` have moved by `distance`, and no others have moved.

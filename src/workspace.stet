@@ -19,6 +19,8 @@ pub fn Workspace.apply(edit self, command: Command) {
   match command {
     :add_row(name, cells) => @alignment.add_row(name, cells.bytes)
     :slide(blocks, target) => @alignment.slide(blocks, target)
+    :insert_columns(at, count) => @alignment.insert_columns(at, count)
+    :delete_columns(at, count) => @alignment.delete_columns(at, count)
   }
 
   @revision += 1
