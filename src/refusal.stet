@@ -7,4 +7,6 @@ pub type Refusal =
   | missing  // There's no such row or letter.
   | edge     // The edit would reach past either end of the alignment.
   | blocked  // Other letters are in the way.
+  | newick   // The tree is malformed, or has a fork that doesn't have two branches.
+  | species  // The tree doesn't name each row exactly once.
   | full     // The alignment would go over one of its limits.

@@ -1,0 +1,121 @@
+// Family trees, and the Newick format that they're written in.
+import scan
+import ./alignment { max_rows }
+import ./names { Name, name_characters }
+import ./refusal { Refusal }
+
+// A leaf holds the position of its species' row.
+pub type Tree = leaf(Size) | fork(Tree, Tree)
+
+pub spec fn leaves_of(tree: Tree) -> [Int] {
+  claim result.size >= 1
+
+  match tree {
+    :leaf(row) => [row]
+    :fork(left, right) => leaves_of(left) + leaves_of(right)
+  }
+}
+
+// Whether the tree could be one for this many rows.
+pub spec fn fits(tree: Tree, row_count: Int) -> Bool {
+  leaves_of(tree).size <= row_count and every row in leaves_of(tree) { 0 <= row < row_count }
+}
+
+// Reads a tree such as "((a,b),c);", which has to name each species exactly once. Branch lengths,
+// labels on forks and comments are ignored.
+//
+// Fitch's method is only exact if every fork has two branches. But programs write an unrooted tree
+// with three at the top, so that's allowed. Where the root goes makes no difference to a score.
+pub fn parse(newick: Str, species: [Name]) -> Tree {
+  claim if succeeds {
+    fits(result, species.size) and leaves_of(result).size == species.size
+  }
+
+  var input = scan.new(newick, scan.Comments { open: "[", close: "]" })
+  var is_named = List.filled(species.size, false)
+  tree = parse_subtree(edit input, species, edit is_named, is_root: true) catch TooDeep(_) {
+    fail Refusal.newick
+  }
+
+  _ = input.eat_token(";")
+  if input.skip_to_token() is not none { fail Refusal.newick }
+  if is_named.count(it => it) < species.size { fail Refusal.species }
+  tree
+}
+
+fn parse_subtree(
+  edit input: scan.Scanner,
+  species: [Name],
+  edit is_named: List<Bool>,
+  is_root: Bool = false,
+) -> Tree {
+  max_depth max_rows
+  require is_named.size == species.size
+  claim is_named.size == species.size
+  claim if succeeds {
+    every row in leaves_of(result) { 0 <= row < species.size }
+  }
+
+  claim if succeeds {
+    is_named.count(it => it) == (old is_named).count(it => it) + leaves_of(result).size
+  }
+
+  if not input.eat_token("(") { return :leaf(parse_leaf(edit input, species, edit is_named)) }
+
+  left = parse_subtree(edit input, species, edit is_named)
+  if not input.eat_token(",") { fail Refusal.newick }
+  var tree = Tree.fork(left, parse_subtree(edit input, species, edit is_named))
+  if is_root and input.eat_token(",") {
+    tree = :fork(tree, parse_subtree(edit input, species, edit is_named))
+  }
+
+  if not input.eat_token(")") { fail Refusal.newick }
+  _ = input.eat_word(label_characters)
+  skip_branch_length(edit input)
+  tree
+}
+
+// A fork's label is usually its support, such as "0.98" or "87.5/100".
+const label_characters = ascii_set_where(c => name_characters.has(c) or c == '/')
+const number_characters = ascii_set("0123456789.eE+-")
+
+fn parse_leaf(edit input: scan.Scanner, species: [Name], edit is_named: List<Bool>) -> Size {
+  require is_named.size == species.size
+
+  name = input.eat_word(name_characters)
+  if name.is_empty() { fail Refusal.newick }
+  row = species.find_where(each => each == name) else fail Refusal.species
+  if is_named[row] { fail Refusal.species }
+  is_named[row] = true
+  skip_branch_length(edit input)
+  row
+}
+
+fn skip_branch_length(edit input: scan.Scanner) {
+  if input.eat_token(":") and input.eat_word(number_characters).to_float() is none {
+    fail Refusal.newick
+  }
+}
+
+pub fn Tree.newick(self, species: [Name]) -> Text {
+  proved require fits(self, species.size)
+
+  var text = ""
+  @write_to(edit text, species)
+  text + ";"
+}
+
+fn Tree.write_to(self, edit text: Text, species: [Name]) {
+  proved require fits(self, species.size)
+
+  match self {
+    :leaf(row) => text.add(species[row])
+    :fork(left, right) => {
+      text.add("(")
+      left.write_to(edit text, species)
+      text.add(",")
+      right.write_to(edit text, species)
+      text.add(")")
+    }
+  }
+}
