@@ -1,4 +1,6 @@
 // Counts the fewest mutations that explain some columns on a tree, by Fitch's method.
+part proofs/fitch
+
 import ./alignment { max_rows }
 import ./rows { ColumnCount, gap, max_columns, Row }
 import ./trees { Tree }
