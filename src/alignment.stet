@@ -1,14 +1,22 @@
 // The shared alignment. Other modules can only change it through these methods.
+part proofs/alignment
+
 import ./anchors { Anchor, Block, Blocks }
+import ./fitch { Score }
 import ./names { Name }
 import ./refusal { Refusal }
 import ./rows { ColumnCount, max_columns, Row }
+import ./trees { Tree }
 
 pub const max_rows = 256  // There are about 110 species of lemur.
+pub const max_trees = 32
+
+pub data Candidate { name: Name, tree: Frozen<Tree>, score: Score }
 
 pub type Alignment {
   pub readonly rows: List<Frozen<Row>> = [],
   pub readonly width: ColumnCount = 0,
+  pub readonly candidates: List<Candidate> = [],
 }
   claim @rows.size <= max_rows
 
@@ -18,6 +26,14 @@ pub type Alignment {
 
   // All rows are the same length.
   claim every row in @rows { row.cells.size == @width }
+
+  // Each running score equals a count made from scratch.
+  claim every candidate in @candidates { is_up_to_date(candidate, @rows, @width) }
+
+spec fn is_up_to_date(candidate: Candidate, all: [Frozen<Row>], width: Int) -> Bool {
+  trees.fits(candidate.tree.value, all.size)
+    and candidate.score == fitch.score(candidate.tree.value, all, 0, width)
+}
 
 pub fn Alignment.new() -> Alignment { Alignment {} }
 
@@ -43,6 +59,11 @@ pub spec fn same_rows(a: [Frozen<Row>], b: [Frozen<Row>]) -> Bool {
   a.size == b.size and every i in 0..a.size { rows.same_but_for_gaps(a[i].value, b[i].value) }
 }
 
+// Scores can only be compared if every tree has the same species, so trees hold the rows fixed.
+fn Alignment.check_has_no_trees(self) {
+  if not @candidates.is_empty() { fail Refusal.trees }
+}
+
 // Adds a row at the bottom. Whichever rows are shorter get gaps at their ends.
 pub fn Alignment.add_row(edit self, name: Name, cells: [u8]) {
   claim if fails { identical(self, old self) }
@@ -52,6 +73,7 @@ pub fn Alignment.add_row(edit self, name: Name, cells: [u8]) {
 
   claim every i, row in old @rows { rows.same_but_for_gaps(@rows[i].value, row.value) }
 
+  @check_has_no_trees()
   if @rows.any(row => row.name == name) { fail Refusal.exists }
   if @rows.size >= max_rows or cells.size > max_columns { fail Refusal.full }
 
@@ -75,16 +97,65 @@ pub fn Alignment.slide(edit self, blocks: Blocks, target: Anchor) {
   }
 
   distance = @distance_to(target, blocks[0])
-  var slid = @rows
+  var slid = @rows, from: ColumnCount = @width, to: ColumnCount = 0
   for done, block in blocks {
     invariant same_rows(slid, @rows) and every row in slid { row.cells.size == @width }
     invariant are_slid(@rows, slid, blocks[..done], distance)
+    invariant same_outside(@rows, slid, from, to) and to <= @width
 
     index = @find_row(block.row)
     slid[index] = Frozen.of(@rows[index].with_letters_slid(block.first, block.last, distance))
+    if changed_range(@rows[index].cells, slid[index].cells) is some((start, end)) {
+      (from, to) = (min(from, start), max(to, end))
+    }
   }
 
+  if from > to { return }  // The blocks were already there.
+  @candidates = @candidates.map(candidate => rescored(candidate, @rows, slid, @width, from, to))
   @rows = slid
+}
+
+spec fn same_outside(x: [Frozen<Row>], y: [Frozen<Row>], from: Int, to: Int) -> Bool {
+  x.size == y.size and every i in 0..x.size {
+    x[i].cells.size == y[i].cells.size
+      and every at, cell in x[i].cells { from <= at < to or cell == y[i].cells[at] }
+  }
+}
+
+// Returns the range from the first cell that differs to the last, or none if none does.
+fn changed_range(before: [u8], after: [u8]) -> (Size, Size)? {
+  require before.size == after.size
+  claim match result {
+    none => before == after
+    some((start, end)) => start < end <= before.size
+      and every at, cell in before { start <= at < end or cell == after[at] }
+  }
+
+  var start = 0, end = before.size
+  while start < end and before[start] == after[start] { start += 1 }
+  while start < end and before[end - 1] == after[end - 1] { end -= 1 }
+  if start < end { (start, end) } else { none }
+}
+
+// Brings a score up to date, by counting only the columns in `from..to`.
+fn rescored(
+  candidate: Candidate,
+  before: [Frozen<Row>],
+  after: [Frozen<Row>],
+  width: ColumnCount,
+  from: ColumnCount,
+  to: ColumnCount,
+) -> Candidate {
+  proved require is_up_to_date(candidate, before, width) and same_outside(before, after, from, to)
+  proved require before.size <= max_rows and from <= to <= width
+  proved require every row in before { row.cells.size == width }
+  claim is_up_to_date(result, after, width)
+  claim result.name == candidate.name and result.tree == candidate.tree
+
+  tree = candidate.tree.value
+  proof only_changed_columns_count(tree, before, after, width, from, to)
+  change = fitch.count(tree, after, from, to) - fitch.count(tree, before, from, to)
+  Candidate { ..candidate, score: candidate.score + change }
 }
 
 fn Alignment.distance_to(self, target: Anchor, block: Block) -> Int {
@@ -125,7 +196,14 @@ pub fn Alignment.insert_columns(edit self, anchor: Anchor, count: ColumnCount) {
   if not 0 <= at <= @width { fail Refusal.edge }
   if count > max_columns - @width { fail Refusal.full }
 
-  @rows = @rows.map(row => Frozen.of(row.with_gaps_inserted(at, count)))
+  wide = @rows.map(row => Frozen.of(row.with_gaps_inserted(at, count)))
+
+  // Columns of gaps cost nothing, so there's nothing to count.
+  prove every candidate in @candidates { is_up_to_date(candidate, wide, @width + count) } by {
+    gap_columns_keep_score(candidate.tree.value, wide, @rows, @width, at, count)
+  }
+
+  @rows = wide
   @width += count
 }
 
@@ -140,7 +218,12 @@ pub fn Alignment.delete_columns(edit self, anchor: Anchor, count: ColumnCount) {
   at = @column_at(anchor)
   if not 0 <= at <= @width - count { fail Refusal.edge }
 
-  @rows = @rows.map(row => Frozen.of(row.with_gaps_removed(at, count)))
+  narrow = @rows.map(row => Frozen.of(row.with_gaps_removed(at, count)))
+  prove every candidate in @candidates { is_up_to_date(candidate, narrow, @width - count) } by {
+    gap_columns_keep_score(candidate.tree.value, @rows, narrow, @width - count, at, count)
+  }
+
+  @rows = narrow
   @width -= count
 }
 
@@ -149,4 +232,28 @@ spec fn has_gap_columns(wide: [Frozen<Row>], narrow: [Frozen<Row>], at: Int, cou
   wide.size == narrow.size and every i in 0..wide.size {
     rows.has_gaps_added(wide[i].cells, narrow[i].cells, at, count)
   }
+}
+
+// ## Trees
+
+pub fn Alignment.species(self) -> List<Name> { @rows.map(row => row.name) }
+
+pub fn Alignment.add_tree(edit self, name: Name, newick: Str) {
+  claim if fails { identical(self, old self) }
+  claim identical(@rows, old @rows)
+
+  if @candidates.any(candidate => candidate.name == name) { fail Refusal.exists }
+  if @candidates.size >= max_trees { fail Refusal.full }
+
+  tree = trees.parse(newick, @species())
+  score = fitch.count(tree, @rows, 0, @width)
+  @candidates.push(Candidate { name, tree: Frozen.of(tree), score })
+}
+
+pub fn Alignment.drop_tree(edit self, name: Name) {
+  claim if fails { identical(self, old self) }
+  claim identical(@rows, old @rows)
+
+  index = @candidates.find_where(candidate => candidate.name == name) else fail Refusal.missing
+  _ = @candidates.remove(index)
 }

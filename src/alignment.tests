@@ -89,8 +89,32 @@ test "a refused edit is told why, and changes nothing" {
     ("DELETE a:1-1 1", "edge"),
     ("DELETE b:5 2", "edge"),
     ("DELETE a:1+1 1", "blocked"),
+    ("TREE t", "args"),
+    ("TREE t (a,b", "newick"),
+    ("TREE t (a,c);", "species"),
+    ("DROP TREE t", "missing"),
   ] {
     expect send(edit state, line) == "ERR {refusal}\n"
     expect state == before
   }
+}
+
+test "an edit's reply says how it changed the support for each tree" {
+  var state = state_after(["ROW a AC-", "ROW b A-C", "ROW c GC-", "ROW d G-C"])
+  expect send(edit state, "TREE ab ((a,b),(c,d));") == "OK 5 1\nSCORE ab 5 0 0\n"
+  expect send(edit state, "TREE  ac  ((a, c), (b, d));")
+    == "OK 6 2\nSCORE ab 5 0 1\nSCORE ac 4 0 0\n"
+  expect send(edit state, "SLIDE b:2,d:2 a:2") == "OK 7 2\nSCORE ab 1 -4 0\nSCORE ac 2 -2 1\n"
+  expect send(edit state, "INSERT a:2 3") == "OK 8 2\nSCORE ab 1 0 0\nSCORE ac 2 0 1\n"
+  expect send(edit state, "SLIDE a:2 a:1+1") == "OK 9 2\nSCORE ab 3 +2 0\nSCORE ac 4 +2 1\n"
+  expect send(edit state, "DROP TREE ab") == "OK 10 1\nSCORE ac 4 0 0\n"
+  expect send(edit state, "TREES") == "OK 10 1\nTREE ac 4 ((a,c),(b,d));\n"
+}
+
+test "trees have different names and a limit, and hold the rows fixed" {
+  var state = state_after(["ROW a A", "ROW b C", "TREE t0 (a,b)"])
+  expect send(edit state, "TREE t0 (b,a)") == "ERR exists\n"
+  expect send(edit state, "ROW c G") == "ERR trees\n"
+  for i in 1..max_trees { accept(edit state, "TREE t{i} (a,b)") }
+  expect send(edit state, "TREE last (a,b)") == "ERR full\n"
 }

@@ -11,6 +11,7 @@ fn respond(edit state: Workspace, line: Str) -> Text {
   match protocol.parse(line) {
     :command(command) => replies.execute(edit state, command)
     :export => replies.look_up(state, :export)
+    :list_trees => replies.look_up(state, :trees)
   }
 }
 

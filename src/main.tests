@@ -37,8 +37,12 @@ test "a line that isn't a command closes the connection, and the lines after it 
 test "confirmed edits survive a shutdown or a power failure" {
   with_server(() => {
     expect send("before", "ROW catta AC-GT") == "OK 1 0\n"
+    expect send("before", "ROW indri ACGT") == "OK 2 0\n"
+    expect send("before", "TREE pair (catta,indri)") == "OK 3 1\nSCORE pair 3 0 0\n"
+    expect send("before", "SLIDE indri:3..4 catta:3") == "OK 4 1\nSCORE pair 0 -3 0\n"
     if each(true, false) { power_loss() } else { send_sigterm() }
     start([])
-    expect send("after", "EXPORT") == "OK 1 2\n>catta\nAC-GT\n"
+    expect send("after", "EXPORT") == "OK 4 4\n>catta\nAC-GT\n>indri\nAC-GT\n"
+    expect send("after", "TREES") == "OK 4 1\nTREE pair 0 (catta,indri);\n"
   })
 }

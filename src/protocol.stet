@@ -5,7 +5,7 @@ import ./names { Name }
 import ./refusal { Refusal }
 import ./rows { ColumnCount, RowText }
 
-pub type Request = command(Command) | export
+pub type Request = command(Command) | export | list_trees
 
 // A request that changes the workspace. It's saved in the log as it is.
 pub type Command =
@@ -13,6 +13,8 @@ pub type Command =
   | slide(blocks: Blocks, target: Anchor)
   | insert_columns(at: Anchor, count: ColumnCount)
   | delete_columns(at: Anchor, count: ColumnCount)
+  | add_tree(name: Name, newick: Text)
+  | drop_tree(name: Name)
 
 pub Command is Bytes
 
@@ -24,13 +26,27 @@ pub fn parse(line: [u8]) -> Request {
     ["SLIDE", blocks, target] => :command(:slide(parse_blocks(blocks), parse_anchor(target)))
     ["INSERT", at, count] => :command(:insert_columns(parse_anchor(at), parse_count(count)))
     ["DELETE", at, count] => :command(:delete_columns(parse_anchor(at), parse_count(count)))
+    ["TREE", name, _, ..] => :command(:add_tree(parse_name(name), after_words(text, 2)))
+    ["DROP", "TREE", name] => :command(:drop_tree(parse_name(name)))
     ["EXPORT"] => :export
+    ["TREES"] => :list_trees
     [word, ..] if is_command(word) => fail Refusal.args
     else => fail Refusal.unknown
   }
 }
 
-fn is_command(word: Str) -> Bool { word is "ROW" | "SLIDE" | "INSERT" | "DELETE" | "EXPORT" }
+fn is_command(word: Str) -> Bool {
+  word is "ROW" | "SLIDE" | "INSERT" | "DELETE" | "TREE" | "DROP" | "EXPORT" | "TREES"
+}
+
+const spaces = ascii_set_where(c => c.is_space())
+
+// Returns the rest of a line, for an argument that may have spaces.
+fn after_words(text: Str, count: Size) -> Str {
+  var rest = text.trim()
+  for _ in 0..count { rest = (rest.cut_in(spaces).1 else "").trim() }
+  rest
+}
 
 fn parse_name(word: Str) -> Name { Name.of(word) else fail Refusal.bad }
 

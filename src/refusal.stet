@@ -4,9 +4,10 @@ pub type Refusal =
   | args     // It has the wrong number of arguments.
   | bad      // An argument is malformed or out of range.
   | exists   // That name is taken.
-  | missing  // There's no such row or letter.
+  | missing  // There's no such row, letter or tree.
   | edge     // The edit would reach past either end of the alignment.
   | blocked  // Other letters are in the way.
   | newick   // The tree is malformed, or has a fork that doesn't have two branches.
   | species  // The tree doesn't name each row exactly once.
+  | trees    // Rows can't come or go while there are trees.
   | full     // The alignment would go over one of its limits.

@@ -52,6 +52,7 @@ fn respond(edit connection: listener.Connection, line: [u8]) -> Text {
       connection.reserve_memory(3 * max_export_size)  // Its lines, their text, and what's sent.
       state_machine.look_up(Engine, :export)
     }
+    :list_trees => state_machine.look_up(Engine, :trees)
   }
 }
 

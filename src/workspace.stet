@@ -21,6 +21,8 @@ pub fn Workspace.apply(edit self, command: Command) {
     :slide(blocks, target) => @alignment.slide(blocks, target)
     :insert_columns(at, count) => @alignment.insert_columns(at, count)
     :delete_columns(at, count) => @alignment.delete_columns(at, count)
+    :add_tree(name, newick) => @alignment.add_tree(name, newick)
+    :drop_tree(name) => @alignment.drop_tree(name)
   }
 
   @revision += 1
@@ -28,7 +30,8 @@ pub fn Workspace.apply(edit self, command: Command) {
 
 // ## Snapshots
 
-pub type Saved = revision(Int) | row(name: Name, cells: List<u8>)
+// Scores aren't saved, so loading a snapshot counts them from scratch.
+pub type Saved = revision(Int) | row(name: Name, cells: List<u8>) | tree(name: Name, newick: Text)
 
 pub Saved is Bytes
 
@@ -38,6 +41,11 @@ pub Workspace is state_machine.InRows {
   fn each_row(self, save: fn(take Saved)) {
     save(:revision(@revision))
     for row in @alignment.rows { save(:row(row.name, row.cells)) }
+
+    species = @alignment.species()
+    for candidate in @alignment.candidates {
+      save(:tree(candidate.name, candidate.tree.newick(species)))
+    }
   }
 
   fn restore(edit self, saved: Saved) {
@@ -45,6 +53,7 @@ pub Workspace is state_machine.InRows {
       match saved {
         :revision(revision) => @revision = revision
         :row(name, cells) => @alignment.add_row(name, cells)
+        :tree(name, newick) => @alignment.add_tree(name, newick)
       }
     } catch _ {
       panic("a snapshot only holds what was once accepted")

@@ -74,6 +74,12 @@ pub proof fn some_history_has_as_few(tree: Tree, column: [u8]) {
   best_history_is_best(tree, column, :a)
 }
 
+// A column of gaps needs no mutations on any tree.
+pub proof fn gap_column_scores_nothing(tree: Tree, column: [u8]) {
+  require every cell in column { cell == gap }
+  claim column_score(tree, column) == 0 and best_states(tree, column) == absent
+}
+
 // ## Lemmas
 
 spec fn has(states: States, state: State) -> Bool {

@@ -1,0 +1,89 @@
+// Why an edit only has to count the columns that it changes.
+part of alignment
+
+// Columns are scored one by one, so ranges of them add up.
+proof fn score_splits(tree: Tree, all: [Frozen<Row>], from: Int, middle: Int, to: Int) {
+  require from <= middle <= to
+  decreases to - middle
+  claim fitch.score(tree, all, from, to)
+    == fitch.score(tree, all, from, middle) + fitch.score(tree, all, middle, to)
+
+  if middle < to { score_splits(tree, all, from, middle, to - 1) }
+}
+
+// A column's score doesn't depend on where it is.
+proof fn same_columns_score_alike(
+  tree: Tree,
+  x: [Frozen<Row>],
+  y: [Frozen<Row>],
+  from: Int,
+  to: Int,
+  shift: Int,
+) {
+  require x.size == y.size
+  require every i in 0..x.size {
+    every at in from..to { x[i].cells.get(at) == y[i].cells.get(at + shift) }
+  }
+
+  decreases to - from
+  claim fitch.score(tree, x, from, to) == fitch.score(tree, y, from + shift, to + shift)
+
+  if from < to {
+    same_columns_score_alike(tree, x, y, from, to - 1, shift)
+    prove fitch.column_of(x, to - 1) == fitch.column_of(y, to - 1 + shift)
+  }
+}
+
+proof fn gaps_score_nothing(tree: Tree, all: [Frozen<Row>], from: Int, to: Int) {
+  require every row in all {
+    every at in from..to { row.cells.get(at) == rows.gap }
+  }
+
+  decreases to - from
+  claim fitch.score(tree, all, from, to) == 0
+
+  if from < to {
+    gaps_score_nothing(tree, all, from, to - 1)
+    fitch.gap_column_scores_nothing(tree, fitch.column_of(all, to - 1))
+  }
+}
+
+proof fn gap_columns_keep_score(
+  tree: Tree,
+  wide: [Frozen<Row>],
+  narrow: [Frozen<Row>],
+  width: Int,
+  at: Int,
+  count: Int,
+) {
+  require has_gap_columns(wide, narrow, at, count), 0 <= at <= width, count >= 0
+  require every row in narrow { row.cells.size == width }
+  claim fitch.score(tree, wide, 0, width + count) == fitch.score(tree, narrow, 0, width)
+
+  score_splits(tree, narrow, 0, at, width)
+  score_splits(tree, wide, 0, at, width + count)
+  score_splits(tree, wide, at, at + count, width + count)
+  same_columns_score_alike(tree, narrow, wide, 0, at, 0)
+  same_columns_score_alike(tree, narrow, wide, at, width, count)
+  gaps_score_nothing(tree, wide, at, at + count)
+}
+
+proof fn only_changed_columns_count(
+  tree: Tree,
+  before: [Frozen<Row>],
+  after: [Frozen<Row>],
+  width: Int,
+  from: Int,
+  to: Int,
+) {
+  require same_outside(before, after, from, to), 0 <= from <= to <= width
+  claim fitch.score(tree, after, 0, width) - fitch.score(tree, after, from, to)
+    == fitch.score(tree, before, 0, width) - fitch.score(tree, before, from, to)
+
+  score_splits(tree, before, 0, from, width)
+  score_splits(tree, before, from, to, width)
+  score_splits(tree, after, 0, from, width)
+  score_splits(tree, after, from, to, width)
+  same_columns_score_alike(tree, before, after, 0, from, 0)
+  same_columns_score_alike(tree, before, after, to, width, 0)
+}
