@@ -4,6 +4,7 @@ part proofs/alignment
 import ./anchors { Anchor, Block, Blocks }
 import ./fitch { Score }
 import ./names { Name }
+import ./notes { max_notes, Note, NoteId }
 import ./refusal { Refusal }
 import ./rows { ColumnCount, max_columns, Row }
 import ./trees { Tree }
@@ -256,4 +257,41 @@ pub fn Alignment.drop_tree(edit self, name: Name) {
 
   index = @candidates.find_where(candidate => candidate.name == name) else fail Refusal.missing
   _ = @candidates.remove(index)
+}
+
+// ## Notes
+
+pub fn Alignment.add_note(edit self, row_name: Name, note: Note) {
+  claim if fails { identical(self, old self) }
+  claim same_cells(@rows, old @rows)
+  claim if succeeds {
+    every i, row in old @rows {
+      @rows[i].notes == if row.name == row_name { row.notes + [note] } else { row.notes }
+    }
+  }
+
+  index = @find_row(row_name)
+  if @rows.sum(row => row.notes.size) >= max_notes { fail Refusal.full }
+
+  spec before = @rows
+  @rows[index].edit_value(row => row.add_note(note))
+  proof notes_keep_scores(@candidates, before, @rows, @width)
+}
+
+pub fn Alignment.drop_note(edit self, id: NoteId) {
+  claim if fails { identical(self, old self) }
+  claim same_cells(@rows, old @rows)
+  claim every i, row in old @rows {
+    every note in row.notes { note.id == id or @rows[i].notes.has(note) }
+  }
+
+  index = @rows.find_where(row => row.notes.any(note => note.id == id)) else fail Refusal.missing
+
+  spec before = @rows
+  @rows[index].edit_value(row => row.drop_note(id))
+  proof notes_keep_scores(@candidates, before, @rows, @width)
+}
+
+spec fn same_cells(a: [Frozen<Row>], b: [Frozen<Row>]) -> Bool {
+  a.size == b.size and every i in 0..a.size { a[i].name == b[i].name and a[i].cells == b[i].cells }
 }

@@ -12,6 +12,7 @@ fn respond(edit state: Workspace, line: Str) -> Text {
     :command(command) => replies.execute(edit state, command)
     :export => replies.look_up(state, :export)
     :list_trees => replies.look_up(state, :trees)
+    :list_notes => replies.look_up(state, :notes)
   }
 }
 

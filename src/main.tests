@@ -40,9 +40,11 @@ test "confirmed edits survive a shutdown or a power failure" {
     expect send("before", "ROW indri ACGT") == "OK 2 0\n"
     expect send("before", "TREE pair (catta,indri)") == "OK 3 1\nSCORE pair 3 0 0\n"
     expect send("before", "SLIDE indri:3..4 catta:3") == "OK 4 1\nSCORE pair 0 -3 0\n"
+    expect send("before", "NOTE indri:4 check this") == "OK 5 1\nSCORE pair 0 0 0\n"
     if each(true, false) { power_loss() } else { send_sigterm() }
     start([])
-    expect send("after", "EXPORT") == "OK 4 4\n>catta\nAC-GT\n>indri\nAC-GT\n"
-    expect send("after", "TREES") == "OK 4 1\nTREE pair 0 (catta,indri);\n"
+    expect send("after", "EXPORT") == "OK 5 4\n>catta\nAC-GT\n>indri\nAC-GT\n"
+    expect send("after", "TREES") == "OK 5 1\nTREE pair 0 (catta,indri);\n"
+    expect send("after", "NOTES") == "OK 5 1\nNOTE 5 indri:4 5 check this\n"
   })
 }

@@ -2,10 +2,11 @@
 import bytes { Bytes }
 import ./anchors { Anchor, Block, Blocks, LetterIndex, Offset }
 import ./names { Name }
+import ./notes { NoteId, NoteText }
 import ./refusal { Refusal }
 import ./rows { ColumnCount, RowText }
 
-pub type Request = command(Command) | export | list_trees
+pub type Request = command(Command) | export | list_trees | list_notes
 
 // A request that changes the workspace. It's saved in the log as it is.
 pub type Command =
@@ -15,6 +16,8 @@ pub type Command =
   | delete_columns(at: Anchor, count: ColumnCount)
   | add_tree(name: Name, newick: Text)
   | drop_tree(name: Name)
+  | add_note(row: Name, letter: LetterIndex, text: NoteText)
+  | drop_note(id: NoteId)
 
 pub Command is Bytes
 
@@ -28,15 +31,23 @@ pub fn parse(line: [u8]) -> Request {
     ["DELETE", at, count] => :command(:delete_columns(parse_anchor(at), parse_count(count)))
     ["TREE", name, _, ..] => :command(:add_tree(parse_name(name), after_words(text, 2)))
     ["DROP", "TREE", name] => :command(:drop_tree(parse_name(name)))
+    ["NOTE", at, _, ..] => {
+      (row, letter) = cut_row(at)
+      note = NoteText.of(after_words(text, 2)) else fail Refusal.bad
+      :command(:add_note(row, parse_letter(letter), note))
+    }
+    ["DROP", "NOTE", id] => :command(:drop_note(NoteId(parse_number(id))))
     ["EXPORT"] => :export
     ["TREES"] => :list_trees
+    ["NOTES"] => :list_notes
     [word, ..] if is_command(word) => fail Refusal.args
     else => fail Refusal.unknown
   }
 }
 
 fn is_command(word: Str) -> Bool {
-  word is "ROW" | "SLIDE" | "INSERT" | "DELETE" | "TREE" | "DROP" | "EXPORT" | "TREES"
+  word is "ROW" | "SLIDE" | "INSERT" | "DELETE" | "TREE" | "NOTE" | "DROP" | "EXPORT" | "TREES"
+    | "NOTES"
 }
 
 const spaces = ascii_set_where(c => c.is_space())

@@ -4,7 +4,7 @@ pub type Refusal =
   | args     // It has the wrong number of arguments.
   | bad      // An argument is malformed or out of range.
   | exists   // That name is taken.
-  | missing  // There's no such row, letter or tree.
+  | missing  // There's no such row, letter, tree or note.
   | edge     // The edit would reach past either end of the alignment.
   | blocked  // Other letters are in the way.
   | newick   // The tree is malformed, or has a fork that doesn't have two branches.

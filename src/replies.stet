@@ -1,9 +1,10 @@
 // Runs commands and queries for the engine, and words their replies.
 import ./alignment { Candidate }
 import ./protocol { Command }
+import ./rows { Row }
 import ./workspace { Workspace }
 
-pub type Query = export | trees
+pub type Query = export | trees | notes
 
 pub fn execute(edit state: Workspace, command: Command) -> Text {
   before = state.alignment.candidates
@@ -15,6 +16,10 @@ pub fn look_up(state: Workspace, query: Query) -> Text {
   match query {
     :export => message("OK", state.revision, fasta_lines(state))
     :trees => message("OK", state.revision, tree_lines(state))
+    :notes => {
+      lines = state.alignment.rows.flat_map(row => note_lines(row.value, 0, row.cells.size))
+      message("OK", state.revision, lines)
+    }
   }
 }
 
@@ -34,6 +39,15 @@ fn tree_lines(state: Workspace) -> List<Text> {
   state.alignment.candidates.map(
     each => "TREE {each.name} {each.score} {each.tree.newick(species)}"
   )
+}
+
+fn note_lines(row: Row, from: Size, to: Size) -> List<Text> {
+  require from <= to <= row.cells.size
+
+  row.notes_in(from, to).map(placed => {
+    note = placed.note
+    "NOTE {note.id} {row.name}:{note.letter + 1} {placed.column + 1} {note.text}"
+  })
 }
 
 // Gives each tree's score, its change since `before`, and how far it's behind the best tree.

@@ -3,6 +3,7 @@
 part proofs/rows
 
 import ./names { Name }
+import ./notes { Note, NoteId }
 import ./refusal { Refusal }
 
 pub const max_columns = 32_768  // A lemur's mitochondrial genome has about 17,000 letters.
@@ -25,9 +26,11 @@ pub type Row {
   pub readonly name: Name,
   pub readonly sequence: List<u8>,
   pub readonly cells: List<u8>,
+  pub readonly notes: List<Note> = [],
 }
   // Removing the gaps gives back the original sequence.
   claim ungapped(@cells) == @sequence
+  claim every note in @notes { note.letter < @sequence.size }
 
 pub fn Row.new(name: Name, cells: [u8]) -> Row {
   claim result.name == name and result.cells == cells
@@ -56,6 +59,8 @@ pub fn Row.column_of(self, letter: Size) -> Size {
   fail Refusal.missing
 }
 
+// ## Gaps
+
 fn gaps(count: Size) -> List<u8> {
   claim result.size == count and every cell in result { cell == gap }
   claim ungapped(result).size == 0
@@ -65,7 +70,7 @@ fn gaps(count: Size) -> List<u8> {
 
 // Whether two rows differ in nothing but where their gaps are.
 pub spec fn same_but_for_gaps(a: Row, b: Row) -> Bool {
-  a.name == b.name and a.sequence == b.sequence
+  a.name == b.name and a.sequence == b.sequence and a.notes == b.notes
 }
 
 // Whether `wide` is `narrow` with `count` more gaps at `at`.
@@ -180,4 +185,51 @@ fn swapped(cells: [u8], from: Size, middle: Size, to: Size) -> List<u8> {
 
   prove cells == cells[..from] + cells[from..middle] + cells[middle..to] + cells[to..]
   cells[..from] + cells[middle..to] + cells[from..middle] + cells[to..]
+}
+
+// ## Notes
+
+pub fn Row.add_note(edit self, note: Note) {
+  if note.letter >= @sequence.size { fail Refusal.missing }
+  @notes.push(note)
+}
+
+pub fn Row.drop_note(edit self, id: NoteId) { @notes.retain(note => note.id != id) }
+
+pub data PlacedNote { note: Note, column: Size }
+
+// Returns the notes on the letters in columns `from..to`, oldest first.
+pub fn Row.notes_in(self, from: Size, to: Size) -> List<PlacedNote> {
+  require from <= to <= @cells.size
+
+  // A note is shown in the column of its own letter.
+  claim every placed in result {
+    @notes.has(placed.note)
+      and from <= placed.column < to
+      and holds_letter(@cells, placed.column, placed.note.letter)
+  }
+
+  if @notes.is_empty() { return [] }
+  first_letter = @letters_before(from)
+  var columns = List<Size>()
+  for column in from..to {
+    invariant first_letter + columns.size == ungapped(@cells[..column]).size
+    invariant every i, each in columns {
+      from <= each < to and holds_letter(@cells, each, first_letter + i)
+    }
+
+    if @cells[column] != gap { columns.push(column) }
+  }
+
+  @notes.filter_map(note => PlacedNote {
+    note,
+    column: try columns.get(note.letter - first_letter),
+  })
+}
+
+pub fn Row.letters_before(self, column: Size) -> Size {
+  require column <= @cells.size
+  claim result == ungapped(@cells[..column]).size
+
+  @cells[..column].count(cell => cell != gap)
 }

@@ -14,7 +14,7 @@ import ./workspace { Workspace }
 pub shared port Engine = state_machine.Machine<Workspace, Command, Query, Text, Refusal, Text>
 
 const max_line_size = 2 * max_columns
-const max_export_size = max_rows * (max_columns + 100)
+const max_reply_size = max_rows * (max_columns + 100)  // An export is the largest.
 
 pub const options: listener.Options = listener.Options {
   idle_timeout: 1h,
@@ -48,12 +48,15 @@ pub fn handle_connection(edit connection: listener.Connection) {
 fn respond(edit connection: listener.Connection, line: [u8]) -> Text {
   match protocol.parse(line) {
     :command(command) => state_machine.execute(Engine, command)
-    :export => {
-      connection.reserve_memory(3 * max_export_size)  // Its lines, their text, and what's sent.
-      state_machine.look_up(Engine, :export)
-    }
-    :list_trees => state_machine.look_up(Engine, :trees)
+    :export => ask(edit connection, :export)
+    :list_trees => ask(edit connection, :trees)
+    :list_notes => ask(edit connection, :notes)
   }
+}
+
+fn ask(edit connection: listener.Connection, query: Query) -> Text {
+  connection.reserve_memory(max_reply_size)
+  state_machine.look_up(Engine, query)
 }
 
 pub fn send_goodbye(socket: net.Conn, reason: listener.EndReason) {

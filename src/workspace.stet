@@ -3,6 +3,7 @@ import bytes { Bytes }
 import server/state_machine
 import ./alignment { Alignment }
 import ./names { Name }
+import ./notes { Note, NoteId }
 import ./protocol { Command }
 
 pub type Workspace {
@@ -23,6 +24,9 @@ pub fn Workspace.apply(edit self, command: Command) {
     :delete_columns(at, count) => @alignment.delete_columns(at, count)
     :add_tree(name, newick) => @alignment.add_tree(name, newick)
     :drop_tree(name) => @alignment.drop_tree(name)
+    :add_note(row, letter, text) =>
+      @alignment.add_note(row, Note { id: NoteId(@revision + 1), letter, text })
+    :drop_note(id) => @alignment.drop_note(id)
   }
 
   @revision += 1
@@ -31,7 +35,11 @@ pub fn Workspace.apply(edit self, command: Command) {
 // ## Snapshots
 
 // Scores aren't saved, so loading a snapshot counts them from scratch.
-pub type Saved = revision(Int) | row(name: Name, cells: List<u8>) | tree(name: Name, newick: Text)
+pub type Saved =
+  | revision(Int)
+  | row(name: Name, cells: List<u8>)
+  | note(row: Name, note: Note)
+  | tree(name: Name, newick: Text)
 
 pub Saved is Bytes
 
@@ -40,7 +48,10 @@ pub Workspace is state_machine.InRows {
 
   fn each_row(self, save: fn(take Saved)) {
     save(:revision(@revision))
-    for row in @alignment.rows { save(:row(row.name, row.cells)) }
+    for row in @alignment.rows {
+      save(:row(row.name, row.cells))
+      for note in row.notes { save(:note(row.name, note)) }
+    }
 
     species = @alignment.species()
     for candidate in @alignment.candidates {
@@ -53,6 +64,7 @@ pub Workspace is state_machine.InRows {
       match saved {
         :revision(revision) => @revision = revision
         :row(name, cells) => @alignment.add_row(name, cells)
+        :note(row, note) => @alignment.add_note(row, note)
         :tree(name, newick) => @alignment.add_tree(name, newick)
       }
     } catch _ {

@@ -87,3 +87,16 @@ proof fn only_changed_columns_count(
   same_columns_score_alike(tree, before, after, 0, from, 0)
   same_columns_score_alike(tree, before, after, to, width, 0)
 }
+
+proof fn notes_keep_scores(
+  candidates: [Candidate],
+  before: [Frozen<Row>],
+  after: [Frozen<Row>],
+  width: Int,
+) {
+  require same_cells(before, after)
+  require every candidate in candidates { is_up_to_date(candidate, before, width) }
+  claim every candidate in candidates { is_up_to_date(candidate, after, width) } by {
+    same_columns_score_alike(candidate.tree.value, before, after, 0, width, 0)
+  }
+}
