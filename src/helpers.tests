@@ -10,9 +10,9 @@ pub fn send(edit state: Workspace, line: Str) -> Text {
 fn respond(edit state: Workspace, line: Str) -> Text {
   match protocol.parse(line) {
     :command(command) => replies.execute(edit state, command)
-    :export => replies.look_up(state, :export)
-    :list_trees => replies.look_up(state, :trees)
-    :list_notes => replies.look_up(state, :notes)
+    :query(query) => replies.look_up(state, :query(query)).text
+    :view(region) => replies.look_up(state, :view(region)).text
+    :unview => replies.look_up(state, :revision).text
   }
 }
 

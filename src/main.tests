@@ -1,5 +1,5 @@
 // These tests run the real main on a simulated network, disk and clock.
-import server/scenarios { power_loss, send_sigterm, start, write_bytes }
+import server/scenarios { power_loss, send_sigterm, start, wait, write_bytes }
 
 with scenarios
 
@@ -46,5 +46,57 @@ test "confirmed edits survive a shutdown or a power failure" {
     expect send("after", "EXPORT") == "OK 5 4\n>catta\nAC-GT\n>indri\nAC-GT\n"
     expect send("after", "TREES") == "OK 5 1\nTREE pair 0 (catta,indri);\n"
     expect send("after", "NOTES") == "OK 5 1\nNOTE 5 indri:4 5 check this\n"
+  })
+}
+
+fn receive(connection: Str) -> Text { write_bytes(connection, "", 1s).bytes().utf8_lossy() }
+
+fn accept_all(lines: [Str]) {
+  for line in lines { expect send("owner", line).starts_with("OK ") }
+}
+
+test "a viewer is sent its region and the scores after each edit, until it stops viewing" {
+  with_server(() => {
+    accept_all(["ROW a AC-G", "ROW b A-CG", "TREE t (a,b)"])
+    expect send("viewer", "VIEW 2 2 2 1") == "OK 3 3\nSIZE 2 4\nROW b 2 -C\nSCORE t 2 0 0\n"
+
+    expect send("owner", "SLIDE b:2 a:3") == "ERR blocked\n"
+    expect receive("viewer") == ""
+
+    accept_all(["SLIDE b:2 a:2"])
+    expect receive("viewer") == "FRAME 4 3\nSIZE 2 4\nROW b 2 C-\nSCORE t 0 -2 0\n"
+
+    // Its own edits are answered first.
+    expect send("viewer", "INSERT a:1 1")
+      == "OK 5 1\nSCORE t 0 0 0\nFRAME 5 3\nSIZE 2 5\nROW b 1 AC\nSCORE t 0 0 0\n"
+
+    expect send("viewer", "UNVIEW") == "OK 5 0\n"
+    accept_all(["INSERT a:1 1"])
+    expect receive("viewer") == ""
+  })
+}
+
+test "a viewer may stay silent, and doesn't hold up a shutdown" {
+  with_server(() => {
+    expect send("viewer", "VIEW 1 9") == "OK 0 1\nSIZE 0 0\n"
+    wait(2h, jumps: 4)
+    accept_all(["ROW a A"])
+    expect receive("viewer") == "FRAME 1 2\nSIZE 1 1\nROW a 1 A\n"
+
+    since = scenarios.checkpoint()
+    send_sigterm()
+    expect since.exit_codes() == [0]
+    expect scenarios.checkpoint().at - since.at < 1000
+  })
+}
+
+test "a viewer that stops reading delays nobody, and then skips ahead" {
+  with_server(() => {
+    for i in 0..40 { accept_all(["ROW r{i} {"A".repeat(900)}"]) }
+    expect send("slow", "VIEW 1 1000").starts_with("OK 40 41\n")
+    for _ in 0..20 { accept_all(["INSERT r0:1 1"]) }
+
+    frames = receive("slow").lines().filter_map(line => Text(try line.strip_prefix("FRAME ")))
+    expect frames.size < 20 and frames.last() == "60 41"
   })
 }

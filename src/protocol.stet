@@ -1,12 +1,20 @@
 // Parses a line into a request. README.md lists the commands.
 import bytes { Bytes }
+import ./alignment { max_rows }
 import ./anchors { Anchor, Block, Blocks, LetterIndex, Offset }
 import ./names { Name }
 import ./notes { NoteId, NoteText }
 import ./refusal { Refusal }
-import ./rows { ColumnCount, RowText }
+import ./rows { ColumnCount, max_columns, RowText }
 
-pub type Request = command(Command) | export | list_trees | list_notes
+pub type Request = command(Command) | query(Query) | view(Region) | unview
+
+pub type Query = export | trees | notes
+
+const max_view_width = 1_000
+
+// The part of the alignment that a viewer sees. It may reach past the last row or column.
+pub data Region { first_column: Size, width: Size, first_row: Size, height: Size }
 
 // A request that changes the workspace. It's saved in the log as it is.
 pub type Command =
@@ -36,10 +44,13 @@ pub fn parse(line: [u8]) -> Request {
       note = NoteText.of(after_words(text, 2)) else fail Refusal.bad
       :command(:add_note(row, parse_letter(letter), note))
     }
-    ["DROP", "NOTE", id] => :command(:drop_note(NoteId(parse_number(id))))
-    ["EXPORT"] => :export
-    ["TREES"] => :list_trees
-    ["NOTES"] => :list_notes
+    ["DROP", "NOTE", id] => :command(:drop_note(NoteId(parse_number(id, Int.max_value()))))
+    ["EXPORT"] => :query(:export)
+    ["TREES"] => :query(:trees)
+    ["NOTES"] => :query(:notes)
+    ["VIEW", column, width] => :view(parse_region(column, width, "1", "{max_rows}"))
+    ["VIEW", column, width, row, height] => :view(parse_region(column, width, row, height))
+    ["UNVIEW"] => :unview
     [word, ..] if is_command(word) => fail Refusal.args
     else => fail Refusal.unknown
   }
@@ -47,7 +58,7 @@ pub fn parse(line: [u8]) -> Request {
 
 fn is_command(word: Str) -> Bool {
   word is "ROW" | "SLIDE" | "INSERT" | "DELETE" | "TREE" | "NOTE" | "DROP" | "EXPORT" | "TREES"
-    | "NOTES"
+    | "NOTES" | "VIEW" | "UNVIEW"
 }
 
 const spaces = ascii_set_where(c => c.is_space())
@@ -61,18 +72,24 @@ fn after_words(text: Str, count: Size) -> Str {
 
 fn parse_name(word: Str) -> Name { Name.of(word) else fail Refusal.bad }
 
-fn parse_number(word: Str) -> Size {
-  Size.of(word.parse_digits(10) else fail Refusal.bad) else fail Refusal.bad
+// Reads a number from 1 to `limit`.
+fn parse_number(word: Str, limit: Int) -> Int {
+  number = word.parse_digits(10) else fail Refusal.bad
+  if not 1 <= number <= limit { fail Refusal.bad }
+  number
 }
 
-fn parse_count(word: Str) -> ColumnCount {
-  count = ColumnCount.of(parse_number(word)) else fail Refusal.bad
-  if count == 0 { fail Refusal.bad }
-  count
-}
+fn parse_count(word: Str) -> ColumnCount { parse_number(word, max_columns) }
 
-fn parse_letter(word: Str) -> LetterIndex {
-  LetterIndex.of(parse_number(word) - 1) else fail Refusal.bad
+fn parse_letter(word: Str) -> LetterIndex { parse_number(word, max_columns) - 1 }
+
+fn parse_region(column: Str, width: Str, row: Str, height: Str) -> Region {
+  Region {
+    first_column: parse_number(column, max_columns) - 1,
+    width: parse_number(width, max_view_width),
+    first_row: parse_number(row, max_rows) - 1,
+    height: parse_number(height, max_rows),
+  }
 }
 
 // Splits a word such as "catta:12+3" into its row and the rest.

@@ -1,10 +1,16 @@
 // Runs commands and queries for the engine, and words their replies.
 import ./alignment { Candidate }
-import ./protocol { Command }
+import ./protocol { Command, Query, Region }
 import ./rows { Row }
 import ./workspace { Workspace }
 
-pub type Query = export | trees | notes
+// What a client was last shown of a region.
+pub data Viewer { region: Region, revision: Int, candidates: List<Candidate> }
+
+pub type Lookup = query(Query) | view(Region) | refresh(Viewer) | revision
+
+// The text to send, and for a view, what the viewer will then have seen.
+pub data Report { text: Text, viewer: Viewer? = none }
 
 pub fn execute(edit state: Workspace, command: Command) -> Text {
   before = state.alignment.candidates
@@ -12,7 +18,26 @@ pub fn execute(edit state: Workspace, command: Command) -> Text {
   message("OK", state.revision, score_lines(state.alignment.candidates, before))
 }
 
-pub fn look_up(state: Workspace, query: Query) -> Text {
+pub fn look_up(state: Workspace, lookup: Lookup) -> Report {
+  match lookup {
+    :query(query) => Report { text: answer(state, query) }
+    :view(region) => show(state, "OK", region, [])
+    :refresh(viewer) if viewer.revision == state.revision => Report { text: "", viewer }
+    :refresh(viewer) => show(state, "FRAME", viewer.region, viewer.candidates)
+    :revision => Report { text: message("OK", state.revision, []) }
+  }
+}
+
+fn show(state: Workspace, kind: Str, region: Region, before: [Candidate]) -> Report {
+  candidates = state.alignment.candidates
+  lines = region_lines(state, region) + score_lines(candidates, before)
+  Report {
+    text: message(kind, state.revision, lines),
+    viewer: Viewer { region, revision: state.revision, candidates },
+  }
+}
+
+fn answer(state: Workspace, query: Query) -> Text {
   match query {
     :export => message("OK", state.revision, fasta_lines(state))
     :trees => message("OK", state.revision, tree_lines(state))
@@ -39,6 +64,23 @@ fn tree_lines(state: Workspace) -> List<Text> {
   state.alignment.candidates.map(
     each => "TREE {each.name} {each.score} {each.tree.newick(species)}"
   )
+}
+
+// Each row comes with the number of its first letter in the region, for a client to anchor to.
+fn region_lines(state: Workspace, region: Region) -> List<Text> {
+  alignment = state.alignment
+  var lines: List<Text> = ["SIZE {alignment.rows.size} {alignment.width}"]
+  from = region.first_column
+  to = min(from + region.width, alignment.width)
+  if from >= to { return lines }
+
+  for index in region.first_row..min(region.first_row + region.height, alignment.rows.size) {
+    row = alignment.rows[index]
+    lines.push("ROW {row.name} {row.letters_before(from) + 1} {row.cells[from..to].utf8_lossy()}")
+    lines.append(note_lines(row.value, from, to))
+  }
+
+  lines
 }
 
 fn note_lines(row: Row, from: Size, to: Size) -> List<Text> {

@@ -7,11 +7,11 @@ import server/state_machine
 import ./alignment { max_rows }
 import ./protocol { Command }
 import ./refusal { Refusal }
-import ./replies { Query }
+import ./replies { Lookup, Report, Viewer }
 import ./rows { max_columns }
 import ./workspace { Workspace }
 
-pub shared port Engine = state_machine.Machine<Workspace, Command, Query, Text, Refusal, Text>
+pub shared port Engine = state_machine.Machine<Workspace, Command, Lookup, Text, Refusal, Report>
 
 const max_line_size = 2 * max_columns
 const max_reply_size = max_rows * (max_columns + 100)  // An export is the largest.
@@ -25,38 +25,66 @@ pub const options: listener.Options = listener.Options {
 }
 
 pub fn handle_connection(edit connection: listener.Connection) {
+  serve_requests(edit connection) catch error.Error(failure) {
+    Log.line("can't serve a request: {failure}")
+    connection.send("ERR down\n")
+  }
+}
+
+fn serve_requests(edit connection: listener.Connection) {
+  var viewer: Viewer? = none
   loop {
-    connection.mark_idle()  // A shutdown doesn't wait for a connection that is between requests.
-    line = connection.read_line(max_line_size)
-    reply = respond(edit connection, line) catch e {
-      match e {
-        // The client may be speaking another protocol, so its later lines mustn't run as commands.
-        Refusal(:unknown) => return connection.send("ERR unknown\n")
-        Refusal(reason) => "ERR {reason.name}\n"
-        listener.EndReason(reason) => fail reason
-        error.Error(failure) => {
-          Log.line("can't serve a request: {failure}")
-          return connection.send("ERR down\n")
-        }
-      }
+    line = next_line(edit connection, edit viewer) else continue
+    reply = respond(edit connection, edit viewer, line) catch Refusal(reason) {
+      // The client may be speaking another protocol, so its later lines mustn't run as commands.
+      if reason is :unknown { return connection.send("ERR unknown\n") }
+      "ERR {reason.name}\n"
     }
 
     connection.send(reply)
   }
 }
 
-fn respond(edit connection: listener.Connection, line: [u8]) -> Text {
+// Waits for the next request. A viewer is first brought up to date, and this returns none if it
+// needs that again. Only the latest state is sent, so a slow viewer skips ahead and delays nobody.
+fn next_line(edit connection: listener.Connection, edit viewer: Viewer?) -> List<u8>? {
+  // A viewer may only listen. TCP keepalive drops a dead one.
+  connection.idle_timeout = if viewer is none { options.idle_timeout } else { forever }
+
+  // The watch begins before the lookup, so that an edit that comes in between isn't missed.
+  changed = state_machine.on_change()
+  changed.watch(watch => {
+    if viewer is some(seen) {
+      report = ask(edit connection, :refresh(seen))
+      connection.send(report.text)
+      viewer = report.viewer
+    }
+
+    connection.mark_idle()  // A shutdown doesn't wait for a connection that is between requests.
+    if viewer is none { return connection.read_line(max_line_size) }
+    connection.read_line_or(max_line_size, changed, () => watch.was_woken())
+  })
+}
+
+fn respond(edit connection: listener.Connection, edit viewer: Viewer?, line: [u8]) -> Text {
   match protocol.parse(line) {
     :command(command) => state_machine.execute(Engine, command)
-    :export => ask(edit connection, :export)
-    :list_trees => ask(edit connection, :trees)
-    :list_notes => ask(edit connection, :notes)
+    :query(query) => ask(edit connection, :query(query)).text
+    :view(region) => {
+      report = ask(edit connection, :view(region))
+      viewer = report.viewer
+      report.text
+    }
+    :unview => {
+      viewer = none
+      ask(edit connection, :revision).text
+    }
   }
 }
 
-fn ask(edit connection: listener.Connection, query: Query) -> Text {
+fn ask(edit connection: listener.Connection, lookup: Lookup) -> Report {
   connection.reserve_memory(max_reply_size)
-  state_machine.look_up(Engine, query)
+  state_machine.look_up(Engine, lookup)
 }
 
 pub fn send_goodbye(socket: net.Conn, reason: listener.EndReason) {

@@ -1,0 +1,32 @@
+import ./helpers { send, state_after }
+
+test "a view has the cells and notes inside its region, and every score" {
+  var state = state_after([
+    "ROW a AC-GT",
+    "ROW b -CCGT",
+    "ROW c A---T",
+    "NOTE a:1 left",
+    "NOTE a:3 inside",
+    "NOTE a:4 right",
+    "TREE t (a,b,c)",
+  ])
+  expect send(edit state, "VIEW 2 3")
+    == "OK 7 6\nSIZE 3 5\nROW a 2 C-G\nNOTE 5 a:3 4 inside\nROW b 1 CCG\nROW c 2 ---\nSCORE t 4 0 0\n"
+  expect send(edit state, "VIEW 4 1000 2 1") == "OK 7 3\nSIZE 3 5\nROW b 3 GT\nSCORE t 4 0 0\n"
+  for line in ["VIEW 6 1", "VIEW 1 5 4 1"] {
+    expect send(edit state, line) == "OK 7 2\nSIZE 3 5\nSCORE t 4 0 0\n"
+  }
+
+  for line in ["VIEW 0 1", "VIEW 1 0", "VIEW 1 1001", "VIEW 1 1 0 1", "VIEW 1 1 1 257"] {
+    expect send(edit state, line) == "ERR bad\n"
+  }
+}
+
+test "a frame gives each score's change since that viewer's last frame" {
+  var state = state_after(["ROW a AC--", "ROW b AC--", "TREE t (a,b)"])
+  region = Region { first_column: 0, width: 4, first_row: 0, height: 1 }
+  viewer = look_up(state, :view(region)).viewer else panic("a view has a viewer")
+  for line in ["SLIDE a:2 a:2+2", "SLIDE a:1 a:1+2"] { helpers.accept(edit state, line) }
+  expect look_up(state, :refresh(viewer)).text
+    == "FRAME 5 3\nSIZE 2 4\nROW a 1 --AC\nSCORE t 4 +4 0\n"
+}
