@@ -87,6 +87,16 @@ pub fn Alignment.add_row(edit self, name: Name, cells: [u8]) {
   @width = width
 }
 
+// Removes a row, along with its notes.
+pub fn Alignment.drop_row(edit self, name: Name) {
+  claim if fails { identical(self, old self) }
+  claim if succeeds { @rows == (old @rows).without((old self).find_row(name)) }
+
+  @check_has_no_trees()
+  _ = @rows.remove(@find_row(name))
+  if @rows.is_empty() { @width = 0 }
+}
+
 // Slides all the blocks by the distance that takes the first one's first letter to `target`.
 pub fn Alignment.slide(edit self, blocks: Blocks, target: Anchor) {
   claim if fails { identical(self, old self) }

@@ -118,3 +118,16 @@ test "trees have different names and a limit, and hold the rows fixed" {
   for i in 1..max_trees { accept(edit state, "TREE t{i} (a,b)") }
   expect send(edit state, "TREE last (a,b)") == "ERR full\n"
 }
+
+test "a dropped row takes its notes with it, and its name can't be used again" {
+  var state = state_after(["ROW a ACGT", "ROW b AC", "NOTE a:1 x", "TREE t (a,b)"])
+  expect send(edit state, "DROP ROW a") == "ERR trees\n"
+  for line in ["DROP TREE t", "DROP ROW a"] { accept(edit state, line) }
+  expect grid(state) == "AC--"
+  expect send(edit state, "NOTES") == "OK 6 0\n"
+  expect send(edit state, "DROP ROW a") == "ERR missing\n"
+  expect send(edit state, "ROW a TTTT") == "ERR exists\n"
+
+  for line in ["DROP ROW b", "ROW c G"] { accept(edit state, line) }
+  expect grid(state) == "G"
+}

@@ -19,6 +19,7 @@ pub data Region { first_column: Size, width: Size, first_row: Size, height: Size
 // A request that changes the workspace. It's saved in the log as it is.
 pub type Command =
   | add_row(name: Name, cells: RowText)
+  | drop_row(name: Name)
   | slide(blocks: Blocks, target: Anchor)
   | insert_columns(at: Anchor, count: ColumnCount)
   | delete_columns(at: Anchor, count: ColumnCount)
@@ -34,6 +35,7 @@ pub fn parse(line: [u8]) -> Request {
   match text.words().list()[..] {
     ["ROW", name, cells] =>
       :command(:add_row(parse_name(name), RowText.of(cells) else fail Refusal.bad))
+    ["DROP", "ROW", name] => :command(:drop_row(parse_name(name)))
     ["SLIDE", blocks, target] => :command(:slide(parse_blocks(blocks), parse_anchor(target)))
     ["INSERT", at, count] => :command(:insert_columns(parse_anchor(at), parse_count(count)))
     ["DELETE", at, count] => :command(:delete_columns(parse_anchor(at), parse_count(count)))

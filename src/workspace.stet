@@ -5,10 +5,18 @@ import ./alignment { Alignment }
 import ./names { Name }
 import ./notes { Note, NoteId }
 import ./protocol { Command }
+import ./refusal { Refusal }
+import ./rows { Row }
+
+const max_retired_names = 100_000
 
 pub type Workspace {
   pub readonly alignment: Alignment = Alignment(),
   pub readonly revision: Int = 0,  // How many commands have been accepted.
+
+  // A dropped row's name is never used again, or an edit that was meant for its letters could land
+  // on another sequence's.
+  retired_names: Set<Name> = Set(),
 }
 
 pub fn Workspace.new() -> Workspace { Workspace {} }
@@ -17,8 +25,22 @@ pub fn Workspace.apply(edit self, command: Command) {
   // The engine doesn't roll anything back, so a refusal has to come before the first edit.
   claim if fails { identical(self, old self) }
 
+  // No command takes away or alters a sequence or a note, unless it's the one that drops it.
+  claim every before in old @alignment.rows {
+    command == :drop_row(before.name)
+      or any after in @alignment.rows { keeps(before.value, after.value, command) }
+  }
+
   match command {
-    :add_row(name, cells) => @alignment.add_row(name, cells.bytes)
+    :add_row(name, cells) => {
+      if @retired_names.has(name) { fail Refusal.exists }
+      @alignment.add_row(name, cells.bytes)
+    }
+    :drop_row(name) => {
+      if @retired_names.size >= max_retired_names { fail Refusal.full }
+      @alignment.drop_row(name)
+      @retired_names.add(name)
+    }
     :slide(blocks, target) => @alignment.slide(blocks, target)
     :insert_columns(at, count) => @alignment.insert_columns(at, count)
     :delete_columns(at, count) => @alignment.delete_columns(at, count)
@@ -32,11 +54,18 @@ pub fn Workspace.apply(edit self, command: Command) {
   @revision += 1
 }
 
+spec fn keeps(before: Row, after: Row, command: Command) -> Bool {
+  after.name == before.name
+    and after.sequence == before.sequence
+    and every note in before.notes { command == :drop_note(note.id) or after.notes.has(note) }
+}
+
 // ## Snapshots
 
 // Scores aren't saved, so loading a snapshot counts them from scratch.
 pub type Saved =
   | revision(Int)
+  | retired_name(Name)
   | row(name: Name, cells: List<u8>)
   | note(row: Name, note: Note)
   | tree(name: Name, newick: Text)
@@ -48,6 +77,7 @@ pub Workspace is state_machine.InRows {
 
   fn each_row(self, save: fn(take Saved)) {
     save(:revision(@revision))
+    for name in @retired_names { save(:retired_name(name)) }
     for row in @alignment.rows {
       save(:row(row.name, row.cells))
       for note in row.notes { save(:note(row.name, note)) }
@@ -63,6 +93,7 @@ pub Workspace is state_machine.InRows {
     {
       match saved {
         :revision(revision) => @revision = revision
+        :retired_name(name) => _ = @retired_names.add(name)
         :row(name, cells) => @alignment.add_row(name, cells)
         :note(row, note) => @alignment.add_note(row, note)
         :tree(name, newick) => @alignment.add_tree(name, newick)
