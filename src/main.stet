@@ -1,6 +1,8 @@
 // align --listen HOST:PORT [--data DIR]
 //
 // A server where several people edit one DNA alignment. README.md describes its protocol.
+must only panic explicitly  // A panic in a command or a query would end the server for everyone.
+
 import cli
 import net
 import system

@@ -12,7 +12,7 @@ const max_retired_names = 100_000
 
 pub type Workspace {
   pub readonly alignment: Alignment = Alignment(),
-  pub readonly revision: Int = 0,  // How many commands have been accepted.
+  pub readonly revision: Size = 0,  // How many commands have been accepted.
 
   // A dropped row's name is never used again, or an edit that was meant for its letters could land
   // on another sequence's.
@@ -64,7 +64,7 @@ spec fn keeps(before: Row, after: Row, command: Command) -> Bool {
 
 // Scores aren't saved, so loading a snapshot counts them from scratch.
 pub type Saved =
-  | revision(Int)
+  | revision(Size)
   | retired_name(Name)
   | row(name: Name, cells: List<u8>)
   | note(row: Name, note: Note)
