@@ -1,5 +1,6 @@
 // These tests run the real main on a simulated network, disk and clock.
-import server/scenarios { power_loss, send_sigterm, start, wait, write_bytes }
+import tasks
+import server/scenarios { power_loss, send_sigterm, set_disk_fault, start, wait, write_bytes }
 
 with scenarios
 
@@ -98,5 +99,70 @@ test "a viewer that stops reading delays nobody, and then skips ahead" {
 
     frames = receive("slow").lines().filter_map(line => Text(try line.strip_prefix("FRAME ")))
     expect frames.size < 20 and frames.last() == "60 41"
+  })
+}
+
+// ## Several people at once
+// With `only: []`, `simulate` has no faults, and just changes the order of the server's tasks.
+
+test "edits that were made from the same view all land on their letters, in any order" {
+  with_server(() => {
+    simulate(only: [], () => {
+      accept_all(["ROW a ACGT", "ROW b AGT-", "TREE t (a,b)"])
+      expect send("viewer", "VIEW 1 9").starts_with("OK 3 ")
+
+      edits = ["SLIDE b:2..3 a:3", "SLIDE b:2..3 a:3", "INSERT a:1 2", "INSERT a:2 1"]
+      replies = tasks.map_index(4, i => send("editor-{i}", edits[i]))
+      expect replies.map(reply => reply[..5]).sorted() == ["OK 4 ", "OK 5 ", "OK 6 ", "OK 7 "]
+
+      // Frames may have been skipped, so the score's last change isn't fixed.
+      frames = receive("viewer")
+      expect frames.contains("FRAME 7 4\nSIZE 2 7\nROW a 1 --A-CGT\nROW b 1 --A--GT\nSCORE t 1 ")
+    })
+  })
+}
+
+test "when two people slide letters into the same gap, only one succeeds" {
+  with_server(() => {
+    simulate(only: [], () => {
+      accept_all(["ROW a A-C", "ROW b GGG"])
+      replies = tasks.map_index(2, i => send("editor-{i}", "SLIDE a:{i + 1} b:2"))
+      expect replies.sorted() == ["ERR blocked\n", "OK 3 0\n"]
+
+      cells = if replies[0] == "OK 3 0\n" { "-AC" } else { "AC-" }
+      expect send("owner", "EXPORT") == "OK 3 4\n>a\n{cells}\n>b\nGGG\n"
+    })
+  })
+}
+
+// ## Faults
+
+test "an edit that can't be saved is shown to nobody" {
+  with_server(() => {
+    accept_all(["ROW a A-"])
+    expect send("viewer", "VIEW 1 9") == "OK 1 2\nSIZE 1 2\nROW a 1 A-\n"
+
+    set_disk_fault(:full)
+    expect send("editor", "SLIDE a:1 a:1+1") == "ERR down\n"
+    expect receive("viewer") == ""
+    expect send("owner", "EXPORT") == "OK 1 2\n>a\nA-\n"
+
+    set_disk_fault(:ok)
+    wait(10s)
+    accept_all(["INSERT a:1 1"])
+    expect receive("viewer") == "FRAME 2 2\nSIZE 1 3\nROW a 1 -A-\n"
+  })
+}
+
+// This runs many times, with a crash, a power loss or a bad disk at each write and sync in turn.
+test "whatever fails, a slide happens whole or not at all, and a confirmed one is kept" {
+  with_server(() => {
+    accept_all(["ROW a A-", "ROW b C-", "ROW c -C", "TREE t (a,b,c)"])
+    reply = simulate(() => send("editor", "SLIDE a:1,b:1 c:1"))
+
+    view = send("reader", "VIEW 1 9")
+    was_saved = view == "OK 5 5\nSIZE 3 2\nROW a 1 -A\nROW b 1 -C\nROW c 1 -C\nSCORE t 1 0 0\n"
+    was_dropped = view == "OK 4 5\nSIZE 3 2\nROW a 1 A-\nROW b 1 C-\nROW c 1 -C\nSCORE t 3 0 0\n"
+    expect was_saved or (was_dropped and not reply.starts_with("OK "))
   })
 }
