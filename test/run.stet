@@ -1,24 +1,142 @@
-// Runs the built server over a real socket.
+// Runs the built server over real sockets, with the largest alignment that its limits allow.
 import exec
 import net
+import random
 import settings
 import unix
+import server/listener
 
-fn main() {
+const row_count = 256
+const column_count = 32_768
+const tree_count = 32
+const note_count = 10_000
+const viewer_count = 50
+
+type Client { socket: net.Conn, connection: listener.Connection }
+
+fn connect(port: net.Port) -> Client {
+  socket = net.connect("127.0.0.1", port)
+  connection = listener.wrap_outgoing(socket.id(), 60s)
+  Client { socket, connection }
+}
+
+fn Client.read_line(edit self) -> Text { @connection.read_line(100_000).utf8_lossy() }
+
+// Reads a message of this kind, and returns the lines after its first.
+fn Client.receive(edit self, kind: Str) -> List<Text> {
+  header = @read_line()
+  [word, _, count] = header.words().list() else panic("the server said {header}")
+  if word != kind { panic("the server said {header}") }
+
+  var lines = List<Text>()
+  for _ in 0..(count.to_int() else panic("no count")) { lines.push(@read_line()) }
+  lines
+}
+
+fn Client.ask(edit self, request: Str) -> List<Text> {
+  @connection.send("{request}\n")
+  @receive("OK")
+}
+
+fn timed<T, E>(label: Str, work: fn() -> T fails E) -> T fails E {
+  started = Clock.monotonic()
+  value = work()
+  Console.print("{label}: {(Clock.monotonic() - started).ms()} ms")
+  value
+}
+
+// The tree is a ladder, which is the deepest kind.
+fn random_tree(edit rng: random.Rng) -> Text {
+  var order = List.filled_by(row_count, i => i)
+  rng.shuffle(edit order)
+  var newick = "r{order[0]}"
+  for row in order[1..] { newick = "({newick},r{row})" }
+  newick
+}
+
+// Leaves room for one more column, and returns the sequences.
+fn fill(edit client: Client) -> List<Text> {
+  var rng = random.new(1), sequences = List<Text>()
+  for row in 0..row_count {
+    sequences.push(List.filled_by(column_count - 1, _ => "ACGT".bytes[rng.below(4)]).utf8_lossy())
+    _ = client.ask("ROW r{row} {sequences[row]}")
+  }
+
+  for i in 0..note_count { _ = client.ask("NOTE r1:{1 + i % 900} {"n".repeat(500)}") }
+  for i in 0..tree_count { _ = client.ask("TREE t{i} {random_tree(edit rng)}") }
+  sequences
+}
+
+// Slides every other row from end to end, which changes every column.
+fn edit_while_viewed(edit client: Client, port: net.Port) {
+  var viewers = List<Client>()
+  for _ in 0..viewer_count { viewers.push(connect(port)) }
+  for edit viewer in viewers { _ = viewer.ask("VIEW 1001 1000") }
+
+  _ = timed("insert", () => client.ask("INSERT r0:1 1"))
+  for edit viewer in viewers { _ = viewer.receive("FRAME") }
+
+  blocks = List.filled_by(row_count / 2, i => "r{2 * i}:1..{column_count - 1}").join(",")
+  scores = timed("widest slide", () => client.ask("SLIDE {blocks} r1:1-1"))
+  timed("a frame for each viewer", () => {
+    for edit viewer in viewers {
+      if viewer.receive("FRAME").last_items(tree_count) != scores { panic("wrong scores") }
+    }
+  })
+}
+
+fn check_sequences(edit client: Client, sequences: [Text]) {
+  fasta = timed("export", () => client.ask("EXPORT"))
+  for row, sequence in sequences {
+    cells = fasta[2 * row + 1]
+    if cells.size != column_count or cells.replace("-", "") != sequence {
+      panic("row {row} is wrong")
+    }
+  }
+}
+
+fn with_server<E>(port: net.Port, work: fn(edit Client) fails E) {
   program = Env.get("PROGRAM") else panic("PROGRAM isn't set")
-  port = settings.port("PORT") else panic("PORT isn't set")
   command = exec.any_program(program, ["--listen", "127.0.0.1:{port}"])
   :started(server) = exec.start(command, exec.Start { output: :pipe, error: :inherit })
     else panic("the server didn't start")
-  if Exec.stream(server, :output)?.next() is none { panic("the server didn't start") }
+  if timed("start", () => Exec.stream(server, :output)?.next()) is none {
+    panic("the server didn't start")
+  }
 
-  client = net.connect("127.0.0.1", port)
-  client.add("ROW catta ACGT\n".bytes)
-  if (client.next() else []) != "OK 1 0\n" { panic("the row wasn't added") }
+  var client = connect(port)
+  work(edit client)
 
   // On Windows, :term is a kill.
-  stopped = exec.stop(server, :term, 10s)
+  stopped = exec.stop(server, :term, 30s)
   if stopped is not :exited(0) and Process.system() is not :windows {
     panic("the server didn't stop cleanly")
   }
+}
+
+fn main() {
+  port = settings.port("PORT") else panic("PORT isn't set")
+  var sequences = List<Text>(), running = List<Text>()
+  with_server(port, client => {
+    sequences = timed("fill", () => fill(edit client))
+    edit_while_viewed(edit client, port)
+    _ = timed("short slide", () => client.ask("SLIDE r0:32760..32767 r0:32760+1"))
+    running = client.ask("TREES")
+  })
+
+  // Loading the snapshot counts every score from scratch.
+  with_server(port, client => {
+    if client.ask("TREES") != running { panic("a running score was wrong") }
+    if client.ask("NOTES").size != note_count { panic("a note was lost") }
+    if timed("largest view", () => client.ask("VIEW 1 1000")).size
+        != 1 + row_count + note_count + tree_count {
+      panic("the view is incomplete")
+    }
+
+    _ = client.ask("UNVIEW")
+    check_sequences(edit client, sequences)
+
+    client.connection.send("NOTE r0:1 one too many\n")
+    if client.read_line() != "ERR full" { panic("there's no limit on notes") }
+  })
 }
