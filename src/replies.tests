@@ -30,3 +30,17 @@ test "a frame gives each score's change since that viewer's last frame" {
   expect look_up(state, :refresh(viewer)).text
     == "FRAME 5 3\nSIZE 2 4\nROW a 1 --AC\nSCORE t 4 +4 0\n"
 }
+
+test "README's example, in which one slide changes which tree is best" {
+  var state = state_after([
+    "ROW ayeaye   ATGACCAACATTCGAAAA",
+    "ROW ringtail ATGACTAACATCCGAAAA",
+    "ROW indri    ATGACCAATCGTAAA",
+    "ROW mouse    ATGACTAATATCCGTAAA",
+    "TREE mouse_ringtail (ayeaye,indri,(mouse,ringtail));",
+    "TREE mouse_indri    (ayeaye,ringtail,(mouse,indri));",
+    "NOTE indri:10 a codon is missing before this",
+  ])
+  expect send(edit state, "SLIDE indri:10..15 mouse:13")
+    == "OK 8 2\nSCORE mouse_ringtail 9 -3 1\nSCORE mouse_indri 8 -5 0\n"
+}

@@ -190,3 +190,12 @@ test "a snapshot keeps retired names, and the columns that a dropped row left em
   state = helpers.state_after(["ROW a ACGT", "ROW b AC", "DROP ROW a", "TREE t b;"])
   expect reloaded(state) == state
 }
+
+test "only so many names can be retired" {
+  var state = Workspace {
+    retired_names: Set.of(List.filled_by(max_retired_names - 1, i => Name("r{i}"))),
+  }
+
+  for line in ["ROW a A", "ROW b A", "DROP ROW a"] { accept(edit state, line) }
+  expect send(edit state, "DROP ROW b") == "ERR full\n"
+}
