@@ -12,3 +12,18 @@
 5. My edit goes to the letters that I named, whatever others have done since I looked, or it's refused and changes nothing.
 6. An edit that was confirmed is never lost.
 7. A viewer ends up seeing the latest alignment, and is never shown letters and scores from different moments.
+
+## Other rules
+- A server holds one alignment.
+- Rows can't be added or dropped while there are trees, since scores over different species can't be compared. Drop the trees first.
+- A dropped row's name can never be used again, so an old anchor can't land on another sequence. After 100,000 have been dropped, no more can be.
+- A name is 1 to 64 letters, digits, `_`, `.` or `-`. A row needs at least one letter, and keeps its case.
+- Scoring ignores case, and reads U as T. An ambiguity code matches any base that it stands for, but never a gap. The gaps that pad a short row count like any others.
+- A tree's branch lengths, fork labels and comments are discarded, and quoted names aren't read.
+- A slide never widens the alignment. To go past an end, insert columns there first.
+- An anchor's offset is counted when the edit runs. So a slide that's anchored to its own letter, as in `SLIDE a:5 a:5+2`, moves again if it's repeated, while one that's anchored to a letter that stays put doesn't.
+- An edit that's accepted takes a new revision even if it moves nothing.
+- A view stays on its columns, so an insert to its left shifts the letters in it. A region that's past the end shows no rows.
+- A viewer that falls behind skips to the latest revision.
+- A client that isn't viewing is disconnected after an hour of silence. An empty line isn't a command, so it ends the connection too.
+- A note is one line, with no control characters.

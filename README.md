@@ -1,6 +1,90 @@
 # Joint Sequence Alignment
 
-A TCP server where several researchers edit one DNA alignment.
+A TCP server where several researchers edit one alignment of lemur DNA. They slide blocks of letters, insert columns and leave notes. After each edit, the server uses Fitch's method to count the fewest mutations that each candidate family tree needs in the changed columns, and sends every viewer its region and all the scores. The lowest score has the most support.
 
-    ROW name cells     adds a row
-    EXPORT             returns the alignment as FASTA
+## Running it
+
+    stet build
+    tmp/main --listen 127.0.0.1:7000 --data data
+
+There's no sign-in or encryption, so listen only where you trust everyone who can connect. Stop the server with SIGTERM before you upgrade it, since a new build won't replay an old build's log.
+
+Then try this in bash. The sequences are made up.
+
+```bash
+exec 3<>/dev/tcp/127.0.0.1/7000
+cat >&3 <<END
+ROW ayeaye   ATGACCAACATTCGAAAA
+ROW ringtail ATGACTAACATCCGAAAA
+ROW indri    ATGACCAATCGTAAA
+ROW mouse    ATGACTAATATCCGTAAA
+TREE mouse_ringtail (ayeaye,indri,(mouse,ringtail));
+TREE mouse_indri    (ayeaye,ringtail,(mouse,indri));
+NOTE indri:10 a codon is missing before this
+VIEW 1 60
+SLIDE indri:10..15 mouse:13
+END
+timeout 1 cat <&3
+```
+
+The first tree leads by 12 to 13, until the slide puts the second ahead. The output ends with:
+
+    FRAME 8 8
+    SIZE 4 18
+    ROW ayeaye 1 ATGACCAACATTCGAAAA
+    ROW ringtail 1 ATGACTAACATCCGAAAA
+    ROW indri 1 ATGACCAAT---CGTAAA
+    NOTE 7 indri:10 13 a codon is missing before this
+    ROW mouse 1 ATGACTAATATCCGTAAA
+    SCORE mouse_ringtail 9 -3 1
+    SCORE mouse_indri 8 -5 0
+
+## The protocol
+
+A request is one line of words, and everything counts from 1. Edits name letters and never columns, so they land where you meant even if others have moved things since you looked.
+
+- An **anchor** such as `mouse:13` is whichever column now holds the 13th letter of that row, not counting gaps. `mouse:13+2` and `mouse:13-2` are two columns to its right and left.
+- A **block** such as `indri:10..15` is those letters and the gaps between them. `indri:10` is one letter.
+
+| Request | What it does |
+|-|-|
+| `ROW name cells` | Adds a row of IUPAC letters and `-`. Shorter rows get gaps at the end. |
+| `SLIDE block[,block…] anchor` | Slides the first block so that it starts at the anchor, and blocks in other rows by the same distance. They can only pass over gaps. |
+| `INSERT anchor count` | Inserts columns of gaps just before the anchor. |
+| `DELETE anchor count` | Deletes columns from the anchor on, if they hold only gaps. |
+| `TREE name newick` | Adds a candidate tree, which has to name each row once. Each fork has two branches, or three at the top. |
+| `NOTE row:letter text` | Attaches a note to a letter. Its ID is the reply's revision. |
+| `DROP ROW name`, `DROP TREE name`, `DROP NOTE id` | Removes one. |
+| `VIEW column width [row height]` | Returns that region, and then sends it again after edits. A new `VIEW` replaces the last, and `UNVIEW` ends it. |
+| `TREES`, `NOTES`, `EXPORT` | Lists the trees, the notes, or the whole alignment as FASTA. |
+
+A reply is `OK revision n` and n more lines, or `ERR word` (src/refusal.stet explains the words). A refused request changes nothing. An edit is answered once it's on disk, with a `SCORE` line for each tree. Between replies, a viewer also gets `FRAME revision n` and n more lines.
+
+| Line | Meaning |
+|-|-|
+| `SIZE rows columns` | The size of the whole alignment. |
+| `ROW name number cells` | A row's visible cells, and the number of the first letter at or after the region's left edge. |
+| `NOTE id row:letter column text` | A note, and the column that its letter is in. |
+| `SCORE tree score change behind` | The tree's mutations, their change (by your edit, or since your last frame), and how many more they are than the best tree's. |
+| `TREE name score newick` | A line of `TREES`. |
+
+The server closes the connection after `ERR unknown` (not a command), `ERR long` (a line over 64 KB), `ERR busy` (no room for this client) and `ERR down` (a disk fault or a shutdown). After `ERR down` or no reply, an edit may or may not have been saved.
+
+The limits are 256 rows, 32,768 columns, 32 trees, 10,000 notes of 500 bytes, and views 1,000 columns wide. At that size, a short slide takes about a millisecond, and one that changes every column holds up other clients for about half a second.
+
+## What's proved
+
+- Removing the gaps from a row gives back its sequence, and no command alters that sequence.
+- All rows are the same length.
+- A note stays on its letter until it or its row is dropped, and the column that's found for it holds that letter.
+- Each tree's running score equals a count of every column from scratch. A column's count is the fewest mutations that explain it on that tree: no choice of ancestors needs fewer, and some choice needs exactly that many.
+- A slide that's accepted moves the letters that it names by the distance to its anchor, and moves no others. An insert or a delete only adds or removes gaps, at its anchor.
+- A refused command changes nothing.
+- No arithmetic or index in this program's code can go out of range.
+
+## What's only tested
+
+- Reading requests and Newick, that each request calls the right edit, that valid edits are accepted, and the wording of replies and frames, including that a view shows all of its notes. Random edits are compared with a plain model that scores trees by brute force.
+- That confirmed edits survive crashes, power failures and a full disk, and that a restart brings back the same alignment.
+- That simultaneous edits all land on their letters, that viewers end up with the latest revision, and that a slow viewer delays nobody.
+- The largest alignment, over real sockets (test/run.stet).
