@@ -80,7 +80,7 @@ The limits are 256 rows, 32,768 columns, 32 trees, 10,000 notes of 500 bytes, an
 - Each tree's running score equals a count of every column from scratch. A column's count is the fewest mutations that explain it on that tree: no choice of ancestors needs fewer, and some choice needs exactly that many.
 - A slide that's accepted moves the letters that it names by the distance to its anchor, and moves no others. An insert or a delete only adds or removes gaps, at its anchor.
 - A refused command changes nothing.
-- No arithmetic or index in this program's code can go out of range.
+- No arithmetic or index in this program's code can go out of range, short of 2^56 edits.
 
 ## What's only tested
 

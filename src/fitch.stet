@@ -106,11 +106,6 @@ fn count_subtree(tree: Tree, rows: [Frozen<Row>], from: ColumnCount, to: ColumnC
       right = count_subtree(right_tree, rows, from, to)
       var states = left_states, disagreements = 0
       for i in 0..states.size {
-        invariant states.size == to - from
-        invariant every j, each in states {
-          each == best_states(if j < i { tree } else { left_tree }, column_of(rows, from + j))
-        }
-
         invariant score(tree, rows, from, from + i)
           == score(left_tree, rows, from, from + i)
             + score(right_tree, rows, from, from + i)

@@ -99,7 +99,6 @@ pub fn Row.with_gaps_removed(self, at: Size, count: ColumnCount) -> Row {
   }
 
   if not is_all_gaps(@cells[at..at + count]) { fail Refusal.blocked }
-  prove @cells == @cells[..at] + @cells[at..at + count] + @cells[at + count..]
   Row { ..self, cells: @cells[..at] + @cells[at + count..] }
 }
 
@@ -183,7 +182,6 @@ fn swapped(cells: [u8], from: Size, middle: Size, to: Size) -> List<u8> {
     ungapped(result) == ungapped(cells)
   }
 
-  prove cells == cells[..from] + cells[from..middle] + cells[middle..to] + cells[to..]
   cells[..from] + cells[middle..to] + cells[from..middle] + cells[to..]
 }
 

@@ -109,6 +109,7 @@ proof fn other_roots_cost_more(history: History, tree: Tree, column: [u8]) {
     >= column_score(tree, column) + one_if(not has(best_states(tree, column), root_of(history)))
 
   match (history, tree) {
+    // At a leaf, Fitch's set is just what the letter can stand for.
     (:species(state), :leaf(row)) => states_match_code(column.get(row) else gap, state)
     (:ancestor(state, x, y), :fork(left, right)) => {
       other_roots_cost_more(x, left, column)

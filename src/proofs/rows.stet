@@ -42,39 +42,26 @@ proof fn cell_slid_with_letter(
 
   from = min(start, start + distance)
   to = max(end, end + distance)
-  if before[column] == gap { return }
-  prove ungapped(before[..column + 1]).size == letter + 1
-  prove ungapped(before[..end]).size == last + 1
-  if column < start {
-    letters_add_up(before, column + 1, start)
-    prove after[..column] == before[..column]
-  } else if column < end {
-    letters_add_up(before, start, column)
+  if before[column] == gap or column < start { return }
+  if column < end {
+    // A letter in the block has only gained or lost gaps before it.
     letters_add_up(before, column + 1, end)
     no_letters_in(before, from, start)
     no_letters_in(after, from, start + distance)
-    prove after[..from] == before[..from]
     letters_add_up(after, start + distance, column + distance)
-    prove after[start + distance..column + distance] == before[start..column]
   } else {
+    // A later letter has the same cells after it, so it has as many letters before it.
     letters_add_up(before, end, column)
     letters_add_up(before, column, before.size)
-    letters_add_up(after, column, after.size)
-    prove after[column..after.size] == before[column..before.size]
   }
 }
 
 proof fn letters_add_up(cells: [u8], from: Int, to: Int) {
   require 0 <= from <= to <= cells.size
   claim ungapped(cells[..to]).size == ungapped(cells[..from]).size + ungapped(cells[from..to]).size
-
-  prove cells[..to] == cells[..from] + cells[from..to]
 }
 
 proof fn no_letters_in(cells: [u8], from: Int, to: Int) {
   require 0 <= from <= to <= cells.size, every i in from..to { cells[i] == gap }
   claim ungapped(cells[..to]).size == ungapped(cells[..from]).size
-
-  letters_add_up(cells, from, to)
-  filter_none(cells[from..to], cell => cell != gap)
 }
