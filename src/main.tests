@@ -166,3 +166,18 @@ test "whatever fails, a slide happens whole or not at all, and a confirmed one i
     expect was_saved or (was_dropped and not reply.starts_with("OK "))
   })
 }
+
+test "half a request isn't run when its connection drops" {
+  with_server(() => {
+    _ = write_bytes("editor", "ROW a AC", 1s)
+    scenarios.close("editor")
+    wait(1s)
+    expect send("owner", "EXPORT") == "OK 0 0\n"
+  })
+}
+
+test "a line that's too long is refused after the replies to the lines before it" {
+  with_server(() => {
+    expect send("editor", "ROW a AC\nROW b {"A".repeat(70_000)}") == "OK 1 0\nERR long\n"
+  })
+}
