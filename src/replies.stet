@@ -1,11 +1,12 @@
 // Runs commands and queries for the engine, and words their replies.
 import ./alignment { Candidate }
+import ./names { Name }
 import ./protocol { Command, Query, Region }
 import ./rows { Row }
 import ./workspace { Workspace }
 
 // What a client was last shown of a region.
-pub data Viewer { region: Region, revision: Int, candidates: List<Candidate> }
+pub data Viewer { region: Region, revision: Int, species: List<Name>, candidates: List<Candidate> }
 
 pub type Lookup = query(Query) | view(Region) | refresh(Viewer) | revision
 
@@ -23,9 +24,15 @@ pub fn look_up(state: Workspace, lookup: Lookup) -> Report {
     :query(query) => Report { text: answer(state, query) }
     :view(region) => show(state, "OK", region, [])
     :refresh(viewer) if viewer.revision == state.revision => Report { text: "", viewer }
-    :refresh(viewer) => show(state, "FRAME", viewer.region, viewer.candidates)
+    :refresh(viewer) => show(state, "FRAME", viewer.region, viewer.comparable_candidates(state))
     :revision => Report { text: message("OK", state.revision, []) }
   }
+}
+
+// A tree's leaves are the positions of rows. So once the rows have changed, a tree that was seen
+// may equal a new one and yet be about other species.
+fn Viewer.comparable_candidates(self, state: Workspace) -> List<Candidate> {
+  if @species == state.alignment.species() { @candidates } else { [] }
 }
 
 fn show(state: Workspace, kind: Str, region: Region, before: [Candidate]) -> Report {
@@ -33,7 +40,12 @@ fn show(state: Workspace, kind: Str, region: Region, before: [Candidate]) -> Rep
   lines = region_lines(state, region) + score_lines(candidates, before)
   Report {
     text: message(kind, state.revision, lines),
-    viewer: Viewer { region, revision: state.revision, candidates },
+    viewer: Viewer {
+      region,
+      revision: state.revision,
+      species: state.alignment.species(),
+      candidates,
+    },
   }
 }
 

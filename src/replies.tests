@@ -31,6 +31,33 @@ test "a frame gives each score's change since that viewer's last frame" {
     == "FRAME 5 3\nSIZE 2 4\nROW a 1 --AC\nSCORE t 4 +4 0\n"
 }
 
+// Returns the scores that are sent to a viewer who has fallen behind by all of these edits.
+fn scores_after_skipping(edits: [Str]) -> List<Text> {
+  var state =
+    state_after(["ROW a AA-", "ROW b AA-", "ROW c CC-", "ROW d CC-", "TREE t (a,b,(c,d))"])
+  region = Region { first_column: 0, width: 3, first_row: 0, height: 1 }
+  first = look_up(state, :view(region))
+  expect first.text.ends_with("SCORE t 2 0 0\n")
+
+  for line in edits { helpers.accept(edit state, line) }
+  frame = look_up(state, :refresh(first.viewer else panic("a view has a viewer"))).text
+  frame.lines().filter_map(line => Text(try line.strip_prefix("SCORE ")))
+}
+
+test "a frame doesn't compare a tree with another that had its name" {
+  expect scores_after_skipping(["DROP TREE t", "TREE t (a,c,(b,d))"]) == ["t 4 0 0"]
+}
+
+test "a frame doesn't compare a tree with one of the same name and shape, but other species" {
+  edits = ["DROP TREE t", "DROP ROW d", "ROW e GGG", "TREE t (a,b,(c,e))"]
+  expect scores_after_skipping(edits) == ["t 5 0 0"]
+}
+
+test "a frame compares a tree that was put back as it was, but not its copy under a new name" {
+  edits = ["DROP TREE t", "SLIDE a:2 a:2+1", "TREE u (a,b,(c,d))", "TREE t (a,b,(c,d))"]
+  expect scores_after_skipping(edits) == ["u 4 0 0", "t 4 +2 0"]
+}
+
 test "README's example, in which one slide changes which tree is best" {
   var state = state_after([
     "ROW ayeaye   ATGACCAACATTCGAAAA",
