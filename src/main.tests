@@ -77,6 +77,33 @@ test "a viewer is sent its region and the scores after each edit, until it stops
   })
 }
 
+test "a second view replaces the first, unless it's refused" {
+  with_server(() => {
+    accept_all(["ROW a AC-G", "ROW b A-CG"])
+    expect send("viewer", "VIEW 1 2 1 1") == "OK 2 2\nSIZE 2 4\nROW a 1 AC\n"
+    expect send("other", "VIEW 1 2 1 1") == "OK 2 2\nSIZE 2 4\nROW a 1 AC\n"
+    expect send("viewer", "VIEW 2 3 2 1") == "OK 2 2\nSIZE 2 4\nROW b 2 -CG\n"
+
+    accept_all(["SLIDE b:2 a:2"])
+    expect receive("viewer") == "FRAME 3 2\nSIZE 2 4\nROW b 2 C-G\n"
+    expect receive("other") == "FRAME 3 2\nSIZE 2 4\nROW a 1 AC\n"
+
+    expect send("viewer", "VIEW 0 1") == "ERR bad\n"
+    accept_all(["SLIDE b:2 a:2+1"])
+    expect receive("viewer") == "FRAME 4 2\nSIZE 2 4\nROW b 2 -CG\n"
+  })
+}
+
+test "a viewer that has sent half a request still gets frames, and can finish it" {
+  with_server(() => {
+    expect send("viewer", "VIEW 1 9") == "OK 0 1\nSIZE 0 0\n"
+    _ = write_bytes("viewer", "ROW b A", 1s)
+    accept_all(["ROW a G"])
+    expect receive("viewer") == "FRAME 1 2\nSIZE 1 1\nROW a 1 G\n"
+    expect send("viewer", "C") == "OK 2 0\nFRAME 2 3\nSIZE 2 2\nROW a 1 G-\nROW b 1 AC\n"
+  })
+}
+
 test "a viewer may stay silent, and doesn't hold up a shutdown" {
   with_server(() => {
     expect send("viewer", "VIEW 1 9") == "OK 0 1\nSIZE 0 0\n"
@@ -88,6 +115,15 @@ test "a viewer may stay silent, and doesn't hold up a shutdown" {
     send_sigterm()
     expect since.exit_codes() == [0]
     expect scenarios.checkpoint().at - since.at < 1000
+  })
+}
+
+test "a client that has stopped viewing is disconnected after an hour of silence" {
+  with_server(() => {
+    accept_all(["VIEW 1 9", "UNVIEW"])
+    wait(59m, jumps: 2)
+    expect not write_bytes("owner", "", 1s).is_closed()
+    expect write_bytes("owner", "", 2m).is_closed()
   })
 }
 
