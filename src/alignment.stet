@@ -25,6 +25,10 @@ pub type Alignment {
     every j in 0..i { @rows[i].name != @rows[j].name }
   }
 
+  claim every i in 0..@candidates.size {
+    every j in 0..i { @candidates[i].name != @candidates[j].name }
+  }
+
   // All rows are the same length.
   claim every row in @rows { row.cells.size == @width }
 
@@ -101,6 +105,7 @@ pub fn Alignment.drop_row(edit self, name: Name) {
 pub fn Alignment.slide(edit self, blocks: Blocks, target: Anchor) {
   claim if fails { identical(self, old self) }
   claim same_rows(@rows, old @rows) and @width == old @width
+  claim same_trees(@candidates, old @candidates)
 
   // The letters that were named move as far as they were told to, and no others move.
   claim if succeeds {
@@ -198,7 +203,7 @@ spec fn are_slid(
 // Inserts columns of gaps, so that the first is at `anchor`.
 pub fn Alignment.insert_columns(edit self, anchor: Anchor, count: ColumnCount) {
   claim if fails { identical(self, old self) }
-  claim same_rows(@rows, old @rows)
+  claim same_rows(@rows, old @rows) and same_trees(@candidates, old @candidates)
   claim if succeeds {
     has_gap_columns(@rows, old @rows, (old self).column_at(anchor), count)
   }
@@ -221,7 +226,7 @@ pub fn Alignment.insert_columns(edit self, anchor: Anchor, count: ColumnCount) {
 // Deletes columns from `anchor` on, which have to hold nothing but gaps.
 pub fn Alignment.delete_columns(edit self, anchor: Anchor, count: ColumnCount) {
   claim if fails { identical(self, old self) }
-  claim same_rows(@rows, old @rows)
+  claim same_rows(@rows, old @rows) and same_trees(@candidates, old @candidates)
   claim if succeeds {
     has_gap_columns(old @rows, @rows, (old self).column_at(anchor), count)
   }
@@ -249,9 +254,29 @@ spec fn has_gap_columns(wide: [Frozen<Row>], narrow: [Frozen<Row>], at: Int, cou
 
 pub fn Alignment.species(self) -> List<Name> { @rows.map(row => row.name) }
 
+pub spec fn Alignment.has_tree(self, name: Name) -> Bool {
+  any candidate in @candidates { candidate.name == name }
+}
+
+// Whether two lists have the same trees, apart from their scores.
+pub spec fn same_trees(a: [Candidate], b: [Candidate]) -> Bool {
+  a.size == b.size and every i in 0..a.size { a[i].name == b[i].name and a[i].tree == b[i].tree }
+}
+
+pub spec fn is_tree_added(before: [Candidate], after: [Candidate], name: Name) -> Bool {
+  after.size == before.size + 1
+    and after[..before.size] == before
+    and after[before.size].name == name
+}
+
+pub spec fn is_tree_dropped(before: [Candidate], after: [Candidate], name: Name) -> Bool {
+  any i, candidate in before { candidate.name == name and after == before.without(i) }
+}
+
 pub fn Alignment.add_tree(edit self, name: Name, newick: Str) {
   claim if fails { identical(self, old self) }
   claim identical(@rows, old @rows)
+  claim if succeeds { is_tree_added(old @candidates, @candidates, name) }
 
   if @candidates.any(candidate => candidate.name == name) { fail Refusal.exists }
   if @candidates.size >= max_trees { fail Refusal.full }
@@ -263,7 +288,11 @@ pub fn Alignment.add_tree(edit self, name: Name, newick: Str) {
 
 pub fn Alignment.drop_tree(edit self, name: Name) {
   claim if fails { identical(self, old self) }
+  claim succeeds == (old self).has_tree(name)
   claim identical(@rows, old @rows)
+  claim if succeeds {
+    is_tree_dropped(old @candidates, @candidates, name) and not @has_tree(name)
+  }
 
   index = @candidates.find_where(candidate => candidate.name == name) else fail Refusal.missing
   _ = @candidates.remove(index)

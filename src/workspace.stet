@@ -31,6 +31,16 @@ pub fn Workspace.apply(edit self, command: Command) {
       or any after in @alignment.rows { keeps(before.value, after.value, command) }
   }
 
+  // No command adds, takes away or alters a tree, except the one that it names.
+  spec trees_before = old @alignment.candidates
+  claim if succeeds {
+    match command {
+      :add_tree(name, _) => alignment.is_tree_added(trees_before, @alignment.candidates, name)
+      :drop_tree(name) => alignment.is_tree_dropped(trees_before, @alignment.candidates, name)
+      else => alignment.same_trees(@alignment.candidates, trees_before)
+    }
+  }
+
   match command {
     :add_row(name, cells) => {
       if @retired_names.has(name) { fail Refusal.exists }
