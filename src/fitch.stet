@@ -86,7 +86,7 @@ pub fn count(tree: Tree, rows: [Frozen<Row>], from: ColumnCount, to: ColumnCount
 
 pub spec fn can_count(tree: Tree, rows: [Frozen<Row>], from: Int, to: Int) -> Bool {
   rows.size <= max_rows
-    and trees.fits(tree, rows.size)
+    and trees.is_within(tree, rows.size)
     and from <= to
     and every row in rows { to <= row.cells.size }
 }

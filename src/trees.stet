@@ -16,8 +16,13 @@ pub spec fn leaves_of(tree: Tree) -> [Int] {
   }
 }
 
-// Whether the tree could be one for this many rows.
+// Whether the tree names each of this many rows exactly once, and nothing else.
 pub spec fn fits(tree: Tree, row_count: Int) -> Bool {
+  is_within(tree, row_count) and every row in 0..row_count { leaves_of(tree).count_of(row) == 1 }
+}
+
+// Whether its leaves are all rows, and don't outnumber them. Unlike `fits`, this holds of branches.
+pub spec fn is_within(tree: Tree, row_count: Int) -> Bool {
   leaves_of(tree).size <= row_count and every row in leaves_of(tree) { 0 <= row < row_count }
 }
 
@@ -58,6 +63,14 @@ fn parse_subtree(
 
   claim if succeeds {
     is_named.count(it => it) == (old is_named).count(it => it) + leaves_of(result).size
+  }
+
+  // Each row that this call marks is a leaf once, and no other row is a leaf.
+  claim if succeeds {
+    every row, was_named in old is_named {
+      leaves_of(result).count_of(row) + (if was_named { 1 } else { 0 })
+        == if is_named[row] { 1 } else { 0 }
+    }
   }
 
   if not input.eat_token("(") { return :leaf(parse_leaf(edit input, species, edit is_named)) }
@@ -106,7 +119,7 @@ pub fn Tree.newick(self, species: [Name]) -> Text {
 }
 
 fn Tree.write_to(self, edit text: Text, species: [Name]) {
-  proved require fits(self, species.size)
+  proved require is_within(self, species.size)
 
   match self {
     :leaf(row) => text.add(species[row])

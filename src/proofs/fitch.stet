@@ -74,6 +74,21 @@ pub proof fn some_history_has_as_few(tree: Tree, column: [u8]) {
   best_history_is_best(tree, column, :a)
 }
 
+// No tree gains support by ignoring a species: if any two rows differ in a column, it costs.
+pub proof fn every_difference_counts(tree: Tree, column: [u8], row: Size, other: Size) {
+  require trees.fits(tree, column.size), row < column.size, other < column.size
+  require every state: State {
+    not (can_be(column[row], state) and can_be(column[other], state))
+  }
+
+  claim column_score(tree, column) >= 1
+
+  best_history_is_best(tree, column, :a)
+  state = pick(best_states(tree, column), :a)
+  leaves_keep_root_state(tree, column, state, row)
+  leaves_keep_root_state(tree, column, state, other)
+}
+
 // A column of gaps needs no mutations on any tree.
 pub proof fn gap_column_scores_nothing(tree: Tree, column: [u8]) {
   require every cell in column { cell == gap }
@@ -154,6 +169,26 @@ proof fn best_history_is_best(tree: Tree, column: [u8], parent: State) {
       best_history_is_best(left, column, state)
       best_history_is_best(right, column, state)
       has_distributes(best_states(left, column), best_states(right, column), state)
+    }
+  }
+}
+
+// Where there's no mutation, every species has the root's state.
+proof fn leaves_keep_root_state(tree: Tree, column: [u8], state: State, row: Size) {
+  require trees.leaves_of(tree).has(row), row < column.size
+  claim if column_score(tree, column) == 0 and has(best_states(tree, column), state) {
+    can_be(column[row], state)
+  }
+
+  match tree {
+    :leaf(_) => states_match_code(column[row], state)
+    :fork(left, right) => {
+      has_distributes(best_states(left, column), best_states(right, column), state)
+      if trees.leaves_of(left).has(row) {
+        leaves_keep_root_state(left, column, state, row)
+      } else {
+        leaves_keep_root_state(right, column, state, row)
+      }
     }
   }
 }
