@@ -42,7 +42,12 @@ spec fn is_up_to_date(candidate: Candidate, all: [Frozen<Row>], width: Int) -> B
 
 pub fn Alignment.new() -> Alignment { Alignment {} }
 
+pub spec fn Alignment.has_row(self, name: Name) -> Bool {
+  any row in @rows { row.name == name }
+}
+
 pub fn Alignment.find_row(self, name: Name) -> Size {
+  claim succeeds == @has_row(name)
   claim if succeeds { result < @rows.size and @rows[result].name == name }
 
   @rows.find_where(row => row.name == name) else fail Refusal.missing
@@ -69,6 +74,23 @@ fn Alignment.check_has_no_trees(self) {
   if not @candidates.is_empty() { fail Refusal.trees }
 }
 
+pub spec fn Alignment.can_add_row(self, name: Name, cells: [u8]) -> Bool {
+  @candidates.is_empty()
+    and not @has_row(name)
+    and @rows.size < max_rows
+    and cells.size <= max_columns
+}
+
+pub spec fn is_row_added(before: Alignment, after: Alignment, name: Name, cells: [u8]) -> Bool {
+  if after.rows.size != before.rows.size + 1 { return false }
+  added = after.rows[before.rows.size]
+  after.width == max(before.width, cells.size)
+    and added.name == name
+    and added.notes.is_empty()
+    and rows.is_padded(added.cells, cells)
+    and every i, row in before.rows { rows.is_padded(after.rows[i].cells, row.cells) }
+}
+
 // Adds a row at the bottom. Whichever rows are shorter get gaps at their ends.
 pub fn Alignment.add_row(edit self, name: Name, cells: [u8]) {
   claim if fails { identical(self, old self) }
@@ -77,6 +99,10 @@ pub fn Alignment.add_row(edit self, name: Name, cells: [u8]) {
   }
 
   claim every i, row in old @rows { rows.same_but_for_gaps(@rows[i].value, row.value) }
+  claim succeeds == (old self).can_add_row(name, cells)
+
+  // No letter moves, in the new row or the others.
+  claim if succeeds { is_row_added(old self, self, name, cells) }
 
   @check_has_no_trees()
   if @rows.any(row => row.name == name) { fail Refusal.exists }
@@ -94,6 +120,7 @@ pub fn Alignment.add_row(edit self, name: Name, cells: [u8]) {
 // Removes a row, along with its notes.
 pub fn Alignment.drop_row(edit self, name: Name) {
   claim if fails { identical(self, old self) }
+  claim succeeds == ((old self).has_row(name) and (old @candidates).is_empty())
   claim if succeeds { @rows == (old @rows).without((old self).find_row(name)) }
 
   @check_has_no_trees()

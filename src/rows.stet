@@ -83,6 +83,11 @@ pub spec fn has_gaps_added(wide: [u8], narrow: [u8], at: Int, count: Int) -> Boo
     }
 }
 
+// Whether `wide` is `narrow` followed by nothing but gaps.
+pub spec fn is_padded(wide: [u8], narrow: [u8]) -> Bool {
+  has_gaps_added(wide, narrow, narrow.size, wide.size - narrow.size)
+}
+
 pub fn Row.with_gaps_inserted(self, at: Size, count: ColumnCount) -> Row {
   require at <= @cells.size
   claim same_but_for_gaps(result, self)
