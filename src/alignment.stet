@@ -46,6 +46,10 @@ pub spec fn Alignment.has_row(self, name: Name) -> Bool {
   any row in @rows { row.name == name }
 }
 
+pub spec fn Alignment.has_letter(self, name: Name, letter: Int) -> Bool {
+  any row in @rows { row.name == name and 0 <= letter < row.sequence.size }
+}
+
 pub fn Alignment.find_row(self, name: Name) -> Size {
   claim succeeds == @has_row(name)
   claim if succeeds { result < @rows.size and @rows[result].name == name }
@@ -327,8 +331,19 @@ pub fn Alignment.drop_tree(edit self, name: Name) {
 
 // ## Notes
 
+pub spec fn Alignment.has_note(self, id: NoteId) -> Bool {
+  any row in @rows {
+    any note in row.notes { note.id == id }
+  }
+}
+
+pub spec fn Alignment.can_add_note(self, row_name: Name, letter: Int) -> Bool {
+  @has_letter(row_name, letter) and @rows.sum(row => row.notes.size) < max_notes
+}
+
 pub fn Alignment.add_note(edit self, row_name: Name, note: Note) {
   claim if fails { identical(self, old self) }
+  claim succeeds == (old self).can_add_note(row_name, note.letter)
   claim same_cells(@rows, old @rows)
   claim if succeeds {
     every i, row in old @rows {
@@ -346,6 +361,7 @@ pub fn Alignment.add_note(edit self, row_name: Name, note: Note) {
 
 pub fn Alignment.drop_note(edit self, id: NoteId) {
   claim if fails { identical(self, old self) }
+  claim succeeds == (old self).has_note(id)
   claim same_cells(@rows, old @rows)
   claim every i, row in old @rows {
     every note in row.notes { note.id == id or @rows[i].notes.has(note) }

@@ -212,6 +212,11 @@ pub fn Row.notes_in(self, from: Size, to: Size) -> List<PlacedNote> {
       and holds_letter(@cells, placed.column, placed.note.letter)
   }
 
+  // Every note on those letters is shown, once.
+  spec first = ungapped(@cells[..from]).size
+  spec end = ungapped(@cells[..to]).size
+  claim result.map(placed => placed.note) == @notes.filter(note => first <= note.letter < end)
+
   if @notes.is_empty() { return [] }
   first_letter = @letters_before(from)
   var columns = List<Size>()
