@@ -59,6 +59,7 @@ pub fn Alignment.find_row(self, name: Name) -> Size {
 
 // Returns the column that an anchor stands for now, which may be outside the alignment.
 fn Alignment.column_at(self, anchor: Anchor) -> Int {
+  claim succeeds == @has_letter(anchor.row, anchor.letter)
   claim if succeeds {
     any row in @rows {
       row.name == anchor.row and rows.holds_letter(row.cells, result - anchor.offset, anchor.letter)
@@ -132,9 +133,22 @@ pub fn Alignment.drop_row(edit self, name: Name) {
   if @rows.is_empty() { @width = 0 }
 }
 
+// Whether the letters that a slide names all exist, and each block has room to move.
+pub spec fn Alignment.can_slide(self, blocks: Blocks, target: Anchor) -> Bool {
+  @distance_to(target, blocks[0]) returns distance
+    and every block in blocks { @can_block_slide(block, distance) }
+}
+
+spec fn Alignment.can_block_slide(self, block: Block, distance: Int) -> Bool {
+  any row in @rows {
+    row.name == block.row and row.can_slide(block.first, block.last, distance)
+  }
+}
+
 // Slides all the blocks by the distance that takes the first one's first letter to `target`.
 pub fn Alignment.slide(edit self, blocks: Blocks, target: Anchor) {
   claim if fails { identical(self, old self) }
+  claim succeeds == (old self).can_slide(blocks, target)
   claim same_rows(@rows, old @rows) and @width == old @width
   claim same_trees(@candidates, old @candidates)
 
@@ -148,6 +162,7 @@ pub fn Alignment.slide(edit self, blocks: Blocks, target: Anchor) {
   for done, block in blocks {
     invariant same_rows(slid, @rows) and every row in slid { row.cells.size == @width }
     invariant are_slid(@rows, slid, blocks[..done], distance)
+    invariant every earlier in blocks[..done] { @can_block_slide(earlier, distance) }
     invariant same_outside(@rows, slid, from, to) and to <= @width
 
     index = @find_row(block.row)
@@ -206,6 +221,7 @@ fn rescored(
 }
 
 fn Alignment.distance_to(self, target: Anchor, block: Block) -> Int {
+  claim succeeds == (@has_letter(target.row, target.letter) and @has_letter(block.row, block.first))
   claim if succeeds {
     any row in @rows {
       row.name == block.row
@@ -231,9 +247,14 @@ spec fn are_slid(
   }
 }
 
+pub spec fn Alignment.can_insert(self, anchor: Anchor, count: Int) -> Bool {
+  @column_at(anchor) returns at and 0 <= at <= @width and @width + count <= max_columns
+}
+
 // Inserts columns of gaps, so that the first is at `anchor`.
 pub fn Alignment.insert_columns(edit self, anchor: Anchor, count: ColumnCount) {
   claim if fails { identical(self, old self) }
+  claim succeeds == (old self).can_insert(anchor, count)
   claim same_rows(@rows, old @rows) and same_trees(@candidates, old @candidates)
   claim if succeeds {
     has_gap_columns(@rows, old @rows, (old self).column_at(anchor), count)
@@ -254,9 +275,16 @@ pub fn Alignment.insert_columns(edit self, anchor: Anchor, count: ColumnCount) {
   @width += count
 }
 
+pub spec fn Alignment.can_delete(self, anchor: Anchor, count: Size) -> Bool {
+  @column_at(anchor) returns at and 0 <= at and at + count <= @width and every row in @rows {
+    every column in at..at + count { row.cells[column] == rows.gap }
+  }
+}
+
 // Deletes columns from `anchor` on, which have to hold nothing but gaps.
 pub fn Alignment.delete_columns(edit self, anchor: Anchor, count: ColumnCount) {
   claim if fails { identical(self, old self) }
+  claim succeeds == (old self).can_delete(anchor, count)
   claim same_rows(@rows, old @rows) and same_trees(@candidates, old @candidates)
   claim if succeeds {
     has_gap_columns(old @rows, @rows, (old self).column_at(anchor), count)

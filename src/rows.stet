@@ -116,8 +116,16 @@ pub spec fn is_slid(before: [u8], after: [u8], first: Int, last: Int, distance: 
   }
 }
 
+// Whether the row has those letters, and they have room to move by `distance`.
+pub spec fn Row.can_slide(self, first: Size, last: Size, distance: Int) -> Bool {
+  @column_of(first) returns start
+    and @column_of(last) returns end
+    and can_cells_slide(@cells, start, end + 1, distance)
+}
+
 pub fn Row.with_letters_slid(self, first: Size, last: Size, distance: Int) -> Row {
   require first <= last
+  claim succeeds == @can_slide(first, last, distance)
   claim if succeeds {
     same_but_for_gaps(result, self) and result.cells.size == @cells.size
   }
