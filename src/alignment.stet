@@ -58,7 +58,7 @@ pub fn Alignment.find_row(self, name: Name) -> Size {
 }
 
 // Returns the column that an anchor stands for now, which may be outside the alignment.
-fn Alignment.column_at(self, anchor: Anchor) -> Int {
+pub fn Alignment.column_at(self, anchor: Anchor) -> Int {
   claim succeeds == @has_letter(anchor.row, anchor.letter)
   claim if succeeds {
     any row in @rows {
@@ -90,6 +90,7 @@ pub spec fn is_row_added(before: Alignment, after: Alignment, name: Name, cells:
   if after.rows.size != before.rows.size + 1 { return false }
   added = after.rows[before.rows.size]
   after.width == max(before.width, cells.size)
+    and same_rows(after.rows[..before.rows.size], before.rows)
     and added.name == name
     and added.notes.is_empty()
     and rows.is_padded(added.cells, cells)
@@ -122,10 +123,14 @@ pub fn Alignment.add_row(edit self, name: Name, cells: [u8]) {
   @width = width
 }
 
+pub spec fn Alignment.can_drop_row(self, name: Name) -> Bool {
+  @candidates.is_empty() and @has_row(name)
+}
+
 // Removes a row, along with its notes.
 pub fn Alignment.drop_row(edit self, name: Name) {
   claim if fails { identical(self, old self) }
-  claim succeeds == ((old self).has_row(name) and (old @candidates).is_empty())
+  claim succeeds == (old self).can_drop_row(name)
   claim if succeeds { @rows == (old @rows).without((old self).find_row(name)) }
 
   @check_has_no_trees()
@@ -220,7 +225,7 @@ fn rescored(
   Candidate { ..candidate, score: candidate.score + change }
 }
 
-fn Alignment.distance_to(self, target: Anchor, block: Block) -> Int {
+pub fn Alignment.distance_to(self, target: Anchor, block: Block) -> Int {
   claim succeeds == (@has_letter(target.row, target.letter) and @has_letter(block.row, block.first))
   claim if succeeds {
     any row in @rows {
@@ -232,7 +237,7 @@ fn Alignment.distance_to(self, target: Anchor, block: Block) -> Int {
   @column_at(target) - @column_at(Anchor { row: block.row, letter: block.first })
 }
 
-spec fn are_slid(
+pub spec fn are_slid(
   before: [Frozen<Row>],
   after: [Frozen<Row>],
   blocks: [Block],
@@ -303,7 +308,12 @@ pub fn Alignment.delete_columns(edit self, anchor: Anchor, count: ColumnCount) {
 }
 
 // Whether `wide` is `narrow` with `count` more columns at `at`, which hold nothing but gaps.
-spec fn has_gap_columns(wide: [Frozen<Row>], narrow: [Frozen<Row>], at: Int, count: Int) -> Bool {
+pub spec fn has_gap_columns(
+  wide: [Frozen<Row>],
+  narrow: [Frozen<Row>],
+  at: Int,
+  count: Int,
+) -> Bool {
   wide.size == narrow.size and every i in 0..wide.size {
     rows.has_gaps_added(wide[i].cells, narrow[i].cells, at, count)
   }
@@ -322,6 +332,11 @@ pub spec fn same_trees(a: [Candidate], b: [Candidate]) -> Bool {
   a.size == b.size and every i in 0..a.size { a[i].name == b[i].name and a[i].tree == b[i].tree }
 }
 
+// No claim says which texts `parse` accepts, so that's left to tests.
+pub spec fn Alignment.can_add_tree(self, name: Name, newick: Str) -> Bool {
+  not @has_tree(name) and @candidates.size < max_trees and trees.parse(newick, @species()) succeeds
+}
+
 pub spec fn is_tree_added(before: [Candidate], after: [Candidate], name: Name) -> Bool {
   after.size == before.size + 1
     and after[..before.size] == before
@@ -334,6 +349,7 @@ pub spec fn is_tree_dropped(before: [Candidate], after: [Candidate], name: Name)
 
 pub fn Alignment.add_tree(edit self, name: Name, newick: Str) {
   claim if fails { identical(self, old self) }
+  claim succeeds == (old self).can_add_tree(name, newick)
   claim identical(@rows, old @rows)
   claim if succeeds { is_tree_added(old @candidates, @candidates, name) }
 
@@ -369,15 +385,22 @@ pub spec fn Alignment.can_add_note(self, row_name: Name, letter: Int) -> Bool {
   @has_letter(row_name, letter) and @rows.sum(row => row.notes.size) < max_notes
 }
 
+pub spec fn is_note_added(
+  before: [Frozen<Row>],
+  after: [Frozen<Row>],
+  name: Name,
+  note: Note,
+) -> Bool {
+  before.size == after.size and every i, row in before {
+    after[i].notes == if row.name == name { row.notes + [note] } else { row.notes }
+  }
+}
+
 pub fn Alignment.add_note(edit self, row_name: Name, note: Note) {
   claim if fails { identical(self, old self) }
   claim succeeds == (old self).can_add_note(row_name, note.letter)
   claim same_cells(@rows, old @rows)
-  claim if succeeds {
-    every i, row in old @rows {
-      @rows[i].notes == if row.name == row_name { row.notes + [note] } else { row.notes }
-    }
-  }
+  claim if succeeds { is_note_added(old @rows, @rows, row_name, note) }
 
   index = @find_row(row_name)
   if @rows.sum(row => row.notes.size) >= max_notes { fail Refusal.full }
@@ -387,10 +410,21 @@ pub fn Alignment.add_note(edit self, row_name: Name, note: Note) {
   proof notes_keep_scores(@candidates, before, @rows, @width)
 }
 
+// Whether a row that had this note has lost it, and all else about the notes is as it was.
+pub spec fn is_note_dropped(before: [Frozen<Row>], after: [Frozen<Row>], id: NoteId) -> Bool {
+  before.size == after.size and any holder in 0..before.size {
+    before[holder].notes.any(note => note.id == id) and every i, row in before {
+      after[i].notes
+        == if i == holder { row.notes.filter(note => note.id != id) } else { row.notes }
+    }
+  }
+}
+
 pub fn Alignment.drop_note(edit self, id: NoteId) {
   claim if fails { identical(self, old self) }
   claim succeeds == (old self).has_note(id)
   claim same_cells(@rows, old @rows)
+  claim if succeeds { is_note_dropped(old @rows, @rows, id) }
   claim every i, row in old @rows {
     every note in row.notes { note.id == id or @rows[i].notes.has(note) }
   }
@@ -402,6 +436,6 @@ pub fn Alignment.drop_note(edit self, id: NoteId) {
   proof notes_keep_scores(@candidates, before, @rows, @width)
 }
 
-spec fn same_cells(a: [Frozen<Row>], b: [Frozen<Row>]) -> Bool {
+pub spec fn same_cells(a: [Frozen<Row>], b: [Frozen<Row>]) -> Bool {
   a.size == b.size and every i in 0..a.size { a[i].name == b[i].name and a[i].cells == b[i].cells }
 }

@@ -25,6 +25,25 @@ pub fn Workspace.apply(edit self, command: Command) {
   // The engine doesn't roll anything back, so a refusal has to come before the first edit.
   claim if fails { identical(self, old self) }
 
+  // A command is accepted whenever the rules allow it, and then makes the edit that it asks for.
+  claim succeeds == (old self).allows(command)
+  claim if succeeds {
+    @revision == old @revision + 1
+      and are_rows_edited(old @alignment, @alignment, command, NoteId(@revision))
+  }
+
+  // Only a dropped row's name is retired.
+  claim every name in @retired_names {
+    (old @retired_names).has(name) or command == :drop_row(name)
+  }
+
+  // An anchor in a row that has gone never lands on another sequence.
+  claim every name: Name {
+    if (old self).is_retired(name) or (succeeds and command == :drop_row(name)) {
+      @is_retired(name)
+    }
+  }
+
   // No command takes away or alters a sequence or a note, unless it's the one that drops it.
   claim every before in old @alignment.rows {
     command == :drop_row(before.name)
@@ -62,6 +81,48 @@ pub fn Workspace.apply(edit self, command: Command) {
   }
 
   @revision += 1
+}
+
+spec fn Workspace.allows(self, command: Command) -> Bool {
+  match command {
+    :add_row(name, cells) =>
+      not @retired_names.has(name) and @alignment.can_add_row(name, cells.bytes)
+    :drop_row(name) => @retired_names.size < max_retired_names and @alignment.can_drop_row(name)
+    :slide(blocks, target) => @alignment.can_slide(blocks, target)
+    :insert_columns(at, count) => @alignment.can_insert(at, count)
+    :delete_columns(at, count) => @alignment.can_delete(at, count)
+    :add_tree(name, newick) => @alignment.can_add_tree(name, newick)
+    :drop_tree(name) => @alignment.has_tree(name)
+    :add_note(row, letter, _) => @alignment.can_add_note(row, letter)
+    :drop_note(id) => @alignment.has_note(id)
+  }
+}
+
+// What each command does to the rows, with their gaps and their notes.
+spec fn are_rows_edited(before: Alignment, after: Alignment, command: Command, id: NoteId) -> Bool {
+  match command {
+    :add_row(name, cells) => alignment.is_row_added(before, after, name, cells.bytes)
+    :drop_row(name) =>
+      before.find_row(name) returns index and after.rows == before.rows.without(index)
+    :slide(blocks, target) => alignment.same_rows(before.rows, after.rows)
+      and before.distance_to(target, blocks[0]) returns distance
+      and alignment.are_slid(before.rows, after.rows, blocks, distance)
+    :insert_columns(anchor, count) => alignment.same_rows(before.rows, after.rows)
+      and before.column_at(anchor) returns at
+      and alignment.has_gap_columns(after.rows, before.rows, at, count)
+    :delete_columns(anchor, count) => alignment.same_rows(before.rows, after.rows)
+      and before.column_at(anchor) returns at
+      and alignment.has_gap_columns(before.rows, after.rows, at, count)
+    :add_tree(_, _) | :drop_tree(_) => after.rows == before.rows
+    :add_note(row, letter, text) => alignment.same_cells(before.rows, after.rows)
+      and alignment.is_note_added(before.rows, after.rows, row, Note { id, letter, text })
+    :drop_note(dropped) => alignment.same_cells(before.rows, after.rows)
+      and alignment.is_note_dropped(before.rows, after.rows, dropped)
+  }
+}
+
+spec fn Workspace.is_retired(self, name: Name) -> Bool {
+  @retired_names.has(name) and not @alignment.has_row(name)
 }
 
 spec fn keeps(before: Row, after: Row, command: Command) -> Bool {
