@@ -1,0 +1,433 @@
+// A plain model of the server, which makes up requests and says what their replies should be. It
+// shares no code with the server. It keeps each note inside its letter's cell, moves letters one at
+// a time, puts names at a tree's tips, and scores a tree by trying every state at each fork.
+import random
+
+data Cell { letter: u8, notes: List<Int> = [] }
+data Species { name: Text, cells: List<Cell?> }
+type Clade = tip(Text) | fork(Clade, Clade)
+data NamedTree { name: Text, clade: Clade }
+
+pub type Model {
+  rows: List<Species> = [],
+  trees: List<NamedTree> = [],
+  dropped_rows: List<Text> = [],
+  revision: Int = 0,
+  rng: random.Rng,
+}
+
+pub fn Model.new(seed: u64) -> Model { Model { rng: random.new(seed) } }
+
+fn Model.width(self) -> Int { @rows.first()?.cells.size else 0 }
+
+fn Model.find(self, name: Str) -> Size? { @rows.find_where(row => row.name == name) }
+
+fn Species.columns(self) -> List<Int> {
+  List.filled_by(@cells.size, i => i).filter(i => @cells[i] is not none)
+}
+
+// ## Edits
+// Letters count from 1. Each edit returns the word that refuses it, or none.
+
+data Anchor { row: Text, letter: Int, offset: Int = 0 }
+data Block { row: Text, first: Int, last: Int }
+
+fn Model.column(self, anchor: Anchor) -> Int? {
+  columns = @rows[try @find(anchor.row)].columns()
+  (try columns.get(anchor.letter - 1)) + anchor.offset
+}
+
+fn Model.add_row(edit self, name: Str, text: Str) -> Text? {
+  if @dropped_rows.has(name) { return "exists" }
+  if not @trees.is_empty() { return "trees" }
+  if @find(name) is not none { return "exists" }
+
+  width = max(@width(), text.size)
+  cells = text.bytes.map(letter => if letter == '-' { none } else { some(Cell { letter }) })
+  @rows.push(Species { name, cells })
+  for edit row in @rows { row.cells.grow_to(width, none) }
+  none
+}
+
+fn Model.drop_row(edit self, name: Str) -> Text? {
+  if not @trees.is_empty() { return "trees" }
+  _ = @rows.remove(@find(name) else return "missing")
+  @dropped_rows.push(name)
+  none
+}
+
+fn Model.slide(edit self, blocks: [Block], anchor: Anchor) -> Text? {
+  lead = @column(Anchor { row: blocks[0].row, letter: blocks[0].first }) else return "missing"
+  distance = (@column(anchor) else return "missing") - lead
+  var after = copy @rows
+  for block in blocks {
+    edit row = after[@find(block.row) else return "missing"]
+    columns = row.columns()
+    if block.last > columns.size { return "missing" }
+    if columns[block.first - 1] + distance < 0 or columns[block.last - 1] + distance >= @width() {
+      return "edge"
+    }
+
+    step = distance.sign()
+    for _ in 0..distance.abs() {
+      moving = row.columns()[block.first - 1..block.last]
+      for from in if step > 0 { moving.reversed() } else { copy moving } {
+        if row.cells[from + step] is not none { return "blocked" }
+        row.cells.swap(from, from + step)
+      }
+    }
+  }
+
+  @rows = after
+  none
+}
+
+fn Model.insert(edit self, anchor: Anchor, count: Int) -> Text? {
+  at = @column(anchor) else return "missing"
+  if at < 0 or at > @width() { return "edge" }
+  for edit row in @rows {
+    for _ in 0..count { row.cells.insert(at, none) }
+  }
+
+  none
+}
+
+fn Model.delete(edit self, anchor: Anchor, count: Int) -> Text? {
+  at = @column(anchor) else return "missing"
+  if at < 0 or at + count > @width() { return "edge" }
+  if @rows.any(row => row.cells[at..at + count].any(cell => cell is not none)) { return "blocked" }
+  for edit row in @rows { row.cells.remove_range(at, at + count) }
+  none
+}
+
+fn Model.add_note(edit self, name: Str, letter: Int) -> Text? {
+  edit row = @rows[@find(name) else return "missing"]
+  column = row.columns().get(letter - 1) else return "missing"
+  if edit row.cells[column] is some(cell) { cell.notes.push(@revision + 1) }
+  none
+}
+
+fn Model.drop_note(edit self, id: Int) -> Text? {
+  if not @note_ids().has(id) { return "missing" }
+  for edit row in @rows {
+    for edit slot in row.cells {
+      if edit slot is some(cell) { cell.notes.retain(each => each != id) }
+    }
+  }
+
+  none
+}
+
+fn Model.note_ids(self) -> List<Int> {
+  @rows.flat_map(row => row.cells.flat_map(cell => cell?.notes else []))
+}
+
+fn Model.add_tree(edit self, name: Str, clade: Clade) -> Text? {
+  if @trees.any(tree => tree.name == name) { return "exists" }
+  if clade.tips().sorted() != @rows.map(row => row.name).sorted() { return "species" }
+  @trees.push(NamedTree { name, clade })
+  none
+}
+
+fn Model.drop_tree(edit self, name: Str) -> Text? {
+  if not @trees.any(tree => tree.name == name) { return "missing" }
+  @trees.retain(tree => tree.name != name)
+  none
+}
+
+// ## Trees
+
+fn Clade.tips(self) -> List<Text> {
+  match self {
+    :tip(name) => [name]
+    :fork(left, right) => left.tips() + right.tips()
+  }
+}
+
+fn Clade.newick(self) -> Text {
+  match self {
+    :tip(name) => name
+    :fork(left, right) => "({left.newick()},{right.newick()})"
+  }
+}
+
+const states = "ACGT-"
+const impossible = 99
+
+// Returns the fewest mutations in the clade, for each state that its root could have.
+fn Model.costs(self, clade: Clade, column: Int) -> List<Int> {
+  match clade {
+    :tip(name) => {
+      letter = @rows[@find(name) else panic("a tip is a row")].cells[column]?.letter else '-'
+      states.bytes.map(state => if letter == state or (letter == 'R' and state is 'A' | 'G') {
+        0
+      } else {
+        impossible
+      })
+    }
+    :fork(left, right) => {
+      (x, y) = (@costs(left, column), @costs(right, column))
+      List.filled_by(states.size, state => cheapest_branch(x, state) + cheapest_branch(y, state))
+    }
+  }
+}
+
+fn cheapest_branch(costs: [Int], parent: Int) -> Int {
+  var fewest = impossible
+  for state, cost in costs {
+    fewest = min(fewest, if state == parent { cost } else { cost + 1 })
+  }
+
+  fewest
+}
+
+fn Model.score(self, tree: NamedTree) -> Int {
+  List.filled_by(@width(), column => @costs(tree.clade, column).min() else impossible).sum()
+}
+
+// ## Replies
+
+// Everything in it counts from 1, as in a request.
+pub data Window { column: Int, width: Int, row: Int = 1, height: Int? = none }
+
+pub fn Window.request(self) -> Text {
+  if @height is some(height) {
+    "VIEW {@column} {@width} {@row} {height}"
+  } else {
+    "VIEW {@column} {@width}"
+  }
+}
+
+pub data Exchange { request: Text, reply: Text }
+
+fn Model.message(self, kind: Str, lines: [Text]) -> Text {
+  "{kind} {@revision} {lines.size}\n" + lines.map(line => "{line}\n").join("")
+}
+
+fn Species.text(self) -> Text { @cells.map(cell => cell?.letter else '-').utf8_lossy() }
+
+fn Species.note_lines(self, from: Int, to: Int) -> List<Text> {
+  var notes = List<(Int, Text)>()
+  for i, column in @columns() {
+    if not from <= column < to { continue }
+    for id in @cells[column]?.notes else [] {
+      notes.push((id, "NOTE {id} {@name}:{i + 1} {column + 1} note {id}"))
+    }
+  }
+
+  notes.sorted().map(note => note.1)
+}
+
+fn Model.score_lines(self, earlier: Model) -> List<Text> {
+  scores = @trees.map(tree => @score(tree))
+  List.filled_by(scores.size, i => {
+    change = if earlier.trees.has(@trees[i]) { scores[i] - earlier.score(@trees[i]) } else { 0 }
+    sign = if change > 0 { "+" } else { "" }
+    "SCORE {@trees[i].name} {scores[i]} {sign}{change} {scores[i] - (scores.min() else 0)}"
+  })
+}
+
+fn Model.window_lines(self, window: Window) -> List<Text> {
+  var lines: List<Text> = ["SIZE {@rows.size} {@width()}"]
+  (from, to) = (window.column - 1, min(window.column - 1 + window.width, @width()))
+  for i, row in @rows {
+    if from >= to or not 0 <= i + 1 - window.row < (window.height else @rows.size) { continue }
+    number = row.columns().count(column => column < from) + 1
+    lines.push("ROW {row.name} {number} {row.text()[from..to]}")
+    lines.append(row.note_lines(from, to))
+  }
+
+  lines
+}
+
+pub fn Model.view(self, window: Window) -> Exchange {
+  reply = @message("OK", @window_lines(window) + @score_lines(self))
+  Exchange { request: window.request(), reply }
+}
+
+// Returns queries that between them show everything.
+pub fn Model.listings(self) -> List<Exchange> {
+  fasta = @rows.flat_map(row => [">{row.name}", row.text()])
+  trees = @trees.map(tree => "TREE {tree.name} {@score(tree)} {tree.clade.newick()};")
+  notes = @rows.flat_map(row => row.note_lines(0, @width()))
+  [
+    Exchange { request: "EXPORT", reply: @message("OK", fasta) },
+    Exchange { request: "TREES", reply: @message("OK", trees) },
+    Exchange { request: "NOTES", reply: @message("OK", notes) },
+  ]
+}
+
+// ## Random requests
+
+pub type Kind =
+  | add_row
+  | drop_row
+  | slide
+  | slide_together
+  | insert
+  | delete
+  | add_tree
+  | drop_tree
+  | add_note
+  | drop_note
+
+fn one_of<T: Copy>(edit rng: random.Rng, items: [T]) -> T { items[rng.below(items.size)] }
+
+// Returns the kinds of edit to try in turn, beginning with four rows and three trees.
+pub fn Model.random_plan(edit self, rounds: Int) -> List<Kind> {
+  var plan = List.filled(4, Kind.add_row) + List.filled(3, Kind.add_tree)
+  for _ in 0..rounds {
+    match @rng.below(16) {
+      0 => plan.push(:insert)
+      1..=2 => plan.push(:delete)
+      3..=4 => plan.push(:add_note)
+      5..=9 => plan.push(one_of(edit @rng, Kind.all))
+      10 => {
+        // The trees have to go before the rows can change.
+        plan.grow_by(5, :drop_tree)
+        for _ in 0..2 { plan.push(one_of(edit @rng, [Kind.add_row, :drop_row])) }
+        plan.grow_by(3, :add_tree)
+      }
+      11..=12 => plan.push(:slide_together)
+      else => plan.push(:slide)
+    }
+  }
+
+  plan
+}
+
+pub fn Model.random_window(edit self) -> Window {
+  window = Window { column: 1 + @rng.below(@width() + 1), width: 1 + @rng.below(8) }
+  if @rng.below(2) == 0 { return window }
+  Window { ..window, row: 1 + @rng.below(@rows.size + 1), height: 1 + @rng.below(3) }
+}
+
+// Now and then, a request is made without regard to whether it can be accepted.
+fn Model.is_careless(edit self) -> Bool { @rng.below(12) == 11 }
+
+fn Model.random_row(edit self) -> Text {
+  if @rows.is_empty() or @is_careless() {
+    return "r{@rng.below(@rows.size + @dropped_rows.size + 1)}"
+  }
+
+  @rows[@rng.below(@rows.size)].name
+}
+
+fn Model.random_letter(edit self, name: Str) -> Int {
+  count = @rows[@find(name) else return 1].columns().size
+  1 + @rng.below(if @is_careless() { count + 1 } else { count })
+}
+
+fn Model.random_blocks(edit self, most: Int) -> List<Block> {
+  var names = List<Text>()
+  for _ in 0..most { names.push_unique(@random_row()) }
+  names.map(row => {
+    first = @random_letter(row)
+    Block { row, first, last: first + one_of(edit @rng, [0, 0, 1, 2]) }
+  })
+}
+
+fn Model.random_cells(edit self) -> Text {
+  var cells = List.filled_by(7 + @rng.below(5), _ => one_of(edit @rng, "ACGTR----".bytes))
+  cells[4] = 'A'  // A row needs a letter.
+  cells.utf8_lossy()
+}
+
+fn Model.random_clade(edit self) -> Clade {
+  var clades = @rows.map(row => Clade.tip(row.name))
+  if @is_careless() { _ = clades.pop() }
+  if clades.is_empty() or @is_careless() { clades.push(:tip(@random_row())) }
+  while clades.size > 1 {
+    left = clades.remove(@rng.below(clades.size))
+    right = clades.remove(@rng.below(clades.size))
+    clades.push(:fork(left, right))
+  }
+
+  clades[0]
+}
+
+// Makes one random edit of this kind in the model.
+pub fn Model.random_edit(edit self, kind: Kind) -> Exchange {
+  before = copy self
+  var attempt = @attempt(kind)
+
+  // Most random slides and deletes have no room, so half the time this looks for one that does.
+  if kind is :slide | :slide_together | :delete and @rng.below(2) == 0 {
+    for _ in 0..40 {
+      if attempt.1 is not none { attempt = @attempt(kind) }
+    }
+  }
+
+  (request, refusal) = attempt
+  if refusal is some(word) { return Exchange { request, reply: "ERR {word}\n" } }
+  @revision += 1
+  Exchange { request, reply: @message("OK", @score_lines(before)) }
+}
+
+fn Model.attempt(edit self, kind: Kind) -> (Text, Text?) {
+  row = @random_row()
+  anchor = Anchor { row, letter: @random_letter(row), offset: @rng.below(5) - 2 }
+  at = "{row}:{anchor.letter}{if anchor.offset < 0 { "" } else { "+" }}{anchor.offset}"
+  count = 1 + @rng.below(2)
+  tree = "t{@rng.below(5)}"  // There are few names, so that they're often used again.
+  match kind {
+    :add_row => {
+      name = if @is_careless() { row } else { "r{@rows.size + @dropped_rows.size}" }
+      cells = @random_cells()
+      ("ROW {name} {cells}", @add_row(name, cells))
+    }
+    :drop_row => ("DROP ROW {row}", @drop_row(row))
+    :slide | :slide_together => {
+      blocks = @random_blocks(if kind == :slide { 1 } else { 3 })
+      words = blocks.map(block => "{block.row}:{block.first}..{block.last}")
+      ("SLIDE {words.join(",")} {at}", @slide(blocks, anchor))
+    }
+    :insert => ("INSERT {at} {count}", @insert(anchor, count))
+    :delete => ("DELETE {at} {count}", @delete(anchor, count))
+    :add_tree => {
+      clade = @random_clade()
+      ("TREE {tree} {clade.newick()}", @add_tree(tree, clade))
+    }
+    :drop_tree => {
+      name = if @trees.is_empty() or @is_careless() { tree } else { one_of(edit @rng, @trees).name }
+      ("DROP TREE {name}", @drop_tree(name))
+    }
+    :add_note => ("NOTE {row}:{anchor.letter} note {@revision + 1}", @add_note(row, anchor.letter))
+    :drop_note => {
+      ids = @note_ids()
+      id = if ids.is_empty() or @is_careless() {
+        1 + @rng.below(@revision + 1)
+      } else {
+        one_of(edit @rng, ids)
+      }
+
+      ("DROP NOTE {id}", @drop_note(id))
+    }
+  }
+}
+
+test "a few runs have every kind of edit accepted, and refused for each reason" {
+  var outcomes = Set<Text>()
+  for seed in 0..20 {
+    var model = Model(u64(seed))
+    for kind in model.random_plan(60) {
+      reply = model.random_edit(kind).reply
+      outcomes.add("{kind.name} {reply.trim().strip_prefix("ERR ") else "ok"}")
+    }
+  }
+
+  for (kind, words) in [
+    ("add_row", "ok exists trees"),
+    ("drop_row", "ok missing trees"),
+    ("slide", "ok missing edge blocked"),
+    ("slide_together", "ok missing edge blocked"),
+    ("insert", "ok missing edge"),
+    ("delete", "ok missing edge blocked"),
+    ("add_tree", "ok exists species"),
+    ("drop_tree", "ok missing"),
+    ("add_note", "ok missing"),
+    ("drop_note", "ok missing"),
+  ] {
+    for word in words.words() { expect outcomes.has("{kind} {word}") }
+  }
+}
