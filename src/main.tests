@@ -1,6 +1,7 @@
 // These tests run the real main on a simulated network, disk and clock.
 import tasks
 import server/scenarios { power_loss, send_sigterm, set_disk_fault, start, wait, write_bytes }
+import ./model { Exchange, Model, Window }
 
 with scenarios
 
@@ -135,6 +136,50 @@ test "a viewer that stops reading delays nobody, and then skips ahead" {
 
     frames = receive("slow").lines().filter_map(line => Text(try line.strip_prefix("FRAME ")))
     expect frames.size < 20 and frames.last() == "60 41"
+  })
+}
+
+// ## Against the model
+
+fn expect_reply(connection: Str, exchange: Exchange) {
+  expect send(connection, exchange.request) == exchange.reply
+}
+
+test "two viewers that move about get the frames that the model says" (seed: u64) {
+  with_server(() => {
+    var plain = Model(seed), windows: List<Window?> = [none, none]
+    for step, kind in plain.random_plan(20) {
+      // They take turns to move or to stop, so each view lasts for two edits.
+      mover = step % 2
+      window = plain.random_window()
+      windows[mover] = if step % 5 == 4 { none } else { window }
+      expect_reply(
+        "viewer-{mover}",
+        if windows[mover] is none { plain.unview() } else { plain.view(window) },
+      )
+
+      seen = copy plain
+      expect_reply("editor", plain.random_edit(kind))
+      for i, viewed in windows {
+        expect receive("viewer-{i}")
+          == if viewed is some(each) { plain.frame(each, seen) } else { "" }
+      }
+    }
+  })
+}
+
+test "every kind of edit survives shutdowns and power failures" (seed: u64) {
+  with_server(() => {
+    var plain = Model(seed)
+    for step, kind in plain.random_plan(20) {
+      expect_reply("editor", plain.random_edit(kind))
+      if step % 9 < 8 { continue }
+
+      scenarios.close("editor")
+      if step % 2 == 0 { power_loss() } else { send_sigterm() }
+      start([])
+      for listing in plain.listings() { expect_reply("editor", listing) }
+    }
   })
 }
 

@@ -245,6 +245,14 @@ pub fn Model.view(self, window: Window) -> Exchange {
   Exchange { request: window.request(), reply }
 }
 
+// Returns what a viewer is sent now, if the last thing that it was shown was `seen`.
+pub fn Model.frame(self, window: Window, seen: Model) -> Text {
+  if seen.revision == @revision { return "" }
+  @message("FRAME", @window_lines(window) + @score_lines(seen))
+}
+
+pub fn Model.unview(self) -> Exchange { Exchange { request: "UNVIEW", reply: @message("OK", []) } }
+
 // Returns queries that between them show everything.
 pub fn Model.listings(self) -> List<Exchange> {
   fasta = @rows.flat_map(row => [">{row.name}", row.text()])

@@ -1,4 +1,5 @@
 import ./helpers { send, state_after }
+import ./model { Model, Window }
 
 test "a view has the cells and notes inside its region, and every score" {
   var state = state_after([
@@ -56,6 +57,23 @@ test "a frame doesn't compare a tree with one of the same name and shape, but ot
 test "a frame compares a tree that was put back as it was, but not its copy under a new name" {
   edits = ["DROP TREE t", "SLIDE a:2 a:2+1", "TREE u (a,b,(c,d))", "TREE t (a,b,(c,d))"]
   expect scores_after_skipping(edits) == ["u 4 0 0", "t 4 +2 0"]
+}
+
+test "frames agree with the model, however many edits a viewer skips" (seed: u64) {
+  var state = Workspace(), plain = Model(seed), shown = List<(Viewer, Window, Model)>()
+  for kind in plain.random_plan(20) {
+    change = plain.random_edit(kind)
+    expect send(edit state, change.request) == change.reply
+
+    window = plain.random_window()
+    :view(region) = protocol.parse(window.request()) else panic("that was a view")
+    viewer = look_up(state, :view(region)).viewer else panic("a view has a viewer")
+    shown.push((viewer, window, plain))
+  }
+
+  for (viewer, window, seen) in shown {
+    expect look_up(state, :refresh(viewer)).text == plain.frame(window, seen)
+  }
 }
 
 test "README's example, in which one slide changes which tree is best" {
