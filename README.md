@@ -41,7 +41,7 @@ The first tree leads by 12 to 13, until the slide puts the second ahead. The out
 
 ## The protocol
 
-A request is one line of words, and everything counts from 1. Edits name letters and never columns, so they land where you meant even if others have moved things since you looked.
+A request is one line of words, and everything counts from 1. Edits name letters and never columns, so they find those letters even if others have moved them since you looked. That stops at distances, which are measured when the edit runs (see below).
 
 - An **anchor** such as `mouse:13` is whichever column now holds the 13th letter of that row, not counting gaps. `mouse:13+2` and `mouse:13-2` are two columns to its right and left.
 - A **block** such as `indri:10..15` is those letters and the gaps between them. `indri:10` is one letter.
@@ -71,6 +71,14 @@ A reply is `OK revision n` and n more lines, or `ERR word` (src/refusal.stet exp
 The server closes the connection after `ERR unknown` (not a command), `ERR long` (a line over 64 KB), `ERR busy` (no room for this client) and `ERR down` (a disk fault or a shutdown). After `ERR down` or no reply, an edit may or may not have been saved.
 
 The limits are 256 rows, 32,768 columns, 32 trees, 10,000 notes of 500 bytes, and views 1,000 columns wide. At that size, a short slide takes about a millisecond, and one that changes every column holds up other clients for about half a second.
+
+### If others have edited since you looked
+
+The server doesn't know what you saw. So in three cases, an edit is accepted and may not land where you meant.
+
+- **A slide in several rows anchors only its first block.** The others move as far as that one does. Take rows a `AG---`, b `AG---` and c `ACCGT`, and send `SLIDE a:2,b:2 c:4` to line up the three Gs. If someone has just sent `SLIDE a:2 c:3`, a's G has only one column to go, so b ends as `A-G--`, one column short. To anchor every row, send a slide for each. Those are separate edits, so one can be refused while the others are made.
+- **An offset, or the count of a `DELETE`, counts the columns that are there now,** including any that were just inserted.
+- **A block has the gaps that are inside it now,** so only its first letter is sure to land where you expect.
 
 ## What's proved
 

@@ -131,3 +131,37 @@ test "a dropped row takes its notes with it, and its name can't be used again" {
   for line in ["DROP ROW b", "ROW c G"] { accept(edit state, line) }
   expect grid(state) == "G"
 }
+
+// ## Where anchoring stops
+// Where these have several edits, the later ones come from someone who hasn't seen the first.
+
+fn grid_after(edits: [Str]) -> Text {
+  var state = state_after(["ROW a AG---", "ROW b AG---", "ROW c ACCGT"])
+  for line in edits { accept(edit state, line) }
+  grid(state)
+}
+
+test "a slide's other blocks miss their mark if the first has moved since, or they have" {
+  together = "SLIDE a:2,b:2 c:4"
+  expect grid_after([together]) == "A--G- A--G- ACCGT"
+  expect grid_after(["SLIDE a:2 c:3", together]) == "A--G- A-G-- ACCGT"
+  expect grid_after(["SLIDE b:2 c:3", together]) == "A--G- A---G ACCGT"
+}
+
+test "a slide's blocks all land if they have only moved together since" {
+  expect grid_after(["SLIDE a:2,b:2 c:3", "SLIDE a:2,b:2 c:4"]) == "A--G- A--G- ACCGT"
+  expect grid_after(["INSERT c:2 1", "SLIDE a:2,b:2 c:4"]) == "A---G- A---G- A-CCGT"
+}
+
+test "a slide for each row lands them all, whichever has moved since" {
+  unseen = each("SLIDE a:2 c:3", "SLIDE b:2 c:3")
+  expect grid_after([unseen, "SLIDE a:2 c:4", "SLIDE b:2 c:4"]) == "A--G- A--G- ACCGT"
+}
+
+test "an offset counts columns that have been inserted since" {
+  expect grid_after(["INSERT c:2 1", "SLIDE a:2 c:1+3"]) == "A--G-- A-G--- A-CCGT"
+}
+
+test "a block takes along the gaps that have been put inside it since" {
+  expect grid_after(["SLIDE a:2 c:3", "SLIDE a:1..2 c:3"]) == "--A-G AG--- ACCGT"
+}
