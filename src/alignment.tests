@@ -44,6 +44,9 @@ test "columns of gaps are inserted and deleted beside a letter, wherever it is b
   expect grid(state) == "AC--G AC-TG"
 }
 
+// The claims and the other tests name these limits, so only this holds them to README.md's numbers.
+expect (max_rows, max_columns, max_trees, max_notes) == (256, 32_768, 32, 10_000)
+
 test "the alignment can grow to its limits, and no further" {
   var state = state_after(["ROW a A", "INSERT a:1 {max_columns - 1}"])
   expect send(edit state, "INSERT a:1 1") == "ERR full\n"
@@ -53,6 +56,24 @@ test "the alignment can grow to its limits, and no further" {
 
   for i in 1..max_rows { accept(edit state, "ROW r{i} A") }
   expect send(edit state, "ROW last A") == "ERR full\n"
+}
+
+test "a name of up to 64 characters works wherever a name can go" {
+  name = each("1", "L.catta_2-b", "a..b", "n".repeat(64))
+  var state = state_after([
+    "ROW {name} A-",
+    "TREE {name} {name}:0.5;",
+    "NOTE {name}:1 x",
+    "SLIDE {name}:1..1 {name}:1+1",
+  ])
+  expect grid(state) == "-A"
+  expect send(edit state, "TREES") == "OK 4 1\nTREE {name} 0 {name};\n"
+  expect send(edit state, "TREE {"n".repeat(65)} {name};") == "ERR bad\n"
+}
+
+test "a row can hold every IUPAC letter, and keeps its case" {
+  cells = "ACGTURYSWKMBDHVN-acgturyswkmbdhvn"
+  expect grid(state_after(["ROW a {cells}"])) == cells
 }
 
 test "a refused edit is told why, and changes nothing" {

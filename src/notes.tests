@@ -21,12 +21,12 @@ test "two notes can share a letter, and each is dropped by its own ID" {
 }
 
 test "a note needs a letter, and a short line of plain text" {
-  var state = state_after(["ROW a A-", "NOTE a:1 {"x".repeat(max_note_size)}"])
+  var state = state_after(["ROW a A-", "NOTE a:1 {"x".repeat(500)}"])
   expect send(edit state, "NOTE a:1") == "ERR args\n"
   expect send(edit state, "NOTE a:2 x") == "ERR missing\n"
   expect send(edit state, "NOTE b:1 x") == "ERR missing\n"
   expect send(edit state, "NOTE a:1+1 x") == "ERR bad\n"
-  for text in ["x".repeat(max_note_size + 1), "x\rOK 1 0", "\u{1b}[2J"] {
+  for text in ["x".repeat(501), "x\rOK 1 0", "\u{1b}[2J"] {
     expect send(edit state, "NOTE a:1 {text}") == "ERR bad\n"
   }
 }

@@ -28,9 +28,7 @@ test "a snapshot keeps retired names, and the columns that a dropped row left em
 }
 
 test "only so many names can be retired" {
-  var state = Workspace {
-    retired_names: Set.of(List.filled_by(max_retired_names - 1, i => Name("r{i}"))),
-  }
+  var state = Workspace { retired_names: Set.of(List.filled_by(99_999, i => Name("r{i}"))) }
 
   for line in ["ROW a A", "ROW b A", "DROP ROW a"] { accept(edit state, line) }
   expect send(edit state, "DROP ROW b") == "ERR full\n"
