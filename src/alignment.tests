@@ -95,6 +95,7 @@ test "a refused edit is told why, and changes nothing" {
     ("SLIDE a:1 b:1+", "bad"),
     ("SLIDE a:1 b:1+-1", "bad"),
     ("SLIDE a:1 b:1+99999999999999999999", "bad"),
+    ("SLIDE a:1 b:1+{max_columns + 1}", "bad"),
     ("SLIDE c:1 b:1", "missing"),
     ("SLIDE a:1..4 b:1", "missing"),
     ("SLIDE a:1 b:6", "missing"),

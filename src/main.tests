@@ -30,6 +30,8 @@ test "a line that isn't a command closes the connection, and the lines after it 
     reply = write_bytes("stranger", "HELLO\nROW a A\n", 1s)
     expect reply.bytes() == "ERR unknown\n"
     expect reply.is_closed()
+    expect write_bytes("latin-1", concat(["NOTE a:1 se", [0xf1], "al\n"]), 1s).bytes()
+      == "ERR unknown\n"
     expect send("ann", "ROW a {"A".repeat(70_000)}") == "ERR long\n"
     expect send("bo", "EXPORT") == "OK 0 0\n"
   })
