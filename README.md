@@ -82,17 +82,27 @@ The server doesn't know what you saw. So in three cases, an edit is accepted and
 
 ## What's proved
 
+The proofs begin once a request has been read as a command, and stop before its reply is worded or anything is saved.
+
 - Removing the gaps from a row gives back its sequence, and no command alters that sequence.
 - All rows are the same length.
-- A note stays on its letter until it or its row is dropped, and the column that's found for it holds that letter.
-- Each tree's running score equals a count of every column from scratch. A column's count is the fewest mutations that explain it on that tree: no choice of ancestors needs fewer, and some choice needs exactly that many.
-- A slide that's accepted moves the letters that it names by the distance to its anchor, and moves no others. An insert or a delete only adds or removes gaps, at its anchor.
-- A refused command changes nothing.
+- A note stays on its letter until it or its row is dropped. Looking up a row's notes in some columns finds all of those and no others, each in the column that holds its letter.
+- Every tree has each row exactly once. No command adds, drops or alters a tree other than the one that it names.
+- Each tree's running score equals a count of every column from scratch. A column's count is the fewest mutations that explain it on that tree: no choice of ancestors needs fewer, and some choice needs exactly that many. If any two rows can't match in a column, it costs at least one.
+- A slide moves the letters that it names by the distance from its first block to its anchor, and moves no others. An insert or a delete only adds or removes gaps, at its anchor. All of that is about the alignment when the edit runs, and not the one that its sender saw.
+- A new row has its cells as they were sent, and adding it only puts gaps at the ends of rows. No other command moves a letter.
+- A dropped row's name never comes back.
+- A command is accepted exactly when its rules allow it. For a slide, that's when its letters exist, and each block stays inside the alignment and passes over only gaps. For a new tree, one rule is that the Newick reader accepts it, and which texts that does accept is only tested.
+- A refused command changes nothing, and an accepted one takes the next revision.
 - No arithmetic or index in this program's code can go out of range, short of 2^56 edits.
 
 ## What's only tested
 
-- Reading requests and Newick, that each request calls the right edit, that valid edits are accepted, and the wording of replies and frames, including that a view shows all of its notes. Random edits are compared with a plain model that scores trees by brute force.
-- That confirmed edits survive crashes, power failures and a full disk, and that a restart brings back the same alignment.
-- That simultaneous edits all land on their letters, that viewers end up with the latest revision, and that a slow viewer delays nobody.
+- Reading requests and Newick, including that a tree has the branches that were written, and that the limits have the values above.
+- The wording of replies and frames: which rows and columns a view shows, a score's change and how far it's behind, and that a new `VIEW` replaces the last.
+- That notes have different IDs, so that dropping one leaves no other with its ID.
+- That confirmed edits survive crashes, power failures and a full disk, and that a restart brings back the same alignment. A snapshot is checked as it's loaded, and the server stops if one of its rows, notes or trees would be refused.
+- That simultaneous edits land on their letters, apart from the three cases above, that viewers end up with the latest revision, and that a slow viewer delays nobody.
 - The largest alignment, over real sockets (test/run.stet).
+
+Random edits of every kind are compared with a plain model (src/model.tests), which scores trees without Fitch's method. So are their replies, the frames that viewers get, and what's left after a restart.
