@@ -183,7 +183,6 @@ proof fn leaves_keep_root_state(tree: Tree, column: [u8], state: State, row: Siz
   match tree {
     :leaf(_) => states_match_code(column[row], state)
     :fork(left, right) => {
-      has_distributes(best_states(left, column), best_states(right, column), state)
       if trees.leaves_of(left).has(row) {
         leaves_keep_root_state(left, column, state, row)
       } else {

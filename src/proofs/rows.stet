@@ -52,7 +52,7 @@ proof fn cell_slid_with_letter(
   } else {
     // A later letter has the same cells after it, so it has as many letters before it.
     letters_add_up(before, end, column)
-    letters_add_up(before, column, before.size)
+    letters_add_up(before, column, before.size)  // The row's total hasn't changed.
   }
 }
 
