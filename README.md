@@ -92,7 +92,7 @@ The proofs begin once a request has been read as a command, and stop before its 
 - A slide moves the letters that it names by the distance from its first block to its anchor, and moves no others. An insert or a delete only adds or removes gaps, at its anchor. All of that is about the alignment when the edit runs, and not the one that its sender saw.
 - A new row has its cells as they were sent, and adding it only puts gaps at the ends of rows. No other command moves a letter.
 - A dropped row's name never comes back.
-- A command is accepted exactly when its rules allow it. For a slide, that's when its letters exist, and each block stays inside the alignment and passes over only gaps. For a new tree, one rule is that the Newick reader accepts it, and which texts that does accept is only tested.
+- A command is accepted exactly when its rules allow it. For a slide, that's when its letters exist, and each block stays inside the alignment and passes over only gaps. A new tree also has to get past the Newick reader, and it's only tested that valid Newick does.
 - A refused command changes nothing, and an accepted one takes the next revision.
 - No arithmetic or index in this program's code can go out of range, short of 2^56 edits.
 

@@ -321,7 +321,12 @@ pub spec fn has_gap_columns(
 
 // ## Trees
 
-pub fn Alignment.species(self) -> List<Name> { @rows.map(row => row.name) }
+pub fn Alignment.species(self) -> List<Name> {
+  // A tree is read against this list and scored against the rows, so their orders have to agree.
+  claim result.size == @rows.size and every i, row in @rows { result[i] == row.name }
+
+  @rows.map(row => row.name)
+}
 
 pub spec fn Alignment.has_tree(self, name: Name) -> Bool {
   any candidate in @candidates { candidate.name == name }
