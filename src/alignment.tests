@@ -163,14 +163,16 @@ fn grid_after(edits: [Str]) -> Text {
   grid(state)
 }
 
-test "a slide's other blocks miss their mark if the first has moved since, or they have" {
-  together = "SLIDE a:2,b:2 c:4"
-  expect grid_after([together]) == "A--G- A--G- ACCGT"
-  expect grid_after(["SLIDE a:2 c:3", together]) == "A--G- A-G-- ACCGT"
-  expect grid_after(["SLIDE b:2 c:3", together]) == "A--G- A---G ACCGT"
+test "a slide is refused if someone has moved its blocks apart since" {
+  var state = state_after(["ROW a AG---", "ROW b AG---", "ROW c ACCGT"])
+  accept(edit state, each("SLIDE a:2 c:3", "SLIDE a:2 c:4", "SLIDE b:2 c:3"))
+  before = copy state
+  expect send(edit state, "SLIDE a:2,b:2 c:4") == "ERR apart\n"
+  expect state == before
 }
 
 test "a slide's blocks all land if they have only moved together since" {
+  expect grid_after(["SLIDE a:2,b:2 c:4"]) == "A--G- A--G- ACCGT"
   expect grid_after(["SLIDE a:2,b:2 c:3", "SLIDE a:2,b:2 c:4"]) == "A--G- A--G- ACCGT"
   expect grid_after(["INSERT c:2 1", "SLIDE a:2,b:2 c:4"]) == "A---G- A---G- A-CCGT"
 }

@@ -218,6 +218,19 @@ test "when two people slide letters into the same gap, only one succeeds" {
   })
 }
 
+test "a slide in two rows that races with a slide in one lands whole, or is refused" {
+  with_server(() => {
+    simulate(only: [], () => {
+      accept_all(["ROW a AG---", "ROW b AG---", "ROW c ACCGT"])
+      edits = ["SLIDE a:2,b:2 c:4", "SLIDE a:2 c:3"]
+      replies = tasks.map_index(2, i => send("editor-{i}", edits[i]))
+      outcome = (replies[0], send("owner", "EXPORT"))
+      expect outcome == ("OK 4 0\n", "OK 5 6\n>a\nA-G--\n>b\nA--G-\n>c\nACCGT\n")
+        or outcome == ("ERR apart\n", "OK 4 6\n>a\nA-G--\n>b\nAG---\n>c\nACCGT\n")
+    })
+  })
+}
+
 // ## Faults
 
 test "an edit that can't be saved is shown to nobody" {
