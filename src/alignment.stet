@@ -162,6 +162,9 @@ pub fn Alignment.slide(edit self, blocks: Blocks, target: Anchor) {
     are_slid(old @rows, @rows, blocks, (old self).distance_to(target, blocks[0]))
   }
 
+  // Every block lands on the anchor, wherever others have left it since the sender looked.
+  claim if succeeds { all_start_at(@rows, blocks, (old self).column_at(target)) }
+
   distance = @distance_to(target, blocks[0])
   var slid = @rows, from: ColumnCount = @width, to: ColumnCount = 0
   for done, block in blocks {
@@ -249,6 +252,14 @@ pub spec fn are_slid(
         block.row != row.name
           or rows.is_slid(row.cells, after[i].cells, block.first, block.last, distance)
       }
+  }
+}
+
+pub spec fn all_start_at(all: [Frozen<Row>], blocks: [Block], column: Int) -> Bool {
+  every block in blocks {
+    any row in all {
+      row.name == block.row and rows.holds_letter(row.cells, column, block.first)
+    }
   }
 }
 
