@@ -2,7 +2,7 @@
 
 ## Open questions
 - **Does a gap count as a mutation?** SPEC.md doesn't say. Here a gap is a fifth state, as in PHYLIP's dnapars, so gaining or losing a letter costs one mutation in each column. If gaps were missing data, as in PAUP*, anyone could bring every score to zero by sliding letters apart.
-- **Should a slide in several rows be refused if its blocks have moved apart since its sender looked?** SPEC.md says that edits are anchored to the letters that people saw, but a `SLIDE` anchors only its first block, so the others can land short or long with no warning. To refuse that, a request would have to say what was seen, or give an anchor for each block.
+- **Should blocks that start in different columns be able to slide in one edit?** They get `ERR apart`, since with one anchor the server can't tell them from blocks that someone else has just moved apart. A slide for each does the job, but one can be refused while the others are made. The alternative is an anchor for each block, which adds to the protocol.
 - **Who may edit?** SPEC.md names no accounts, so anyone who can reach the port may read and edit everything.
 
 ## Rules that must always hold
@@ -10,7 +10,7 @@
 2. All rows are the same length.
 3. A note stays on its letter.
 4. Each tree's running score equals a count made from scratch, and that's the fewest mutations that explain the alignment.
-5. My edit goes to the letters that I named, whatever others have done since I looked, or it's refused and changes nothing. This doesn't cover distances, which are measured when the edit runs: how far a slide's later blocks move, the gaps inside a block, an offset and a delete's count. README.md has an example.
+5. My edit goes to the letters that I named, whatever others have done since I looked, or it's refused and changes nothing. This doesn't cover distances, which are measured when the edit runs: the gaps inside a block, an offset and a delete's count.
 6. An edit that was confirmed is never lost.
 7. A viewer ends up seeing the latest alignment, and is never shown letters and scores from different moments.
 

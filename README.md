@@ -49,7 +49,7 @@ A request is one line of words, and everything counts from 1. Edits name letters
 | Request | What it does |
 |-|-|
 | `ROW name cells` | Adds a row of IUPAC letters and `-`. Shorter rows get gaps at the end. |
-| `SLIDE block[,block…] anchor` | Slides the first block so that it starts at the anchor, and blocks in other rows by the same distance. They can only pass over gaps. |
+| `SLIDE block[,block…] anchor` | Slides blocks in different rows so that they all start at the anchor. They have to start in one column, and can only pass over gaps. |
 | `INSERT anchor count` | Inserts columns of gaps just before the anchor. |
 | `DELETE anchor count` | Deletes columns from the anchor on, if they hold only gaps. |
 | `TREE name newick` | Adds a candidate tree, which has to name each row once. Each fork has two branches, or three at the top. |
@@ -74,9 +74,10 @@ The limits are 256 rows, 32,768 columns, 32 trees, 10,000 notes of 500 bytes, an
 
 ### If others have edited since you looked
 
-The server doesn't know what you saw. So in three cases, an edit is accepted and may not land where you meant.
+A slide in several rows gets `ERR apart` if someone has moved its blocks into different columns. Look again, and send a slide for each column that they start in.
 
-- **A slide in several rows anchors only its first block.** The others move as far as that one does. Take rows a `AG---`, b `AG---` and c `ACCGT`, and send `SLIDE a:2,b:2 c:4` to line up the three Gs. If someone has just sent `SLIDE a:2 c:3`, a's G has only one column to go, so b ends as `A-G--`, one column short. To anchor every row, send a slide for each. Those are separate edits, so one can be refused while the others are made.
+The server doesn't know what you saw. So in two cases, an edit is accepted and may not land where you meant.
+
 - **An offset, or the count of a `DELETE`, counts the columns that are there now,** including any that were just inserted.
 - **A block has the gaps that are inside it now,** so only its first letter is sure to land where you expect.
 
@@ -89,10 +90,10 @@ The proofs begin once a request has been read as a command, and stop before its 
 - A note stays on its letter until it or its row is dropped. Looking up a row's notes in some columns finds all of those and no others, each in the column that holds its letter.
 - Every tree has each row exactly once. No command adds, drops or alters a tree other than the one that it names.
 - Each tree's running score equals a count of every column from scratch. A column's count is the fewest mutations that explain it on that tree: no choice of ancestors needs fewer, and some choice needs exactly that many. If any two rows can't match in a column, it costs at least one.
-- A slide moves the letters that it names by the distance from its first block to its anchor, and moves no others. An insert or a delete only adds or removes gaps, at its anchor. All of that is about the alignment when the edit runs, and not the one that its sender saw.
+- A slide puts the first letter of every block in its anchor's column, moves the rest of each block just as far, and moves no other letters. An insert or a delete only adds or removes gaps, at its anchor. All of that is about the alignment when the edit runs, and not the one that its sender saw.
 - A new row has its cells as they were sent, and adding it only puts gaps at the ends of rows. No other command moves a letter.
 - A dropped row's name never comes back.
-- A command is accepted exactly when its rules allow it. For a slide, that's when its letters exist, and each block stays inside the alignment and passes over only gaps. A new tree also has to get past the Newick reader, and it's only tested that valid Newick does.
+- A command is accepted exactly when its rules allow it. For a slide, that's when its letters exist, its blocks start in one column, and each block stays inside the alignment and passes over only gaps. A new tree also has to get past the Newick reader, and it's only tested that valid Newick does.
 - A refused command changes nothing, and an accepted one takes the next revision.
 - No arithmetic or index in this program's code can go out of range, short of 2^56 edits.
 
@@ -102,7 +103,7 @@ The proofs begin once a request has been read as a command, and stop before its 
 - The wording of replies and frames: which rows and columns a view shows, a score's change and how far it's behind, and that a new `VIEW` replaces the last.
 - That notes have different IDs, so that dropping one leaves no other with its ID.
 - That confirmed edits survive crashes, power failures and a full disk, and that a restart brings back the same alignment. A snapshot is checked as it's loaded, and the server stops if one of its rows, notes or trees would be refused.
-- That simultaneous edits land on their letters, apart from the three cases above, that viewers end up with the latest revision, and that a slow viewer delays nobody.
+- That simultaneous edits land on their letters, apart from the two cases above, that viewers end up with the latest revision, and that a slow viewer delays nobody.
 - The largest alignment, over real sockets (test/run.stet).
 
 Random edits of every kind are compared with a plain model (src/model.tests), which scores trees without Fitch's method. So are their replies, the frames that viewers get, and what's left after a restart.

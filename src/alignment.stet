@@ -138,19 +138,20 @@ pub fn Alignment.drop_row(edit self, name: Name) {
   if @rows.is_empty() { @width = 0 }
 }
 
-// Whether the letters that a slide names all exist, and each block has room to move.
+// Whether the letters that a slide names all exist, and each block is as far from the anchor as
+// the first and has room to move.
 pub spec fn Alignment.can_slide(self, blocks: Blocks, target: Anchor) -> Bool {
   @distance_to(target, blocks[0]) returns distance
-    and every block in blocks { @can_block_slide(block, distance) }
+    and every block in blocks { @can_block_slide(block, target, distance) }
 }
 
-spec fn Alignment.can_block_slide(self, block: Block, distance: Int) -> Bool {
-  any row in @rows {
+spec fn Alignment.can_block_slide(self, block: Block, target: Anchor, distance: Int) -> Bool {
+  @distance_to(target, block) returns own and own == distance and any row in @rows {
     row.name == block.row and row.can_slide(block.first, block.last, distance)
   }
 }
 
-// Slides all the blocks by the distance that takes the first one's first letter to `target`.
+// Slides blocks that start in one column, so that they all start at `target`.
 pub fn Alignment.slide(edit self, blocks: Blocks, target: Anchor) {
   claim if fails { identical(self, old self) }
   claim succeeds == (old self).can_slide(blocks, target)
@@ -170,8 +171,11 @@ pub fn Alignment.slide(edit self, blocks: Blocks, target: Anchor) {
   for done, block in blocks {
     invariant same_rows(slid, @rows) and every row in slid { row.cells.size == @width }
     invariant are_slid(@rows, slid, blocks[..done], distance)
-    invariant every earlier in blocks[..done] { @can_block_slide(earlier, distance) }
+    invariant every earlier in blocks[..done] { @can_block_slide(earlier, target, distance) }
     invariant same_outside(@rows, slid, from, to) and to <= @width
+
+    // Someone may have moved this block or the first since the sender looked.
+    if @distance_to(target, block) != distance { fail Refusal.apart }
 
     index = @find_row(block.row)
     slid[index] = Frozen.of(@rows[index].with_letters_slid(block.first, block.last, distance))

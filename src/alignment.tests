@@ -11,11 +11,11 @@ test "a block slides either way, and keeps the gaps inside it" {
 }
 
 test "blocks in several rows slide together, or not at all" {
-  var state = state_after(["ROW a AC--", "ROW b -G-T"])
+  var state = state_after(["ROW a AC--", "ROW b G-T-"])
   expect send(edit state, "SLIDE a:1..2,b:1 a:1+2") == "ERR blocked\n"
-  expect grid(state) == "AC-- -G-T"
+  expect grid(state) == "AC-- G-T-"
   accept(edit state, "SLIDE a:1..2,b:1 a:1+1")
-  expect grid(state) == "-AC- --GT"
+  expect grid(state) == "-AC- -GT-"
 }
 
 test "a slide goes to the letter that it names, even if that has moved since" {
@@ -101,6 +101,7 @@ test "a refused edit is told why, and changes nothing" {
     ("SLIDE a:1 b:6", "missing"),
     ("SLIDE a:1 b:1-1", "edge"),
     ("SLIDE a:2..3 b:5", "edge"),
+    ("SLIDE a:1,b:2 a:1", "apart"),
     ("SLIDE a:1 b:3", "blocked"),
     ("SLIDE a:1 b:5", "blocked"),
     ("SLIDE a:3 b:2", "blocked"),
@@ -169,6 +170,13 @@ test "a slide is refused if someone has moved its blocks apart since" {
   before = copy state
   expect send(edit state, "SLIDE a:2,b:2 c:4") == "ERR apart\n"
   expect state == before
+}
+
+test "blocks that start in different columns take a slide each, since an insert could part them" {
+  var state = state_after(["ROW a G-----", "ROW b --T---", "ROW c AGCTAA"])
+  expect send(edit state, "SLIDE a:1,b:1 c:2") == "ERR apart\n"
+  for line in ["INSERT c:2 1", "SLIDE a:1 c:2", "SLIDE b:1 c:4"] { accept(edit state, line) }
+  expect grid(state) == "--G---- ----T-- A-GCTAA"
 }
 
 test "a slide's blocks all land if they have only moved together since" {

@@ -63,6 +63,7 @@ fn Model.slide(edit self, blocks: [Block], anchor: Anchor) -> Text? {
   for block in blocks {
     edit row = after[@find(block.row) else return "missing"]
     columns = row.columns()
+    if (columns.get(block.first - 1) else return "missing") != lead { return "apart" }
     if block.last > columns.size { return "missing" }
     if columns[block.first - 1] + distance < 0 or columns[block.last - 1] + distance >= @width() {
       return "edge"
@@ -326,11 +327,18 @@ fn Model.random_letter(edit self, name: Str) -> Int {
   1 + @rng.below(if @is_careless() { count + 1 } else { count })
 }
 
+fn Model.letter_in(self, name: Str, column: Int?) -> Int? {
+  1 + (try @rows[try @find(name)].columns().find(try column))
+}
+
 fn Model.random_blocks(edit self, most: Int) -> List<Block> {
   var names = List<Text>()
   for _ in 0..most { names.push_unique(@random_row()) }
+
+  // Where it can, each block starts in the same column as the first.
+  lead = @column(Anchor { row: names[0], letter: @random_letter(names[0]) })
   names.map(row => {
-    first = @random_letter(row)
+    first = @letter_in(row, lead) else @random_letter(row)
     Block { row, first, last: first + one_of(edit @rng, [0, 0, 1, 2]) }
   })
 }
@@ -419,7 +427,8 @@ test "a few runs have every kind of edit accepted, and refused for each reason" 
   for seed in 0..20 {
     var model = Model(u64(seed))
     for kind in model.random_plan(60) {
-      reply = model.random_edit(kind).reply
+      Exchange { request, reply } = model.random_edit(kind)
+      if kind == :slide_together and not request.has(',') { continue }  // It only drew one row.
       outcomes.add("{kind.name} {reply.trim().strip_prefix("ERR ") else "ok"}")
     }
   }
@@ -428,7 +437,7 @@ test "a few runs have every kind of edit accepted, and refused for each reason" 
     ("add_row", "ok exists trees"),
     ("drop_row", "ok missing trees"),
     ("slide", "ok missing edge blocked"),
-    ("slide_together", "ok missing edge blocked"),
+    ("slide_together", "ok missing edge blocked apart"),
     ("insert", "ok missing edge"),
     ("delete", "ok missing edge blocked"),
     ("add_tree", "ok exists species"),

@@ -7,6 +7,7 @@ pub type Refusal =
   | missing  // There's no such row, letter, tree or note.
   | edge     // The edit would reach past either end of the alignment.
   | blocked  // Other letters are in the way.
+  | apart    // A slide's blocks don't all start in one column.
   | newick   // The tree is malformed, or has a fork that doesn't have two branches.
   | species  // The tree doesn't name each row exactly once.
   | trees    // Rows can't come or go while there are trees.

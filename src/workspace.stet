@@ -107,6 +107,8 @@ spec fn are_rows_edited(before: Alignment, after: Alignment, command: Command, i
     :slide(blocks, target) => alignment.same_rows(before.rows, after.rows)
       and before.distance_to(target, blocks[0]) returns distance
       and alignment.are_slid(before.rows, after.rows, blocks, distance)
+      and before.column_at(target) returns at
+      and alignment.all_start_at(after.rows, blocks, at)
     :insert_columns(anchor, count) => alignment.same_rows(before.rows, after.rows)
       and before.column_at(anchor) returns at
       and alignment.has_gap_columns(after.rows, before.rows, at, count)
