@@ -141,6 +141,19 @@ test "a viewer that stops reading delays nobody, and then skips ahead" {
   })
 }
 
+test "a client may send a long batch before it reads anything" {
+  with_server(() => {
+    accept_all(["ROW a {"A".repeat(1000)}"])
+
+    // The first part fills the network with replies or frames, and the second with requests.
+    first = each("EXPORT\n".repeat(100), "VIEW 1 1000\n" + "INSERT a:1 1\n".repeat(100))
+    second = "ROW a {"A".repeat(30_000)}\n".repeat(10)
+    replies = write_bytes("owner", first + second, 10s).bytes().utf8_lossy()
+    expect replies.count("OK ") == first.count("\n")
+    expect replies.ends_with("ERR exists\n".repeat(10))
+  })
+}
+
 // ## Against the model
 
 fn expect_reply(connection: Str, exchange: Exchange) {

@@ -54,16 +54,19 @@ fn random_tree(edit rng: random.Rng) -> Text {
   newick
 }
 
-// Leaves room for one more column, and returns the sequences.
+// Sends it all before it reads any reply, as README.md's example does. Leaves room for one more
+// column, and returns the sequences.
 fn fill(edit client: Client) -> List<Text> {
-  var rng = random.new(1), sequences = List<Text>()
+  var rng = random.new(1), sequences = List<Text>(), batch = ""
   for row in 0..row_count {
     sequences.push(List.filled_by(column_count - 1, _ => "ACGT".bytes[rng.below(4)]).utf8_lossy())
-    _ = client.ask("ROW r{row} {sequences[row]}")
+    batch.add("ROW r{row} {sequences[row]}\n")
   }
 
-  for i in 0..note_count { _ = client.ask("NOTE r1:{1 + i % 900} {"n".repeat(500)}") }
-  for i in 0..tree_count { _ = client.ask("TREE t{i} {random_tree(edit rng)}") }
+  for i in 0..tree_count { batch.add("TREE t{i} {random_tree(edit rng)}\n") }
+  for i in 0..note_count { batch.add("NOTE r1:{1 + i % 900} {"n".repeat(500)}\n") }
+  client.connection.send(batch)
+  for _ in 0..row_count + tree_count + note_count { _ = client.receive("OK") }
   sequences
 }
 
