@@ -58,7 +58,7 @@ A request is one line of words, and everything counts from 1. Edits name letters
 | `VIEW column width [row height]` | Returns that region, and then sends it again after edits. A new `VIEW` replaces the last, and `UNVIEW` ends it. |
 | `TREES`, `NOTES`, `EXPORT` | Lists the trees, the notes, or the whole alignment as FASTA. |
 
-A reply is `OK revision n` and n more lines, or `ERR word` (src/refusal.stet explains the words). A refused request changes nothing. An edit is answered once it's on disk, with a `SCORE` line for each tree. Between replies, a viewer also gets `FRAME revision n` and n more lines.
+A reply is `OK revision n` and n more lines, or `ERR word` (src/refusal.stet explains the words). A refused request changes nothing. An edit is answered once it's on disk, with a `SCORE` line for each tree. Between replies, a viewer also gets `FRAME revision n` and n more lines. You can send up to 16 MB of requests before you read anything, if the server has the memory.
 
 | Line | Meaning |
 |-|-|

@@ -15,6 +15,7 @@ pub shared port Engine = state_machine.Machine<Workspace, Command, Lookup, Text,
 
 const max_line_size = 2 * max_columns
 const max_reply_size = max_rows * (max_columns + 100)  // An export is the largest.
+const max_batch_size = 16 << 20                        // Enough for the most rows, trees and notes.
 
 pub const options: listener.Options = listener.Options {
   idle_timeout: 1h,
@@ -27,7 +28,7 @@ pub const options: listener.Options = listener.Options {
 pub fn handle_connection(edit connection: listener.Connection) {
   serve_requests(edit connection) catch error.Error(failure) {
     Log.line("can't serve a request: {failure}")
-    connection.send("ERR down\n")
+    send(edit connection, "ERR down\n")
   }
 }
 
@@ -37,11 +38,11 @@ fn serve_requests(edit connection: listener.Connection) {
     line = next_line(edit connection, edit viewer) else continue
     reply = respond(edit connection, edit viewer, line) catch Refusal(reason) {
       // The client may be speaking another protocol, so its later lines mustn't run as commands.
-      if reason is :unknown { return connection.send("ERR unknown\n") }
+      if reason is :unknown { return send(edit connection, "ERR unknown\n") }
       "ERR {reason.name}\n"
     }
 
-    connection.send(reply)
+    send(edit connection, reply)
   }
 }
 
@@ -56,7 +57,7 @@ fn next_line(edit connection: listener.Connection, edit viewer: Viewer?) -> List
   changed.watch(watch => {
     if viewer is some(seen) {
       report = ask(edit connection, :refresh(seen))
-      connection.send(report.text)
+      send(edit connection, report.text)
       viewer = report.viewer
     }
 
@@ -85,6 +86,12 @@ fn respond(edit connection: listener.Connection, edit viewer: Viewer?, line: [u8
 fn ask(edit connection: listener.Connection, lookup: Lookup) -> Report {
   connection.reserve_memory(max_reply_size)
   state_machine.look_up(Engine, lookup)
+}
+
+// A client may send a whole batch before it reads, so a plain `send` could leave each side waiting
+// for the other.
+fn send(edit connection: listener.Connection, text: Str) {
+  connection.send_while_reading(text, max_batch_size)
 }
 
 pub fn send_goodbye(socket: net.Conn, reason: listener.EndReason) {
