@@ -1,4 +1,5 @@
-// Runs the built server over real sockets, with the largest alignment that its limits allow.
+// Runs the built server over real sockets, with the largest alignment that its limits allow, and
+// then with a small one and little memory.
 import exec
 import net
 import random
@@ -98,11 +99,39 @@ fn check_sequences(edit client: Client, sequences: [Text]) {
   }
 }
 
-fn with_server<E>(port: net.Port, work: fn(edit Client) fails E) {
+// Asks as `nc -N` does, which closes its sending side first. The listener never lets such a client
+// wait for memory, so it's the first to be turned away.
+fn ask_once(port: net.Port, request: Str) {
+  var client = connect(port)
+  client.connection.send("{request}\n")
+  client.connection.flush()
+  Net.shutdown(client.socket)
+  _ = client.receive("OK")
+}
+
+fn ask_while_frames_go_out(edit editor: Client, port: net.Port) {
+  _ = editor.ask("ROW a ACGT")
+  var viewers = List<Client>()
+  for _ in 0..20 { viewers.push(connect(port)) }
+  for edit viewer in viewers { _ = viewer.ask("VIEW 1 100") }
+
+  for _ in 0..10 {
+    _ = editor.ask("INSERT a:1 1")
+    ask_once(port, "TREES")
+    for edit viewer in viewers { _ = viewer.receive("FRAME") }
+  }
+}
+
+fn with_server<E>(port: net.Port, folder: Text, memory: Setting, work: fn(edit Client) fails E) {
   program = Env.get("PROGRAM") else panic("PROGRAM isn't set")
-  command = exec.any_program(program, ["--listen", "127.0.0.1:{port}"])
-  :started(server) = exec.start(command, exec.Start { output: :pipe, error: :inherit })
-    else panic("the server didn't start")
+  command = exec.any_program(program, ["--listen", "127.0.0.1:{port}", "--data", folder])
+  limit = exec.EnvVar { name: "STET_MEMORY", value: memory }
+  :started(server) = exec.start(command, exec.Start {
+    output: :pipe,
+    error: :inherit,
+    settings: [limit],
+  }) else panic("the server didn't start")
+
   if timed("start", () => Exec.stream(server, :output)?.next()) is none {
     panic("the server didn't start")
   }
@@ -120,7 +149,7 @@ fn with_server<E>(port: net.Port, work: fn(edit Client) fails E) {
 fn main() {
   port = settings.port("PORT") else panic("PORT isn't set")
   var sequences = List<Text>(), running = List<Text>()
-  with_server(port, client => {
+  with_server(port, "large", "1G", client => {
     sequences = timed("fill", () => fill(edit client))
     edit_while_viewed(edit client, port)
     _ = timed("short slide", () => client.ask("SLIDE r0:32760..32767 r0:32760+1"))
@@ -128,7 +157,7 @@ fn main() {
   })
 
   // Loading the snapshot counts every score from scratch.
-  with_server(port, client => {
+  with_server(port, "large", "1G", client => {
     if client.ask("TREES") != running { panic("a running score was wrong") }
     if client.ask("NOTES").size != note_count { panic("a note was lost") }
     if timed("largest view", () => client.ask("VIEW 1 1000")).size
@@ -142,4 +171,6 @@ fn main() {
     client.connection.send("NOTE r0:1 one too many\n")
     if client.read_line() != "ERR full" { panic("there's no limit on notes") }
   })
+
+  with_server(port, "small", "64M", client => ask_while_frames_go_out(edit client, port))
 }
