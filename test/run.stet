@@ -4,6 +4,7 @@ import exec
 import net
 import random
 import settings
+import tasks
 import unix
 import server/listener
 
@@ -99,6 +100,20 @@ fn check_sequences(edit client: Client, sequences: [Text]) {
   }
 }
 
+// Asks for more large replies than fit in memory, and reads none. The server has to outlive that.
+fn stall_in_large_replies(port: net.Port) {
+  var stalled = List<Client>()
+  for i in 0..90 {
+    var client = connect(port)
+    client.connection.send(["EXPORT\n", "NOTES\n", "VIEW 1 1000\n"][i % 3])
+    client.connection.flush()
+    stalled.push(client)
+  }
+
+  _ = tasks.sleep(1s)
+  ask_once(port, "VIEW 1001 100")
+}
+
 // Asks as `nc -N` does, which closes its sending side first. The listener never lets such a client
 // wait for memory, so it's the first to be turned away.
 fn ask_once(port: net.Port, request: Str) {
@@ -109,16 +124,19 @@ fn ask_once(port: net.Port, request: Str) {
   _ = client.receive("OK")
 }
 
+// Memory is plentiful, so no kind of request may be turned away.
 fn ask_while_frames_go_out(edit editor: Client, port: net.Port) {
   _ = editor.ask("ROW a ACGT")
   var viewers = List<Client>()
   for _ in 0..20 { viewers.push(connect(port)) }
   for edit viewer in viewers { _ = viewer.ask("VIEW 1 100") }
 
-  for _ in 0..10 {
-    _ = editor.ask("INSERT a:1 1")
-    ask_once(port, "TREES")
-    for edit viewer in viewers { _ = viewer.receive("FRAME") }
+  for _ in 0..5 {
+    for request in ["EXPORT", "TREES", "NOTES", "VIEW 1 1000", "UNVIEW"] {
+      _ = editor.ask("INSERT a:1 1")
+      ask_once(port, request)
+      for edit viewer in viewers { _ = viewer.receive("FRAME") }
+    }
   }
 }
 
@@ -157,7 +175,7 @@ fn main() {
   })
 
   // Loading the snapshot counts every score from scratch.
-  with_server(port, "large", "1G", client => {
+  with_server(port, "large", "256M", client => {
     if client.ask("TREES") != running { panic("a running score was wrong") }
     if client.ask("NOTES").size != note_count { panic("a note was lost") }
     if timed("largest view", () => client.ask("VIEW 1 1000")).size
@@ -170,6 +188,8 @@ fn main() {
 
     client.connection.send("NOTE r0:1 one too many\n")
     if client.read_line() != "ERR full" { panic("there's no limit on notes") }
+
+    stall_in_large_replies(port)
   })
 
   with_server(port, "small", "64M", client => ask_while_frames_go_out(edit client, port))
