@@ -27,5 +27,6 @@
 - A view stays on its columns, so an insert to its left shifts the letters in it. A region that's past the end shows no rows.
 - A viewer that falls behind skips to the latest revision.
 - A frame gives a score's change only if the viewer was last shown a tree with the same name, branches and species. For any other tree, the change is 0.
+- When memory is short, a reply or a frame of over 512 KB may wait, or get `ERR busy`. A smaller one never does.
 - A client that isn't viewing is disconnected after an hour of silence. A line that's empty or isn't UTF-8 isn't a command, so it ends the connection too.
 - A note is one line, with no control characters.

@@ -40,7 +40,7 @@ fn main() {
       folder,
       Workspace.new,
       execute: replies.execute,
-      look_up: replies.look_up,
+      look_up: replies.look_up_if_it_fits,
       serve: () => run_listener(options.listen),
     )
   }

@@ -10,6 +10,9 @@ pub data Viewer { region: Region, revision: Int, species: List<Name>, candidates
 
 pub type Lookup = query(Query) | view(Region) | refresh(Viewer) | revision
 
+// A lookup, and how many bytes of reply its client has room for.
+pub data Inquiry { lookup: Lookup, room: Size }
+
 // The text to send, and for a view, what the viewer will then have seen.
 pub data Report { text: Text, viewer: Viewer? = none }
 
@@ -17,6 +20,11 @@ pub fn execute(edit state: Workspace, command: Command) -> Text {
   before = state.alignment.candidates
   state.apply(command)
   message("OK", state.revision, score_lines(state.alignment.candidates, before))
+}
+
+pub fn look_up_if_it_fits(state: Workspace, inquiry: Inquiry) -> Report? {
+  report = look_up(state, inquiry.lookup)
+  if report.text.size <= inquiry.room { report } else { none }
 }
 
 pub fn look_up(state: Workspace, lookup: Lookup) -> Report {

@@ -7,22 +7,23 @@ import server/state_machine
 import ./alignment { max_rows }
 import ./protocol { Command }
 import ./refusal { Refusal }
-import ./replies { Lookup, Report, Viewer }
+import ./replies { Inquiry, Lookup, Report, Viewer }
 import ./rows { max_columns }
 import ./workspace { Workspace }
 
-pub shared port Engine = state_machine.Machine<Workspace, Command, Lookup, Text, Refusal, Report>
+pub shared port Engine = state_machine.Machine<Workspace, Command, Inquiry, Text, Refusal, Report?>
 
 const max_line_size = 2 * max_columns
 const max_reply_size = max_rows * (max_columns + 100)  // An export is the largest.
-const max_batch_size = 16 << 20                        // Enough for the most rows, trees and notes.
+const small_reply_size = 512 << 10  // The widest view fits, unless it has many notes.
+const max_batch_size = 16 << 20  // Enough for the most rows, trees and notes.
 
 pub const options: listener.Options = listener.Options {
   idle_timeout: 1h,
   request_read_timeout: 30s,
   shutdown_timeout: 4s,
   files_per_connection: 0,
-  memory_per_connection: 1 << 20,
+  memory_per_connection: 2 * small_reply_size,
 }
 
 pub fn handle_connection(edit connection: listener.Connection) {
@@ -83,9 +84,15 @@ fn respond(edit connection: listener.Connection, edit viewer: Viewer?, line: [u8
   }
 }
 
+// A small reply fits in the connection's own memory. Only a large one competes with other clients
+// for more, which can mean a wait or `ERR busy`.
 fn ask(edit connection: listener.Connection, lookup: Lookup) -> Report {
+  small = state_machine.look_up(Engine, Inquiry { lookup, room: small_reply_size })
+  if small is some(report) { return report }
+
   connection.reserve_memory(max_reply_size)
-  state_machine.look_up(Engine, lookup)
+  state_machine.look_up(Engine, Inquiry { lookup, room: max_reply_size })
+    else panic("no reply is larger than the largest export")
 }
 
 // A client may send a whole batch before it reads, so a plain `send` could leave each side waiting
