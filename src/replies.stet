@@ -23,6 +23,8 @@ pub fn execute(edit state: Workspace, command: Command) -> Text {
 }
 
 pub fn look_up_if_it_fits(state: Workspace, inquiry: Inquiry) -> Report? {
+  claim if result is some(sent) { sent.text.size <= inquiry.room }
+
   report = look_up(state, inquiry.lookup)
   if report.text.size <= inquiry.room { report } else { none }
 }

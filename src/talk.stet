@@ -87,12 +87,18 @@ fn respond(edit connection: listener.Connection, edit viewer: Viewer?, line: [u8
 // A small reply fits in the connection's own memory. Only a large one competes with other clients
 // for more, which can mean a wait or `ERR busy`.
 fn ask(edit connection: listener.Connection, lookup: Lookup) -> Report {
-  small = state_machine.look_up(Engine, Inquiry { lookup, room: small_reply_size })
-  if small is some(report) { return report }
+  // The engine is never promised room that this connection doesn't have.
+  claim before ask_within(_, room) {
+    room <= small_reply_size or listener.Connection.reserve_memory(bytes: room) returned _
+  }
 
+  if ask_within(lookup, small_reply_size) is some(report) { return report }
   connection.reserve_memory(max_reply_size)
-  state_machine.look_up(Engine, Inquiry { lookup, room: max_reply_size })
-    else panic("no reply is larger than the largest export")
+  ask_within(lookup, max_reply_size) else panic("no reply is larger than the largest export")
+}
+
+fn ask_within(lookup: Lookup, room: Size) -> Report? {
+  state_machine.look_up(Engine, Inquiry { lookup, room })
 }
 
 // A client may send a whole batch before it reads, so a plain `send` could leave each side waiting
