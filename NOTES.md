@@ -25,7 +25,7 @@
 - An anchor's offset is counted when the edit runs. So a slide that's anchored to its own letter, as in `SLIDE a:5 a:5+2`, moves again if it's repeated, while one that's anchored to a letter that stays put doesn't.
 - An edit that's accepted takes a new revision even if it moves nothing.
 - A view stays on its columns, so an insert to its left shifts the letters in it. A region that's past the end shows no rows.
-- A viewer that falls behind skips to the latest revision.
+- A viewer that falls behind skips to the latest revision. But any client is disconnected if it leaves the server waiting to write for a minute, or takes over 30 seconds to send one line.
 - A frame gives a score's change only if the viewer was last shown a tree with the same name, branches and species. For any other tree, the change is 0.
 - When memory is short, a reply or a frame of over 512 KB may wait, or get `ERR busy`. A smaller one never does.
 - A client that isn't viewing is disconnected after an hour of silence. A line that's empty or isn't UTF-8 isn't a command, so it ends the connection too.

@@ -102,8 +102,8 @@ The proofs begin once a request has been read as a command, and stop before its 
 - Reading requests and Newick, including that a tree has the branches that were written, and that the limits have the values above.
 - The wording of replies and frames: which rows and columns a view shows, a score's change and how far it's behind, and that a new `VIEW` replaces the last.
 - That notes have different IDs, so that dropping one leaves no other with its ID.
-- That confirmed edits survive crashes, power failures and a full disk, and that a restart brings back the same alignment. A snapshot is checked as it's loaded, and the server stops if one of its rows, notes or trees would be refused.
+- That confirmed edits survive crashes, power failures and a full disk, and that a restart brings back the same alignment. The server stops if a snapshot's rows, notes and trees don't fit together.
 - That simultaneous edits land on their letters, apart from the two cases above, that viewers end up with the latest revision, and that a slow viewer delays nobody.
-- The largest alignment, over real sockets (test/run.stet).
+- The largest alignment, loaded in one batch over real sockets, and who gets `ERR busy` when memory or connections run short (test/run.stet).
 
 Random edits of every kind are compared with a plain model (src/model.tests), which scores trees without Fitch's method. So are their replies, the frames that viewers get, and what's left after a restart.

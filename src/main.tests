@@ -141,6 +141,27 @@ test "a viewer that stops reading delays nobody, and then skips ahead" {
   })
 }
 
+test "a viewer that reads nothing for a minute is disconnected" {
+  with_server(() => {
+    for i in 0..40 { accept_all(["ROW r{i} {"A".repeat(900)}"]) }
+    for name in ["slow", "stuck"] { expect send(name, "VIEW 1 1000").starts_with("OK ") }
+    for _ in 0..3 { accept_all(["INSERT r0:1 1"]) }
+
+    wait(50s)
+    expect receive("slow").contains("FRAME 43 ")
+    wait(20s)
+    expect write_bytes("stuck", "", 1s).is_closed()
+  })
+}
+
+test "a request has half a minute to arrive" {
+  with_server(() => {
+    expect not write_bytes("editor", "ROW a AC", 25s).is_closed()
+    expect write_bytes("editor", "G", 10s).is_closed()
+    expect send("owner", "EXPORT") == "OK 0 0\n"
+  })
+}
+
 test "a client may send a long batch before it reads anything" {
   with_server(() => {
     accept_all(["ROW a {"A".repeat(1000)}"])

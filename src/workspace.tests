@@ -1,3 +1,5 @@
+import sim
+import tasks
 import ./helpers { accept, send }
 import ./model { Model, Window }
 
@@ -25,6 +27,19 @@ test "random edits agree with the model, and a snapshot holds all of the result"
 test "a snapshot keeps retired names, and the columns that a dropped row left empty" {
   state = helpers.state_after(["ROW a ACGT", "ROW b AC", "DROP ROW a", "TREE t b;"])
   expect reloaded(state) == state
+}
+
+test "loading stops at a row, a note or a tree that doesn't fit with the rest" {
+  misfit = each(
+    Saved.row("a", ['C']),
+    :note("a", Note { id: NoteId(2), letter: 1, text: "past the end" }),
+    :tree("t", "(a,b);"),
+  )
+  sim.allow_panics(1)
+  expect tasks.isolated(() => {
+    var state = helpers.state_after(["ROW a A"])
+    state.restore(misfit)
+  }) fails tasks.StopReport { .. }
 }
 
 test "only so many names can be retired" {

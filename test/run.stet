@@ -140,6 +140,24 @@ fn ask_while_frames_go_out(edit editor: Client, port: net.Port) {
   }
 }
 
+fn fill_with_viewers(edit editor: Client, port: net.Port) {
+  var viewers = List<Client>()
+  loop {
+    var viewer = connect(port)
+    viewer.connection.send("VIEW 1 1 256 1\n")
+    reply = viewer.read_line()
+    if reply == "ERR busy" { break }
+    if not reply.starts_with("OK ") or viewers.size > 100 { panic("the server said {reply}") }
+    _ = viewer.read_line()  // This is the size, and no row is in view.
+    viewers.push(viewer)
+  }
+
+  // Turning one client away doesn't disturb the others.
+  if viewers.is_empty() { panic("no viewer got in") }
+  _ = editor.ask("ROW b ACGT")
+  for edit viewer in viewers { _ = viewer.receive("FRAME") }
+}
+
 fn with_server<E>(port: net.Port, folder: Text, memory: Setting, work: fn(edit Client) fails E) {
   program = Env.get("PROGRAM") else panic("PROGRAM isn't set")
   command = exec.any_program(program, ["--listen", "127.0.0.1:{port}", "--data", folder])
@@ -193,4 +211,5 @@ fn main() {
   })
 
   with_server(port, "small", "64M", client => ask_while_frames_go_out(edit client, port))
+  with_server(port, "small", "64M", client => fill_with_viewers(edit client, port))
 }
