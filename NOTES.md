@@ -2,8 +2,10 @@
 
 ## Open questions
 - **Does a gap count as a mutation?** SPEC.md doesn't say. Here a gap is a fifth state, as in PHYLIP's dnapars, so gaining or losing a letter costs one mutation in each column. If gaps were missing data, as in PAUP*, anyone could bring every score to zero by sliding letters apart.
+- **Should the gaps that pad a short row count too?** They do, so partial sequences seem related just for being short. With a `AAAACCCCCCCC`, b `AAAA`, c `GGGGCCCCCCCC` and d `GGGG`, the tree that pairs b with d wins by 16 to 20. If their missing ends are sent as `N`, it loses by 8 to 4. The alternative is to treat the gaps at a row's ends as missing data.
 - **Should blocks that start in different columns be able to slide in one edit?** They get `ERR apart`, since with one anchor the server can't tell them from blocks that someone else has just moved apart. A slide for each does the job, but one can be refused while the others are made. The alternative is an anchor for each block, which adds to the protocol.
-- **Who may edit?** SPEC.md names no accounts, so anyone who can reach the port may read and edit everything.
+- **Should an edit be refused if a distance that it relies on has changed since its sender looked?** It isn't. With a `AC----` and b `TTACGT`, `SLIDE a:1..2 b:3` lines up both letters. But just after someone's `INSERT a:2 1`, it carries the new gap along, and puts a's C under b's G. An offset can miss in the same way. To refuse those, a request would have to say what was seen.
+- **Who may edit?** SPEC.md names no accounts, so anyone who can reach the port may read and edit everything. That includes dropping a row, which can't be undone.
 
 ## Rules that must always hold
 1. Removing the gaps from a row gives back its original sequence.

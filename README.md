@@ -48,7 +48,7 @@ A request is one line of words, and everything counts from 1. Edits name letters
 
 | Request | What it does |
 |-|-|
-| `ROW name cells` | Adds a row of IUPAC letters and `-`. Shorter rows get gaps at the end. |
+| `ROW name cells` | Adds a row of IUPAC letters and `-`. Shorter rows get gaps at the end, which count in the scores, so send `N` for what wasn't sequenced. |
 | `SLIDE block[,block…] anchor` | Slides blocks in different rows so that they all start at the anchor. They have to start in one column, and can only pass over gaps. |
 | `INSERT anchor count` | Inserts columns of gaps just before the anchor. |
 | `DELETE anchor count` | Deletes columns from the anchor on, if they hold only gaps. |
@@ -70,7 +70,7 @@ A reply is `OK revision n` and n more lines, or `ERR word` (src/refusal.stet exp
 
 The server closes the connection after `ERR unknown` (not a command), `ERR long` (a line over 64 KB), `ERR busy` (no room for this client) and `ERR down` (a disk fault or a shutdown). After `ERR down` or no reply, an edit may or may not have been saved.
 
-The limits are 256 rows, 32,768 columns, 32 trees, 10,000 notes of 500 bytes, and views 1,000 columns wide. At that size, a short slide takes about a millisecond, and one that changes every column holds up other clients for about half a second.
+The limits are 256 rows, 32,768 columns, 32 trees, 10,000 notes of 500 bytes, and views 1,000 columns wide. At that size, a short slide takes about a millisecond, plus up to a few more for each viewer, and one that changes every column holds up other clients for about half a second.
 
 ### If others have edited since you looked
 

@@ -134,6 +134,20 @@ test "an edit's reply says how it changed the support for each tree" {
   expect send(edit state, "TREES") == "OK 10 1\nTREE ac 4 ((a,c),(b,d));\n"
 }
 
+test "the gaps that pad a partial sequence count in the scores, but Ns in their place don't" {
+  for (ending, scores) in [("", [20, 16]), ("NNNNNNNN", [4, 8])] {
+    state = state_after([
+      "ROW a AAAACCCCCCCC",
+      "ROW b AAAA{ending}",
+      "ROW c GGGGCCCCCCCC",
+      "ROW d GGGG{ending}",
+      "TREE ab ((a,b),(c,d))",
+      "TREE bd ((a,c),(b,d))",
+    ])
+    expect state.alignment.candidates.map(each => each.score) == scores
+  }
+}
+
 test "trees have different names and a limit, and hold the rows fixed" {
   var state = state_after(["ROW a A", "ROW b C", "TREE t0 (a,b)"])
   expect send(edit state, "TREE t0 (b,a)") == "ERR exists\n"
