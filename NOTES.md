@@ -3,9 +3,7 @@
 ## Open questions
 - **Does a gap count as a mutation?** SPEC.md doesn't say. Here a gap is a fifth state, as in PHYLIP's dnapars, so gaining or losing a letter costs one mutation in each column. If gaps were missing data, as in PAUP*, anyone could bring every score to zero by sliding letters apart.
 - **Should the gaps that pad a short row count too?** They do, so partial sequences seem related just for being short. With a `AAAACCCCCCCC`, b `AAAA`, c `GGGGCCCCCCCC` and d `GGGG`, the tree that pairs b with d wins by 16 to 20. If their missing ends are sent as `N`, it loses by 8 to 4. The alternative is to treat the gaps at a row's ends as missing data.
-- **Should blocks that start in different columns be able to slide in one edit?** They get `ERR apart`, since with one anchor the server can't tell them from blocks that someone else has just moved apart. A slide for each does the job, but one can be refused while the others are made. The alternative is an anchor for each block, which adds to the protocol.
 - **Should an edit be refused if a distance that it relies on has changed since its sender looked?** It isn't. With a `AC----` and b `TTACGT`, `SLIDE a:1..2 b:3` lines up both letters. But just after someone's `INSERT a:2 1`, it carries the new gap along, and puts a's C under b's G. An offset can miss in the same way. To refuse those, a request would have to say what was seen.
-- **Who may edit?** SPEC.md names no accounts, so anyone who can reach the port may read and edit everything. That includes dropping a row, which can't be undone.
 
 ## Rules that must always hold
 1. Removing the gaps from a row gives back its original sequence.
@@ -18,11 +16,13 @@
 
 ## Other rules
 - A server holds one alignment.
+- There's no sign-in, so anyone who can reach the port may read and edit everything. Dropping a row is final.
 - Rows can't be added or dropped while there are trees, since scores over different species can't be compared. Drop the trees first.
 - A dropped row's name can never be used again, so an old anchor can't land on another sequence. After 100,000 have been dropped, no more can be.
 - A name is 1 to 64 letters, digits, `_`, `.` or `-`. A row needs at least one letter, and keeps its case.
 - Scoring ignores case, and reads U as T. An ambiguity code matches any base that it stands for, but never a gap. The gaps that pad a short row count like any others.
 - A tree's branch lengths, fork labels and comments are discarded, and quoted names aren't read.
+- Blocks that start in different columns get `ERR apart`, so they take a slide each, and one can be refused while the others are made.
 - A slide never widens the alignment. To go past an end, insert columns there first.
 - An anchor's offset is counted when the edit runs. So a slide that's anchored to its own letter, as in `SLIDE a:5 a:5+2`, moves again if it's repeated, while one that's anchored to a letter that stays put doesn't.
 - An edit that's accepted takes a new revision even if it moves nothing.
@@ -31,4 +31,5 @@
 - A frame gives a score's change only if the viewer was last shown a tree with the same name, branches and species. For any other tree, the change is 0.
 - When memory is short, a reply or a frame of over 512 KB may wait, or get `ERR busy`. A smaller one never does.
 - A client that isn't viewing is disconnected after an hour of silence. A line that's empty or isn't UTF-8 isn't a command, so it ends the connection too.
+- A first line that looks like HTTP, such as `NOTE a:1 HTTP/1.1`, may close the connection.
 - A note is one line, with no control characters.
