@@ -134,20 +134,6 @@ test "an edit's reply says how it changed the support for each tree" {
   expect send(edit state, "TREES") == "OK 10 1\nTREE ac 4 ((a,c),(b,d));\n"
 }
 
-test "the gaps that pad a partial sequence count in the scores, but Ns in their place don't" {
-  for (ending, scores) in [("", [20, 16]), ("NNNNNNNN", [4, 8])] {
-    state = state_after([
-      "ROW a AAAACCCCCCCC",
-      "ROW b AAAA{ending}",
-      "ROW c GGGGCCCCCCCC",
-      "ROW d GGGG{ending}",
-      "TREE ab ((a,b),(c,d))",
-      "TREE bd ((a,c),(b,d))",
-    ])
-    expect state.alignment.candidates.map(each => each.score) == scores
-  }
-}
-
 test "trees have different names and a limit, and hold the rows fixed" {
   var state = state_after(["ROW a A", "ROW b C", "TREE t0 (a,b)"])
   expect send(edit state, "TREE t0 (b,a)") == "ERR exists\n"
@@ -167,6 +153,44 @@ test "a dropped row takes its notes with it, and its name can't be used again" {
 
   for line in ["DROP ROW b", "ROW c G"] { accept(edit state, line) }
   expect grid(state) == "G"
+}
+
+// ## Unread ends
+
+test "partial sequences don't seem related just for being short" {
+  ending = each("", "--------", "NNNNNNNN")
+  var state = state_after([
+    "ROW a AAAACCCCCCCC",
+    "ROW b AAAA{ending}",
+    "ROW c GGGGCCCCCCCC",
+    "ROW d GGGG{ending}",
+    "TREE ab ((a,b),(c,d));",
+  ])
+  expect send(edit state, "TREE bd ((a,c),(b,d));") == "OK 6 2\nSCORE ab 4 0 0\nSCORE bd 8 0 4\n"
+  expect send(edit state, "EXPORT").contains(">b\nAAAA{ending.pad_end(8, '-')}\n")
+}
+
+test "a slide turns unread cells into gaps that count, and back" {
+  var state = state_after(["ROW a AAAAAA", "ROW b --AA--"])
+  for (line, score) in [
+    ("TREE t (a,b);", "0 0"),
+    ("SLIDE b:1 a:1", "2 +2"),
+    ("SLIDE b:2 a:6", "4 +2"),
+    ("INSERT a:3 2", "4 0"),
+    ("SLIDE b:1 a:5", "0 -4"),
+  ] {
+    expect send(edit state, line).lines()[1..] == ["SCORE t {score} 0"]
+  }
+
+  expect grid(state) == "AA--AAAA ------AA"
+}
+
+test "an unread cell matches a gap, and an N doesn't" {
+  var state = state_after(["ROW a A-A", "ROW b A--", "ROW c ANA"])
+  expect send(edit state, "TREE t (a,b,c);") == "OK 4 1\nSCORE t 1 0 0\n"
+
+  for line in ["DROP TREE t", "DROP ROW c"] { accept(edit state, line) }
+  expect send(edit state, "TREE t (a,b);") == "OK 7 1\nSCORE t 0 0 0\n"
 }
 
 // ## Where anchoring stops
