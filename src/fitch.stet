@@ -2,7 +2,7 @@
 part proofs/fitch
 
 import ./alignment { max_rows }
-import ./rows { ColumnCount, gap, max_columns, Row }
+import ./rows { ColumnCount, gap, is_unread, max_columns, Row }
 import ./trees { Tree }
 
 // A set of the states that a species may have in a column. A gap is a fifth state.

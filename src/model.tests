@@ -26,6 +26,10 @@ fn Species.columns(self) -> List<Int> {
   List.filled_by(@cells.size, i => i).filter(i => @cells[i] is not none)
 }
 
+fn Species.is_unread(self, column: Int) -> Bool {
+  @cells[..column + 1].all(cell => cell is none) or @cells[column..].all(cell => cell is none)
+}
+
 // ## Edits
 // Letters count from 1. Each edit returns the word that refuses it, or none.
 
@@ -159,7 +163,10 @@ const impossible = 99
 fn Model.costs(self, clade: Clade, column: Int) -> List<Int> {
   match clade {
     :tip(name) => {
-      letter = @rows[@find(name) else panic("a tip is a row")].cells[column]?.letter else '-'
+      row = @rows[@find(name) else panic("a tip is a row")]
+      if row.is_unread(column) { return List.filled(states.size, 0) }
+
+      letter = row.cells[column]?.letter else '-'
       states.bytes.map(state => if letter == state or (letter == 'R' and state is 'A' | 'G') {
         0
       } else {

@@ -22,6 +22,12 @@ fn is_row_text(text: Str) -> Bool {
 
 pub spec fn ungapped(cells: [u8]) -> [u8] { cells.filter(cell => cell != gap) }
 
+// Whether a column comes before the row's first letter, or after its last.
+pub spec fn is_unread(cells: [u8], column: Int) -> Bool {
+  (every i, cell in cells { cell == gap or column < i })
+    or (every i, cell in cells { cell == gap or i < column })
+}
+
 pub type Row {
   pub readonly name: Name,
   pub readonly sequence: List<u8>,

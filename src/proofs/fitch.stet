@@ -89,6 +89,19 @@ pub proof fn every_difference_counts(tree: Tree, column: [u8], row: Size, other:
   leaves_keep_root_state(tree, column, state, other)
 }
 
+// Unread ends never add a mutation. Whatever bases or gaps were really there, reading them
+// couldn't have given a lower score.
+pub proof fn unread_ends_add_nothing(tree: Tree, rows: [Frozen<Row>], at: Int, truth: [u8]) {
+  require truth.size == rows.size
+  require every i, row in rows { is_unread(row.cells, at) or row.cells.get(at) == truth[i] }
+  claim score(tree, rows, at, at + 1) <= column_score(tree, truth)
+
+  history = best_history(tree, truth, :a)
+  some_history_has_as_few(tree, truth)
+  explains_vaguer_column(history, tree, truth, column_of(rows, at))
+  no_history_has_fewer(history, tree, column_of(rows, at))
+}
+
 // A column of gaps needs no mutations on any tree.
 pub proof fn gap_column_scores_nothing(tree: Tree, column: [u8]) {
   require every cell in column { cell == gap }
@@ -116,6 +129,20 @@ proof fn states_match_code(cell: u8, state: State) {
 proof fn has_distributes(x: States, y: States, state: State) {
   claim has(x & y, state) == (has(x, state) and has(y, state))
   claim has(x | y, state) == (has(x, state) or has(y, state))
+}
+
+proof fn explains_vaguer_column(history: History, tree: Tree, column: [u8], vaguer: [u8]) {
+  require explains(history, tree, column), vaguer.size == column.size
+  require every i, cell in column {
+    every state: State { can_be(vaguer[i], state) or not can_be(cell, state) }
+  }
+
+  claim explains(history, tree, vaguer)
+
+  if (history, tree) is (:ancestor(_, x, y), :fork(left, right)) {
+    explains_vaguer_column(x, left, column, vaguer)
+    explains_vaguer_column(y, right, column, vaguer)
+  }
 }
 
 proof fn other_roots_cost_more(history: History, tree: Tree, column: [u8]) {
