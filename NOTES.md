@@ -1,15 +1,13 @@
 # Notes
 
 ## Open questions
-- **Does a gap count as a mutation?** SPEC.md doesn't say. Here a gap is a fifth state, as in PHYLIP's dnapars, so gaining or losing a letter costs one mutation in each column. If gaps were missing data, as in PAUP*, anyone could bring every score to zero by sliding letters apart.
-- **Should the gaps that pad a short row count too?** They do, so partial sequences seem related just for being short. With a `AAAACCCCCCCC`, b `AAAA`, c `GGGGCCCCCCCC` and d `GGGG`, the tree that pairs b with d wins by 16 to 20. If their missing ends are sent as `N`, it loses by 8 to 4. The alternative is to treat the gaps at a row's ends as missing data.
 - **Should an edit be refused if a distance that it relies on has changed since its sender looked?** It isn't. With a `AC----` and b `TTACGT`, `SLIDE a:1..2 b:3` lines up both letters. But just after someone's `INSERT a:2 1`, it carries the new gap along, and puts a's C under b's G. An offset can miss in the same way. To refuse those, a request would have to say what was seen.
 
 ## Rules that must always hold
 1. Removing the gaps from a row gives back its original sequence.
 2. All rows are the same length.
 3. A note stays on its letter.
-4. Each tree's running score equals a count made from scratch, and that's the fewest mutations that explain the alignment.
+4. Each tree's running score equals a count made from scratch, and that's the fewest mutations that explain the alignment. A row's unread ends, which are the gaps before its first letter and after its last, never add one.
 5. My edit goes to the letters that I named, whatever others have done since I looked, or it's refused and changes nothing. This doesn't cover distances, which are measured when the edit runs: the gaps inside a block, an offset and a delete's count.
 6. An edit that was confirmed is never lost.
 7. A viewer ends up seeing the latest alignment, and is never shown letters and scores from different moments.
@@ -20,7 +18,7 @@
 - Rows can't be added or dropped while there are trees, since scores over different species can't be compared. Drop the trees first.
 - A dropped row's name can never be used again, so an old anchor can't land on another sequence. After 100,000 have been dropped, no more can be.
 - A name is 1 to 64 letters, digits, `_`, `.` or `-`. A row needs at least one letter, and keeps its case.
-- Scoring ignores case, and reads U as T. An ambiguity code matches any base that it stands for, but never a gap. The gaps that pad a short row count like any others.
+- Scoring ignores case, and reads U as T. An ambiguity code matches any base that it stands for, but never a gap. A gap between a row's letters is scored in each column that it covers.
 - A tree's branch lengths, fork labels and comments are discarded, and quoted names aren't read.
 - Blocks that start in different columns get `ERR apart`, so they take a slide each, and one can be refused while the others are made.
 - A slide never widens the alignment. To go past an end, insert columns there first.

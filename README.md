@@ -27,7 +27,7 @@ END
 timeout 1 cat <&3
 ```
 
-The first tree leads by 12 to 13, until the slide puts the second ahead. The output ends with:
+The first tree leads by 9 to 10, until the slide puts the second ahead. The output ends with:
 
     FRAME 8 8
     SIZE 4 18
@@ -36,8 +36,8 @@ The first tree leads by 12 to 13, until the slide puts the second ahead. The out
     ROW indri 1 ATGACCAAT---CGTAAA
     NOTE 7 indri:10 13 a codon is missing before this
     ROW mouse 1 ATGACTAATATCCGTAAA
-    SCORE mouse_ringtail 9 -3 1
-    SCORE mouse_indri 8 -5 0
+    SCORE mouse_ringtail 9 0 1
+    SCORE mouse_indri 8 -2 0
 
 ## The protocol
 
@@ -48,7 +48,7 @@ A request is one line of words, and everything counts from 1. Edits name letters
 
 | Request | What it does |
 |-|-|
-| `ROW name cells` | Adds a row of IUPAC letters and `-`. Shorter rows get gaps at the end, which count in the scores, so send `N` for what wasn't sequenced. |
+| `ROW name cells` | Adds a row of IUPAC letters and `-`. Shorter rows get gaps at the end, which count as unread. |
 | `SLIDE block[,block…] anchor` | Slides blocks in different rows so that they all start at the anchor. They have to start in one column, and can only pass over gaps. |
 | `INSERT anchor count` | Inserts columns of gaps just before the anchor. |
 | `DELETE anchor count` | Deletes columns from the anchor on, if they hold only gaps. |
@@ -72,6 +72,12 @@ The server closes the connection after `ERR unknown` (not a command), `ERR long`
 
 The limits are 256 rows, 32,768 columns, 32 trees, 10,000 notes of 500 bytes, and views 1,000 columns wide. At that size, a short slide takes about a millisecond, plus up to a few more for each viewer, and one that changes every column holds up other clients for about half a second.
 
+### Gaps and unread ends
+
+The gaps before a row's first letter and after its last are **unread**, however they got there. An unread cell matches any base or a gap, so it never adds a mutation. A gap between two of a row's letters is a fifth state, which no letter matches, not even `N`. Views and exports show both as `-`, and a slide can turn one into the other.
+
+**A lower score isn't always a better alignment.** Sliding a row's end clear of the others leaves its letters nothing to disagree with, which can lower the scores without improving the alignment.
+
 ### If others have edited since you looked
 
 A slide in several rows gets `ERR apart` if someone has moved its blocks into different columns. Look again, and send a slide for each column that they start in.
@@ -90,6 +96,7 @@ The proofs begin once a request has been read as a command, and stop before its 
 - A note stays on its letter until it or its row is dropped. Looking up a row's notes in some columns finds all of those and no others, each in the column that holds its letter.
 - Every tree has each row exactly once. No command adds, drops or alters a tree other than the one that it names.
 - Each tree's running score equals a count of every column from scratch. A column's count is the fewest mutations that explain it on that tree: no choice of ancestors needs fewer, and some choice needs exactly that many. If any two rows can't match in a column, it costs at least one.
+- A row's unread ends never add a mutation: whatever bases or gaps were really there, reading them couldn't give a column a lower count.
 - A slide puts the first letter of every block in its anchor's column, moves the rest of each block just as far, and moves no other letters. An insert or a delete only adds or removes gaps, at its anchor. All of that is about the alignment when the edit runs, and not the one that its sender saw.
 - A new row has its cells as they were sent, and adding it only puts gaps at the ends of rows. No other command moves a letter.
 - A dropped row's name never comes back.

@@ -221,7 +221,7 @@ fn rescored(
   to: ColumnCount,
 ) -> Candidate {
   proved require is_up_to_date(candidate, before, width) and same_outside(before, after, from, to)
-  proved require before.size <= max_rows and from <= to <= width
+  proved require same_rows(before, after) and before.size <= max_rows and from <= to <= width
   proved require every row in before { row.cells.size == width }
   claim is_up_to_date(result, after, width)
   claim result.name == candidate.name and result.tree == candidate.tree

@@ -83,6 +83,7 @@ test "a refused edit is told why, and changes nothing" {
     ("", "unknown"),
     ("ROW c", "args"),
     ("ROW c ACXT", "bad"),
+    ("ROW c AC?T", "bad"),
     ("ROW c ---", "bad"),
     ("ROW c:1 A", "bad"),
     ("ROW c {"A".repeat(max_columns + 1)}", "full"),
@@ -123,7 +124,7 @@ test "a refused edit is told why, and changes nothing" {
 }
 
 test "an edit's reply says how it changed the support for each tree" {
-  var state = state_after(["ROW a AC-", "ROW b A-C", "ROW c GC-", "ROW d G-C"])
+  var state = state_after(["ROW a AC-T", "ROW b A-CT", "ROW c GC-T", "ROW d G-CT"])
   expect send(edit state, "TREE ab ((a,b),(c,d));") == "OK 5 1\nSCORE ab 5 0 0\n"
   expect send(edit state, "TREE  ac  ((a, c), (b, d));")
     == "OK 6 2\nSCORE ab 5 0 1\nSCORE ac 4 0 0\n"

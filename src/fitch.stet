@@ -14,6 +14,9 @@ const g: States = 4
 const t: States = 8
 const absent: States = 16
 
+// Stands in for a gap before a row's first letter or after its last. No row holds one.
+pub const unread: u8 = '?'
+
 table states_of(cell: u8) -> States {
   'A' or 'a'               => a
   'C' or 'c'               => c
@@ -30,13 +33,18 @@ table states_of(cell: u8) -> States {
   'H' or 'h'               => a | c | t
   'V' or 'v'               => a | c | g
   '-'                      => absent
+  '?'                      => a | c | g | t | absent
   else                     => a | c | g | t  // N is the only other letter that a row can have.
 }
 
 // ## The count from scratch, a column at a time
 
+pub spec fn scored_cell(cells: [u8], at: Int) -> u8 {
+  if is_unread(cells, at) { unread } else { cells.get(at) else unread }
+}
+
 pub spec fn column_of(rows: [Frozen<Row>], at: Int) -> [u8] {
-  rows.map(row => row.cells.get(at) else gap)
+  rows.map(row => scored_cell(row.cells, at))
 }
 
 // The states that the tree's root can have, in a history with the fewest mutations.
@@ -91,6 +99,17 @@ pub spec fn can_count(tree: Tree, rows: [Frozen<Row>], from: Int, to: Int) -> Bo
     and every row in rows { to <= row.cells.size }
 }
 
+fn leaf_states(row: Row, from: ColumnCount, to: ColumnCount) -> List<States> {
+  proved require from <= to <= row.cells.size
+  claim result.size == to - from
+  claim every i, states in result { states == states_of(scored_cell(row.cells, from + i)) }
+
+  var states = row.cells[from..to].map(states_of)
+  for at in from..min(row.span.start, to) { states[at - from] = states_of(unread) }
+  for at in max(from, row.span.end)..to { states[at - from] = states_of(unread) }
+  states
+}
+
 data Subtree { states: List<States>, mutations: Score }
 
 fn count_subtree(tree: Tree, rows: [Frozen<Row>], from: ColumnCount, to: ColumnCount) -> Subtree {
@@ -99,7 +118,7 @@ fn count_subtree(tree: Tree, rows: [Frozen<Row>], from: ColumnCount, to: ColumnC
   claim every i, states in result.states { states == best_states(tree, column_of(rows, from + i)) }
 
   match tree {
-    :leaf(row) => Subtree { states: rows[row].cells[from..to].map(states_of), mutations: 0 }
+    :leaf(row) => Subtree { states: leaf_states(rows[row].value, from, to), mutations: 0 }
     :fork(left_tree, right_tree) => {
       Subtree { states: left_states, mutations: left_mutations } =
         count_subtree(left_tree, rows, from, to)

@@ -7,8 +7,10 @@ fn count_of(newick: Str, cells: [Str]) -> Int {
   count(trees.parse(newick, abcd), table_rows, 0, cells[0].size)
 }
 
+// The column is put between letters, so that none of it is unread.
 fn count_column(column: Str) -> Int {
-  count_of("((a,b),(c,d))", List.filled_by(4, i => column[i..i + 1]))
+  cells = List.filled_by(4, i => "A{column[i..i + 1]}A")
+  count_of("((a,b),(c,d))", cells.map(row => row[..]))
 }
 
 expect count_column("AAAA") == 0

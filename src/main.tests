@@ -42,8 +42,8 @@ test "confirmed edits survive a shutdown or a power failure" {
   with_server(() => {
     expect send("before", "ROW catta AC-GT") == "OK 1 0\n"
     expect send("before", "ROW indri ACGT") == "OK 2 0\n"
-    expect send("before", "TREE pair (catta,indri)") == "OK 3 1\nSCORE pair 3 0 0\n"
-    expect send("before", "SLIDE indri:3..4 catta:3") == "OK 4 1\nSCORE pair 0 -3 0\n"
+    expect send("before", "TREE pair (catta,indri)") == "OK 3 1\nSCORE pair 2 0 0\n"
+    expect send("before", "SLIDE indri:3..4 catta:3") == "OK 4 1\nSCORE pair 0 -2 0\n"
     expect send("before", "NOTE indri:4 check this") == "OK 5 1\nSCORE pair 0 0 0\n"
     if each(true, false) { power_loss() } else { send_sigterm() }
     start([])
@@ -287,12 +287,12 @@ test "an edit that can't be saved is shown to nobody" {
 // This runs many times, with a crash, a power loss or a bad disk at each write and sync in turn.
 test "whatever fails, a slide happens whole or not at all, and a confirmed one is kept" {
   with_server(() => {
-    accept_all(["ROW a A-", "ROW b C-", "ROW c -C", "TREE t (a,b,c)"])
+    accept_all(["ROW a A-T", "ROW b C-T", "ROW c -CT", "TREE t (a,b,c)"])
     reply = simulate(() => send("editor", "SLIDE a:1,b:1 c:1"))
 
     view = send("reader", "VIEW 1 9")
-    was_saved = view == "OK 5 5\nSIZE 3 2\nROW a 1 -A\nROW b 1 -C\nROW c 1 -C\nSCORE t 1 0 0\n"
-    was_dropped = view == "OK 4 5\nSIZE 3 2\nROW a 1 A-\nROW b 1 C-\nROW c 1 -C\nSCORE t 3 0 0\n"
+    was_saved = view == "OK 5 5\nSIZE 3 3\nROW a 1 -AT\nROW b 1 -CT\nROW c 1 -CT\nSCORE t 1 0 0\n"
+    was_dropped = view == "OK 4 5\nSIZE 3 3\nROW a 1 A-T\nROW b 1 C-T\nROW c 1 -CT\nSCORE t 2 0 0\n"
     expect was_saved or (was_dropped and not reply.starts_with("OK "))
   })
 }

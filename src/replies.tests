@@ -12,10 +12,10 @@ test "a view has the cells and notes inside its region, and every score" {
     "TREE t (a,b,c)",
   ])
   expect send(edit state, "VIEW 2 3")
-    == "OK 7 6\nSIZE 3 5\nROW a 2 C-G\nNOTE 5 a:3 4 inside\nROW b 1 CCG\nROW c 2 ---\nSCORE t 4 0 0\n"
-  expect send(edit state, "VIEW 4 1000 2 1") == "OK 7 3\nSIZE 3 5\nROW b 3 GT\nSCORE t 4 0 0\n"
+    == "OK 7 6\nSIZE 3 5\nROW a 2 C-G\nNOTE 5 a:3 4 inside\nROW b 1 CCG\nROW c 2 ---\nSCORE t 3 0 0\n"
+  expect send(edit state, "VIEW 4 1000 2 1") == "OK 7 3\nSIZE 3 5\nROW b 3 GT\nSCORE t 3 0 0\n"
   for line in ["VIEW 6 1", "VIEW 1 5 4 1"] {
-    expect send(edit state, line) == "OK 7 2\nSIZE 3 5\nSCORE t 4 0 0\n"
+    expect send(edit state, line) == "OK 7 2\nSIZE 3 5\nSCORE t 3 0 0\n"
   }
 
   for line in ["VIEW 0 1", "VIEW 1 0", "VIEW 1 1001", "VIEW 1 1 0 1", "VIEW 1 1 1 257"] {
@@ -24,12 +24,12 @@ test "a view has the cells and notes inside its region, and every score" {
 }
 
 test "a frame gives each score's change since that viewer's last frame" {
-  var state = state_after(["ROW a AC--", "ROW b AC--", "TREE t (a,b)"])
-  region = Region { first_column: 0, width: 4, first_row: 0, height: 1 }
+  var state = state_after(["ROW a GAC--T", "ROW b GAC--T", "TREE t (a,b)"])
+  region = Region { first_column: 0, width: 6, first_row: 0, height: 1 }
   viewer = look_up(state, :view(region)).viewer else panic("a view has a viewer")
-  for line in ["SLIDE a:2 a:2+2", "SLIDE a:1 a:1+2"] { helpers.accept(edit state, line) }
+  for line in ["SLIDE a:3 a:3+2", "SLIDE a:2 a:2+2"] { helpers.accept(edit state, line) }
   expect look_up(state, :refresh(viewer)).text
-    == "FRAME 5 3\nSIZE 2 4\nROW a 1 --AC\nSCORE t 4 +4 0\n"
+    == "FRAME 5 3\nSIZE 2 6\nROW a 1 G--ACT\nSCORE t 4 +4 0\n"
 }
 
 // Returns the scores that are sent to a viewer who has fallen behind by all of these edits.
@@ -51,12 +51,12 @@ test "a frame doesn't compare a tree with another that had its name" {
 
 test "a frame doesn't compare a tree with one of the same name and shape, but other species" {
   edits = ["DROP TREE t", "DROP ROW d", "ROW e GGG", "TREE t (a,b,(c,e))"]
-  expect scores_after_skipping(edits) == ["t 5 0 0"]
+  expect scores_after_skipping(edits) == ["t 4 0 0"]
 }
 
 test "a frame compares a tree that was put back as it was, but not its copy under a new name" {
   edits = ["DROP TREE t", "SLIDE a:2 a:2+1", "TREE u (a,b,(c,d))", "TREE t (a,b,(c,d))"]
-  expect scores_after_skipping(edits) == ["u 4 0 0", "t 4 +2 0"]
+  expect scores_after_skipping(edits) == ["u 3 0 0", "t 3 +1 0"]
 }
 
 test "frames agree with the model, however many edits a viewer skips" (seed: u64) {
@@ -87,5 +87,5 @@ test "README's example, in which one slide changes which tree is best" {
     "NOTE indri:10 a codon is missing before this",
   ])
   expect send(edit state, "SLIDE indri:10..15 mouse:13")
-    == "OK 8 2\nSCORE mouse_ringtail 9 -3 1\nSCORE mouse_indri 8 -5 0\n"
+    == "OK 8 2\nSCORE mouse_ringtail 9 0 1\nSCORE mouse_indri 8 -2 0\n"
 }

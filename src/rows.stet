@@ -28,20 +28,45 @@ pub spec fn is_unread(cells: [u8], column: Int) -> Bool {
     or (every i, cell in cells { cell == gap or i < column })
 }
 
+// The columns from a row's first letter to its last. It doesn't include `end`.
+pub data Span { start: Size, end: Size }
+
+spec fn is_span_of(span: Span, cells: [u8]) -> Bool {
+  0 <= span.start <= span.end <= cells.size
+    and (span.end == 0
+      or (span.start < span.end and cells[span.start] != gap and cells[span.end - 1] != gap))
+    and every i, cell in cells { cell == gap or span.start <= i < span.end }
+}
+
+fn span_of(cells: [u8]) -> Span {
+  claim is_span_of(result, cells)
+
+  last = cells.find_last_where(cell => cell != gap) else return Span { start: 0, end: 0 }
+  Span { start: cells.skip(0, "-"), end: last + 1 }
+}
+
+// Returns the span once the letters from column `at` on have moved by `distance`.
+inline fn Span.shifted(self, at: Size, distance: Int) -> Span {
+  if at >= @end { return self }
+  Span { start: if at <= @start { @start + distance } else { @start }, end: @end + distance }
+}
+
 pub type Row {
   pub readonly name: Name,
   pub readonly sequence: List<u8>,
   pub readonly cells: List<u8>,
+  pub readonly span: Span,  // This is kept so that scoring a few columns needn't search the row.
   pub readonly notes: List<Note> = [],
 }
   // Removing the gaps gives back the original sequence.
   claim ungapped(@cells) == @sequence
   claim every note in @notes { note.letter < @sequence.size }
+  claim is_span_of(@span, @cells)
 
 pub fn Row.new(name: Name, cells: [u8]) -> Row {
   claim result.name == name and result.cells == cells
 
-  Row { name, sequence: cells.filter(cell => cell != gap), cells }
+  Row { name, sequence: cells.filter(cell => cell != gap), cells, span: span_of(cells) }
 }
 
 // Whether that letter of the sequence is in this column.
@@ -99,7 +124,7 @@ pub fn Row.with_gaps_inserted(self, at: Size, count: ColumnCount) -> Row {
   claim same_but_for_gaps(result, self)
   claim has_gaps_added(result.cells, @cells, at, count)
 
-  Row { ..self, cells: @cells[..at] + gaps(count) + @cells[at..] }
+  Row { ..self, cells: @cells[..at] + gaps(count) + @cells[at..], span: @span.shifted(at, count) }
 }
 
 pub fn Row.with_gaps_removed(self, at: Size, count: ColumnCount) -> Row {
@@ -110,7 +135,7 @@ pub fn Row.with_gaps_removed(self, at: Size, count: ColumnCount) -> Row {
   }
 
   if not is_all_gaps(@cells[at..at + count]) { fail Refusal.blocked }
-  Row { ..self, cells: @cells[..at] + @cells[at + count..] }
+  Row { ..self, cells: @cells[..at] + @cells[at + count..], span: @span.shifted(at, -count) }
 }
 
 // Whether the letters from `first` to `last` have moved by `distance`, and no others have moved.
@@ -177,13 +202,15 @@ fn Row.with_cells_slid(self, start: Size, end: Size, distance: Int) -> Row {
   }
 
   if distance < -start or distance > @cells.size - end { fail Refusal.edge }
-  if distance >= 0 {
+  cells = if distance >= 0 {
     if not is_all_gaps(@cells[end..end + distance]) { fail Refusal.blocked }
-    Row { ..self, cells: swapped(@cells, start, end, end + distance) }
+    swapped(@cells, start, end, end + distance)
   } else {
     if not is_all_gaps(@cells[start + distance..start]) { fail Refusal.blocked }
-    Row { ..self, cells: swapped(@cells, start + distance, start, end) }
+    swapped(@cells, start + distance, start, end)
   }
+
+  Row { ..self, span: span_of(cells), cells }
 }
 
 fn is_all_gaps(cells: [u8]) -> Bool {

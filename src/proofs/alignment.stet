@@ -22,7 +22,9 @@ proof fn same_columns_score_alike(
 ) {
   require x.size == y.size
   require every i in 0..x.size {
-    every at in from..to { x[i].cells.get(at) == y[i].cells.get(at + shift) }
+    every at in from..to {
+      fitch.scored_cell(x[i].cells, at) == fitch.scored_cell(y[i].cells, at + shift)
+    }
   }
 
   decreases to - from
@@ -76,9 +78,18 @@ proof fn only_changed_columns_count(
   from: Int,
   to: Int,
 ) {
-  require same_outside(before, after, from, to), 0 <= from <= to <= width
+  require same_rows(before, after), same_outside(before, after, from, to), 0 <= from <= to <= width
+  require every row in before { row.cells.size == width }
   claim fitch.score(tree, after, 0, width) - fitch.score(tree, after, from, to)
     == fitch.score(tree, before, 0, width) - fitch.score(tree, before, from, to)
+
+  prove every i, row in before {
+    every at in 0..width {
+      from <= at < to or rows.is_unread(row.cells, at) == rows.is_unread(after[i].cells, at)
+    }
+  } by {
+    if not from <= at < to { rows.one_side_decides_unread(row.cells, after[i].cells, at) }
+  }
 
   score_splits(tree, before, 0, from, width)
   score_splits(tree, before, from, to, width)

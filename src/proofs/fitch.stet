@@ -4,7 +4,7 @@ part of fitch
 
 type State = a | c | g | t | absent
 
-// The states that each IUPAC code stands for.
+// The states that each IUPAC code stands for. An unread cell could be anything.
 spec fn can_be(cell: u8, state: State) -> Bool {
   match cell.lower_ascii() {
     'a' => state is :a
@@ -22,6 +22,7 @@ spec fn can_be(cell: u8, state: State) -> Bool {
     'h' => state is :a | :c | :t
     'v' => state is :a | :c | :g
     '-' => state is :absent
+    '?' => true
     else => state is not :absent
   }
 }
@@ -104,8 +105,8 @@ pub proof fn unread_ends_add_nothing(tree: Tree, rows: [Frozen<Row>], at: Int, t
 
 // A column of gaps needs no mutations on any tree.
 pub proof fn gap_column_scores_nothing(tree: Tree, column: [u8]) {
-  require every cell in column { cell == gap }
-  claim column_score(tree, column) == 0 and best_states(tree, column) == absent
+  require every cell in column { cell == gap or cell == unread }
+  claim column_score(tree, column) == 0 and has(best_states(tree, column), :absent)
 }
 
 // ## Lemmas

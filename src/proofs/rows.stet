@@ -1,4 +1,5 @@
-// Why sliding a range of cells moves exactly the letters in it.
+// Why sliding a range of cells moves exactly the letters in it, and leaves the rest of the
+// row as read or unread as it was.
 part of rows
 
 proof fn cells_slid_with_letters(
@@ -54,6 +55,25 @@ proof fn cell_slid_with_letter(
     letters_add_up(before, end, column)
     letters_add_up(before, column, before.size)  // The row's total hasn't changed.
   }
+}
+
+// If one side of a column is unchanged, the other side still has as many letters.
+pub proof fn one_side_decides_unread(x: [u8], y: [u8], column: Int) {
+  require ungapped(x) == ungapped(y), x.size == y.size, 0 <= column < x.size
+  require x[..column + 1] == y[..column + 1] or x[column..] == y[column..]
+  claim is_unread(x, column) == is_unread(y, column)
+
+  unread_by_letter_count(x, column)
+  unread_by_letter_count(y, column)
+  letters_add_up(x, column, x.size)
+  letters_add_up(y, column, y.size)
+}
+
+proof fn unread_by_letter_count(cells: [u8], column: Int) {
+  require 0 <= column < cells.size
+  claim is_unread(cells, column)
+    == (cells[column] == gap
+      and (ungapped(cells[..column]).size == 0 or ungapped(cells[column..]).size == 0))
 }
 
 proof fn letters_add_up(cells: [u8], from: Int, to: Int) {
