@@ -175,6 +175,35 @@ test "a client may send a long batch before it reads anything" {
   })
 }
 
+test "an edit is stale only if its own rows have moved, before and after a restart" {
+  with_server(() => {
+    accept_all(["ROW a AC----", "ROW b TTACGT", "ROW c G-----"])
+    accept_all(["SLIDE c:1 b:5", "NOTE a:1 check", "TREE t (a,b,c);", "SLIDE a:1 a:1"])
+    expect send("before", "SLIDE a:2 c:1 SEEN 3") == "ERR stale\n"
+    expect send("before", "SLIDE a:2 b:4 SEEN 1") == "ERR stale\n"
+    expect send("before", "SLIDE a:2 b:4 SEEN 3") == "OK 8 1\nSCORE t 3 +1 0\n"
+
+    if each(true, false) { power_loss() } else { send_sigterm() }
+    start([])
+    expect send("after", "SLIDE a:1 b:3 SEEN 7") == "ERR stale\n"
+    expect send("after", "SLIDE c:1 b:6 SEEN 3") == "ERR stale\n"
+    expect send("after", "SLIDE c:1 b:6 SEEN 4") == "OK 9 1\nSCORE t 4 +1 0\n"
+
+    for ending in ["SEEN 10", "SEEN 0", "SEEN x", "SEEN -1", "SEEN 99999999999999999999"] {
+      expect send("after", "SLIDE a:1 b:3 {ending}") == "ERR bad\n"
+    }
+
+    for ending in ["SEEN", "SAW 9", "seen 9", "SEEN 9 SEEN 9"] {
+      expect send("after", "SLIDE a:1 b:3 {ending}") == "ERR args\n"
+    }
+
+    expect send("after", "DROP TREE t SEEN 9") == "ERR args\n"
+    expect send("after", "SLIDE z:1 b:3 SEEN 9") == "ERR missing\n"
+    expect send("after", "NOTE a:1 SEEN 2").starts_with("OK 10 ")
+    expect send("after", "NOTES").ends_with("NOTE 10 a:1 1 SEEN 2\n")
+  })
+}
+
 // ## Against the model
 
 fn expect_reply(connection: Str, exchange: Exchange) {
@@ -261,6 +290,19 @@ test "a slide in two rows that races with a slide in one lands whole, or is refu
       outcome = (replies[0], send("owner", "EXPORT"))
       expect outcome == ("OK 4 0\n", "OK 5 6\n>a\nA-G--\n>b\nA--G-\n>c\nACCGT\n")
         or outcome == ("ERR apart\n", "OK 4 6\n>a\nA-G--\n>b\nAG---\n>c\nACCGT\n")
+    })
+  })
+}
+
+test "of a slide and an insert that both say what they saw, the second is refused" {
+  with_server(() => {
+    simulate(only: [], () => {
+      accept_all(["ROW a AC----", "ROW b TTACGT"])
+      edits = ["SLIDE a:1..2 b:3 SEEN 2", "INSERT a:2 1 SEEN 2"]
+      replies = tasks.map_index(2, i => send("editor-{i}", edits[i]))
+      outcome = replies.join("") + send("owner", "EXPORT")
+      expect outcome == "OK 3 0\nERR stale\nOK 3 4\n>a\n--AC--\n>b\nTTACGT\n"
+        or outcome == "ERR stale\nOK 3 0\nOK 3 4\n>a\nA-C----\n>b\nT-TACGT\n"
     })
   })
 }

@@ -1,6 +1,6 @@
 import sim
 import tasks
-import ./helpers { accept, send }
+import ./helpers { accept, grid, send, state_after }
 import ./model { Model, Window }
 
 fn reloaded(state: Workspace) -> Workspace {
@@ -25,7 +25,7 @@ test "random edits agree with the model, and a snapshot holds all of the result"
 }
 
 test "a snapshot keeps retired names, and the columns that a dropped row left empty" {
-  state = helpers.state_after(["ROW a ACGT", "ROW b AC", "DROP ROW a", "TREE t b;"])
+  state = state_after(["ROW a ACGT", "ROW b AC", "DROP ROW a", "TREE t b;"])
   expect reloaded(state) == state
 }
 
@@ -37,7 +37,7 @@ test "loading stops at a row, a note or a tree that doesn't fit with the rest" {
   )
   sim.allow_panics(1)
   expect tasks.isolated(() => {
-    var state = helpers.state_after(["ROW a A"])
+    var state = state_after(["ROW a A"])
     state.restore(misfit)
   }) fails tasks.StopReport { .. }
 }
@@ -47,4 +47,65 @@ test "only so many names can be retired" {
 
   for line in ["ROW a A", "ROW b A", "DROP ROW a"] { accept(edit state, line) }
   expect send(edit state, "DROP ROW b") == "ERR full\n"
+}
+
+// ## Edits that say what their sender saw
+
+test "a block, an offset and a count are all stale once columns have come or gone" {
+  var state = state_after(["ROW a AC----", "ROW b TTACGT", "INSERT a:2 1"])
+  for (line, reply) in [
+    ("SLIDE a:1..2 b:3 SEEN 2", "ERR stale"),
+    ("INSERT b:1+2 1 SEEN 2", "ERR stale"),
+    ("DELETE b:1 1 SEEN 2", "ERR stale"),
+    ("DELETE b:1 1 SEEN 3", "ERR blocked"),
+    ("DELETE a:1+1 1 SEEN 3", "OK 4 0"),
+    ("SLIDE a:1..2 b:3 SEEN 2", "ERR stale"),
+    ("SLIDE a:1..2 b:3 SEEN 3", "ERR stale"),
+    ("SLIDE a:1..2 b:3 SEEN 4", "OK 5 0"),
+  ] {
+    expect send(edit state, line) == "{reply}\n"
+  }
+
+  expect grid(state) == "--AC-- TTACGT"
+}
+
+test "a slide makes any edit that names one of its rows stale, even once it's reversed" {
+  var state = state_after(["ROW a A-", "ROW b C-", "ROW c G-", "ROW d T-"])
+  for line in ["SLIDE c:1,d:1 a:1+1", "SLIDE c:1,d:1 a:1"] { accept(edit state, line) }
+  for line in ["SLIDE a:1,d:1 b:1+1", "SLIDE a:1 d:1+1", "INSERT d:1 1", "DELETE d:1+1 1"] {
+    expect send(edit state, "{line} SEEN 4") == "ERR stale\n"
+  }
+
+  accept(edit state, "SLIDE a:1,b:1 b:1+1 SEEN 4")
+}
+
+test "adding a longer row, or dropping one, doesn't make an edit of the others stale" {
+  var state = state_after(["ROW a A-", "ROW b CC", "ROW c GGGG", "DROP ROW b"])
+  accept(edit state, "SLIDE a:1 a:1+1 SEEN 1")
+  expect grid(state) == "-A-- GGGG"
+}
+
+test "a row that has been dropped is stale if it moved first, and otherwise missing" {
+  var state = state_after(["ROW a A-", "ROW b CC", "SLIDE a:1 b:2", "DROP ROW a"])
+  if each(false, true) { state = reloaded(state) }
+  expect send(edit state, "INSERT a:1 1 SEEN 2") == "ERR stale\n"
+  expect send(edit state, "INSERT a:1 1 SEEN 3") == "ERR missing\n"
+}
+
+test "only a malformed request is refused for something else before it's stale" {
+  var state = state_after(["ROW a AC", "ROW b GT", "INSERT a:1 1"])
+  for (line, refusal) in [
+    ("SLIDE z:1 b:1", "missing"),
+    ("SLIDE a:2 b:2+1", "edge"),
+    ("SLIDE a:1 b:2", "blocked"),
+    ("SLIDE a:1,b:2 b:1", "apart"),
+    ("INSERT a:1 32768", "full"),
+  ] {
+    expect send(edit state, "{line} SEEN 2") == "ERR stale\n"
+    expect send(edit state, "{line} SEEN 3") == "ERR {refusal}\n"
+    expect send(edit state, "{line} SEEN 4") == "ERR bad\n"
+    expect send(edit state, "{line} SEEN 2 2") == "ERR args\n"
+  }
+
+  expect send(edit state, "SLIDE a:0 b:1 SEEN 2") == "ERR bad\n"
 }
