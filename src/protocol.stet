@@ -7,7 +7,7 @@ import ./notes { NoteId, NoteText }
 import ./refusal { Refusal }
 import ./rows { ColumnCount, max_columns, RowText }
 
-pub type Request = command(Command) | query(Query) | view(Region) | unview
+pub type Request = submit(Submission) | query(Query) | view(Region) | unview
 
 pub type Query = export | trees | notes
 
@@ -16,7 +16,7 @@ const max_view_width = 1_000
 // The part of the alignment that a viewer sees. It may reach past the last row or column.
 pub data Region { first_column: Size, width: Size, first_row: Size, height: Size }
 
-// A request that changes the workspace. It's saved in the log as it is.
+// A change to the workspace.
 pub type Command =
   | add_row(name: Name, cells: RowText)
   | drop_row(name: Name)
@@ -30,29 +30,49 @@ pub type Command =
 
 pub Command is Bytes
 
+// A command, and the revision that its sender looked at, if it said. It's saved in the log as it
+// is.
+pub data Submission { command: Command, seen: Int? = none }
+
+pub Submission is Bytes {
+  is_saved = true
+  version = 2
+  fn upgrade(take command: Command) -> Submission { Submission { command } }
+}
+
 pub fn parse(line: [u8]) -> Request {
   text = line.utf8() else fail Refusal.unknown
-  match text.words().list()[..] {
-    ["ROW", name, cells] =>
-      :command(:add_row(parse_name(name), RowText.of(cells) else fail Refusal.bad))
-    ["DROP", "ROW", name] => :command(:drop_row(parse_name(name)))
-    ["SLIDE", blocks, target] => :command(:slide(parse_blocks(blocks), parse_anchor(target)))
-    ["INSERT", at, count] => :command(:insert_columns(parse_anchor(at), parse_count(count)))
-    ["DELETE", at, count] => :command(:delete_columns(parse_anchor(at), parse_count(count)))
-    ["TREE", name, _, ..] => :command(:add_tree(parse_name(name), after_words(text, 2)))
-    ["DROP", "TREE", name] => :command(:drop_tree(parse_name(name)))
-    ["NOTE", at, _, ..] => {
-      (row, letter) = cut_row(at)
-      note = NoteText.of(after_words(text, 2)) else fail Refusal.bad
-      :command(:add_note(row, parse_letter(letter), note))
-    }
-    ["DROP", "NOTE", id] => :command(:drop_note(NoteId(parse_number(id, Int.max_value()))))
+  words = text.words().list()
+  match words[..] {
     ["EXPORT"] => :query(:export)
     ["TREES"] => :query(:trees)
     ["NOTES"] => :query(:notes)
     ["VIEW", column, width] => :view(parse_region(column, width, "1", "{max_rows}"))
     ["VIEW", column, width, row, height] => :view(parse_region(column, width, row, height))
     ["UNVIEW"] => :unview
+    ["SLIDE" | "INSERT" | "DELETE", _, _, "SEEN", revision] => :submit(Submission {
+      command: parse_command(text, words[..3]),
+      seen: parse_number(revision, Int.max_value()),
+    })
+    else => :submit(Submission { command: parse_command(text, words) })
+  }
+}
+
+fn parse_command(text: Str, words: [Str]) -> Command {
+  match words {
+    ["ROW", name, cells] => :add_row(parse_name(name), RowText.of(cells) else fail Refusal.bad)
+    ["DROP", "ROW", name] => :drop_row(parse_name(name))
+    ["SLIDE", blocks, target] => :slide(parse_blocks(blocks), parse_anchor(target))
+    ["INSERT", at, count] => :insert_columns(parse_anchor(at), parse_count(count))
+    ["DELETE", at, count] => :delete_columns(parse_anchor(at), parse_count(count))
+    ["TREE", name, _, ..] => :add_tree(parse_name(name), after_words(text, 2))
+    ["DROP", "TREE", name] => :drop_tree(parse_name(name))
+    ["NOTE", at, _, ..] => {
+      (row, letter) = cut_row(at)
+      note = NoteText.of(after_words(text, 2)) else fail Refusal.bad
+      :add_note(row, parse_letter(letter), note)
+    }
+    ["DROP", "NOTE", id] => :drop_note(NoteId(parse_number(id, Int.max_value())))
     [word, ..] if is_command(word) => fail Refusal.args
     else => fail Refusal.unknown
   }

@@ -1,7 +1,7 @@
 // Runs commands and queries for the engine, and words their replies.
 import ./alignment { Candidate }
 import ./names { Name }
-import ./protocol { Command, Query, Region }
+import ./protocol { Query, Region, Submission }
 import ./rows { Row }
 import ./workspace { Workspace }
 
@@ -16,9 +16,9 @@ pub data Inquiry { lookup: Lookup, room: Size }
 // The text to send, and for a view, what the viewer will then have seen.
 pub data Report { text: Text, viewer: Viewer? = none }
 
-pub fn execute(edit state: Workspace, command: Command) -> Text {
+pub fn execute(edit state: Workspace, submission: Submission) -> Text {
   before = state.alignment.candidates
-  state.apply(command)
+  state.submit(submission)
   message("OK", state.revision, score_lines(state.alignment.candidates, before))
 }
 

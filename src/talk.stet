@@ -5,13 +5,14 @@ import net
 import server/listener
 import server/state_machine
 import ./alignment { max_rows }
-import ./protocol { Command }
+import ./protocol { Submission }
 import ./refusal { Refusal }
 import ./replies { Inquiry, Lookup, Report, Viewer }
 import ./rows { max_columns }
 import ./workspace { Workspace }
 
-pub shared port Engine = state_machine.Machine<Workspace, Command, Inquiry, Text, Refusal, Report?>
+pub shared port Engine =
+  state_machine.Machine<Workspace, Submission, Inquiry, Text, Refusal, Report?>
 
 const max_line_size = 2 * max_columns
 const max_reply_size = max_rows * (max_columns + 100)  // An export is the largest.
@@ -70,7 +71,7 @@ fn next_line(edit connection: listener.Connection, edit viewer: Viewer?) -> List
 
 fn respond(edit connection: listener.Connection, edit viewer: Viewer?, line: [u8]) -> Text {
   match protocol.parse(line) {
-    :command(command) => state_machine.execute(Engine, command)
+    :submit(submission) => state_machine.execute(Engine, submission)
     :query(query) => ask(edit connection, :query(query)).text
     :view(region) => {
       report = ask(edit connection, :view(region))

@@ -4,7 +4,7 @@ import server/state_machine
 import ./alignment { Alignment }
 import ./names { Name }
 import ./notes { Note, NoteId }
-import ./protocol { Command }
+import ./protocol { Command, Submission }
 import ./refusal { Refusal }
 import ./rows { Row }
 
@@ -21,7 +21,17 @@ pub type Workspace {
 
 pub fn Workspace.new() -> Workspace { Workspace {} }
 
-pub fn Workspace.apply(edit self, command: Command) {
+pub fn Workspace.submit(edit self, submission: Submission) {
+  claim if fails { identical(self, old self) }
+
+  if submission.seen is some(seen) {
+    if not 1 <= seen <= @revision { fail Refusal.bad }
+  }
+
+  @apply(submission.command)
+}
+
+fn Workspace.apply(edit self, command: Command) {
   // The engine doesn't roll anything back, so a refusal has to come before the first edit.
   claim if fails { identical(self, old self) }
 
