@@ -8,11 +8,15 @@ data Species { name: Text, cells: List<Cell?> }
 type Clade = tip(Text) | fork(Clade, Clade)
 data NamedTree { name: Text, clade: Clade }
 
+// What an accepted edit did, found by comparing the rows before and after it.
+data Event { changed_columns: Bool, moved_rows: List<Text> }
+
 pub type Model {
   rows: List<Species> = [],
   trees: List<NamedTree> = [],
   dropped_rows: List<Text> = [],
   revision: Int = 0,
+  history: List<Event> = [],
   rng: random.Rng,
 }
 
@@ -39,6 +43,16 @@ data Block { row: Text, first: Int, last: Int }
 fn Model.column(self, anchor: Anchor) -> Int? {
   columns = @rows[try @find(anchor.row)].columns()
   (try columns.get(anchor.letter - 1)) + anchor.offset
+}
+
+fn Model.check_seen(self, seen: Int?, names: [Text]) -> Text? {
+  revision = try seen
+  if not 1 <= revision <= @revision { return "bad" }
+  for event in @history[revision..] {
+    if event.changed_columns or names.any(name => event.moved_rows.has(name)) { return "stale" }
+  }
+
+  none
 }
 
 fn Model.add_row(edit self, name: Str, text: Str) -> Text? {
@@ -350,6 +364,12 @@ fn Model.random_blocks(edit self, most: Int) -> List<Block> {
   })
 }
 
+fn Model.random_seen(edit self) -> Int? {
+  long_ago = @rng.below(@revision + 1)
+  if @is_careless() { return one_of(edit @rng, [0, long_ago, @revision + 1]) }
+  if @rng.below(2) == 0 { none } else { @revision - one_of(edit @rng, [0, 0, 1, 1, 2, 3, 5]) }
+}
+
 fn Model.random_cells(edit self) -> Text {
   var cells = List.filled_by(7 + @rng.below(5), _ => one_of(edit @rng, "ACGTR----".bytes))
   cells[4] = 'A'  // A row needs a letter.
@@ -384,6 +404,14 @@ pub fn Model.random_edit(edit self, kind: Kind) -> Exchange {
   (request, refusal) = attempt
   if refusal is some(word) { return Exchange { request, reply: "ERR {word}\n" } }
   @revision += 1
+  moved = @rows.filter(
+    row => not before.rows.any(was => was.name == row.name and was.columns() == row.columns())
+  )
+  @history.push(Event {
+    changed_columns: kind is :insert | :delete,
+    moved_rows: moved.map(row => row.name),
+  })
+
   Exchange { request, reply: @message("OK", @score_lines(before)) }
 }
 
@@ -392,6 +420,8 @@ fn Model.attempt(edit self, kind: Kind) -> (Text, Text?) {
   anchor = Anchor { row, letter: @random_letter(row), offset: @rng.below(5) - 2 }
   at = "{row}:{anchor.letter}{if anchor.offset < 0 { "" } else { "+" }}{anchor.offset}"
   count = 1 + @rng.below(2)
+  seen = @random_seen()
+  ending = if seen is some(revision) { " SEEN {revision}" } else { "" }
   tree = "t{@rng.below(5)}"  // There are few names, so that they're often used again.
   match kind {
     :add_row => {
@@ -403,10 +433,11 @@ fn Model.attempt(edit self, kind: Kind) -> (Text, Text?) {
     :slide | :slide_together => {
       blocks = @random_blocks(if kind == :slide { 1 } else { 3 })
       words = blocks.map(block => "{block.row}:{block.first}..{block.last}")
-      ("SLIDE {words.join(",")} {at}", @slide(blocks, anchor))
+      names = blocks.map(block => block.row) + [row]
+      ("SLIDE {words.join(",")} {at}{ending}", @check_seen(seen, names) else @slide(blocks, anchor))
     }
-    :insert => ("INSERT {at} {count}", @insert(anchor, count))
-    :delete => ("DELETE {at} {count}", @delete(anchor, count))
+    :insert => ("INSERT {at} {count}{ending}", @check_seen(seen, [row]) else @insert(anchor, count))
+    :delete => ("DELETE {at} {count}{ending}", @check_seen(seen, [row]) else @delete(anchor, count))
     :add_tree => {
       clade = @random_clade()
       ("TREE {tree} {clade.newick()}", @add_tree(tree, clade))
@@ -443,10 +474,10 @@ test "a few runs have every kind of edit accepted, and refused for each reason" 
   for (kind, words) in [
     ("add_row", "ok exists trees"),
     ("drop_row", "ok missing trees"),
-    ("slide", "ok missing edge blocked"),
-    ("slide_together", "ok missing edge blocked apart"),
-    ("insert", "ok missing edge"),
-    ("delete", "ok missing edge blocked"),
+    ("slide", "ok bad stale missing edge blocked"),
+    ("slide_together", "ok bad stale missing edge blocked apart"),
+    ("insert", "ok bad stale missing edge"),
+    ("delete", "ok bad stale missing edge blocked"),
     ("add_tree", "ok exists species"),
     ("drop_tree", "ok missing"),
     ("add_note", "ok missing"),

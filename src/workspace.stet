@@ -1,4 +1,6 @@
 // Everything that the server saves, and the commands that change it. Nothing here waits.
+part proofs/workspace
+
 import bytes { Bytes }
 import server/state_machine
 import ./alignment { Alignment }
