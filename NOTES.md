@@ -1,14 +1,14 @@
 # Notes
 
 ## Open questions
-- **Should an edit be refused if a distance that it relies on has changed since its sender looked?** It isn't. With a `AC----` and b `TTACGT`, `SLIDE a:1..2 b:3` lines up both letters. But just after someone's `INSERT a:2 1`, it carries the new gap along, and puts a's C under b's G. An offset can miss in the same way. To refuse those, a request would have to say what was seen.
+None.
 
 ## Rules that must always hold
 1. Removing the gaps from a row gives back its original sequence.
 2. All rows are the same length.
 3. A note stays on its letter.
 4. Each tree's running score equals a count made from scratch, and that's the fewest mutations that explain the alignment. A row's unread ends, which are the gaps before its first letter and after its last, never add one.
-5. My edit goes to the letters that I named, whatever others have done since I looked, or it's refused and changes nothing. This doesn't cover distances, which are measured when the edit runs: the gaps inside a block, an offset and a delete's count.
+5. My edit goes to the letters that I named, whatever others have done since I looked, or it's refused and changes nothing. An accepted edit with `SEEN` lands in just the columns that it meant at that revision, for every letter of every block, every offset and every count. Without `SEEN`, those distances are measured when the edit runs.
 6. An edit that was confirmed is never lost.
 7. A viewer ends up seeing the latest alignment, and is never shown letters and scores from different moments.
 
@@ -23,6 +23,9 @@
 - Blocks that start in different columns get `ERR apart`, so they take a slide each, and one can be refused while the others are made.
 - A slide never widens the alignment. To go past an end, insert columns there first.
 - An anchor's offset is counted when the edit runs. So a slide that's anchored to its own letter, as in `SLIDE a:5 a:5+2`, moves again if it's repeated, while one that's anchored to a letter that stays put doesn't.
+- Only `INSERT` and `DELETE` count as inserting or deleting columns for `SEEN`. Adding a longer row pads the others, but moves no letter, so edits of those rows don't become stale.
+- An edit with `SEEN` that names a dropped row gets `ERR stale` if the row was added or slid after that revision, or the columns changed. Otherwise it gets `ERR missing`.
+- A malformed block, anchor or count gets `ERR bad` even if the request is also stale.
 - An edit that's accepted takes a new revision even if it moves nothing.
 - A view stays on its columns, so an insert to its left shifts the letters in it. A region that's past the end shows no rows.
 - A viewer that falls behind skips to the latest revision. But any client is disconnected if it leaves the server waiting to write for a minute, or takes over 30 seconds to send one line.

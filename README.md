@@ -7,7 +7,7 @@ A TCP server where several researchers edit one alignment of lemur DNA. They sli
     stet build
     tmp/main --listen 127.0.0.1:7000 --data data
 
-There's no sign-in or encryption, so listen only where you trust everyone who can connect. Stop the server with SIGTERM before you upgrade it, since a new build won't replay an old build's log.
+There's no sign-in or encryption, so listen only where you trust everyone who can connect. Stop the server with SIGTERM before you upgrade it, since a new build won't replay an old build's log. Keep a copy of the data if you may go back, since a build that didn't have `SEEN` can't read what this one saves.
 
 Then try this in bash. The sequences are made up.
 
@@ -41,7 +41,7 @@ The first tree leads by 9 to 10, until the slide puts the second ahead. The outp
 
 ## The protocol
 
-A request is one line of words, and everything counts from 1. Edits name letters and never columns, so they find those letters even if others have moved them since you looked. That stops at distances, which are measured when the edit runs (see below).
+A request is one line of words, and everything counts from 1. Edits name letters and never columns, so they find those letters even if others have moved them since you looked. That stops at distances, which are measured when the edit runs, so add `SEEN` to be sure of those (see below).
 
 - An **anchor** such as `mouse:13` is whichever column now holds the 13th letter of that row, not counting gaps. `mouse:13+2` and `mouse:13-2` are two columns to its right and left.
 - A **block** such as `indri:10..15` is those letters and the gaps between them. `indri:10` is one letter.
@@ -49,9 +49,9 @@ A request is one line of words, and everything counts from 1. Edits name letters
 | Request | What it does |
 |-|-|
 | `ROW name cells` | Adds a row of IUPAC letters and `-`. Shorter rows get gaps at the end, which count as unread. |
-| `SLIDE block[,block…] anchor` | Slides blocks in different rows so that they all start at the anchor. They have to start in one column, and can only pass over gaps. |
-| `INSERT anchor count` | Inserts columns of gaps just before the anchor. |
-| `DELETE anchor count` | Deletes columns from the anchor on, if they hold only gaps. |
+| `SLIDE block[,block…] anchor [SEEN revision]` | Slides blocks in different rows so that they all start at the anchor. They have to start in one column, and can only pass over gaps. |
+| `INSERT anchor count [SEEN revision]` | Inserts columns of gaps just before the anchor. |
+| `DELETE anchor count [SEEN revision]` | Deletes columns from the anchor on, if they hold only gaps. |
 | `TREE name newick` | Adds a candidate tree, which has to name each row once. Each fork has two branches, or three at the top. |
 | `NOTE row:letter text` | Attaches a note to a letter. Its ID is the reply's revision. |
 | `DROP ROW name`, `DROP TREE name`, `DROP NOTE id` | Removes one. |
@@ -80,9 +80,16 @@ The gaps before a row's first letter and after its last are **unread**, however 
 
 ### If others have edited since you looked
 
-A slide in several rows gets `ERR apart` if someone has moved its blocks into different columns. Look again, and send a slide for each column that they start in.
+End a `SLIDE`, an `INSERT` or a `DELETE` with `SEEN` and the revision of the reply or frame that you looked at, as in `SLIDE a:1..2 b:3 SEEN 2`. It then lands in just the columns that it meant at that revision, or it's refused. It gets `ERR stale` exactly when an edit with a later revision, by anyone, including you:
 
-The server doesn't know what you saw. So in two cases, an edit is accepted and may not land where you meant.
+- inserted or deleted columns, anywhere, or
+- added a row that your request names in a block or its anchor, or slid any letter of such a row to another column.
+
+That holds even if the change was later reversed, so **it can refuse an edit that would have been harmless.** Look again, and send it with the new revision. Work on other rows, notes and trees makes nothing stale, and nor does a restart. A request that isn't stale is answered as it would be without `SEEN`.
+
+The revision has to be from 1 to the current one, or it gets `ERR bad`, and any other extra words get `ERR args`. Those two refusals come before `ERR stale`, and all others after it. In data from a build that didn't have `SEEN`, every revision before the one that it stopped at is stale.
+
+Without `SEEN`, the server doesn't know what you saw. A slide in several rows gets `ERR apart` if someone has moved its blocks into different columns, and then takes a slide for each. But in two cases, an edit is accepted and may not land where you meant.
 
 - **An offset, or the count of a `DELETE`, counts the columns that are there now,** including any that were just inserted.
 - **A block has the gaps that are inside it now,** so only its first letter is sure to land where you expect.
@@ -97,10 +104,11 @@ The proofs begin once a request has been read as a command, and stop before its 
 - Every tree has each row exactly once. No command adds, drops or alters a tree other than the one that it names.
 - Each tree's running score equals a count of every column from scratch. A column's count is the fewest mutations that explain it on that tree: no choice of ancestors needs fewer, and some choice needs exactly that many. If any two rows can't match in a column, it costs at least one.
 - A row's unread ends never add a mutation: whatever bases or gaps were really there, reading them couldn't give a column a lower count.
-- A slide puts the first letter of every block in its anchor's column, moves the rest of each block just as far, and moves no other letters. An insert or a delete only adds or removes gaps, at its anchor. All of that is about the alignment when the edit runs, and not the one that its sender saw.
+- A slide puts the first letter of every block in its anchor's column, moves the rest of each block just as far, and moves no other letters. An insert or a delete only adds or removes gaps, at its anchor. All of that is about the alignment when the edit runs.
+- An accepted edit with `SEEN` lands in the columns that it meant at that revision, whatever edits came in between. That covers every letter of every block, every offset and every count. Across a restart, it's only tested.
 - A new row has its cells as they were sent, and adding it only puts gaps at the ends of rows. No other command moves a letter.
 - A dropped row's name never comes back.
-- A command is accepted exactly when its rules allow it. For a slide, that's when its letters exist, its blocks start in one column, and each block stays inside the alignment and passes over only gaps. A new tree also has to get past the Newick reader, and it's only tested that valid Newick does.
+- A command is accepted exactly when its rules allow it. For a slide, that's when its letters exist, its blocks start in one column, and each block stays inside the alignment and passes over only gaps. With `SEEN`, its revision also has to be in range, and no older than the last recorded change to the columns or to its rows. A new tree also has to get past the Newick reader, and it's only tested that valid Newick does.
 - A refused command changes nothing, and an accepted one takes the next revision.
 - No arithmetic or index in this program's code can go out of range, short of 2^56 edits.
 
@@ -108,9 +116,10 @@ The proofs begin once a request has been read as a command, and stop before its 
 
 - Reading requests and Newick, including that a tree has the branches that were written, and that the limits have the values above.
 - The wording of replies and frames: which rows and columns a view shows, a score's change and how far it's behind, and that a new `VIEW` replaces the last.
+- That `ERR stale` is given exactly when the rule above says, in that order among the refusals, and also after a restart or an upgrade.
 - That notes have different IDs, so that dropping one leaves no other with its ID.
 - That confirmed edits survive crashes, power failures and a full disk, and that a restart brings back the same alignment. The server stops if a snapshot's rows, notes and trees don't fit together.
 - That simultaneous edits land on their letters, apart from the two cases above, that viewers end up with the latest revision, and that a slow viewer delays nobody.
 - The largest alignment, loaded in one batch over real sockets, and who gets `ERR busy` when memory or connections run short (test/run.stet).
 
-Random edits of every kind are compared with a plain model (src/model.tests), which scores trees without Fitch's method. So are their replies, the frames that viewers get, and what's left after a restart.
+Random edits of every kind are compared with a plain model (src/model.tests), which scores trees without Fitch's method, and judges `SEEN` from a history of what each edit moved. So are their replies, the frames that viewers get, and what's left after a restart.

@@ -194,7 +194,7 @@ test "an unread cell matches a gap, and an N doesn't" {
   expect send(edit state, "TREE t (a,b);") == "OK 7 1\nSCORE t 0 0 0\n"
 }
 
-// ## Where anchoring stops
+// ## Where anchoring stops without SEEN
 // Where these have several edits, the later ones come from someone who hasn't seen the first.
 
 fn grid_after(edits: [Str]) -> Text {

@@ -4,6 +4,7 @@ part proofs/workspace
 import bytes { Bytes }
 import server/state_machine
 import ./alignment { Alignment }
+import ./anchors { Anchor, Block }
 import ./names { Name }
 import ./notes { Note, NoteId }
 import ./protocol { Command, Submission }
@@ -19,18 +20,44 @@ pub type Workspace {
   // A dropped row's name is never used again, or an edit that was meant for its letters could land
   // on another sequence's.
   retired_names: Set<Name> = Set(),
+
+  // The last revision that inserted or deleted columns.
+  columns_changed_at: Int = 0,
+
+  // The last revision that added each row or slid its letters. A dropped row keeps its entry, since
+  // an edit that was stale stays stale.
+  row_changed_at: Map<Name, Int> = Map(),
 }
 
 pub fn Workspace.new() -> Workspace { Workspace {} }
 
 pub fn Workspace.submit(edit self, submission: Submission) {
   claim if fails { identical(self, old self) }
+  claim succeeds == ((old self).allows(submission.command) and (old self).is_fresh(submission))
+  claim if succeeds {
+    @revision == old @revision + 1
+      and are_rows_edited(old @alignment, @alignment, submission.command, NoteId(@revision))
+  }
 
   if submission.seen is some(seen) {
     if not 1 <= seen <= @revision { fail Refusal.bad }
+    if @is_stale(submission.command, seen) { fail Refusal.stale }
   }
 
   @apply(submission.command)
+}
+
+spec fn Workspace.is_fresh(self, submission: Submission) -> Bool {
+  seen = submission.seen else return true
+  1 <= seen <= @revision and not @is_stale(submission.command, seen)
+}
+
+fn Workspace.is_stale(self, command: Command, seen: Int) -> Bool {
+  @columns_changed_at > seen or command.anchored_rows().any(name => @has_row_changed(name, seen))
+}
+
+fn Workspace.has_row_changed(self, name: Name, since: Int) -> Bool {
+  @row_changed_at.get(name) is some(revision) and revision > since
 }
 
 fn Workspace.apply(edit self, command: Command) {
@@ -43,6 +70,9 @@ fn Workspace.apply(edit self, command: Command) {
     @revision == old @revision + 1
       and are_rows_edited(old @alignment, @alignment, command, NoteId(@revision))
   }
+
+  // It records the changes that make older views stale, and no others.
+  claim if succeeds { are_changes_recorded(old self, self, command) }
 
   // Only a dropped row's name is retired.
   claim every name in @retired_names {
@@ -76,15 +106,26 @@ fn Workspace.apply(edit self, command: Command) {
     :add_row(name, cells) => {
       if @retired_names.has(name) { fail Refusal.exists }
       @alignment.add_row(name, cells.bytes)
+      @row_changed_at[name] = @revision + 1
     }
     :drop_row(name) => {
       if @retired_names.size >= max_retired_names { fail Refusal.full }
       @alignment.drop_row(name)
       @retired_names.add(name)
     }
-    :slide(blocks, target) => @alignment.slide(blocks, target)
-    :insert_columns(at, count) => @alignment.insert_columns(at, count)
-    :delete_columns(at, count) => @alignment.delete_columns(at, count)
+    :slide(blocks, target) => {
+      distance = @alignment.distance_to(target, blocks[0])
+      @alignment.slide(blocks, target)
+      if distance != 0 { record_slide(edit @row_changed_at, blocks, @revision + 1) }
+    }
+    :insert_columns(at, count) => {
+      @alignment.insert_columns(at, count)
+      @columns_changed_at = @revision + 1
+    }
+    :delete_columns(at, count) => {
+      @alignment.delete_columns(at, count)
+      @columns_changed_at = @revision + 1
+    }
     :add_tree(name, newick) => @alignment.add_tree(name, newick)
     :drop_tree(name) => @alignment.drop_tree(name)
     :add_note(row, letter, text) =>
@@ -93,6 +134,31 @@ fn Workspace.apply(edit self, command: Command) {
   }
 
   @revision += 1
+}
+
+fn record_slide(edit changed_at: Map<Name, Int>, blocks: [Block], revision: Int) {
+  claim is_slide_recorded(old changed_at, changed_at, blocks, revision)
+
+  for done, block in blocks {
+    invariant is_slide_recorded(old changed_at, changed_at, blocks[..done], revision)
+
+    changed_at[block.row] = revision
+  }
+}
+
+spec fn is_slide_recorded(
+  before: Map<Name, Int>,
+  after: Map<Name, Int>,
+  blocks: [Block],
+  revision: Int,
+) -> Bool {
+  every name: Name {
+    if any block in blocks { block.row == name } {
+      after.get(name) is some(recorded) and recorded == revision
+    } else {
+      after.get(name) == before.get(name)
+    }
+  }
 }
 
 spec fn Workspace.allows(self, command: Command) -> Bool {
@@ -135,6 +201,29 @@ spec fn are_rows_edited(before: Alignment, after: Alignment, command: Command, i
   }
 }
 
+spec fn are_changes_recorded(before: Workspace, after: Workspace, command: Command) -> Bool {
+  changes_columns = command is :insert_columns(_, _) | :delete_columns(_, _)
+  after.columns_changed_at
+      == (if changes_columns { after.revision } else { before.columns_changed_at })
+    and every name: Name {
+      if changes_row(before.alignment, command, name) {
+        after.row_changed_at.get(name) == after.revision
+      } else {
+        after.row_changed_at.get(name) == before.row_changed_at.get(name)
+      }
+    }
+}
+
+spec fn changes_row(before: Alignment, command: Command, name: Name) -> Bool {
+  match command {
+    :add_row(added, _) => added == name
+    :slide(blocks, target) => before.distance_to(target, blocks[0]) returns distance
+      and distance != 0
+      and any block in blocks { block.row == name }
+    else => false
+  }
+}
+
 spec fn Workspace.is_retired(self, name: Name) -> Bool {
   @retired_names.has(name) and not @alignment.has_row(name)
 }
@@ -154,6 +243,8 @@ pub type Saved =
   | row(name: Name, cells: List<u8>)
   | note(row: Name, note: Note)
   | tree(name: Name, newick: Text)
+  | columns_changed(revision: Int)
+  | row_changed(name: Name, revision: Int)
 
 pub Saved is Bytes
 
@@ -162,6 +253,8 @@ pub Workspace is state_machine.InRows {
 
   fn each_row(self, save: fn(take Saved)) {
     save(:revision(@revision))
+    save(:columns_changed(@columns_changed_at))
+    for name, revision in @row_changed_at { save(:row_changed(name, revision)) }
     for name in @retired_names { save(:retired_name(name)) }
     for row in @alignment.rows {
       save(:row(row.name, row.cells))
@@ -177,7 +270,15 @@ pub Workspace is state_machine.InRows {
   fn restore(edit self, saved: Saved) {
     {
       match saved {
-        :revision(revision) => @revision = revision
+        :revision(revision) => {
+          @revision = revision
+
+          // An old build's snapshot doesn't say what changed when, so every earlier view is stale.
+          // In any other, `columns_changed` comes next.
+          @columns_changed_at = revision
+        }
+        :columns_changed(revision) => @columns_changed_at = revision
+        :row_changed(name, revision) => @row_changed_at[name] = revision
         :retired_name(name) => _ = @retired_names.add(name)
         :row(name, cells) => @alignment.add_row(name, cells)
         :note(row, note) => @alignment.add_note(row, note)

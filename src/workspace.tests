@@ -109,3 +109,23 @@ test "only a malformed request is refused for something else before it's stale" 
 
   expect send(edit state, "SLIDE a:0 b:1 SEEN 2") == "ERR bad\n"
 }
+
+test "in a snapshot that doesn't say what changed when, every earlier revision is stale" {
+  var state = Workspace()
+  for saved in [
+    Saved.revision(5),
+    :retired_name("gone"),
+    :row("a", copy "AC----".bytes),
+    :row("b", copy "TTACGT".bytes),
+    :tree("t", "(a,b);"),
+  ] {
+    state.restore(saved)
+  }
+
+  expect send(edit state, "NOTE a:1 upgraded") == "OK 6 1\nSCORE t 2 0 0\n"
+  if each(false, true) { state = reloaded(state) }
+  expect send(edit state, "SLIDE a:1..2 b:3 SEEN 4") == "ERR stale\n"
+  expect send(edit state, "INSERT gone:1 1 SEEN 4") == "ERR stale\n"
+  expect send(edit state, "INSERT gone:1 1 SEEN 5") == "ERR missing\n"
+  expect send(edit state, "SLIDE a:1..2 b:3 SEEN 5") == "OK 7 1\nSCORE t 0 -2 0\n"
+}

@@ -76,6 +76,34 @@ proof fn unread_by_letter_count(cells: [u8], column: Int) {
       and (ungapped(cells[..column]).size == 0 or ungapped(cells[column..]).size == 0))
 }
 
+pub proof fn padding_moves_nothing(wide: [u8], narrow: [u8]) {
+  require is_padded(wide, narrow)
+  claim is_slid(narrow, wide, 0, 0, 0)
+
+  prove every column in 0..narrow.size { wide[..column] == narrow[..column] }
+}
+
+pub proof fn unmoved_row_slides_alike(
+  seen: Row,
+  before: Row,
+  after: [u8],
+  first: Int,
+  last: Int,
+  distance: Int,
+) {
+  require is_unmoved(seen, before), is_slid(before.cells, after, first, last, distance)
+  claim is_slid(seen.cells, after, first, last, distance)
+}
+
+pub proof fn unmoved_letter_keeps_column(seen: Row, now: Row, letter: Size) {
+  require is_unmoved(seen, now), letter < now.sequence.size
+  claim seen.column_of(letter) == now.column_of(letter)
+
+  (x, y) = (seen.column_of(letter), now.column_of(letter))
+  prove holds_letter(now.cells, x, letter)
+  if x != y { letters_add_up(now.cells, min(x, y), max(x, y)) }
+}
+
 proof fn letters_add_up(cells: [u8], from: Int, to: Int) {
   require 0 <= from <= to <= cells.size
   claim ungapped(cells[..to]).size == ungapped(cells[..from]).size + ungapped(cells[from..to]).size
