@@ -120,6 +120,7 @@ The proofs begin once a request has been read as a command, and stop before its 
 - That notes have different IDs, so that dropping one leaves no other with its ID.
 - That confirmed edits survive crashes, power failures and a full disk, and that a restart brings back the same alignment. The server stops if a snapshot's rows, notes and trees don't fit together.
 - That simultaneous edits land on their letters, apart from the two cases above, that viewers end up with the latest revision, and that a slow viewer delays nobody.
+- That whatever the limits allow can be exported, listed and viewed, with the longest names.
 - The largest alignment, loaded in one batch over real sockets, and who gets `ERR busy` when memory or connections run short (test/run.stet).
 
 Random edits of every kind are compared with a plain model (src/model.tests), which scores trees without Fitch's method, and judges `SEEN` from a history of what each edit moved. So are their replies, the frames that viewers get, and what's left after a restart.

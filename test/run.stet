@@ -100,6 +100,17 @@ fn check_sequences(edit client: Client, sequences: [Text]) {
   }
 }
 
+fn export_with_longest_names(edit client: Client) {
+  var fasta = List<Text>()
+  for row in 0..row_count {
+    (name, cells) = (row.zero_pad(64), "ACGT".repeat(column_count / 4))
+    _ = client.ask("ROW {name} {cells}")
+    fasta.extend([">{name}", cells])
+  }
+
+  if timed("largest export", () => client.ask("EXPORT")) != fasta { panic("the export is wrong") }
+}
+
 // Asks for more large replies than fit in memory, and reads none. The server has to outlive that.
 fn stall_in_large_replies(port: net.Port) {
   var stalled = List<Client>()
@@ -210,6 +221,7 @@ fn main() {
     stall_in_large_replies(port)
   })
 
+  with_server(port, "long-names", "256M", client => export_with_longest_names(edit client))
   with_server(port, "small", "64M", client => ask_while_frames_go_out(edit client, port))
   with_server(port, "small", "64M", client => fill_with_viewers(edit client, port))
 }

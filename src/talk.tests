@@ -1,0 +1,27 @@
+import ./alignment { max_trees }
+import ./helpers { accept }
+import ./notes { max_note_size, max_notes }
+import ./protocol { Query }
+
+// Everything is at its limit, and the notes are on the letter with the longest number.
+fn fullest_workspace() -> Workspace {
+  names = List.filled_by(max_rows, i => i.zero_pad(64))
+  var state = Workspace(), newick = copy names[0]
+  for name in names { accept(edit state, "ROW {name} {"A".repeat(max_columns)}") }
+  for i in 0..max_notes {
+    accept(edit state, "NOTE {names[i % max_rows]}:{max_columns} {"n".repeat(max_note_size)}")
+  }
+
+  for name in names[1..] { newick = "({newick},{name})" }
+  for name in names[..max_trees] { accept(edit state, "TREE {name} {newick}") }
+  state
+}
+
+test "the largest reply of every kind fits in the room that's reserved" {
+  set_time_limit(120s)
+  state = fullest_workspace()
+  :view(region) = protocol.parse("VIEW {max_columns - 999} 1000") else panic("that was a view")
+  for lookup in Query.all.map(query => Lookup.query(query)) + [Lookup.view(region)] {
+    expect replies.look_up(state, lookup).text.size <= max_reply_size
+  }
+}
