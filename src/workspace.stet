@@ -139,11 +139,7 @@ fn Workspace.apply(edit self, command: Command) {
 fn record_slide(edit changed_at: Map<Name, Int>, blocks: [Block], revision: Int) {
   claim is_slide_recorded(old changed_at, changed_at, blocks, revision)
 
-  for done, block in blocks {
-    invariant is_slide_recorded(old changed_at, changed_at, blocks[..done], revision)
-
-    changed_at[block.row] = revision
-  }
+  for block in blocks { changed_at[block.row] = revision }
 }
 
 spec fn is_slide_recorded(

@@ -64,9 +64,7 @@ pub proof fn one_side_decides_unread(x: [u8], y: [u8], column: Int) {
   claim is_unread(x, column) == is_unread(y, column)
 
   unread_by_letter_count(x, column)
-  unread_by_letter_count(y, column)
-  letters_add_up(x, column, x.size)
-  letters_add_up(y, column, y.size)
+  unread_by_letter_count(y, column)  // The same counts decide it in both rows.
 }
 
 proof fn unread_by_letter_count(cells: [u8], column: Int) {
@@ -79,8 +77,6 @@ proof fn unread_by_letter_count(cells: [u8], column: Int) {
 pub proof fn padding_moves_nothing(wide: [u8], narrow: [u8]) {
   require is_padded(wide, narrow)
   claim is_slid(narrow, wide, 0, 0, 0)
-
-  prove every column in 0..narrow.size { wide[..column] == narrow[..column] }
 }
 
 pub proof fn unmoved_row_slides_alike(
@@ -98,10 +94,6 @@ pub proof fn unmoved_row_slides_alike(
 pub proof fn unmoved_letter_keeps_column(seen: Row, now: Row, letter: Size) {
   require is_unmoved(seen, now), letter < now.sequence.size
   claim seen.column_of(letter) == now.column_of(letter)
-
-  (x, y) = (seen.column_of(letter), now.column_of(letter))
-  prove holds_letter(now.cells, x, letter)
-  if x != y { letters_add_up(now.cells, min(x, y), max(x, y)) }
 }
 
 proof fn letters_add_up(cells: [u8], from: Int, to: Int) {

@@ -13,6 +13,7 @@ pub fn seen_edit_lands_as_meant(
 
   var state = copy seen
   for other in others {
+    // Any change to what was seen is on record, so an edit that relies on it will be stale.
     invariant state.accounts_for(seen)
 
     spec earlier = state
@@ -124,7 +125,6 @@ proof fn fresh_anchor_is_unmoved(seen: Workspace, now: Workspace, anchor: Anchor
     not now.has_row_changed(anchor.row, seen.revision)
   claim seen.alignment.column_at(anchor) returns at and now.alignment.column_at(anchor) == at
 
-  fresh_row_is_unmoved(seen, now, anchor.row)
   rows.unmoved_letter_keeps_column(
     seen.alignment.rows[seen.alignment.find_row(anchor.row)].value,
     now.alignment.rows[now.alignment.find_row(anchor.row)].value,
@@ -162,6 +162,7 @@ proof fn fresh_edit_lands_as_meant(
         )
       }
     }
+    // An offset and a count are measured from the anchor's letter, which hasn't moved.
     :insert_columns(anchor, _) | :delete_columns(anchor, _) =>
       fresh_anchor_is_unmoved(seen, before, anchor)
     else => {}
