@@ -22,7 +22,7 @@ None.
 - A tree's branch lengths, fork labels and comments are discarded, and quoted names aren't read.
 - Blocks that start in different columns get `ERR apart`, so they take a slide each, and one can be refused while the others are made.
 - A slide never widens the alignment. To go past an end, insert columns there first.
-- An anchor's offset is counted when the edit runs. So a slide that's anchored to its own letter, as in `SLIDE a:5 a:5+2`, moves again if it's repeated, while one that's anchored to a letter that stays put doesn't.
+- Without `SEEN`, an anchor's offset is counted when the edit runs. So a slide that's anchored to its own letter, as in `SLIDE a:5 a:5+2`, moves again if it's repeated, while one that's anchored to a letter that stays put doesn't.
 - Only `INSERT` and `DELETE` count as inserting or deleting columns for `SEEN`. Adding a longer row pads the others, but moves no letter, so edits of those rows don't become stale.
 - An edit with `SEEN` that names a dropped row gets `ERR stale` if the row was added or slid after that revision, or the columns changed. Otherwise it gets `ERR missing`.
 - A malformed block, anchor or count gets `ERR bad` even if the request is also stale.

@@ -108,7 +108,7 @@ The proofs begin once a request has been read as a command, and stop before its 
 - An accepted edit with `SEEN` lands in the columns that it meant at that revision, whatever edits came in between. That covers every letter of every block, every offset and every count. Across a restart, it's only tested.
 - A new row has its cells as they were sent, and adding it only puts gaps at the ends of rows. No other command moves a letter.
 - A dropped row's name never comes back.
-- A command is accepted exactly when its rules allow it. For a slide, that's when its letters exist, its blocks start in one column, and each block stays inside the alignment and passes over only gaps. With `SEEN`, its revision also has to be in range, and no older than the last recorded change to the columns or to its rows. A new tree also has to get past the Newick reader, and it's only tested that valid Newick does.
+- A command is accepted exactly when its rules allow it. For a slide, that's when its letters exist, its blocks start in one column, and each block stays inside the alignment and passes over only gaps. With `SEEN`, an edit also has to get past the check for `ERR stale`, and it's only tested that one that isn't stale does. A new tree also has to get past the Newick reader, and it's only tested that valid Newick does.
 - A refused command changes nothing, and an accepted one takes the next revision.
 - No arithmetic or index in this program's code can go out of range, short of 2^56 edits.
 
