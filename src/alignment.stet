@@ -16,10 +16,11 @@ pub data Candidate { name: Name, tree: Frozen<Tree>, score: Score }
 
 pub type Alignment {
   pub readonly rows: List<Frozen<Row>> = [],
+  pub readonly is_aside: List<Bool> = [],  // for each row, whether it's left out of the trees
   pub readonly width: ColumnCount = 0,
   pub readonly candidates: List<Candidate> = [],
 }
-  claim @rows.size <= max_rows
+  claim @rows.size <= max_rows and @is_aside.size == @rows.size
 
   claim every i in 0..@rows.size {
     every j in 0..i { @rows[i].name != @rows[j].name }
@@ -32,11 +33,14 @@ pub type Alignment {
   // All rows are the same length.
   claim every row in @rows { row.cells.size == @width }
 
+  // Every tree has exactly the rows that aren't aside.
+  claim every candidate in @candidates { trees.fits(candidate.tree.value, @is_aside) }
+
   // Each running score equals a count made from scratch.
   claim every candidate in @candidates { is_up_to_date(candidate, @rows, @width) }
 
 spec fn is_up_to_date(candidate: Candidate, all: [Frozen<Row>], width: Int) -> Bool {
-  trees.fits(candidate.tree.value, all.size)
+  trees.is_within(candidate.tree.value, all.size)
     and candidate.score == fitch.score(candidate.tree.value, all, 0, width)
 }
 
@@ -120,6 +124,7 @@ pub fn Alignment.add_row(edit self, name: Name, cells: [u8]) {
   }
 
   @rows.push(Frozen.of(Row(name, cells).with_gaps_inserted(cells.size, width - cells.size)))
+  @is_aside.push(false)
   @width = width
 }
 
@@ -134,7 +139,9 @@ pub fn Alignment.drop_row(edit self, name: Name) {
   claim if succeeds { @rows == (old @rows).without((old self).find_row(name)) }
 
   @check_has_no_trees()
-  _ = @rows.remove(@find_row(name))
+  index = @find_row(name)
+  _ = @rows.remove(index)
+  _ = @is_aside.remove(index)
   if @rows.is_empty() { @width = 0 }
 }
 
@@ -336,7 +343,7 @@ pub spec fn has_gap_columns(
 
 // ## Trees
 
-pub fn Alignment.species(self) -> List<Name> {
+pub fn Alignment.row_names(self) -> List<Name> {
   // A tree is read against this list and scored against the rows, so their orders have to agree.
   claim result.size == @rows.size and every i, row in @rows { result[i] == row.name }
 
@@ -354,7 +361,9 @@ pub spec fn same_trees(a: [Candidate], b: [Candidate]) -> Bool {
 
 // No claim says which texts `parse` accepts, so that's left to tests.
 pub spec fn Alignment.can_add_tree(self, name: Name, newick: Str) -> Bool {
-  not @has_tree(name) and @candidates.size < max_trees and trees.parse(newick, @species()) succeeds
+  not @has_tree(name)
+    and @candidates.size < max_trees
+    and trees.parse(newick, @row_names(), @is_aside) succeeds
 }
 
 pub spec fn is_tree_added(before: [Candidate], after: [Candidate], name: Name) -> Bool {
@@ -376,9 +385,16 @@ pub fn Alignment.add_tree(edit self, name: Name, newick: Str) {
   if @candidates.any(candidate => candidate.name == name) { fail Refusal.exists }
   if @candidates.size >= max_trees { fail Refusal.full }
 
-  tree = trees.parse(newick, @species())
-  score = fitch.count(tree, @rows, 0, @width)
-  @candidates.push(Candidate { name, tree: Frozen.of(tree), score })
+  tree = trees.parse(newick, @row_names(), @is_aside)
+  @candidates.push(scored(name, tree, @rows, @width))
+}
+
+fn scored(name: Name, take tree: Tree, all: [Frozen<Row>], width: ColumnCount) -> Candidate {
+  proved require fitch.can_count(tree, all, 0, width)
+  claim result.name == name and result.tree.value == old tree and is_up_to_date(result, all, width)
+
+  score = fitch.count(tree, all, 0, width)
+  Candidate { name, tree: Frozen.of(tree), score }
 }
 
 pub fn Alignment.drop_tree(edit self, name: Name) {
@@ -391,6 +407,50 @@ pub fn Alignment.drop_tree(edit self, name: Name) {
 
   index = @candidates.find_where(candidate => candidate.name == name) else fail Refusal.missing
   _ = @candidates.remove(index)
+}
+
+// ## Joining and leaving
+
+pub spec fn Alignment.can_leave(self, name: Name) -> Bool {
+  @find_row(name) returns row and every each in @candidates { each.tree.value != :leaf(row) }
+}
+
+// Returns the position of a row that the trees can do without.
+pub fn Alignment.find_leaver(self, name: Name) -> Size {
+  claim succeeds == @can_leave(name)
+  claim if succeeds { result == @find_row(name) }
+
+  row = @find_row(name)
+  if @candidates.any(each => each.tree.value == :leaf(row)) { fail Refusal.trees }
+  row
+}
+
+pub spec fn Alignment.can_set_aside(self, name: Name) -> Bool {
+  @can_leave(name) and @find_row(name) returns row and not @is_aside[row]
+}
+
+pub spec fn are_trees_pruned(before: [Candidate], after: [Candidate], row: Size) -> Bool {
+  after.size == before.size and every i, was in before {
+    after[i].name == was.name and after[i].tree.value == trees.pruned(was.tree.value, row)
+  }
+}
+
+// Takes a row out of every tree.
+pub fn Alignment.set_aside(edit self, name: Name) {
+  claim if fails { identical(self, old self) }
+  claim succeeds == (old self).can_set_aside(name)
+  claim identical(@rows, old @rows) and @width == old @width
+  claim if succeeds {
+    @is_aside == (old @is_aside).with_item_at((old self).find_row(name), true)
+      and are_trees_pruned(old @candidates, @candidates, (old self).find_row(name))
+  }
+
+  // A row that's aside isn't a tree's only species, so the two refusals can't both apply.
+  row = @find_leaver(name)
+  if @is_aside[row] { fail Refusal.aside }
+
+  @candidates = @candidates.map(each => scored(each.name, each.tree.without(row), @rows, @width))
+  @is_aside[row] = true
 }
 
 // ## Notes

@@ -156,6 +156,29 @@ test "a dropped row takes its notes with it, and its name can't be used again" {
   expect grid(state) == "G"
 }
 
+// ## Joining and leaving
+
+test "a row that's set aside leaves every tree, and keeps its cells and notes" {
+  var state = state_after(["ROW a AAC", "ROW b AAT", "ROW c GGC", "NOTE c:1 odd"])
+  for line in ["TREE t ((a,b),c);", "TREE u (a,(c,b));"] { accept(edit state, line) }
+  expect send(edit state, "ASIDE c") == "OK 7 2\nSCORE t 1 -2 0\nSCORE u 1 -2 0\n"
+  expect send(edit state, "TREES") == "OK 7 2\nTREE t 1 (a,b);\nTREE u 1 (a,b);\n"
+  expect send(edit state, "VIEW 1 3 3 1").lines()[2..5]
+    == ["ROW c 1 GGC", "ASIDE c", "NOTE 4 c:1 1 odd"]
+
+  expect send(edit state, "ASIDE c") == "ERR aside\n"
+  expect send(edit state, "TREE v ((a,b),c);") == "ERR species\n"
+  expect send(edit state, "TREE v (a,c);") == "ERR species\n"
+  accept(edit state, "TREE v (b,a);")
+}
+
+test "the last species can only be set aside if there are no trees" {
+  var state = state_after(["ROW a A", "TREE t a;"])
+  expect send(edit state, "ASIDE a") == "ERR trees\n"
+  for line in ["DROP TREE t", "ASIDE a"] { accept(edit state, line) }
+  expect send(edit state, "TREE t a;") == "ERR species\n"
+}
+
 // ## Unread ends
 
 test "partial sequences don't seem related just for being short" {

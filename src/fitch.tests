@@ -4,7 +4,7 @@ const abcd: List<Name> = ["a", "b", "c", "d"]
 
 fn count_of(newick: Str, cells: [Str]) -> Int {
   table_rows = List.filled_by(4, i => Frozen.of(Row(abcd[i], cells[i].bytes)))
-  count(trees.parse(newick, abcd), table_rows, 0, cells[0].size)
+  count(trees.parse(newick, abcd, [false; 4]), table_rows, 0, cells[0].size)
 }
 
 // The column is put between letters, so that none of it is unread.

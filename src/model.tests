@@ -4,7 +4,7 @@
 import random
 
 data Cell { letter: u8, notes: List<Int> = [] }
-data Species { name: Text, cells: List<Cell?> }
+data Species { name: Text, cells: List<Cell?>, is_aside: Bool = false }
 type Clade = tip(Text) | fork(Clade, Clade)
 data NamedTree { name: Text, clade: Clade }
 
@@ -25,6 +25,10 @@ pub fn Model.new(seed: u64) -> Model { Model { rng: random.new(seed) } }
 fn Model.width(self) -> Int { @rows.first()?.cells.size else 0 }
 
 fn Model.find(self, name: Str) -> Size? { @rows.find_where(row => row.name == name) }
+
+fn Model.names_where(self, is_aside: Bool) -> List<Text> {
+  @rows.filter(row => row.is_aside == is_aside).map(row => row.name)
+}
 
 fn Species.columns(self) -> List<Int> {
   List.filled_by(@cells.size, i => i).filter(i => @cells[i] is not none)
@@ -143,7 +147,7 @@ fn Model.note_ids(self) -> List<Int> {
 
 fn Model.add_tree(edit self, name: Str, clade: Clade) -> Text? {
   if @trees.any(tree => tree.name == name) { return "exists" }
-  if clade.tips().sorted() != @rows.map(row => row.name).sorted() { return "species" }
+  if clade.tips().sorted() != @names_where(is_aside: false).sorted() { return "species" }
   @trees.push(NamedTree { name, clade })
   none
 }
@@ -151,6 +155,23 @@ fn Model.add_tree(edit self, name: Str, clade: Clade) -> Text? {
 fn Model.drop_tree(edit self, name: Str) -> Text? {
   if not @trees.any(tree => tree.name == name) { return "missing" }
   @trees.retain(tree => tree.name != name)
+  none
+}
+
+fn Model.leave_trees(edit self, name: Str) -> Text? {
+  if not @trees.is_empty() and @names_where(is_aside: false) == [name] { return "trees" }
+  for edit tree in @trees {
+    tree.clade = tree.clade.without(name) else panic("another is left")
+  }
+
+  none
+}
+
+fn Model.set_aside(edit self, name: Str) -> Text? {
+  index = @find(name) else return "missing"
+  if @rows[index].is_aside { return "aside" }
+  if @leave_trees(name) is some(refusal) { return refusal }
+  @rows[index].is_aside = true
   none
 }
 
@@ -168,6 +189,11 @@ fn Clade.newick(self) -> Text {
     :tip(name) => name
     :fork(left, right) => "({left.newick()},{right.newick()})"
   }
+}
+
+fn Clade.without(self, name: Str) -> Clade? {
+  :fork(left, right) = self else return if @newick() == name { none } else { self }
+  Clade.fork(left.without(name) else return right, right.without(name) else return left)
 }
 
 const states = "ACGT-"
@@ -240,12 +266,19 @@ fn Species.note_lines(self, from: Int, to: Int) -> List<Text> {
   notes.sorted().map(note => note.1)
 }
 
-fn Model.score_lines(self, earlier: Model) -> List<Text> {
+fn signed(change: Int) -> Text {
+  if change > 0 { "+{change}" } else { "{change}" }
+}
+
+// An edit's reply compares a tree with what it was before, even if a row has joined or left it.
+fn Model.score_lines(self, earlier: Model, is_edit: Bool = false) -> List<Text> {
   scores = @trees.map(tree => @score(tree))
   List.filled_by(scores.size, i => {
-    change = if earlier.trees.has(@trees[i]) { scores[i] - earlier.score(@trees[i]) } else { 0 }
-    sign = if change > 0 { "+" } else { "" }
-    "SCORE {@trees[i].name} {scores[i]} {sign}{change} {scores[i] - (scores.min() else 0)}"
+    was = earlier.trees.first_where(
+      tree => tree == @trees[i] or (is_edit and tree.name == @trees[i].name)
+    )
+    change = if was is some(tree) { scores[i] - earlier.score(tree) } else { 0 }
+    "SCORE {@trees[i].name} {scores[i]} {signed(change)} {scores[i] - (scores.min() else 0)}"
   })
 }
 
@@ -256,6 +289,7 @@ fn Model.window_lines(self, window: Window) -> List<Text> {
     if from >= to or not 0 <= i + 1 - window.row < (window.height else @rows.size) { continue }
     number = row.columns().count(column => column < from) + 1
     lines.push("ROW {row.name} {number} {row.text()[from..to]}")
+    if row.is_aside { lines.push("ASIDE {row.name}") }
     lines.append(row.note_lines(from, to))
   }
 
@@ -284,6 +318,8 @@ pub fn Model.listings(self) -> List<Exchange> {
     Exchange { request: "EXPORT", reply: @message("OK", fasta) },
     Exchange { request: "TREES", reply: @message("OK", trees) },
     Exchange { request: "NOTES", reply: @message("OK", notes) },
+    @view(Window { column: 1, width: 1000 }),
+    @unview(),
   ]
 }
 
@@ -300,6 +336,7 @@ pub type Kind =
   | drop_tree
   | add_note
   | drop_note
+  | set_aside
 
 fn one_of<T: Copy>(edit rng: random.Rng, items: [T]) -> T { items[rng.below(items.size)] }
 
@@ -377,7 +414,7 @@ fn Model.random_cells(edit self) -> Text {
 }
 
 fn Model.random_clade(edit self) -> Clade {
-  var clades = @rows.map(row => Clade.tip(row.name))
+  var clades = @names_where(is_aside: false).map(name => Clade.tip(name))
   if @is_careless() { _ = clades.pop() }
   if clades.is_empty() or @is_careless() { clades.push(:tip(@random_row())) }
   while clades.size > 1 {
@@ -412,7 +449,7 @@ pub fn Model.random_edit(edit self, kind: Kind) -> Exchange {
     moved_rows: moved.map(row => row.name),
   })
 
-  Exchange { request, reply: @message("OK", @score_lines(before)) }
+  Exchange { request, reply: @message("OK", @score_lines(before, is_edit: true)) }
 }
 
 fn Model.attempt(edit self, kind: Kind) -> (Text, Text?) {
@@ -457,6 +494,7 @@ fn Model.attempt(edit self, kind: Kind) -> (Text, Text?) {
 
       ("DROP NOTE {id}", @drop_note(id))
     }
+    :set_aside => ("ASIDE {row}", @set_aside(row))
   }
 }
 
@@ -482,6 +520,7 @@ test "a few runs have every kind of edit accepted, and refused for each reason" 
     ("drop_tree", "ok missing"),
     ("add_note", "ok missing"),
     ("drop_note", "ok missing"),
+    ("set_aside", "ok missing aside"),
   ] {
     for word in words.words() { expect outcomes.has("{kind} {word}") }
   }

@@ -27,6 +27,7 @@ pub type Command =
   | drop_tree(name: Name)
   | add_note(row: Name, letter: LetterIndex, text: NoteText)
   | drop_note(id: NoteId)
+  | set_aside(name: Name)
 
 pub Command is Bytes
 
@@ -82,6 +83,7 @@ fn parse_command(text: Str, words: [Str]) -> Command {
       :add_note(row, parse_letter(letter), note)
     }
     ["DROP", "NOTE", id] => :drop_note(NoteId(parse_number(id, Int.max_value())))
+    ["ASIDE", name] => :set_aside(parse_name(name))
     [word, ..] if is_command(word) => fail Refusal.args
     else => fail Refusal.unknown
   }
@@ -89,7 +91,7 @@ fn parse_command(text: Str, words: [Str]) -> Command {
 
 fn is_command(word: Str) -> Bool {
   word is "ROW" | "SLIDE" | "INSERT" | "DELETE" | "TREE" | "NOTE" | "DROP" | "EXPORT" | "TREES"
-    | "NOTES" | "VIEW" | "UNVIEW"
+    | "NOTES" | "VIEW" | "UNVIEW" | "ASIDE"
 }
 
 const spaces = ascii_set_where(c => c.is_space())

@@ -10,6 +10,7 @@ pub type Refusal =
   | blocked  // Other letters are in the way.
   | apart    // A slide's blocks don't all start in one column.
   | newick   // The tree is malformed, or has a fork that doesn't have two branches.
-  | species  // The tree doesn't name each row exactly once.
-  | trees    // Rows can't come or go while there are trees.
+  | species  // The tree doesn't name just the rows that aren't aside, once each.
+  | aside    // The row has to be in the trees, but it's aside.
+  | trees    // The trees would be left with no species.
   | full     // The alignment would go over one of its limits.

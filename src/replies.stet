@@ -42,7 +42,10 @@ pub fn look_up(state: Workspace, lookup: Lookup) -> Report {
 // A tree's leaves are the positions of rows. So once the rows have changed, a tree that was seen
 // may equal a new one and yet be about other species.
 fn Viewer.comparable_candidates(self, state: Workspace) -> List<Candidate> {
-  if @species == state.alignment.species() { @candidates } else { [] }
+  if @species != state.alignment.row_names() { return [] }
+  @candidates.filter(
+    seen => state.alignment.candidates.any(now => now.name == seen.name and now.tree == seen.tree)
+  )
 }
 
 fn show(state: Workspace, kind: Str, region: Region, before: [Candidate]) -> Report {
@@ -53,7 +56,7 @@ fn show(state: Workspace, kind: Str, region: Region, before: [Candidate]) -> Rep
     viewer: Viewer {
       region,
       revision: state.revision,
-      species: state.alignment.species(),
+      species: state.alignment.row_names(),
       candidates,
     },
   }
@@ -82,7 +85,7 @@ fn fasta_lines(state: Workspace) -> List<Text> {
 }
 
 fn tree_lines(state: Workspace) -> List<Text> {
-  species = state.alignment.species()
+  species = state.alignment.row_names()
   state.alignment.candidates.map(
     each => "TREE {each.name} {each.score} {each.tree.newick(species)}"
   )
@@ -99,6 +102,7 @@ fn region_lines(state: Workspace, region: Region) -> List<Text> {
   for index in region.first_row..min(region.first_row + region.height, alignment.rows.size) {
     row = alignment.rows[index]
     lines.push("ROW {row.name} {row.letters_before(from) + 1} {row.cells[from..to].utf8_lossy()}")
+    if alignment.is_aside[index] { lines.push("ASIDE {row.name}") }
     lines.append(note_lines(row.value, from, to))
   }
 
@@ -118,7 +122,7 @@ fn note_lines(row: Row, from: Size, to: Size) -> List<Text> {
 fn score_lines(candidates: [Candidate], before: [Candidate]) -> List<Text> {
   best = candidates.map(each => each.score).min() else return []
   candidates.map(now => {
-    earlier = before.first_where(each => each.name == now.name and each.tree == now.tree)
+    earlier = before.first_where(each => each.name == now.name)
     change = if earlier is some(was) { now.score - was.score } else { 0 }
     sign = if change > 0 { "+" } else { "" }
     "SCORE {now.name} {now.score} {sign}{change} {now.score - best}"

@@ -16,9 +16,13 @@ pub spec fn leaves_of(tree: Tree) -> [Int] {
   }
 }
 
-// Whether the tree names each of this many rows exactly once, and nothing else.
-pub spec fn fits(tree: Tree, row_count: Int) -> Bool {
-  is_within(tree, row_count) and every row in 0..row_count { leaves_of(tree).count_of(row) == 1 }
+// Whether the tree names each row that isn't aside exactly once, and nothing else.
+pub spec fn fits(tree: Tree, is_aside: [Bool]) -> Bool {
+  is_within(tree, is_aside.size)
+    and leaves_of(tree).size + is_aside.count(it => it) == is_aside.size
+    and every row in 0..is_aside.size {
+      leaves_of(tree).count_of(row) == if is_aside[row] { 0 } else { 1 }
+    }
 }
 
 // Whether its leaves are all rows, and don't outnumber them. Unlike `fits`, this holds of branches.
@@ -26,18 +30,17 @@ pub spec fn is_within(tree: Tree, row_count: Int) -> Bool {
   leaves_of(tree).size <= row_count and every row in leaves_of(tree) { 0 <= row < row_count }
 }
 
-// Reads a tree such as "((a,b),c);", which has to name each species exactly once. Branch lengths,
-// labels on forks and comments are ignored.
+// Reads a tree such as "((a,b),c);", which has to name just the rows that aren't aside, once each.
+// Branch lengths, labels on forks and comments are ignored.
 //
 // Fitch's method is only exact if every fork has two branches. But programs write an unrooted tree
 // with three at the top, so that's allowed. Where the root goes makes no difference to a score.
-pub fn parse(newick: Str, species: [Name]) -> Tree {
-  claim if succeeds {
-    fits(result, species.size) and leaves_of(result).size == species.size
-  }
+pub fn parse(newick: Str, species: [Name], is_aside: [Bool]) -> Tree {
+  require is_aside.size == species.size
+  claim if succeeds { fits(result, is_aside) }
 
   var input = scan.new(newick, scan.Comments { open: "[", close: "]" })
-  var is_named = List.filled(species.size, false)
+  var is_named = copy is_aside  // A row that's aside is refused, as if it were named twice.
   tree = parse_subtree(edit input, species, edit is_named, is_root: true) catch TooDeep(_) {
     fail Refusal.newick
   }
@@ -111,7 +114,7 @@ fn skip_branch_length(edit input: scan.Scanner) {
 }
 
 pub fn Tree.newick(self, species: [Name]) -> Text {
-  proved require fits(self, species.size)
+  proved require is_within(self, species.size)
 
   var text = ""
   @write_to(edit text, species)
@@ -130,5 +133,26 @@ fn Tree.write_to(self, edit text: Text, species: [Name]) {
       right.write_to(edit text, species)
       text.add(")")
     }
+  }
+}
+
+// ## Joining and leaving
+
+// The tree with this row's fork replaced by that fork's other branch.
+pub spec fn pruned(tree: Tree, row: Size) -> Tree {
+  :fork(left, right) = tree else return tree
+  if left == :leaf(row) { return right }
+  if right == :leaf(row) { return left }
+  :fork(pruned(left, row), pruned(right, row))
+}
+
+pub fn Tree.without(self, row: Size) -> Tree {
+  claim result == pruned(self, row)
+
+  match self {
+    :leaf(_) => self
+    :fork(:leaf(gone), other) if gone == row => other
+    :fork(other, :leaf(gone)) if gone == row => other
+    :fork(left, right) => :fork(left.without(row), right.without(row))
   }
 }

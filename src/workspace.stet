@@ -92,15 +92,11 @@ fn Workspace.apply(edit self, command: Command) {
       or any after in @alignment.rows { keeps(before.value, after.value, command) }
   }
 
-  // No command adds, takes away or alters a tree, except the one that it names.
-  spec trees_before = old @alignment.candidates
-  claim if succeeds {
-    match command {
-      :add_tree(name, _) => alignment.is_tree_added(trees_before, @alignment.candidates, name)
-      :drop_tree(name) => alignment.is_tree_dropped(trees_before, @alignment.candidates, name)
-      else => alignment.same_trees(@alignment.candidates, trees_before)
-    }
-  }
+  // No command touches a tree, except to add or drop the tree or the row that it names.
+  claim if succeeds { are_trees_edited(old @alignment, @alignment, command) }
+
+  // No command changes whether any other row is aside.
+  claim if succeeds { @alignment.is_aside == aside_after(old @alignment, command) }
 
   match command {
     :add_row(name, cells) => {
@@ -131,6 +127,7 @@ fn Workspace.apply(edit self, command: Command) {
     :add_note(row, letter, text) =>
       @alignment.add_note(row, Note { id: NoteId(@revision + 1), letter, text })
     :drop_note(id) => @alignment.drop_note(id)
+    :set_aside(name) => @alignment.set_aside(name)
   }
 
   @revision += 1
@@ -169,6 +166,7 @@ spec fn Workspace.allows(self, command: Command) -> Bool {
     :drop_tree(name) => @alignment.has_tree(name)
     :add_note(row, letter, _) => @alignment.can_add_note(row, letter)
     :drop_note(id) => @alignment.has_note(id)
+    :set_aside(name) => @alignment.can_set_aside(name)
   }
 }
 
@@ -189,11 +187,31 @@ spec fn are_rows_edited(before: Alignment, after: Alignment, command: Command, i
     :delete_columns(anchor, count) => alignment.same_rows(before.rows, after.rows)
       and before.column_at(anchor) returns at
       and alignment.has_gap_columns(before.rows, after.rows, at, count)
-    :add_tree(_, _) | :drop_tree(_) => after.rows == before.rows
+    :add_tree(_, _) | :drop_tree(_) | :set_aside(_) => after.rows == before.rows
     :add_note(row, letter, text) => alignment.same_cells(before.rows, after.rows)
       and alignment.is_note_added(before.rows, after.rows, row, Note { id, letter, text })
     :drop_note(dropped) => alignment.same_cells(before.rows, after.rows)
       and alignment.is_note_dropped(before.rows, after.rows, dropped)
+  }
+}
+
+spec fn are_trees_edited(before: Alignment, after: Alignment, command: Command) -> Bool {
+  match command {
+    :add_tree(name, _) => alignment.is_tree_added(before.candidates, after.candidates, name)
+    :drop_tree(name) => alignment.is_tree_dropped(before.candidates, after.candidates, name)
+    :set_aside(name) => before.find_row(name) returns row
+      and alignment.are_trees_pruned(before.candidates, after.candidates, row)
+    else => alignment.same_trees(after.candidates, before.candidates)
+  }
+}
+
+spec fn aside_after(before: Alignment, command: Command) -> [Bool] {
+  flags = before.is_aside
+  match command {
+    :add_row(_, _) => flags + [false]
+    :drop_row(name) if before.find_row(name) returns row => flags.without(row)
+    :set_aside(name) if before.find_row(name) returns row => flags.with_item_at(row, true)
+    else => flags
   }
 }
 
@@ -241,6 +259,7 @@ pub type Saved =
   | tree(name: Name, newick: Text)
   | columns_changed(revision: Int)
   | row_changed(name: Name, revision: Int)
+  | aside(name: Name)
 
 pub Saved is Bytes
 
@@ -252,12 +271,13 @@ pub Workspace is state_machine.InRows {
     save(:columns_changed(@columns_changed_at))
     for name, revision in @row_changed_at { save(:row_changed(name, revision)) }
     for name in @retired_names { save(:retired_name(name)) }
-    for row in @alignment.rows {
+    for index, row in @alignment.rows {
       save(:row(row.name, row.cells))
+      if @alignment.is_aside[index] { save(:aside(row.name)) }
       for note in row.notes { save(:note(row.name, note)) }
     }
 
-    species = @alignment.species()
+    species = @alignment.row_names()
     for candidate in @alignment.candidates {
       save(:tree(candidate.name, candidate.tree.newick(species)))
     }
@@ -277,6 +297,7 @@ pub Workspace is state_machine.InRows {
         :row_changed(name, revision) => @row_changed_at[name] = revision
         :retired_name(name) => _ = @retired_names.add(name)
         :row(name, cells) => @alignment.add_row(name, cells)
+        :aside(name) => @alignment.set_aside(name)
         :note(row, note) => @alignment.add_note(row, note)
         :tree(name, newick) => @alignment.add_tree(name, newick)
       }

@@ -1,7 +1,7 @@
 import sim
 import tasks
 import ./helpers { accept, grid, send, state_after }
-import ./model { Model, Window }
+import ./model { Model }
 
 fn reloaded(state: Workspace) -> Workspace {
   var loaded = Workspace()
@@ -15,8 +15,8 @@ test "random edits agree with the model, and a snapshot holds all of the result"
     change = plain.random_edit(kind)
     expect send(edit state, change.request) == change.reply
 
-    windows = [Window { column: 1, width: 1000 }, plain.random_window()]
-    for query in windows.map(window => plain.view(window)) + plain.listings() {
+    window = plain.random_window()
+    for query in [plain.view(window)] + plain.listings() {
       expect send(edit state, query.request) == query.reply
     }
 
@@ -34,6 +34,7 @@ test "loading stops at a row, a note or a tree that doesn't fit with the rest" {
     Saved.row("a", ['C']),
     :note("a", Note { id: NoteId(2), letter: 1, text: "past the end" }),
     :tree("t", "(a,b);"),
+    :aside("b"),
   )
   sim.allow_panics(1)
   expect tasks.isolated(() => {

@@ -75,9 +75,16 @@ pub proof fn some_history_has_as_few(tree: Tree, column: [u8]) {
   best_history_is_best(tree, column, :a)
 }
 
-// No tree gains support by ignoring a species: if any two rows differ in a column, it costs.
-pub proof fn every_difference_counts(tree: Tree, column: [u8], row: Size, other: Size) {
-  require trees.fits(tree, column.size), row < column.size, other < column.size
+// No tree gains support by ignoring a species: if any two of them differ in a column, it costs.
+pub proof fn every_difference_counts(
+  tree: Tree,
+  is_aside: [Bool],
+  column: [u8],
+  row: Size,
+  other: Size,
+) {
+  require trees.fits(tree, is_aside), is_aside.size == column.size
+  require row < column.size, other < column.size, not is_aside[row], not is_aside[other]
   require every state: State {
     not (can_be(column[row], state) and can_be(column[other], state))
   }
