@@ -78,16 +78,8 @@ pub spec fn same_rows(a: [Frozen<Row>], b: [Frozen<Row>]) -> Bool {
   a.size == b.size and every i in 0..a.size { rows.same_but_for_gaps(a[i].value, b[i].value) }
 }
 
-// Scores can only be compared if every tree has the same species, so trees hold the rows fixed.
-fn Alignment.check_has_no_trees(self) {
-  if not @candidates.is_empty() { fail Refusal.trees }
-}
-
 pub spec fn Alignment.can_add_row(self, name: Name, cells: [u8]) -> Bool {
-  @candidates.is_empty()
-    and not @has_row(name)
-    and @rows.size < max_rows
-    and cells.size <= max_columns
+  not @has_row(name) and @rows.size < max_rows and cells.size <= max_columns
 }
 
 pub spec fn is_row_added(before: Alignment, after: Alignment, name: Name, cells: [u8]) -> Bool {
@@ -101,7 +93,8 @@ pub spec fn is_row_added(before: Alignment, after: Alignment, name: Name, cells:
     and every i, row in before.rows { rows.is_padded(after.rows[i].cells, row.cells) }
 }
 
-// Adds a row at the bottom. Whichever rows are shorter get gaps at their ends.
+// Adds a row at the bottom, which is aside if there are trees. Whichever rows are shorter get gaps
+// at their ends.
 pub fn Alignment.add_row(edit self, name: Name, cells: [u8]) {
   claim if fails { identical(self, old self) }
   claim if succeeds {
@@ -114,7 +107,6 @@ pub fn Alignment.add_row(edit self, name: Name, cells: [u8]) {
   // No letter moves, in the new row or the others.
   claim if succeeds { is_row_added(old self, self, name, cells) }
 
-  @check_has_no_trees()
   if @rows.any(row => row.name == name) { fail Refusal.exists }
   if @rows.size >= max_rows or cells.size > max_columns { fail Refusal.full }
 
@@ -124,25 +116,34 @@ pub fn Alignment.add_row(edit self, name: Name, cells: [u8]) {
   }
 
   @rows.push(Frozen.of(Row(name, cells).with_gaps_inserted(cells.size, width - cells.size)))
-  @is_aside.push(false)
+  @is_aside.push(not @candidates.is_empty())
   @width = width
 }
 
-pub spec fn Alignment.can_drop_row(self, name: Name) -> Bool {
-  @candidates.is_empty() and @has_row(name)
+pub spec fn is_row_dropped_from(before: [Candidate], after: [Candidate], row: Size) -> Bool {
+  after.size == before.size and every i, was in before {
+    after[i].name == was.name
+      and after[i].tree.value == trees.renumbered(trees.pruned(was.tree.value, row), row)
+  }
 }
 
-// Removes a row, along with its notes.
+// Removes a row, along with its notes and its place in every tree.
 pub fn Alignment.drop_row(edit self, name: Name) {
   claim if fails { identical(self, old self) }
-  claim succeeds == (old self).can_drop_row(name)
-  claim if succeeds { @rows == (old @rows).without((old self).find_row(name)) }
+  claim succeeds == (old self).can_leave(name)
+  claim if succeeds {
+    @rows == (old @rows).without((old self).find_row(name))
+      and @is_aside == (old @is_aside).without((old self).find_row(name))
+      and is_row_dropped_from(old @candidates, @candidates, (old self).find_row(name))
+  }
 
-  @check_has_no_trees()
-  index = @find_row(name)
-  _ = @rows.remove(index)
-  _ = @is_aside.remove(index)
+  row = @find_leaver(name)
+  _ = @rows.remove(row)
+  _ = @is_aside.remove(row)
   if @rows.is_empty() { @width = 0 }
+  @candidates = @candidates.map(
+    each => scored(each.name, each.tree.without(row).after_dropping(row), @rows, @width)
+  )
 }
 
 // Whether the letters that a slide names all exist, and each block is as far from the anchor as

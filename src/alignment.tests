@@ -135,17 +135,15 @@ test "an edit's reply says how it changed the support for each tree" {
   expect send(edit state, "TREES") == "OK 10 1\nTREE ac 4 ((a,c),(b,d));\n"
 }
 
-test "trees have different names and a limit, and hold the rows fixed" {
+test "trees have different names and a limit" {
   var state = state_after(["ROW a A", "ROW b C", "TREE t0 (a,b)"])
   expect send(edit state, "TREE t0 (b,a)") == "ERR exists\n"
-  expect send(edit state, "ROW c G") == "ERR trees\n"
   for i in 1..max_trees { accept(edit state, "TREE t{i} (a,b)") }
   expect send(edit state, "TREE last (a,b)") == "ERR full\n"
 }
 
 test "a dropped row takes its notes with it, and its name can't be used again" {
   var state = state_after(["ROW a ACGT", "ROW b AC", "NOTE a:1 x", "TREE t (a,b)"])
-  expect send(edit state, "DROP ROW a") == "ERR trees\n"
   for line in ["DROP TREE t", "DROP ROW a"] { accept(edit state, line) }
   expect grid(state) == "AC--"
   expect send(edit state, "NOTES") == "OK 6 0\n"
@@ -170,6 +168,25 @@ test "a row that's set aside leaves every tree, and keeps its cells and notes" {
   expect send(edit state, "TREE v ((a,b),c);") == "ERR species\n"
   expect send(edit state, "TREE v (a,c);") == "ERR species\n"
   accept(edit state, "TREE v (b,a);")
+}
+
+test "a row starts aside only if there are trees, and stays so when they're dropped" {
+  var state = state_after(["ROW a AC", "ROW b AG", "TREE t (a,b);"])
+  expect send(edit state, "ROW c TTTT") == "OK 4 1\nSCORE t 1 0 0\n"
+  for line in ["DROP TREE t", "ROW d A"] { accept(edit state, line) }
+  expect state.alignment.is_aside == [false, false, true, false]
+  expect grid(state) == "AC-- AG-- TTTT A---"
+}
+
+test "a dropped row leaves every tree, and the rows after it keep their places" {
+  var state = state_after(["ROW a A", "ROW b C", "ROW c G", "TREE t (c,(a,b));", "ROW d T"])
+  expect send(edit state, "DROP ROW a") == "OK 6 1\nSCORE t 1 -1 0\n"
+  expect send(edit state, "TREES") == "OK 6 1\nTREE t 1 (c,b);\n"
+  expect state.alignment.is_aside == [false, false, true]
+
+  accept(edit state, "DROP ROW c")
+  expect send(edit state, "DROP ROW b") == "ERR trees\n"
+  accept(edit state, "DROP ROW d")
 }
 
 test "the last species can only be set aside if there are no trees" {

@@ -61,19 +61,19 @@ fn Model.check_seen(self, seen: Int?, names: [Text]) -> Text? {
 
 fn Model.add_row(edit self, name: Str, text: Str) -> Text? {
   if @dropped_rows.has(name) { return "exists" }
-  if not @trees.is_empty() { return "trees" }
   if @find(name) is not none { return "exists" }
 
   width = max(@width(), text.size)
   cells = text.bytes.map(letter => if letter == '-' { none } else { some(Cell { letter }) })
-  @rows.push(Species { name, cells })
+  @rows.push(Species { name, cells, is_aside: not @trees.is_empty() })
   for edit row in @rows { row.cells.grow_to(width, none) }
   none
 }
 
 fn Model.drop_row(edit self, name: Str) -> Text? {
-  if not @trees.is_empty() { return "trees" }
-  _ = @rows.remove(@find(name) else return "missing")
+  index = @find(name) else return "missing"
+  if @leave_trees(name) is some(refusal) { return refusal }
+  _ = @rows.remove(index)
   @dropped_rows.push(name)
   none
 }
@@ -344,18 +344,19 @@ fn one_of<T: Copy>(edit rng: random.Rng, items: [T]) -> T { items[rng.below(item
 pub fn Model.random_plan(edit self, rounds: Int) -> List<Kind> {
   var plan = List.filled(4, Kind.add_row) + List.filled(3, Kind.add_tree)
   for _ in 0..rounds {
-    match @rng.below(16) {
+    match @rng.below(17) {
       0 => plan.push(:insert)
       1..=2 => plan.push(:delete)
       3..=4 => plan.push(:add_note)
       5..=9 => plan.push(one_of(edit @rng, Kind.all))
       10 => {
-        // The trees have to go before the rows can change.
+        // Rows come and go differently once the trees have gone.
         plan.grow_by(5, :drop_tree)
         for _ in 0..2 { plan.push(one_of(edit @rng, [Kind.add_row, :drop_row])) }
         plan.grow_by(3, :add_tree)
       }
       11..=12 => plan.push(:slide_together)
+      16 => plan.push(one_of(edit @rng, [Kind.add_row, :add_row, :drop_row, :set_aside]))
       else => plan.push(:slide)
     }
   }
@@ -510,7 +511,7 @@ test "a few runs have every kind of edit accepted, and refused for each reason" 
   }
 
   for (kind, words) in [
-    ("add_row", "ok exists trees"),
+    ("add_row", "ok exists"),
     ("drop_row", "ok missing trees"),
     ("slide", "ok bad stale missing edge blocked"),
     ("slide_together", "ok bad stale missing edge blocked apart"),
@@ -520,7 +521,7 @@ test "a few runs have every kind of edit accepted, and refused for each reason" 
     ("drop_tree", "ok missing"),
     ("add_note", "ok missing"),
     ("drop_note", "ok missing"),
-    ("set_aside", "ok missing aside"),
+    ("set_aside", "ok missing aside trees"),
   ] {
     for word in words.words() { expect outcomes.has("{kind} {word}") }
   }

@@ -6,7 +6,12 @@ import ./rows { Row }
 import ./workspace { Workspace }
 
 // What a client was last shown of a region.
-pub data Viewer { region: Region, revision: Int, species: List<Name>, candidates: List<Candidate> }
+pub data Viewer {
+  region: Region,
+  revision: Int,
+  row_names: List<Name>,
+  candidates: List<Candidate>,
+}
 
 pub type Lookup = query(Query) | view(Region) | refresh(Viewer) | revision
 
@@ -39,12 +44,14 @@ pub fn look_up(state: Workspace, lookup: Lookup) -> Report {
   }
 }
 
-// A tree's leaves are the positions of rows. So once the rows have changed, a tree that was seen
-// may equal a new one and yet be about other species.
+// Returns the trees that were seen and are still the same. A tree's leaves are the positions of
+// rows, which change when one is dropped, so they're compared by name.
 fn Viewer.comparable_candidates(self, state: Workspace) -> List<Candidate> {
-  if @species != state.alignment.row_names() { return [] }
+  names = state.alignment.row_names()
   @candidates.filter(
-    seen => state.alignment.candidates.any(now => now.name == seen.name and now.tree == seen.tree)
+    seen => state.alignment.candidates.any(
+      now => now.name == seen.name and now.tree.is_same_as(names, seen.tree.value, @row_names)
+    )
   )
 }
 
@@ -56,7 +63,7 @@ fn show(state: Workspace, kind: Str, region: Region, before: [Candidate]) -> Rep
     viewer: Viewer {
       region,
       revision: state.revision,
-      species: state.alignment.row_names(),
+      row_names: state.alignment.row_names(),
       candidates,
     },
   }
@@ -85,10 +92,8 @@ fn fasta_lines(state: Workspace) -> List<Text> {
 }
 
 fn tree_lines(state: Workspace) -> List<Text> {
-  species = state.alignment.row_names()
-  state.alignment.candidates.map(
-    each => "TREE {each.name} {each.score} {each.tree.newick(species)}"
-  )
+  names = state.alignment.row_names()
+  state.alignment.candidates.map(each => "TREE {each.name} {each.score} {each.tree.newick(names)}")
 }
 
 // Each row comes with the number of its first letter in the region, for a client to anchor to.

@@ -59,6 +59,31 @@ test "a frame compares a tree that was put back as it was, but not its copy unde
   expect scores_after_skipping(edits) == ["u 3 0 0", "t 3 +1 0"]
 }
 
+test "a frame compares a tree whatever rows have come and gone aside, even from above its own" {
+  var state = state_after(["ROW x TTTT", "ROW a AC--", "ROW b ACGT"])
+  expect send(edit state, "ASIDE x") == "OK 4 0\n"
+  expect send(edit state, "TREE t (a,b);") == "OK 5 1\nSCORE t 0 0 0\n"
+
+  region = Region { first_column: 0, width: 6, first_row: 0, height: 256 }
+  var viewer = look_up(state, :view(region)).viewer else panic("a view has a viewer"), total = 0
+  for i, line in ["SLIDE a:2 b:3", "DROP ROW x", "ROW y ACGTAA"] {
+    helpers.accept(edit state, line)
+    if i < 2 and each(true, false) { continue }  // The viewer skips this frame.
+
+    frame = look_up(state, :refresh(viewer))
+    viewer = frame.viewer else panic("a frame has a viewer")
+    total += frame.text.words().list().last_items(2)[0].to_int() else panic("that's the change")
+  }
+
+  expect (state.revision, state.alignment.candidates[0].score, total) == (8, 2, 2)
+  expect send(edit state, "DELETE b:4+1 2") == "ERR blocked\n"
+}
+
+test "a frame doesn't compare a tree that a row has left" {
+  expect scores_after_skipping([each("ASIDE a", "DROP ROW a"), "SLIDE b:2 b:2+1"]) == ["t 2 0 0"]
+  expect scores_after_skipping(["DROP ROW a", "ASIDE b"]) == ["t 0 0 0"]
+}
+
 test "frames agree with the model, however many edits a viewer skips" (seed: u64) {
   var state = Workspace(), plain = Model(seed), shown = List<(Viewer, Window, Model)>()
   for kind in plain.random_plan(20) {

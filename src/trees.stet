@@ -136,6 +136,17 @@ fn Tree.write_to(self, edit text: Text, species: [Name]) {
   }
 }
 
+// Whether two trees have the same branches and species, when each is read against its own list.
+pub fn Tree.is_same_as(self, names: [Name], other: Tree, other_names: [Name]) -> Bool {
+  match (self, other) {
+    (:leaf(row), :leaf(other_row)) => names.get(row) == other_names.get(other_row)
+    (:fork(left, right), :fork(other_left, other_right)) => left.is_same_as(
+      names, other_left, other_names,
+    ) and right.is_same_as(names, other_right, other_names)
+    else => false
+  }
+}
+
 // ## Joining and leaving
 
 // The tree with this row's fork replaced by that fork's other branch.
@@ -154,5 +165,22 @@ pub fn Tree.without(self, row: Size) -> Tree {
     :fork(:leaf(gone), other) if gone == row => other
     :fork(other, :leaf(gone)) if gone == row => other
     :fork(left, right) => :fork(left.without(row), right.without(row))
+  }
+}
+
+// The same tree, once a row has gone from the list that its leaves point into.
+pub spec fn renumbered(tree: Tree, dropped: Size) -> Tree {
+  match tree {
+    :leaf(row) => :leaf(if row > dropped { row - 1 } else { row })
+    :fork(left, right) => :fork(renumbered(left, dropped), renumbered(right, dropped))
+  }
+}
+
+pub fn Tree.after_dropping(self, dropped: Size) -> Tree {
+  claim result == renumbered(self, dropped)
+
+  match self {
+    :leaf(row) => :leaf(if row > dropped { row - 1 } else { row })
+    :fork(left, right) => :fork(left.after_dropping(dropped), right.after_dropping(dropped))
   }
 }

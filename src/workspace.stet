@@ -105,6 +105,7 @@ fn Workspace.apply(edit self, command: Command) {
       @row_changed_at[name] = @revision + 1
     }
     :drop_row(name) => {
+      _ = @alignment.find_leaver(name)  // Its refusals come before this limit's.
       if @retired_names.size >= max_retired_names { fail Refusal.full }
       @alignment.drop_row(name)
       @retired_names.add(name)
@@ -158,7 +159,7 @@ spec fn Workspace.allows(self, command: Command) -> Bool {
   match command {
     :add_row(name, cells) =>
       not @retired_names.has(name) and @alignment.can_add_row(name, cells.bytes)
-    :drop_row(name) => @retired_names.size < max_retired_names and @alignment.can_drop_row(name)
+    :drop_row(name) => @retired_names.size < max_retired_names and @alignment.can_leave(name)
     :slide(blocks, target) => @alignment.can_slide(blocks, target)
     :insert_columns(at, count) => @alignment.can_insert(at, count)
     :delete_columns(at, count) => @alignment.can_delete(at, count)
@@ -199,6 +200,8 @@ spec fn are_trees_edited(before: Alignment, after: Alignment, command: Command) 
   match command {
     :add_tree(name, _) => alignment.is_tree_added(before.candidates, after.candidates, name)
     :drop_tree(name) => alignment.is_tree_dropped(before.candidates, after.candidates, name)
+    :drop_row(name) => before.find_row(name) returns row
+      and alignment.is_row_dropped_from(before.candidates, after.candidates, row)
     :set_aside(name) => before.find_row(name) returns row
       and alignment.are_trees_pruned(before.candidates, after.candidates, row)
     else => alignment.same_trees(after.candidates, before.candidates)
@@ -208,7 +211,7 @@ spec fn are_trees_edited(before: Alignment, after: Alignment, command: Command) 
 spec fn aside_after(before: Alignment, command: Command) -> [Bool] {
   flags = before.is_aside
   match command {
-    :add_row(_, _) => flags + [false]
+    :add_row(_, _) => flags + [not before.candidates.is_empty()]
     :drop_row(name) if before.find_row(name) returns row => flags.without(row)
     :set_aside(name) if before.find_row(name) returns row => flags.with_item_at(row, true)
     else => flags
@@ -277,9 +280,10 @@ pub Workspace is state_machine.InRows {
       for note in row.notes { save(:note(row.name, note)) }
     }
 
-    species = @alignment.row_names()
+    // The trees come last, or the rows after them would be restored as aside.
+    names = @alignment.row_names()
     for candidate in @alignment.candidates {
-      save(:tree(candidate.name, candidate.tree.newick(species)))
+      save(:tree(candidate.name, candidate.tree.newick(names)))
     }
   }
 

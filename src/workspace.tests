@@ -48,6 +48,10 @@ test "only so many names can be retired" {
 
   for line in ["ROW a A", "ROW b A", "DROP ROW a"] { accept(edit state, line) }
   expect send(edit state, "DROP ROW b") == "ERR full\n"
+  expect send(edit state, "DROP ROW z") == "ERR missing\n"
+
+  accept(edit state, "TREE t b;")
+  expect send(edit state, "DROP ROW b") == "ERR trees\n"
 }
 
 // ## Edits that say what their sender saw
