@@ -2,7 +2,7 @@
 part proofs/alignment
 
 import ./anchors { Anchor, Block, Blocks }
-import ./fitch { Score }
+import ./fitch { Fit, Score }
 import ./names { Name }
 import ./notes { max_notes, Note, NoteId }
 import ./refusal { Refusal }
@@ -411,6 +411,20 @@ pub fn Alignment.drop_tree(edit self, name: Name) {
 }
 
 // ## Joining and leaving
+
+// Returns where a row that's aside would fit best in each tree.
+pub fn Alignment.best_fits(self, name: Name) -> List<Fit> {
+  claim succeeds == (@find_row(name) returns row and @is_aside[row])
+  claim if succeeds {
+    result.size == @candidates.size and every i, each in @candidates {
+      fitch.is_best_fit(result[i], each.tree.value, @rows, @find_row(name), @width)
+    }
+  }
+
+  row = @find_row(name)
+  if not @is_aside[row] { fail Refusal.placed }
+  @candidates.map(each => fitch.best_fit(each.tree.value, each.score, @rows, row, @width))
+}
 
 pub spec fn Alignment.can_leave(self, name: Name) -> Bool {
   @find_row(name) returns row and every each in @candidates { each.tree.value != :leaf(row) }

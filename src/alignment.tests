@@ -1,4 +1,5 @@
 import ./helpers { accept, grid, send, state_after }
+import ./workspace { Workspace }
 
 test "a block slides either way, and keeps the gaps inside it" {
   var state = state_after(["ROW a AC-G--T", "ROW b ACGTACG"])
@@ -155,6 +156,32 @@ test "a dropped row takes its notes with it, and its name can't be used again" {
 }
 
 // ## Joining and leaving
+
+fn with_late_specimen() -> Workspace {
+  var state = state_after(["ROW a AAAACC", "ROW b AAAATT", "ROW c GGGGCC", "ROW d GGGGTT"])
+  for line in ["TREE ab ((a,b),(c,d));", "TREE ac ((a,c),(b,d));"] { accept(edit state, line) }
+  expect send(edit state, "ROW e GGGTC") == "OK 7 2\nSCORE ab 8 0 0\nSCORE ac 10 0 2\n"
+  accept(edit state, "NOTE e:1 late")
+  state
+}
+
+test "lining up a late specimen changes no score, but changes where it fits" {
+  var state = with_late_specimen()
+  expect send(edit state, "VIEW 1 6 4 2").lines() == [
+    "OK 8 7",
+    "SIZE 5 6",
+    "ROW d 1 GGGGTT",
+    "ROW e 1 GGGTC-",
+    "ASIDE e",
+    "NOTE 8 e:1 1 late",
+    "SCORE ab 8 0 0",
+    "SCORE ac 10 0 2",
+  ]
+  expect send(edit state, "FITS e") == "OK 8 2\nFIT ab 9 +1 3 (a,b)\nFIT ac 11 +1 3 a\n"
+  expect send(edit state, "SLIDE e:1..5 d:2") == "OK 9 2\nSCORE ab 8 0 0\nSCORE ac 10 0 2\n"
+  expect send(edit state, "FITS e") == "OK 9 2\nFIT ab 8 0 3 (a,b)\nFIT ac 10 0 1 (a,c)\n"
+  expect send(edit state, "EXPORT").ends_with(">e\n-GGGTC\n")
+}
 
 test "a row that's set aside leaves every tree, and keeps its cells and notes" {
   var state = state_after(["ROW a AAC", "ROW b AAT", "ROW c GGC", "NOTE c:1 odd"])

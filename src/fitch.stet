@@ -1,9 +1,9 @@
 // Counts the fewest mutations that explain some columns on a tree, by Fitch's method.
-part proofs/fitch
+part placement, proofs/fitch
 
 import ./alignment { max_rows }
 import ./rows { ColumnCount, gap, is_unread, max_columns, Row }
-import ./trees { Tree }
+import ./trees { Branch, Tree }
 
 // A set of the states that a species may have in a column. A gap is a fifth state.
 type States = u8

@@ -1,3 +1,4 @@
+import random
 import ./names { Name }
 
 const abcd: List<Name> = ["a", "b", "c", "d"]
@@ -30,4 +31,38 @@ test "the tree that groups similar rows needs the fewest mutations, wherever its
   cells = ["AACT", "AACT", "GT-T", "GT-A"]
   expect count_of(each("((a,b),(c,d))", "(a,(b,(c,d)))", "(d,c,(b,a))"), cells) == 4
   expect count_of("((a,c),(b,d))", cells) == 7
+}
+
+// ## Where a row fits
+
+fn random_tree(edit rng: random.Rng, species: Size) -> Tree {
+  var branches = List.filled_by(species, row => Tree.leaf(row))
+  while branches.size > 1 {
+    left = branches.remove(rng.below(branches.size))
+    right = branches.remove(rng.below(branches.size))
+    branches.push(:fork(left, right))
+  }
+
+  branches[0]
+}
+
+fn every_joining(tree: Tree, row: Size) -> List<Tree> {
+  here = Tree.fork(tree, :leaf(row))
+  :fork(left, right) = tree else return [here]
+  on_left = every_joining(left, row).map(half => Tree.fork(half, right))
+  on_left + every_joining(right, row).map(half => Tree.fork(left, half)) + [here]
+}
+
+test "each branch's cost agrees with a new count, even over several passes" (seed: u64) {
+  var rng = random.new(seed)
+  species = 1 + rng.below(12)
+  width = [1, 9, columns_per_pass, columns_per_pass + 1, 2 * columns_per_pass + 9][rng.below(5)]
+  all = List.filled_by(species + 1, i => {
+    cells = List.filled_by(width, _ => "AACCGTRYKBN---".bytes[rng.below(14)])
+    Frozen.of(Row(Name("r{i}"), cells))
+  })
+
+  tree = random_tree(edit rng, species)
+  expect joining_costs(tree, all, species, width) == every_joining(tree, species)
+    .map(joined => count(joined, all, 0, width) - count(tree, all, 0, width))
 }

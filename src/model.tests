@@ -196,6 +196,42 @@ fn Clade.without(self, name: Str) -> Clade? {
   Clade.fork(left.without(name) else return right, right.without(name) else return left)
 }
 
+fn Clade.branches(self) -> List<Clade> {
+  :fork(left, right) = self else return [self]
+  [self] + right.branches() + left.branches()
+}
+
+fn Clade.joined(self, branch: Clade, name: Str) -> Clade {
+  if self == branch { return :fork(self, :tip(name)) }
+  :fork(left, right) = self else return self
+  :fork(left.joined(branch, name), right.joined(branch, name))
+}
+
+// Where a branch's text ends. A name may be the start of another, so this looks at what follows.
+fn Clade.end_of(self, branch: Clade) -> Int {
+  text = branch.newick()
+  starts = [",", ")", ";"].filter_map(next => "{@newick()};".find_bytes(text + next))
+  text.size + (starts.first() else panic("it's a branch"))
+}
+
+data Fit { branch: Clade, score: Int, ties: Int }
+
+// Joins the row at each branch in turn, and counts the whole tree again.
+fn Model.fit(self, clade: Clade, name: Str) -> Fit {
+  tries = clade.branches().map(branch => (branch, @score(clade.joined(branch, name))))
+  (branch, score) = tries.min_by(it => (it.1, clade.end_of(it.0))) else panic("there's a branch")
+
+  var unrooted = List<Clade>()
+  for (each, its_score) in tries {
+    is_half = clade is :fork(left, right) and (each == left or each == right)
+    if its_score == score {
+      unrooted.push_unique(if is_half { clade } else { each })
+    }
+  }
+
+  Fit { branch, score, ties: unrooted.size }
+}
+
 const states = "ACGT-"
 const impossible = 99
 
@@ -229,8 +265,8 @@ fn cheapest_branch(costs: [Int], parent: Int) -> Int {
   fewest
 }
 
-fn Model.score(self, tree: NamedTree) -> Int {
-  List.filled_by(@width(), column => @costs(tree.clade, column).min() else impossible).sum()
+fn Model.score(self, clade: Clade) -> Int {
+  List.filled_by(@width(), column => @costs(clade, column).min() else impossible).sum()
 }
 
 // ## Replies
@@ -272,12 +308,12 @@ fn signed(change: Int) -> Text {
 
 // An edit's reply compares a tree with what it was before, even if a row has joined or left it.
 fn Model.score_lines(self, earlier: Model, is_edit: Bool = false) -> List<Text> {
-  scores = @trees.map(tree => @score(tree))
+  scores = @trees.map(tree => @score(tree.clade))
   List.filled_by(scores.size, i => {
     was = earlier.trees.first_where(
       tree => tree == @trees[i] or (is_edit and tree.name == @trees[i].name)
     )
-    change = if was is some(tree) { scores[i] - earlier.score(tree) } else { 0 }
+    change = if was is some(tree) { scores[i] - earlier.score(tree.clade) } else { 0 }
     "SCORE {@trees[i].name} {scores[i]} {signed(change)} {scores[i] - (scores.min() else 0)}"
   })
 }
@@ -309,10 +345,19 @@ pub fn Model.frame(self, window: Window, seen: Model) -> Text {
 
 pub fn Model.unview(self) -> Exchange { Exchange { request: "UNVIEW", reply: @message("OK", []) } }
 
+fn Model.fits(self, name: Str) -> Text {
+  index = @find(name) else return "ERR missing\n"
+  if not @rows[index].is_aside { return "ERR placed\n" }
+  @message("OK", @trees.map(tree => {
+    Fit { branch, score, ties } = @fit(tree.clade, name)
+    "FIT {tree.name} {score} {signed(score - @score(tree.clade))} {ties} {branch.newick()}"
+  }))
+}
+
 // Returns queries that between them show everything.
 pub fn Model.listings(self) -> List<Exchange> {
   fasta = @rows.flat_map(row => [">{row.name}", row.text()])
-  trees = @trees.map(tree => "TREE {tree.name} {@score(tree)} {tree.clade.newick()};")
+  trees = @trees.map(tree => "TREE {tree.name} {@score(tree.clade)} {tree.clade.newick()};")
   notes = @rows.flat_map(row => row.note_lines(0, @width()))
   [
     Exchange { request: "EXPORT", reply: @message("OK", fasta) },
@@ -379,6 +424,16 @@ fn Model.random_row(edit self) -> Text {
   }
 
   @rows[@rng.below(@rows.size)].name
+}
+
+fn Model.random_aside_row(edit self) -> Text {
+  names = @names_where(is_aside: true)
+  if names.is_empty() or @is_careless() { @random_row() } else { one_of(edit @rng, names) }
+}
+
+pub fn Model.random_fits(edit self) -> Exchange {
+  name = @random_aside_row()
+  Exchange { request: "FITS {name}", reply: @fits(name) }
 }
 
 fn Model.random_letter(edit self, name: Str) -> Int {

@@ -9,7 +9,7 @@ import ./rows { ColumnCount, max_columns, RowText }
 
 pub type Request = submit(Submission) | query(Query) | view(Region) | unview
 
-pub type Query = export | trees | notes
+pub type Query = export | trees | notes | fits(Name)
 
 const max_view_width = 1_000
 
@@ -57,6 +57,7 @@ pub fn parse(line: [u8]) -> Request {
     ["EXPORT"] => :query(:export)
     ["TREES"] => :query(:trees)
     ["NOTES"] => :query(:notes)
+    ["FITS", name] => :query(:fits(parse_name(name)))
     ["VIEW", column, width] => :view(parse_region(column, width, "1", "{max_rows}"))
     ["VIEW", column, width, row, height] => :view(parse_region(column, width, row, height))
     ["UNVIEW"] => :unview
@@ -91,7 +92,7 @@ fn parse_command(text: Str, words: [Str]) -> Command {
 
 fn is_command(word: Str) -> Bool {
   word is "ROW" | "SLIDE" | "INSERT" | "DELETE" | "TREE" | "NOTE" | "DROP" | "EXPORT" | "TREES"
-    | "NOTES" | "VIEW" | "UNVIEW" | "ASIDE"
+    | "NOTES" | "VIEW" | "UNVIEW" | "ASIDE" | "FITS"
 }
 
 const spaces = ascii_set_where(c => c.is_space())

@@ -11,6 +11,7 @@ pub type Refusal =
   | apart    // A slide's blocks don't all start in one column.
   | newick   // The tree is malformed, or has a fork that doesn't have two branches.
   | species  // The tree doesn't name just the rows that aren't aside, once each.
+  | placed   // The row has to be aside, but it isn't.
   | aside    // The row has to be in the trees, but it's aside.
   | trees    // The trees would be left with no species.
   | full     // The alignment would go over one of its limits.

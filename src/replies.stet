@@ -2,6 +2,7 @@
 import ./alignment { Candidate }
 import ./names { Name }
 import ./protocol { Query, Region, Submission }
+import ./refusal { Refusal }
 import ./rows { Row }
 import ./workspace { Workspace }
 
@@ -77,8 +78,11 @@ fn answer(state: Workspace, query: Query) -> Text {
       lines = state.alignment.rows.flat_map(row => note_lines(row.value, 0, row.cells.size))
       message("OK", state.revision, lines)
     }
+    :fits(name) => message("OK", state.revision, fit_lines(state, name)) catch e { refusal_line(e) }
   }
 }
+
+pub fn refusal_line(reason: Refusal) -> Text { "ERR {reason.name}\n" }
 
 // The first line says how many more there are.
 fn message(kind: Str, revision: Int, lines: [Text]) -> Text {
@@ -94,6 +98,16 @@ fn fasta_lines(state: Workspace) -> List<Text> {
 fn tree_lines(state: Workspace) -> List<Text> {
   names = state.alignment.row_names()
   state.alignment.candidates.map(each => "TREE {each.name} {each.score} {each.tree.newick(names)}")
+}
+
+fn fit_lines(state: Workspace, name: Name) -> List<Text> {
+  fits = state.alignment.best_fits(name)
+  names = state.alignment.row_names()
+  List.filled_by(fits.size, i => {
+    (now, fit) = (state.alignment.candidates[i], fits[i])
+    branch = now.tree.branch_at(fit.branch).branch_text(names)
+    "FIT {now.name} {fit.score} {signed(fit.score - now.score)} {fit.ties} {branch}"
+  })
 }
 
 // Each row comes with the number of its first letter in the region, for a client to anchor to.
@@ -129,7 +143,10 @@ fn score_lines(candidates: [Candidate], before: [Candidate]) -> List<Text> {
   candidates.map(now => {
     earlier = before.first_where(each => each.name == now.name)
     change = if earlier is some(was) { now.score - was.score } else { 0 }
-    sign = if change > 0 { "+" } else { "" }
-    "SCORE {now.name} {now.score} {sign}{change} {now.score - best}"
+    "SCORE {now.name} {now.score} {signed(change)} {now.score - best}"
   })
+}
+
+fn signed(change: Int) -> Text {
+  if change > 0 { "+{change}" } else { "{change}" }
 }

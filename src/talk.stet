@@ -41,7 +41,7 @@ fn serve_requests(edit connection: listener.Connection) {
     reply = respond(edit connection, edit viewer, line) catch Refusal(reason) {
       // The client may be speaking another protocol, so its later lines mustn't run as commands.
       if reason is :unknown { return send(edit connection, "ERR unknown\n") }
-      "ERR {reason.name}\n"
+      replies.refusal_line(reason)
     }
 
     send(edit connection, reply)

@@ -19,9 +19,18 @@ fn fullest_workspace() -> Workspace {
 
 test "the largest reply of every kind fits in the room that's reserved" {
   set_time_limit(120s)
-  state = fullest_workspace()
+  var state = fullest_workspace()
   :view(region) = protocol.parse("VIEW {max_columns - 999} 1000") else panic("that was a view")
-  for lookup in Query.all.map(query => Lookup.query(query)) + [Lookup.view(region)] {
+  for lookup in [Lookup.query(:export), :query(:trees), :query(:notes), :view(region)] {
     expect replies.look_up(state, lookup).text.size <= max_reply_size
   }
+
+  leaver = state.alignment.rows[0].name
+  accept(edit state, "ASIDE {leaver}")
+  expect replies.look_up(state, :query(:fits(leaver))).text.size <= max_reply_size
+
+  // A view is longer for each row that's aside.
+  for name in state.alignment.row_names()[..max_trees] { accept(edit state, "DROP TREE {name}") }
+  for name in state.alignment.row_names()[1..] { accept(edit state, "ASIDE {name}") }
+  expect replies.look_up(state, :view(region)).text.size <= max_reply_size
 }

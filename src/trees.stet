@@ -116,9 +116,15 @@ fn skip_branch_length(edit input: scan.Scanner) {
 pub fn Tree.newick(self, species: [Name]) -> Text {
   proved require is_within(self, species.size)
 
+  @branch_text(species) + ";"
+}
+
+pub fn Tree.branch_text(self, species: [Name]) -> Text {
+  proved require is_within(self, species.size)
+
   var text = ""
   @write_to(edit text, species)
-  text + ";"
+  text
 }
 
 fn Tree.write_to(self, edit text: Text, species: [Name]) {
@@ -147,7 +153,47 @@ pub fn Tree.is_same_as(self, names: [Name], other: Tree, other_names: [Name]) ->
   }
 }
 
+// ## Branches
+
+// A species or a bracketed group. They're numbered from 0 in the order in which their text ends,
+// so a fork comes just after all that's inside it, and the whole tree comes last.
+pub type Branch = Size
+
+pub spec fn branch_count(tree: Tree) -> Int { 2 * leaves_of(tree).size - 1 }
+
+pub fn Tree.count_branches(self) -> Size {
+  proved require leaves_of(self).size <= max_rows
+  claim result == branch_count(self)
+
+  :fork(left, right) = self else return 1
+  left.count_branches() + right.count_branches() + 1
+}
+
+pub spec fn branch_of(tree: Tree, branch: Int) -> Tree {
+  :fork(left, right) = tree else return tree
+  if branch < branch_count(left) { return branch_of(left, branch) }
+  if branch < branch_count(tree) - 1 { branch_of(right, branch - branch_count(left)) } else { tree }
+}
+
+pub fn Tree.branch_at(self, branch: Branch) -> Tree {
+  proved require leaves_of(self).size <= max_rows
+  claim result == branch_of(self, branch)
+
+  :fork(left, right) = self else return self
+  on_left = left.count_branches()
+  if branch < on_left { return left.branch_at(branch) }
+  if branch < on_left + right.count_branches() { right.branch_at(branch - on_left) } else { self }
+}
+
 // ## Joining and leaving
+
+// The tree with that branch, X, replaced by (X,row).
+pub spec fn joined(tree: Tree, branch: Int, row: Size) -> Tree {
+  :fork(left, right) = tree else return :fork(tree, :leaf(row))
+  if branch < branch_count(left) { return :fork(joined(left, branch, row), right) }
+  if branch >= branch_count(tree) - 1 { return :fork(tree, :leaf(row)) }
+  :fork(left, joined(right, branch - branch_count(left), row))
+}
 
 // The tree with this row's fork replaced by that fork's other branch.
 pub spec fn pruned(tree: Tree, row: Size) -> Tree {

@@ -16,7 +16,8 @@ test "random edits agree with the model, and a snapshot holds all of the result"
     expect send(edit state, change.request) == change.reply
 
     window = plain.random_window()
-    for query in [plain.view(window)] + plain.listings() {
+    fits = plain.random_fits()
+    for query in [plain.view(window), fits] + plain.listings() {
       expect send(edit state, query.request) == query.reply
     }
 
