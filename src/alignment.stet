@@ -426,6 +426,50 @@ pub fn Alignment.best_fits(self, name: Name) -> List<Fit> {
   @candidates.map(each => fitch.best_fit(each.tree.value, each.score, @rows, row, @width))
 }
 
+pub spec fn Alignment.can_place(self, name: Name, beside: [Name]) -> Bool {
+  @find_row(name) returns row and @is_aside[row] and every other in beside {
+    @find_row(other) returns neighbor and not @is_aside[neighbor]
+  }
+}
+
+// Whether each tree has gained the row at one of its branches, and is otherwise the same.
+pub spec fn are_trees_joined(before: [Candidate], after: [Candidate], row: Size) -> Bool {
+  after.size == before.size and every i, was in before {
+    after[i].name == was.name and any branch in 0..trees.branch_count(was.tree.value) {
+      after[i].tree.value == trees.joined(was.tree.value, branch, row)
+    }
+  }
+}
+
+// Joins a row to every tree, at the smallest branch that holds the species in `beside`. If there
+// are none, it goes where it fits best.
+pub fn Alignment.place(edit self, name: Name, beside: [Name]) {
+  claim if fails { identical(self, old self) }
+  claim succeeds == (old self).can_place(name, beside)
+  claim identical(@rows, old @rows) and @width == old @width
+  claim if succeeds {
+    @is_aside == (old @is_aside).with_item_at((old self).find_row(name), false)
+      and are_trees_joined(old @candidates, @candidates, (old self).find_row(name))
+  }
+
+  row = @find_row(name)
+  neighbors = Set.of(beside.map(other => @find_row(other)))
+  if not @is_aside[row] { fail Refusal.placed }
+  if neighbors.any(neighbor => @is_aside[neighbor]) { fail Refusal.aside }
+
+  @candidates = @candidates.map(each => {
+    branch = if beside.is_empty() {
+      fitch.best_fit(each.tree.value, each.score, @rows, row, @width).branch
+    } else {
+      each.tree.smallest_branch_with(neighbors)
+    }
+
+    scored(each.name, each.tree.with_row_at(branch, row), @rows, @width)
+  })
+
+  @is_aside[row] = false
+}
+
 pub spec fn Alignment.can_leave(self, name: Name) -> Bool {
   @find_row(name) returns row and every each in @candidates { each.tree.value != :leaf(row) }
 }

@@ -183,6 +183,91 @@ test "lining up a late specimen changes no score, but changes where it fits" {
   expect send(edit state, "EXPORT").ends_with(">e\n-GGGTC\n")
 }
 
+fn with_lined_up_specimen() -> Workspace {
+  var state = with_late_specimen()
+  accept(edit state, "SLIDE e:1..5 d:2")
+  state
+}
+
+test "a specimen joins each tree where it fits best, and leaves them as they were" {
+  var state = with_lined_up_specimen()
+  expect send(edit state, "PLACE e") == "OK 10 2\nSCORE ab 8 0 0\nSCORE ac 10 0 2\n"
+  expect not send(edit state, "VIEW 1 6 4 2").contains("ASIDE")
+  expect send(edit state, "TREES")
+    == "OK 10 2\nTREE ab 8 (((a,b),e),(c,d));\nTREE ac 10 (((a,c),e),(b,d));\n"
+
+  expect send(edit state, "SLIDE e:1 d:1 SEEN 9") == "OK 11 2\nSCORE ab 9 +1 0\nSCORE ac 11 +1 2\n"
+  expect send(edit state, "ASIDE e") == "OK 12 2\nSCORE ab 8 -1 0\nSCORE ac 10 -1 2\n"
+  expect send(edit state, "TREES")
+    == "OK 12 2\nTREE ab 8 ((a,b),(c,d));\nTREE ac 10 ((a,c),(b,d));\n"
+  expect send(edit state, "NOTES") == "OK 12 1\nNOTE 8 e:1 1 late\n"
+  accept(edit state, "SLIDE e:1 d:2 SEEN 11")
+}
+
+test "a specimen can join at the smallest branch that holds some species" {
+  var state = with_lined_up_specimen()
+  accept(edit state, "PLACE e BESIDE {each("a,b", "b,a,a", "a,".repeat(30_000) + "b")}")
+  expect send(edit state, "TREES")
+    == "OK 10 2\nTREE ab 8 (((a,b),e),(c,d));\nTREE ac 10 (((a,c),(b,d)),e);\n"
+
+  expect send(edit state, "DROP ROW a") == "OK 11 2\nSCORE ab 7 -1 1\nSCORE ac 6 -4 0\n"
+  expect send(edit state, "TREES")
+    == "OK 11 2\nTREE ab 7 ((b,e),(c,d));\nTREE ac 6 ((c,(b,d)),e);\n"
+  expect send(edit state, "ROW a AAAA") == "ERR exists\n"
+}
+
+test "a refused join or leave is told why, and changes nothing" {
+  var state = with_lined_up_specimen()
+  before = copy state
+  for (line, refusal) in [
+    ("PLACE", "args"),
+    ("PLACE e BESIDE", "args"),
+    ("PLACE e BESIDE a b", "args"),
+    ("PLACE e SEEN 9", "args"),
+    ("PLACE e BESIDE a SEEN 9", "args"),
+    ("ASIDE a SEEN 9", "args"),
+    ("FITS e BESIDE a", "args"),
+    ("PLACE e BESIDE a,,b", "bad"),
+    ("PLACE z BESIDE a,", "bad"),
+    ("FITS e:1", "bad"),
+    ("PLACE a BESIDE z", "missing"),
+    ("PLACE e BESIDE e,z", "missing"),
+    ("FITS z", "missing"),
+    ("ASIDE z", "missing"),
+    ("DROP ROW z", "missing"),
+    ("PLACE a", "placed"),
+    ("PLACE a BESIDE e", "placed"),
+    ("FITS a", "placed"),
+    ("ASIDE e", "aside"),
+    ("PLACE e BESIDE e", "aside"),
+    ("TREE x ((a,b),(c,(d,e)));", "species"),
+  ] {
+    expect send(edit state, line) == "ERR {refusal}\n"
+    expect state == before
+  }
+}
+
+test "a tree can shrink to one species, and with no trees a row only changes sides" {
+  var state = state_after(["ROW x TTTT", "ROW a AC--", "ROW b ACGT", "ASIDE x", "TREE t (a,b);"])
+  for line in ["SLIDE a:2 b:3", "DROP ROW x", "ROW y ACGTAA"] { accept(edit state, line) }
+  for (line, reply) in [
+    ("ASIDE a", "OK 9 1\nSCORE t 0 -2 0"),
+    ("TREES", "OK 9 1\nTREE t 0 b;"),
+    ("ASIDE b", "ERR trees"),
+    ("DROP ROW b", "ERR trees"),
+    ("FITS a", "OK 9 1\nFIT t 2 +2 1 b"),
+    ("DROP TREE t", "OK 10 0"),
+    ("FITS a", "OK 10 0"),
+    ("ROW z AC", "OK 11 0"),
+    ("PLACE a", "OK 12 0"),
+  ] {
+    expect send(edit state, line) == "{reply}\n"
+  }
+
+  expect send(edit state, "VIEW 1 1").lines().filter(line => line.starts_with("ASIDE "))
+    == ["ASIDE y"]
+}
+
 test "a row that's set aside leaves every tree, and keeps its cells and notes" {
   var state = state_after(["ROW a AAC", "ROW b AAT", "ROW c GGC", "NOTE c:1 odd"])
   for line in ["TREE t ((a,b),c);", "TREE u (a,(c,b));"] { accept(edit state, line) }

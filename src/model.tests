@@ -175,6 +175,23 @@ fn Model.set_aside(edit self, name: Str) -> Text? {
   none
 }
 
+fn Model.place(edit self, name: Str, beside: [Text]) -> Text? {
+  index = @find(name) else return "missing"
+  if beside.any(other => @find(other) is none) { return "missing" }
+  if not @rows[index].is_aside { return "placed" }
+  if beside.any(other => @names_where(is_aside: true).has(other)) { return "aside" }
+
+  @trees = @trees.map(tree => {
+    holders = tree.clade.branches().filter(each => beside.all(other => each.tips().has(other)))
+    smallest = holders.min_by(each => each.tips().size) else panic("the whole tree holds them")
+    branch = if beside.is_empty() { @fit(tree.clade, name).branch } else { smallest }
+    NamedTree { ..tree, clade: tree.clade.joined(branch, name) }
+  })
+
+  @rows[index].is_aside = false
+  none
+}
+
 // ## Trees
 
 fn Clade.tips(self) -> List<Text> {
@@ -382,6 +399,8 @@ pub type Kind =
   | add_note
   | drop_note
   | set_aside
+  | place
+  | place_beside
 
 fn one_of<T: Copy>(edit rng: random.Rng, items: [T]) -> T { items[rng.below(items.size)] }
 
@@ -389,7 +408,7 @@ fn one_of<T: Copy>(edit rng: random.Rng, items: [T]) -> T { items[rng.below(item
 pub fn Model.random_plan(edit self, rounds: Int) -> List<Kind> {
   var plan = List.filled(4, Kind.add_row) + List.filled(3, Kind.add_tree)
   for _ in 0..rounds {
-    match @rng.below(17) {
+    match @rng.below(19) {
       0 => plan.push(:insert)
       1..=2 => plan.push(:delete)
       3..=4 => plan.push(:add_note)
@@ -402,6 +421,17 @@ pub fn Model.random_plan(edit self, rounds: Int) -> List<Kind> {
       }
       11..=12 => plan.push(:slide_together)
       16 => plan.push(one_of(edit @rng, [Kind.add_row, :add_row, :drop_row, :set_aside]))
+      17 => {
+        plan.push(one_of(edit @rng, [Kind.add_row, :set_aside]))
+        plan.push(one_of(edit @rng, [Kind.place, :place_beside]))
+      }
+      18 if @rng.below(3) == 0 => {
+        // This often leaves the trees with one species, and then grows them back.
+        plan.grow_by(8, :set_aside)
+        plan.push(:drop_row)
+        plan.push(:add_row)
+        plan.grow_by(5, :place)
+      }
       else => plan.push(:slide)
     }
   }
@@ -551,12 +581,21 @@ fn Model.attempt(edit self, kind: Kind) -> (Text, Text?) {
       ("DROP NOTE {id}", @drop_note(id))
     }
     :set_aside => ("ASIDE {row}", @set_aside(row))
+    :place => {
+      name = @random_aside_row()
+      ("PLACE {name}", @place(name, []))
+    }
+    :place_beside => {
+      name = @random_aside_row()
+      others = List.filled_by(1 + @rng.below(3), _ => @random_row())
+      ("PLACE {name} BESIDE {others.join(",")}", @place(name, others))
+    }
   }
 }
 
 test "a few runs have every kind of edit accepted, and refused for each reason" {
   var outcomes = Set<Text>()
-  for seed in 0..20 {
+  for seed in 0..40 {
     var model = Model(u64(seed))
     for kind in model.random_plan(60) {
       Exchange { request, reply } = model.random_edit(kind)
@@ -577,6 +616,8 @@ test "a few runs have every kind of edit accepted, and refused for each reason" 
     ("add_note", "ok missing"),
     ("drop_note", "ok missing"),
     ("set_aside", "ok missing aside trees"),
+    ("place", "ok missing placed"),
+    ("place_beside", "ok missing placed aside"),
   ] {
     for word in words.words() { expect outcomes.has("{kind} {word}") }
   }

@@ -28,6 +28,7 @@ pub type Command =
   | add_note(row: Name, letter: LetterIndex, text: NoteText)
   | drop_note(id: NoteId)
   | set_aside(name: Name)
+  | place(name: Name, beside: List<Name>)  // `beside` is empty if the request names none.
 
 pub Command is Bytes
 
@@ -84,6 +85,8 @@ fn parse_command(text: Str, words: [Str]) -> Command {
       :add_note(row, parse_letter(letter), note)
     }
     ["DROP", "NOTE", id] => :drop_note(NoteId(parse_number(id, Int.max_value())))
+    ["PLACE", name] => :place(parse_name(name), [])
+    ["PLACE", name, "BESIDE", others] => :place(parse_name(name), others.split(',').map(parse_name))
     ["ASIDE", name] => :set_aside(parse_name(name))
     [word, ..] if is_command(word) => fail Refusal.args
     else => fail Refusal.unknown
@@ -92,7 +95,7 @@ fn parse_command(text: Str, words: [Str]) -> Command {
 
 fn is_command(word: Str) -> Bool {
   word is "ROW" | "SLIDE" | "INSERT" | "DELETE" | "TREE" | "NOTE" | "DROP" | "EXPORT" | "TREES"
-    | "NOTES" | "VIEW" | "UNVIEW" | "ASIDE" | "FITS"
+    | "NOTES" | "VIEW" | "UNVIEW" | "PLACE" | "ASIDE" | "FITS"
 }
 
 const spaces = ascii_set_where(c => c.is_space())

@@ -84,6 +84,12 @@ test "a frame doesn't compare a tree that a row has left" {
   expect scores_after_skipping(["DROP ROW a", "ASIDE b"]) == ["t 0 0 0"]
 }
 
+test "a frame compares a tree that a row has joined only if it has left again" {
+  expect scores_after_skipping(["ROW e GG", "PLACE e"]) == ["t 4 0 0"]
+  expect scores_after_skipping(["ROW e GG", "PLACE e", "SLIDE a:2 a:2+1", "ASIDE e"])
+    == ["t 3 +1 0"]
+}
+
 test "frames agree with the model, however many edits a viewer skips" (seed: u64) {
   var state = Workspace(), plain = Model(seed), shown = List<(Viewer, Window, Model)>()
   for kind in plain.random_plan(20) {

@@ -185,6 +185,27 @@ pub fn Tree.branch_at(self, branch: Branch) -> Tree {
   if branch < on_left + right.count_branches() { right.branch_at(branch - on_left) } else { self }
 }
 
+// Returns the smallest branch that holds all of these rows, which have to be among the leaves.
+pub fn Tree.smallest_branch_with(self, wanted: Set<Size>) -> Branch {
+  proved require leaves_of(self).size <= max_rows
+  claim result < branch_count(self)
+
+  :fork(left, right) = self else return 0
+  if not right.has_any(wanted) { return left.smallest_branch_with(wanted) }
+  if not left.has_any(wanted) {
+    return left.count_branches() + right.smallest_branch_with(wanted)
+  }
+
+  @count_branches() - 1
+}
+
+fn Tree.has_any(self, wanted: Set<Size>) -> Bool {
+  match self {
+    :leaf(row) => wanted.has(row)
+    :fork(left, right) => left.has_any(wanted) or right.has_any(wanted)
+  }
+}
+
 // ## Joining and leaving
 
 // The tree with that branch, X, replaced by (X,row).
@@ -193,6 +214,17 @@ pub spec fn joined(tree: Tree, branch: Int, row: Size) -> Tree {
   if branch < branch_count(left) { return :fork(joined(left, branch, row), right) }
   if branch >= branch_count(tree) - 1 { return :fork(tree, :leaf(row)) }
   :fork(left, joined(right, branch - branch_count(left), row))
+}
+
+pub fn Tree.with_row_at(self, branch: Branch, row: Size) -> Tree {
+  proved require leaves_of(self).size <= max_rows
+  claim result == joined(self, branch, row)
+
+  :fork(left, right) = self else return :fork(self, :leaf(row))
+  on_left = left.count_branches()
+  if branch < on_left { return :fork(left.with_row_at(branch, row), right) }
+  if branch >= on_left + right.count_branches() { return :fork(self, :leaf(row)) }
+  :fork(left, right.with_row_at(branch - on_left, row))
 }
 
 // The tree with this row's fork replaced by that fork's other branch.

@@ -129,6 +129,7 @@ fn Workspace.apply(edit self, command: Command) {
       @alignment.add_note(row, Note { id: NoteId(@revision + 1), letter, text })
     :drop_note(id) => @alignment.drop_note(id)
     :set_aside(name) => @alignment.set_aside(name)
+    :place(name, beside) => @alignment.place(name, beside)
   }
 
   @revision += 1
@@ -168,6 +169,7 @@ spec fn Workspace.allows(self, command: Command) -> Bool {
     :add_note(row, letter, _) => @alignment.can_add_note(row, letter)
     :drop_note(id) => @alignment.has_note(id)
     :set_aside(name) => @alignment.can_set_aside(name)
+    :place(name, beside) => @alignment.can_place(name, beside)
   }
 }
 
@@ -188,7 +190,7 @@ spec fn are_rows_edited(before: Alignment, after: Alignment, command: Command, i
     :delete_columns(anchor, count) => alignment.same_rows(before.rows, after.rows)
       and before.column_at(anchor) returns at
       and alignment.has_gap_columns(before.rows, after.rows, at, count)
-    :add_tree(_, _) | :drop_tree(_) | :set_aside(_) => after.rows == before.rows
+    :add_tree(_, _) | :drop_tree(_) | :set_aside(_) | :place(_, _) => after.rows == before.rows
     :add_note(row, letter, text) => alignment.same_cells(before.rows, after.rows)
       and alignment.is_note_added(before.rows, after.rows, row, Note { id, letter, text })
     :drop_note(dropped) => alignment.same_cells(before.rows, after.rows)
@@ -204,6 +206,8 @@ spec fn are_trees_edited(before: Alignment, after: Alignment, command: Command) 
       and alignment.is_row_dropped_from(before.candidates, after.candidates, row)
     :set_aside(name) => before.find_row(name) returns row
       and alignment.are_trees_pruned(before.candidates, after.candidates, row)
+    :place(name, _) => before.find_row(name) returns row
+      and alignment.are_trees_joined(before.candidates, after.candidates, row)
     else => alignment.same_trees(after.candidates, before.candidates)
   }
 }
@@ -214,6 +218,7 @@ spec fn aside_after(before: Alignment, command: Command) -> [Bool] {
     :add_row(_, _) => flags + [not before.candidates.is_empty()]
     :drop_row(name) if before.find_row(name) returns row => flags.without(row)
     :set_aside(name) if before.find_row(name) returns row => flags.with_item_at(row, true)
+    :place(name, _) if before.find_row(name) returns row => flags.with_item_at(row, false)
     else => flags
   }
 }
