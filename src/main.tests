@@ -204,6 +204,48 @@ test "an edit is stale only if its own rows have moved, before and after a resta
   })
 }
 
+fn add_late_specimen() {
+  accept_all(["ROW a AAAACC", "ROW b AAAATT", "ROW c GGGGCC", "ROW d GGGGTT"])
+  accept_all(["TREE ab ((a,b),(c,d));", "TREE ac ((a,c),(b,d));"])
+  accept_all(["ROW e GGGTC", "NOTE e:1 late", "SLIDE e:1..5 d:2"])
+}
+
+test "a viewer sees a specimen join, with no change for a tree whose species are different" {
+  with_server(() => {
+    add_late_specimen()
+    expect send("viewer", "VIEW 3 1 5 1").contains("ROW e 2 G\nASIDE e\n")
+
+    accept_all(["PLACE e BESIDE a,b"])
+    expect receive("viewer") == "FRAME 10 4\nSIZE 5 6\nROW e 2 G\nSCORE ab 8 0 0\nSCORE ac 10 0 2\n"
+
+    expect send("owner", "DROP ROW a") == "OK 11 2\nSCORE ab 7 -1 1\nSCORE ac 6 -4 0\n"
+    expect receive("viewer") == "FRAME 11 3\nSIZE 4 6\nSCORE ab 7 0 1\nSCORE ac 6 0 0\n"
+  })
+}
+
+test "joining survives a restart, as does being aside, and a refusal keeps the connection" {
+  with_server(() => {
+    add_late_specimen()
+    expect send("before", "FITS a\nFITS z\nFITS\nPLACE e BESIDE\nASIDE\nASIDE e\nUNVIEW")
+      == "ERR placed\nERR missing\nERR args\nERR args\nERR args\nERR aside\nOK 9 0\n"
+
+    accept_all(["TREE ad (a,d,(b,c));", "ROW n NNNNNN"])
+    expect send("before", "FITS n") == "OK 11 3\nFIT ab 8 0 5 a\nFIT ac 10 0 5 a\nFIT ad 12 0 5 a\n"
+    accept_all(["PLACE n"])
+
+    if each(true, false) { power_loss() } else { send_sigterm() }
+    start([])
+    expect send("after", "TREES").lines() == [
+      "OK 12 3",
+      "TREE ab 8 (((a,n),b),(c,d));",
+      "TREE ac 10 (((a,n),c),(b,d));",
+      "TREE ad 12 (((a,n),d),(b,c));",
+    ]
+    expect send("after", "VIEW 1 6 5 2")
+      .contains("ROW e 1 -GGGTC\nASIDE e\nNOTE 8 e:1 2 late\nROW n 1 NNNNNN\nSCORE ")
+  })
+}
+
 // ## Against the model
 
 fn expect_reply(connection: Str, exchange: Exchange) {
@@ -307,6 +349,34 @@ test "of a slide and an insert that both say what they saw, the second is refuse
   })
 }
 
+test "a row that two people place joins once, even while its neighbor is being set aside" {
+  with_server(() => {
+    simulate(only: [], () => {
+      accept_all(["ROW a A", "ROW b C", "TREE t (a,b)", "ROW c A"])
+      edits = ["PLACE c BESIDE a", "PLACE c", "ASIDE a"]
+      replies = tasks.map_index(3, i => send("editor-{i}", edits[i]))
+      refusals = replies.filter(reply => not reply.starts_with("OK "))
+      outcome = refusals.join("") + send("owner", "TREES")
+      expect outcome == "ERR placed\nOK 6 1\nTREE t 1 (c,b);\n"
+        or outcome == "ERR placed\nOK 6 1\nTREE t 1 (b,c);\n"
+        or outcome == "ERR aside\nOK 6 1\nTREE t 1 (b,c);\n"
+    })
+  })
+}
+
+test "when the last two species are made to leave at once, one stays" {
+  with_server(() => {
+    simulate(only: [], () => {
+      accept_all(["ROW a A", "ROW b C", "TREE t (a,b)"])
+      edits = ["ASIDE a", "DROP ROW b"]
+      replies = tasks.map_index(2, i => send("editor-{i}", edits[i]))
+      outcome = replies.join("") + send("owner", "TREES")
+      expect outcome == "OK 4 1\nSCORE t 0 -1 0\nERR trees\nOK 4 1\nTREE t 0 b;\n"
+        or outcome == "ERR trees\nOK 4 1\nSCORE t 0 -1 0\nOK 4 1\nTREE t 0 a;\n"
+    })
+  })
+}
+
 // ## Faults
 
 test "an edit that can't be saved is shown to nobody" {
@@ -335,6 +405,18 @@ test "whatever fails, a slide happens whole or not at all, and a confirmed one i
     view = send("reader", "VIEW 1 9")
     was_saved = view == "OK 5 5\nSIZE 3 3\nROW a 1 -AT\nROW b 1 -CT\nROW c 1 -CT\nSCORE t 1 0 0\n"
     was_dropped = view == "OK 4 5\nSIZE 3 3\nROW a 1 A-T\nROW b 1 C-T\nROW c 1 -CT\nSCORE t 2 0 0\n"
+    expect was_saved or (was_dropped and not reply.starts_with("OK "))
+  })
+}
+
+test "whatever fails, a row joins every tree or none, and a confirmed join is kept" {
+  with_server(() => {
+    accept_all(["ROW a A", "ROW b C", "TREE t (a,b)", "TREE u (b,a)", "ROW c G"])
+    reply = simulate(() => send("editor", "PLACE c"))
+
+    state = send("reader", "TREES") + send("reader", "FITS c").lines()[0]
+    was_saved = state == "OK 6 2\nTREE t 2 ((a,c),b);\nTREE u 2 ((b,c),a);\nERR placed"
+    was_dropped = state == "OK 5 2\nTREE t 1 (a,b);\nTREE u 1 (b,a);\nOK 5 2"
     expect was_saved or (was_dropped and not reply.starts_with("OK "))
   })
 }

@@ -128,6 +128,7 @@ test "in a snapshot that doesn't say what changed when, every earlier revision i
     state.restore(saved)
   }
 
+  expect state.alignment.is_aside == [false, false]
   expect send(edit state, "NOTE a:1 upgraded") == "OK 6 1\nSCORE t 2 0 0\n"
   if each(false, true) { state = reloaded(state) }
   expect send(edit state, "SLIDE a:1..2 b:3 SEEN 4") == "ERR stale\n"

@@ -48,12 +48,16 @@ fn timed<T, E>(label: Str, work: fn() -> T fails E) -> T fails E {
 }
 
 // The tree is a ladder, which is the deepest kind.
-fn random_tree(edit rng: random.Rng) -> Text {
-  var order = List.filled_by(row_count, i => i)
+fn random_tree(edit rng: random.Rng, species: Size) -> Text {
+  var order = List.filled_by(species, i => i)
   rng.shuffle(edit order)
   var newick = "r{order[0]}"
   for row in order[1..] { newick = "({newick},r{row})" }
   newick
+}
+
+fn random_letters(edit rng: random.Rng, count: Size) -> Text {
+  List.filled_by(count, _ => "ACGT".bytes[rng.below(4)]).utf8_lossy()
 }
 
 // Sends it all before it reads any reply, as README.md's example does. Leaves room for one more
@@ -61,11 +65,11 @@ fn random_tree(edit rng: random.Rng) -> Text {
 fn fill(edit client: Client) -> List<Text> {
   var rng = random.new(1), sequences = List<Text>(), batch = ""
   for row in 0..row_count {
-    sequences.push(List.filled_by(column_count - 1, _ => "ACGT".bytes[rng.below(4)]).utf8_lossy())
+    sequences.push(random_letters(edit rng, column_count - 1))
     batch.add("ROW r{row} {sequences[row]}\n")
   }
 
-  for i in 0..tree_count { batch.add("TREE t{i} {random_tree(edit rng)}\n") }
+  for i in 0..tree_count { batch.add("TREE t{i} {random_tree(edit rng, row_count)}\n") }
   for i in 0..note_count { batch.add("NOTE r1:{1 + i % 900} {"n".repeat(500)}\n") }
   client.connection.send(batch)
   for _ in 0..row_count + tree_count + note_count { _ = client.receive("OK") }
@@ -109,6 +113,41 @@ fn export_with_longest_names(edit client: Client) {
   }
 
   if timed("largest export", () => client.ask("EXPORT")) != fasta { panic("the export is wrong") }
+}
+
+// Returns the tree and the score from each line of a reply. A development build is far too slow for
+// the five seconds that it may take, so that's only checked if TIMED is set, as slow/timed.sh does.
+fn prompt_scores(edit client: Client, request: Str) -> List<Text> {
+  started = Clock.monotonic()
+  lines = timed(request, () => client.ask(request))
+  is_late = Clock.monotonic() - started > 5s
+  if is_late and Env.get("TIMED") is not none { panic("{request} took too long") }
+  lines.map(line => line.words().list()[1..3].join(" "))
+}
+
+fn place_last_row(edit client: Client) {
+  var rng = random.new(2)
+  last = row_count - 1
+  for row in 0..last {
+    _ = client.ask("ROW r{row} {random_letters(edit rng, column_count)}")
+  }
+
+  for i in 0..tree_count { _ = client.ask("TREE t{i} {random_tree(edit rng, last)}") }
+  first_trees = client.ask("TREES")
+  _ = client.ask("ROW late {random_letters(edit rng, column_count)}")
+
+  foretold = prompt_scores(edit client, "FITS late")
+  if foretold.size != tree_count { panic("a tree has no fit") }
+  if prompt_scores(edit client, "PLACE late") != foretold { panic("FITS was wrong") }
+  _ = timed("ASIDE late", () => client.ask("ASIDE late"))
+  if client.ask("TREES") != first_trees { panic("the trees didn't come back") }
+
+  // Dropping the first row moves all the others.
+  _ = prompt_scores(edit client, "PLACE late BESIDE r1,r2")
+  _ = client.ask("ASIDE r0")
+  without_first = client.ask("TREES")
+  _ = timed("DROP ROW r0", () => client.ask("DROP ROW r0"))
+  if client.ask("TREES") != without_first { panic("dropping a row that was aside changed a tree") }
 }
 
 // Asks for more large replies than fit in memory, and reads none. The server has to outlive that.
@@ -221,6 +260,7 @@ fn main() {
     stall_in_large_replies(port)
   })
 
+  with_server(port, "late", "256M", client => place_last_row(edit client))
   with_server(port, "long-names", "256M", client => export_with_longest_names(edit client))
   with_server(port, "small", "64M", client => ask_while_frames_go_out(edit client, port))
   with_server(port, "small", "64M", client => fill_with_viewers(edit client, port))
