@@ -104,18 +104,26 @@ pub fn Alignment.add_row(edit self, name: Name, cells: [u8]) {
   claim every i, row in old @rows { rows.same_but_for_gaps(@rows[i].value, row.value) }
   claim succeeds == (old self).can_add_row(name, cells)
 
+  claim identical(@candidates, old @candidates)
+  claim if succeeds { @is_aside == old @is_aside + [not @candidates.is_empty()] }
+
   // No letter moves, in the new row or the others.
   claim if succeeds { is_row_added(old self, self, name, cells) }
 
   if @rows.any(row => row.name == name) { fail Refusal.exists }
   if @rows.size >= max_rows or cells.size > max_columns { fail Refusal.full }
 
+  spec before = @rows
   width = max(@width, cells.size)
   if width > @width {
     @rows = @rows.map(row => Frozen.of(row.with_gaps_inserted(@width, width - @width)))
   }
 
   @rows.push(Frozen.of(Row(name, cells).with_gaps_inserted(cells.size, width - cells.size)))
+  prove every candidate in @candidates { is_up_to_date(candidate, @rows, width) } by {
+    new_row_keeps_score(candidate.tree.value, before, @rows, @width, width)
+  }
+
   @is_aside.push(not @candidates.is_empty())
   @width = width
 }
@@ -138,6 +146,12 @@ pub fn Alignment.drop_row(edit self, name: Name) {
   }
 
   row = @find_leaver(name)
+  prove every each in @candidates {
+    trees.fits(trees.renumbered(trees.pruned(each.tree.value, row), row), @is_aside.without(row))
+  } by {
+    trees.dropped_tree_fits(each.tree.value, @is_aside, row)
+  }
+
   _ = @rows.remove(row)
   _ = @is_aside.remove(row)
   if @rows.is_empty() { @width = 0 }
@@ -464,6 +478,7 @@ pub fn Alignment.place(edit self, name: Name, beside: [Name]) {
       each.tree.smallest_branch_with(neighbors)
     }
 
+    proof trees.joined_tree_fits(each.tree.value, @is_aside, branch, row)
     scored(each.name, each.tree.with_row_at(branch, row), @rows, @width)
   })
 
@@ -507,6 +522,12 @@ pub fn Alignment.set_aside(edit self, name: Name) {
   // A row that's aside isn't a tree's only species, so the two refusals can't both apply.
   row = @find_leaver(name)
   if @is_aside[row] { fail Refusal.aside }
+
+  prove every each in @candidates {
+    trees.fits(trees.pruned(each.tree.value, row), @is_aside.with_item_at(row, true))
+  } by {
+    trees.pruned_tree_fits(each.tree.value, @is_aside, row)
+  }
 
   @candidates = @candidates.map(each => scored(each.name, each.tree.without(row), @rows, @width))
   @is_aside[row] = true

@@ -1,5 +1,5 @@
 // Counts the fewest mutations that explain some columns on a tree, by Fitch's method.
-part placement, proofs/fitch
+part placement, proofs/fitch, proofs/placement
 
 import ./alignment { max_rows }
 import ./rows { ColumnCount, gap, is_unread, max_columns, Row }

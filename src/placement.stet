@@ -24,6 +24,7 @@ pub fn best_fit(tree: Tree, now: Score, rows: [Frozen<Row>], row: Size, width: C
 
   costs = joining_costs(tree, rows, row, width)
   branch = costs.find_min_by(cost => cost) else panic("the whole tree is a branch")
+  proof trees.joining_adds_one_leaf(tree, branch, row)
 
   // The whole tree comes last. It always costs the same as its halves, and the three count once.
   least = costs[branch]
@@ -37,13 +38,18 @@ const columns_per_pass = 4096
 // Returns how many mutations the row would add at each branch.
 fn joining_costs(tree: Tree, rows: [Frozen<Row>], row: Size, width: ColumnCount) -> List<Int> {
   proved require can_count(tree, rows, 0, width) and row < rows.size
+  claim are_joining_costs(result, tree, rows, row, width)
 
   var costs = List.filled(tree.count_branches(), 0), from: ColumnCount = 0
   while from < width {
+    invariant from <= width and are_joining_costs(costs, tree, rows, row, from)
+
     to = min(from + columns_per_pass, width)
     newcomer = leaf_states(rows[row].value, from, to)
     nothing_outside = List.filled(to - from, States(0))
-    more = costs_within(labeled(tree, rows, from, to), nothing_outside, newcomer)
+    labels = labeled(tree, rows, from, to)
+    more = costs_within(labels, nothing_outside, newcomer)
+    proof pass_finds_costs(labels, tree, row, rows, from, nothing_outside, newcomer)
     costs = List.filled_by(costs.size, branch => costs[branch] + more[branch])
     from = to
   }
@@ -63,6 +69,7 @@ fn Labeled.states(self) -> [States] {
 // The first pass, from the leaves up.
 fn labeled(tree: Tree, rows: [Frozen<Row>], from: ColumnCount, to: ColumnCount) -> Labeled {
   proved require can_count(tree, rows, from, to)
+  claim is_labeling(result, tree, rows, from) and has_width(result, to - from)
 
   match tree {
     :leaf(row) => :leaf(leaf_states(rows[row].value, from, to))
@@ -77,6 +84,9 @@ fn labeled(tree: Tree, rows: [Frozen<Row>], from: ColumnCount, to: ColumnCount) 
 // The second pass, from the root down. `outside` has the best states of all the rest of the tree,
 // as if that were one branch beside this one.
 fn costs_within(branch: Labeled, outside: [States], newcomer: [States]) -> List<Int> {
+  proved require has_width(branch, outside.size) and newcomer.size == outside.size
+  claim result == costs_of(branch, outside, newcomer)
+
   own = count_disagreements(fork_states(branch.states(), outside), newcomer)
   :fork(_, left, right) = branch else return [own]
   on_left = costs_within(left, fork_states(right.states(), outside), newcomer)
@@ -86,15 +96,19 @@ fn costs_within(branch: Labeled, outside: [States], newcomer: [States]) -> List<
 
 fn fork_states(x: [States], y: [States]) -> List<States> {
   proved require x.size == y.size
+  claim result == all_combined(x, y)
 
   List.filled_by(x.size, i => if (x[i] & y[i]) == 0 { x[i] | y[i] } else { x[i] & y[i] })
 }
 
 fn count_disagreements(x: [States], y: [States]) -> Int {
   proved require x.size == y.size
+  claim result == clashes(x, y, x.size)
 
   var disagreements = 0
   for i in 0..x.size {
+    invariant disagreements == clashes(x, y, i)
+
     disagreements += if (x[i] & y[i]) == 0 { 1 } else { 0 }
   }
 

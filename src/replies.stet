@@ -4,6 +4,7 @@ import ./names { Name }
 import ./protocol { Query, Region, Submission }
 import ./refusal { Refusal }
 import ./rows { Row }
+import ./trees
 import ./workspace { Workspace }
 
 // What a client was last shown of a region.
@@ -105,6 +106,7 @@ fn fit_lines(state: Workspace, name: Name) -> List<Text> {
   names = state.alignment.row_names()
   List.filled_by(fits.size, i => {
     (now, fit) = (state.alignment.candidates[i], fits[i])
+    proof trees.branch_is_within(now.tree.value, fit.branch, names.size)
     branch = now.tree.branch_at(fit.branch).branch_text(names)
     "FIT {now.name} {fit.score} {signed(fit.score - now.score)} {fit.ties} {branch}"
   })

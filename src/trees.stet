@@ -1,4 +1,6 @@
 // Family trees, and the Newick format that they're written in.
+part proofs/trees
+
 import scan
 import ./alignment { max_rows }
 import ./names { Name, name_characters }

@@ -111,3 +111,22 @@ proof fn notes_keep_scores(
     same_columns_score_alike(candidate.tree.value, before, after, 0, width, 0)
   }
 }
+
+proof fn new_row_keeps_score(
+  tree: Tree,
+  before: [Frozen<Row>],
+  after: [Frozen<Row>],
+  width: Int,
+  new_width: Int,
+) {
+  require trees.is_within(tree, before.size), after.size == before.size + 1, 0 <= width <= new_width
+  require every i, row in before {
+    row.cells.size == width
+      and rows.has_gaps_added(after[i].cells, row.cells, width, new_width - width)
+  }
+
+  claim fitch.score(tree, after, 0, new_width) == fitch.score(tree, before, 0, width)
+
+  gap_columns_keep_score(tree, after[..before.size], before, width, width, new_width - width)
+  fitch.only_species_count(tree, after, after[..before.size], new_width)
+}

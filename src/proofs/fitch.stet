@@ -110,6 +110,20 @@ pub proof fn unread_ends_add_nothing(tree: Tree, rows: [Frozen<Row>], at: Int, t
   no_history_has_fewer(history, tree, column_of(rows, at))
 }
 
+// A row that isn't in a tree is no part of its score.
+pub proof fn only_species_count(tree: Tree, x: [Frozen<Row>], y: [Frozen<Row>], width: Int) {
+  require every row in trees.leaves_of(tree) {
+    0 <= row < min(x.size, y.size) and x[row].cells == y[row].cells
+  }
+
+  decreases width
+  claim score(tree, x, 0, width) == score(tree, y, 0, width)
+
+  if width <= 0 { return }
+  only_species_count(tree, x, y, width - 1)
+  only_leaves_count(tree, column_of(x, width - 1), column_of(y, width - 1))
+}
+
 // A column of gaps needs no mutations on any tree.
 pub proof fn gap_column_scores_nothing(tree: Tree, column: [u8]) {
   require every cell in column { cell == gap or cell == unread }
@@ -137,6 +151,17 @@ proof fn states_match_code(cell: u8, state: State) {
 proof fn has_distributes(x: States, y: States, state: State) {
   claim has(x & y, state) == (has(x, state) and has(y, state))
   claim has(x | y, state) == (has(x, state) or has(y, state))
+}
+
+proof fn only_leaves_count(tree: Tree, x: [u8], y: [u8]) {
+  require every row in trees.leaves_of(tree) { x.get(row) == y.get(row) }
+  claim best_states(tree, x) == best_states(tree, y)
+  claim column_score(tree, x) == column_score(tree, y)
+
+  if tree is :fork(left, right) {
+    only_leaves_count(left, x, y)
+    only_leaves_count(right, x, y)
+  }
 }
 
 proof fn explains_vaguer_column(history: History, tree: Tree, column: [u8], vaguer: [u8]) {

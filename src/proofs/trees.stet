@@ -1,0 +1,152 @@
+// What joining and leaving do to a tree's species, and to how they're related.
+part of trees
+
+// Whether some branch holds `a` and `b` but not `c`. That's all that a tree says of its species.
+pub spec fn are_closer(tree: Tree, a: Int, b: Int, c: Int) -> Bool {
+  :fork(left, right) = tree else return a == b and leaves_of(tree).has(a) and a != c
+  (leaves_of(tree).has(a) and leaves_of(tree).has(b) and not leaves_of(tree).has(c))
+    or are_closer(left, a, b, c)
+    or are_closer(right, a, b, c)
+}
+
+pub proof fn joining_keeps_relations(tree: Tree, branch: Int, row: Size, a: Int, b: Int, c: Int) {
+  require a != row, b != row, c != row
+  claim are_closer(joined(tree, branch, row), a, b, c) == are_closer(tree, a, b, c)
+
+  joining_adds_one_leaf(tree, branch, row)
+  if tree is :fork(left, right) {
+    joining_keeps_relations(left, branch, row, a, b, c)
+    joining_keeps_relations(right, branch - branch_count(left), row, a, b, c)
+  }
+}
+
+pub proof fn leaving_keeps_relations(tree: Tree, row: Size, a: Int, b: Int, c: Int) {
+  require a != row, b != row, c != row
+  claim are_closer(pruned(tree, row), a, b, c) == are_closer(tree, a, b, c)
+
+  leaving_keeps_other_leaves(tree, row)
+  if tree is :fork(left, right) {
+    leaving_keeps_relations(left, row, a, b, c)
+    leaving_keeps_relations(right, row, a, b, c)
+  }
+}
+
+pub proof fn leaving_undoes_joining(tree: Tree, branch: Int, row: Size) {
+  require not leaves_of(tree).has(row)
+  claim pruned(joined(tree, branch, row), row) == tree
+
+  if tree is :fork(left, right) {
+    leaving_undoes_joining(left, branch, row)
+    leaving_undoes_joining(right, branch - branch_count(left), row)
+    stranger_leaves_no_trace(left, row)
+    stranger_leaves_no_trace(right, row)
+  }
+}
+
+pub proof fn stranger_leaves_no_trace(tree: Tree, row: Size) {
+  require not leaves_of(tree).has(row)
+  claim pruned(tree, row) == tree
+}
+
+// ## Lemmas
+
+pub proof fn joining_adds_one_leaf(tree: Tree, branch: Int, row: Size) {
+  spec after = leaves_of(joined(tree, branch, row))
+  claim after.size == leaves_of(tree).size + 1
+  claim every other: Int {
+    after.count_of(other) == leaves_of(tree).count_of(other) + (if other == row { 1 } else { 0 })
+  }
+
+  claim every other: Int {
+    after.has(other) == (other == row or leaves_of(tree).has(other))
+  }
+
+  if tree is :fork(left, right) {
+    joining_adds_one_leaf(left, branch, row)
+    joining_adds_one_leaf(right, branch - branch_count(left), row)
+  }
+}
+
+proof fn leaving_keeps_other_leaves(tree: Tree, row: Size) {
+  spec after = leaves_of(pruned(tree, row))
+  claim every other: Int {
+    other == row or after.count_of(other) == leaves_of(tree).count_of(other)
+  }
+
+  claim every other: Int {
+    other == row or after.has(other) == leaves_of(tree).has(other)
+  }
+
+  if tree is :fork(left, right) {
+    leaving_keeps_other_leaves(left, row)
+    leaving_keeps_other_leaves(right, row)
+  }
+}
+
+proof fn leaving_takes_one_leaf(tree: Tree, row: Size) {
+  require leaves_of(tree).count_of(row) == 1, tree != :leaf(row)
+  claim leaves_of(pruned(tree, row)).size == leaves_of(tree).size - 1
+  claim leaves_of(pruned(tree, row)).count_of(row) == 0
+
+  if tree is :fork(left, right) and left != :leaf(row) and right != :leaf(row) {
+    if leaves_of(left).has(row) {
+      leaving_takes_one_leaf(left, row)
+      stranger_leaves_no_trace(right, row)
+    } else {
+      leaving_takes_one_leaf(right, row)
+      stranger_leaves_no_trace(left, row)
+    }
+  }
+}
+
+pub proof fn joined_tree_fits(tree: Tree, is_aside: [Bool], branch: Int, row: Size) {
+  require fits(tree, is_aside), row < is_aside.size, is_aside[row]
+  claim fits(joined(tree, branch, row), is_aside.with_item_at(row, false))
+
+  joining_adds_one_leaf(tree, branch, row)
+}
+
+pub proof fn pruned_tree_fits(tree: Tree, is_aside: [Bool], row: Size) {
+  require fits(tree, is_aside), row < is_aside.size, tree != :leaf(row)
+  claim fits(pruned(tree, row), is_aside.with_item_at(row, true))
+
+  leaving_keeps_other_leaves(tree, row)
+  if is_aside[row] {
+    stranger_leaves_no_trace(tree, row)
+  } else {
+    leaving_takes_one_leaf(tree, row)
+  }
+}
+
+proof fn renumbering_moves_leaves(tree: Tree, dropped: Size) {
+  require not leaves_of(tree).has(dropped)
+
+  spec after = leaves_of(renumbered(tree, dropped))
+  claim after == leaves_of(tree).map(row => if row > dropped { row - 1 } else { row })
+  claim every row: Size {
+    after.count_of(row) == leaves_of(tree).count_of(if row >= dropped { row + 1 } else { row })
+  }
+
+  if tree is :fork(left, right) {
+    renumbering_moves_leaves(left, dropped)
+    renumbering_moves_leaves(right, dropped)
+  }
+}
+
+pub proof fn dropped_tree_fits(tree: Tree, is_aside: [Bool], row: Size) {
+  require fits(tree, is_aside), row < is_aside.size <= max_rows, tree != :leaf(row)
+  claim fits(renumbered(pruned(tree, row), row), is_aside.without(row))
+
+  pruned_tree_fits(tree, is_aside, row)
+  renumbering_moves_leaves(pruned(tree, row), row)
+}
+
+pub proof fn branch_is_within(tree: Tree, branch: Int, row_count: Int) {
+  require is_within(tree, row_count)
+  claim is_within(branch_of(tree, branch), row_count)
+
+  if tree is :fork(left, right) {
+    branch_is_within(left, branch, row_count)
+    branch_is_within(right, branch - branch_count(left), row_count)
+  }
+}
