@@ -455,6 +455,17 @@ pub spec fn are_trees_joined(before: [Candidate], after: [Candidate], row: Size)
   }
 }
 
+// Whether the row joined each tree at the branch that `best_fits` foretold, and with its score.
+pub spec fn is_placed_as_foretold(before: Alignment, after: Alignment, name: Name) -> Bool {
+  before.find_row(name) returns row
+    and before.best_fits(name) returns fits
+    and after.candidates.size == before.candidates.size
+    and every i, was in before.candidates {
+      after.candidates[i].tree.value == trees.joined(was.tree.value, fits[i].branch, row)
+        and after.candidates[i].score == fits[i].score
+    }
+}
+
 // Joins a row to every tree, at the smallest branch that holds the species in `beside`. If there
 // are none, it goes where it fits best.
 pub fn Alignment.place(edit self, name: Name, beside: [Name]) {
@@ -466,20 +477,23 @@ pub fn Alignment.place(edit self, name: Name, beside: [Name]) {
       and are_trees_joined(old @candidates, @candidates, (old self).find_row(name))
   }
 
+  claim if succeeds and beside.is_empty() { is_placed_as_foretold(old self, self, name) }
+
   row = @find_row(name)
   neighbors = Set.of(beside.map(other => @find_row(other)))
   if not @is_aside[row] { fail Refusal.placed }
   if neighbors.any(neighbor => @is_aside[neighbor]) { fail Refusal.aside }
 
-  @candidates = @candidates.map(each => {
-    branch = if beside.is_empty() {
-      fitch.best_fit(each.tree.value, each.score, @rows, row, @width).branch
-    } else {
-      each.tree.smallest_branch_with(neighbors)
-    }
+  branches = if beside.is_empty() {
+    @best_fits(name).map(fit => fit.branch)
+  } else {
+    @candidates.map(each => each.tree.smallest_branch_with(neighbors))
+  }
 
-    proof trees.joined_tree_fits(each.tree.value, @is_aside, branch, row)
-    scored(each.name, each.tree.with_row_at(branch, row), @rows, @width)
+  @candidates = List.filled_by(branches.size, i => {
+    was = @candidates[i]
+    proof trees.joined_tree_fits(was.tree.value, @is_aside, branches[i], row)
+    scored(was.name, was.tree.with_row_at(branches[i], row), @rows, @width)
   })
 
   @is_aside[row] = false

@@ -206,8 +206,9 @@ spec fn are_trees_edited(before: Alignment, after: Alignment, command: Command) 
       and alignment.is_row_dropped_from(before.candidates, after.candidates, row)
     :set_aside(name) => before.find_row(name) returns row
       and alignment.are_trees_pruned(before.candidates, after.candidates, row)
-    :place(name, _) => before.find_row(name) returns row
+    :place(name, beside) => before.find_row(name) returns row
       and alignment.are_trees_joined(before.candidates, after.candidates, row)
+      and (not beside.is_empty() or alignment.is_placed_as_foretold(before, after, name))
     else => alignment.same_trees(after.candidates, before.candidates)
   }
 }

@@ -1,5 +1,32 @@
-// Why an edit only has to count the columns that it changes.
+// Why an edit only has to count the columns that it changes, and why trying out a row's place
+// costs nothing.
 part of alignment
+
+// Someone places a row anywhere, and then sets it aside. That's always accepted, and they have
+// every tree and score back. Nothing calls this. It's only here for its claim.
+pub fn placing_can_be_undone(start: Alignment, name: Name, beside: [Name]) -> ProofOnly<Bool> {
+  claim result
+
+  var state = copy start
+  state.place(name, beside) catch _ { return proof_only(true) }
+  spec row = start.find_row(name)
+  prove every i, was in start.candidates {
+    state.candidates[i].tree.value != :leaf(row)
+      and trees.pruned(state.candidates[i].tree.value, row) == was.tree.value
+  } by {
+    prove every branch in 0..trees.branch_count(was.tree.value) {
+      trees.joined(was.tree.value, branch, row) is :fork(_, _)
+        and trees.pruned(trees.joined(was.tree.value, branch, row), row) == was.tree.value
+    } by {
+      trees.leaving_undoes_joining(was.tree.value, branch, row)
+    }
+  }
+
+  state.set_aside(name) catch _ { return proof_only(false) }
+  proof_only(state.candidates == start.candidates and state.is_aside == start.is_aside)
+}
+
+// ## Lemmas
 
 // Columns are scored one by one, so ranges of them add up.
 proof fn score_splits(tree: Tree, all: [Frozen<Row>], from: Int, middle: Int, to: Int) {

@@ -31,6 +31,39 @@ pub proof fn leaving_keeps_relations(tree: Tree, row: Size, a: Int, b: Int, c: I
   }
 }
 
+// Dropping a row from the list moves the later ones up, and they're related as they were.
+pub proof fn renumbering_keeps_relations(tree: Tree, dropped: Size, a: Size, b: Size, c: Size) {
+  require not leaves_of(tree).has(dropped)
+  claim are_closer(renumbered(tree, dropped), a, b, c)
+    == are_closer(tree, was_at(a, dropped), was_at(b, dropped), was_at(c, dropped))
+
+  renumbering_moves_leaves(tree, dropped)
+  if tree is :fork(left, right) {
+    renumbering_keeps_relations(left, dropped, a, b, c)
+    renumbering_keeps_relations(right, dropped, a, b, c)
+  }
+}
+
+spec fn was_at(row: Int, dropped: Int) -> Int {
+  if row >= dropped { row + 1 } else { row }
+}
+
+// Whether `after` is `before` with the row beside any one of its branches.
+pub spec fn is_joining(before: Tree, after: Tree, row: Size) -> Bool {
+  if after == :fork(before, :leaf(row)) { return true }
+  (:fork(left, right), :fork(new_left, new_right)) = (before, after) else return false
+  (is_joining(left, new_left, row) and new_right == right)
+    or (new_left == left and is_joining(right, new_right, row))
+}
+
+// The numbering leaves no branch out, so a claim about every number covers every way to join.
+pub proof fn every_branch_has_a_number(before: Tree, after: Tree, row: Size) {
+  require is_joining(before, after, row)
+  claim any branch in 0..branch_count(before) { joined(before, branch, row) == after }
+
+  number_finds_joining(before, after, row)
+}
+
 pub proof fn leaving_undoes_joining(tree: Tree, branch: Int, row: Size) {
   require not leaves_of(tree).has(row)
   claim pruned(joined(tree, branch, row), row) == tree
@@ -49,6 +82,31 @@ pub proof fn stranger_leaves_no_trace(tree: Tree, row: Size) {
 }
 
 // ## Lemmas
+
+spec fn number_of(before: Tree, after: Tree, row: Size) -> Int {
+  if after == :fork(before, :leaf(row)) { return branch_count(before) - 1 }
+  (:fork(left, right), :fork(new_left, new_right)) = (before, after) else return 0
+  if is_joining(left, new_left, row) and new_right == right {
+    return number_of(left, new_left, row)
+  }
+
+  branch_count(left) + number_of(right, new_right, row)
+}
+
+proof fn number_finds_joining(before: Tree, after: Tree, row: Size) {
+  require is_joining(before, after, row)
+
+  spec branch = number_of(before, after, row)
+  claim 0 <= branch < branch_count(before) and joined(before, branch, row) == after
+
+  if after == :fork(before, :leaf(row)) { return }
+  (:fork(left, right), :fork(new_left, new_right)) = (before, after) else return
+  if is_joining(left, new_left, row) and new_right == right {
+    number_finds_joining(left, new_left, row)
+  } else {
+    number_finds_joining(right, new_right, row)
+  }
+}
 
 pub proof fn joining_adds_one_leaf(tree: Tree, branch: Int, row: Size) {
   spec after = leaves_of(joined(tree, branch, row))
@@ -124,7 +182,7 @@ proof fn renumbering_moves_leaves(tree: Tree, dropped: Size) {
   spec after = leaves_of(renumbered(tree, dropped))
   claim after == leaves_of(tree).map(row => if row > dropped { row - 1 } else { row })
   claim every row: Size {
-    after.count_of(row) == leaves_of(tree).count_of(if row >= dropped { row + 1 } else { row })
+    after.count_of(row) == leaves_of(tree).count_of(was_at(row, dropped))
   }
 
   if tree is :fork(left, right) {
