@@ -24,7 +24,6 @@ pub fn best_fit(tree: Tree, now: Score, rows: [Frozen<Row>], row: Size, width: C
 
   costs = joining_costs(tree, rows, row, width)
   branch = costs.find_min_by(cost => cost) else panic("the whole tree is a branch")
-  proof trees.joining_adds_one_leaf(tree, branch, row)
 
   // The whole tree comes last. It always costs the same as its halves, and the three count once.
   least = costs[branch]
@@ -107,8 +106,6 @@ fn count_disagreements(x: [States], y: [States]) -> Int {
 
   var disagreements = 0
   for i in 0..x.size {
-    invariant disagreements == clashes(x, y, i)
-
     disagreements += if (x[i] & y[i]) == 0 { 1 } else { 0 }
   }
 

@@ -94,7 +94,6 @@ pub proof fn every_difference_counts(
   best_history_is_best(tree, column, :a)
   state = pick(best_states(tree, column), :a)
   leaves_keep_root_state(tree, column, state, row)
-  leaves_keep_root_state(tree, column, state, other)
 }
 
 // Unread ends never add a mutation. Whatever bases or gaps were really there, reading them

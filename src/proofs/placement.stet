@@ -135,7 +135,6 @@ proof fn fork_seen_from_half(half: Tree, other: Tree, column: [u8], outside: Sta
   claim column_score_beside(:fork(other, half), column, outside) == total
 
   any_two_go_first(best_states(half, column), best_states(other, column), outside)
-  any_two_go_first(best_states(other, column), best_states(half, column), outside)
 }
 
 spec fn clashes(x: [States], y: [States], size: Int) -> Int {

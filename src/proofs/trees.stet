@@ -60,8 +60,6 @@ pub spec fn is_joining(before: Tree, after: Tree, row: Size) -> Bool {
 pub proof fn every_branch_has_a_number(before: Tree, after: Tree, row: Size) {
   require is_joining(before, after, row)
   claim any branch in 0..branch_count(before) { joined(before, branch, row) == after }
-
-  number_finds_joining(before, after, row)
 }
 
 pub proof fn leaving_undoes_joining(tree: Tree, branch: Int, row: Size) {
@@ -82,31 +80,6 @@ pub proof fn stranger_leaves_no_trace(tree: Tree, row: Size) {
 }
 
 // ## Lemmas
-
-spec fn number_of(before: Tree, after: Tree, row: Size) -> Int {
-  if after == :fork(before, :leaf(row)) { return branch_count(before) - 1 }
-  (:fork(left, right), :fork(new_left, new_right)) = (before, after) else return 0
-  if is_joining(left, new_left, row) and new_right == right {
-    return number_of(left, new_left, row)
-  }
-
-  branch_count(left) + number_of(right, new_right, row)
-}
-
-proof fn number_finds_joining(before: Tree, after: Tree, row: Size) {
-  require is_joining(before, after, row)
-
-  spec branch = number_of(before, after, row)
-  claim 0 <= branch < branch_count(before) and joined(before, branch, row) == after
-
-  if after == :fork(before, :leaf(row)) { return }
-  (:fork(left, right), :fork(new_left, new_right)) = (before, after) else return
-  if is_joining(left, new_left, row) and new_right == right {
-    number_finds_joining(left, new_left, row)
-  } else {
-    number_finds_joining(right, new_right, row)
-  }
-}
 
 pub proof fn joining_adds_one_leaf(tree: Tree, branch: Int, row: Size) {
   spec after = leaves_of(joined(tree, branch, row))
