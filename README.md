@@ -1,13 +1,13 @@
 # Joint Sequence Alignment
 
-A TCP server where several researchers edit one alignment of lemur DNA. They slide blocks of letters, insert columns and leave notes. After each edit, the server uses Fitch's method to count the fewest mutations that each candidate family tree needs in the changed columns, and sends every viewer its region and all the scores. The lowest score has the most support.
+A TCP server where several researchers edit one alignment of lemur DNA. They slide blocks of letters, insert columns, leave notes, and let specimens join and leave the trees. After each edit, the server uses Fitch's method to count the fewest mutations that each candidate family tree needs in the changed columns, and sends every viewer its region and all the scores. The lowest score has the most support.
 
 ## Running it
 
     stet build
     tmp/main --listen 127.0.0.1:7000 --data data
 
-There's no sign-in or encryption, so listen only where you trust everyone who can connect. Stop the server with SIGTERM before you upgrade it, since a new build won't replay an old build's log. Keep a copy of the data if you may go back, since a build that didn't have `SEEN` can't read what this one saves.
+There's no sign-in or encryption, so listen only where you trust everyone who can connect. Stop the server with SIGTERM before you upgrade it, since a new build won't replay an old build's log. Keep a copy of the data if you may go back, since a build that didn't have `ASIDE` can't read data in which a row is aside.
 
 Then try this in bash. The sequences are made up.
 
@@ -39,6 +39,41 @@ The first tree leads by 9 to 10, until the slide puts the second ahead. The outp
     SCORE mouse_ringtail 9 0 1
     SCORE mouse_indri 8 -2 0
 
+### Adding a late specimen
+
+A row that's added while there are trees starts **aside**: in the alignment, but in no tree and no score. Go on from the example above.
+
+```bash
+cat >&3 <<END
+UNVIEW
+ROW sifaka ACCAATCGTAAA
+FITS sifaka
+SLIDE sifaka:7..12 indri:10
+SLIDE sifaka:1..6 indri:4
+FITS sifaka
+PLACE sifaka
+TREES
+END
+timeout 1 cat <&3
+```
+
+**A specimen's place means little until it's lined up.** The first `FITS` compares letters that aren't related, and still names a best branch. Here it puts the sifaka outside a pair of other species, at a cost of 7:
+
+    FIT mouse_ringtail 16 +7 3 (ayeaye,indri)
+    FIT mouse_indri 15 +7 3 (ayeaye,ringtail)
+
+The two slides line it up, and change no score. Now it fits beside the indri at no cost, and no other branch is as good:
+
+    FIT mouse_ringtail 9 0 1 indri
+    FIT mouse_indri 8 0 1 indri
+
+`PLACE` joins it to both trees there:
+
+    TREE mouse_ringtail 9 ((ayeaye,(indri,sifaka)),(mouse,ringtail));
+    TREE mouse_indri 8 ((ayeaye,ringtail),(mouse,(indri,sifaka)));
+
+If it proves contaminated, `ASIDE sifaka` gives back the trees as they were, and `DROP ROW sifaka` also removes it for good.
+
 ## The protocol
 
 A request is one line of words, and everything counts from 1. Edits name letters and never columns, so they find those letters even if others have moved them since you looked. That stops at distances, which are measured when the edit runs, so add `SEEN` to be sure of those (see below).
@@ -48,13 +83,16 @@ A request is one line of words, and everything counts from 1. Edits name letters
 
 | Request | What it does |
 |-|-|
-| `ROW name cells` | Adds a row of IUPAC letters and `-`. Shorter rows get gaps at the end, which count as unread. |
+| `ROW name cells` | Adds a row of IUPAC letters and `-`. Shorter rows get gaps at the end, which count as unread. If there are trees, it starts aside. |
 | `SLIDE block[,block…] anchor [SEEN revision]` | Slides blocks in different rows so that they all start at the anchor. They have to start in one column, and can only pass over gaps. |
 | `INSERT anchor count [SEEN revision]` | Inserts columns of gaps just before the anchor. |
 | `DELETE anchor count [SEEN revision]` | Deletes columns from the anchor on, if they hold only gaps. |
-| `TREE name newick` | Adds a candidate tree, which has to name each row once. Each fork has two branches, or three at the top. |
+| `TREE name newick` | Adds a candidate tree, which has to name just the rows that aren't aside, once each. Each fork has two branches, or three at the top. |
+| `FITS row` | Says what `PLACE row` would do now, and changes nothing. |
+| `PLACE row [BESIDE name[,name…]]` | Joins a row that's aside to every tree, where it gives the lowest score, or at the smallest branch that holds all those species. |
+| `ASIDE row` | Takes a row out of every tree. It keeps its cells and notes. |
 | `NOTE row:letter text` | Attaches a note to a letter. Its ID is the reply's revision. |
-| `DROP ROW name`, `DROP TREE name`, `DROP NOTE id` | Removes one. |
+| `DROP ROW name`, `DROP TREE name`, `DROP NOTE id` | Removes one. A dropped row leaves every tree. |
 | `VIEW column width [row height]` | Returns that region, and then sends it again after edits. A new `VIEW` replaces the last, and `UNVIEW` ends it. |
 | `TREES`, `NOTES`, `EXPORT` | Lists the trees, the notes, or the whole alignment as FASTA. |
 
@@ -64,13 +102,30 @@ A reply is `OK revision n` and n more lines, or `ERR word` (src/refusal.stet exp
 |-|-|
 | `SIZE rows columns` | The size of the whole alignment. |
 | `ROW name number cells` | A row's visible cells, and the number of the first letter at or after the region's left edge. |
+| `ASIDE name` | The row on the line above is aside. |
 | `NOTE id row:letter column text` | A note, and the column that its letter is in. |
 | `SCORE tree score change behind` | The tree's mutations, their change (by your edit, or since your last frame), and how many more they are than the best tree's. |
+| `FIT tree score change ties branch` | The score that the tree would have, its change, how many branches give that score, and the one that `PLACE` would take. |
 | `TREE name score newick` | A line of `TREES`. |
 
 The server closes the connection after `ERR unknown` (not a command), `ERR long` (a line over 64 KB), `ERR busy` (no room for this client) and `ERR down` (a disk fault or a shutdown). After `ERR down` or no reply, an edit may or may not have been saved.
 
-The limits are 256 rows, 32,768 columns, 32 trees, 10,000 notes of 500 bytes, and views 1,000 columns wide. At that size, a short slide takes about a millisecond, plus up to a few more for each viewer, and one that changes every column holds up other clients for about half a second.
+The limits are 256 rows, 32,768 columns, 32 trees, 10,000 notes of 500 bytes, and views 1,000 columns wide. At that size, a short slide takes about a millisecond, plus up to a few more for each viewer, and one that changes every column holds up other clients for about half a second. `FITS`, `PLACE`, `ASIDE` and `DROP ROW` each hold them up for under a second.
+
+### Joining and leaving
+
+A **branch** is a species or a bracketed group, including the whole tree, as `TREES` writes it. Joining row r at branch X replaces X with `(X,r)`. Of branches that give the same score, `PLACE` takes the one whose text ends first. In `ties`, the whole tree and its two halves count once between them, since they make the same unrooted tree. When a row leaves, its fork is replaced by that fork's other branch.
+
+Trees keep their names and order, even if two become alike. With no trees, `PLACE` and `ASIDE` only change whether the row is aside, and adding or dropping a tree never does. A row that's aside can still be slid, anchored to, noted and exported, and counts toward the limits. `PLACE` and `ASIDE` move no letter, so they take no `SEEN` and make nothing stale.
+
+The reply to a join or a leave gives each score's change from just before. A frame gives 0, since it only compares a tree that has the same branches and species as the viewer last saw.
+
+After `ERR args` and `ERR bad`, the refusals come in this order:
+
+1. `ERR missing`, if any name isn't a row.
+2. `ERR placed`, for `PLACE` or `FITS` of a row that isn't aside.
+3. `ERR aside`, for `ASIDE` of a row that's already aside, or such a row after `BESIDE`.
+4. `ERR trees`, for setting aside or dropping the trees' only species.
 
 ### Gaps and unread ends
 
@@ -101,8 +156,11 @@ The proofs begin once a request has been read as a command, and stop before its 
 - Removing the gaps from a row gives back its sequence, and no command alters that sequence.
 - All rows are the same length.
 - A note stays on its letter until it or its row is dropped. Looking up a row's notes in some columns finds all of those and no others, each in the column that holds its letter.
-- Every tree has each row exactly once. No command adds, drops or alters a tree other than the one that it names.
-- Each tree's running score equals a count of every column from scratch. A column's count is the fewest mutations that explain it on that tree: no choice of ancestors needs fewer, and some choice needs exactly that many. If any two rows can't match in a column, it costs at least one.
+- Every tree has exactly the rows that aren't aside, once each. A command only changes whether its own row is aside, and a new row is aside exactly when there are trees.
+- `PLACE`, `ASIDE` and `DROP ROW` only add their row to each tree or take it out. The other species stay related as they were: two of them share a branch without a third exactly when they did before. No other command adds, drops or alters a tree other than the one that it names.
+- After an accepted `PLACE`, `ASIDE` of that row is accepted, and gives back every tree and score exactly.
+- No branch gives a tree a lower score than the one that `FITS` finds, and `PLACE row` takes that branch and gets that score. Which branch `BESIDE` takes is only tested.
+- Each tree's running score equals a count of every column from scratch, in which the rows that are aside have no part. A column's count is the fewest mutations that explain it on that tree: no choice of ancestors needs fewer, and some choice needs exactly that many. If any two of its species can't match in a column, it costs at least one.
 - A row's unread ends never add a mutation: whatever bases or gaps were really there, reading them couldn't give a column a lower count.
 - A slide puts the first letter of every block in its anchor's column, moves the rest of each block just as far, and moves no other letters. An insert or a delete only adds or removes gaps, at its anchor. All of that is about the alignment when the edit runs.
 - An accepted edit with `SEEN` lands in the columns that it meant at that revision, whatever edits came in between. That covers every letter of every block, every offset and every count. Across a restart, it's only tested.
@@ -116,11 +174,13 @@ The proofs begin once a request has been read as a command, and stop before its 
 
 - Reading requests and Newick, including that a tree has the branches that were written, and that the limits have the values above.
 - The wording of replies and frames: which rows and columns a view shows, a score's change and how far it's behind, and that a new `VIEW` replaces the last.
+- In `FITS`, the count of ties, the branch's text, and that of equal branches it's the one whose text ends first. Also the order of the refusals for joining and leaving, and which trees a frame compares.
 - That `ERR stale` is given exactly when the rule above says, in that order among the refusals, and also after a restart or an upgrade.
 - That notes have different IDs, so that dropping one leaves no other with its ID.
 - That confirmed edits survive crashes, power failures and a full disk, and that a restart brings back the same alignment. The server stops if a snapshot's rows, notes and trees don't fit together.
 - That simultaneous edits land on their letters, apart from the two cases above, that viewers end up with the latest revision, and that a slow viewer delays nobody.
 - That whatever the limits allow can be exported, listed and viewed, with the longest names.
 - The largest alignment, loaded in one batch over real sockets, and who gets `ERR busy` when memory or connections run short (test/run.stet).
+- That `FITS` and `PLACE` answer within five seconds at the limits. slow/timed.sh checks that, since it needs an optimized build.
 
-Random edits of every kind are compared with a plain model (src/model.tests), which scores trees without Fitch's method, and judges `SEEN` from a history of what each edit moved. So are their replies, the frames that viewers get, and what's left after a restart.
+Random edits of every kind are compared with a plain model (src/model.tests), which scores trees without Fitch's method, places a row by counting again at every branch, and judges `SEEN` from a history of what each edit moved. So are their replies, the frames that viewers get, and what's left after a restart.
