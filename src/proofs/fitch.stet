@@ -94,6 +94,7 @@ pub proof fn every_difference_counts(
   best_history_is_best(tree, column, :a)
   state = pick(best_states(tree, column), :a)
   leaves_keep_root_state(tree, column, state, row)
+  leaves_keep_root_state(tree, column, state, other)  // So both would have that state.
 }
 
 // Unread ends never add a mutation. Whatever bases or gaps were really there, reading them
