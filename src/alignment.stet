@@ -160,6 +160,42 @@ pub fn Alignment.drop_row(edit self, name: Name) {
   )
 }
 
+pub spec fn Alignment.can_rename(self, name: Name, new_name: Name) -> Bool {
+  @has_row(name) and not @has_row(new_name)
+}
+
+// Whether that row has its new name, and every letter, gap, note, branch and score is as it was.
+pub spec fn is_row_renamed(
+  before: Alignment,
+  after: Alignment,
+  name: Name,
+  new_name: Name,
+) -> Bool {
+  after.candidates == before.candidates
+    and after.is_aside == before.is_aside
+    and after.width == before.width
+    and after.rows.size == before.rows.size
+    and every i, was in before.rows {
+      now = after.rows[i]
+      now.name == (if was.name == name { new_name } else { was.name })
+        and now.sequence == was.sequence
+        and now.cells == was.cells
+        and now.notes == was.notes
+    }
+}
+
+// A tree holds its rows' positions and not their names, so no tree has to change.
+pub fn Alignment.rename_row(edit self, name: Name, new_name: Name) {
+  claim if fails { identical(self, old self) }
+  claim succeeds == (old self).can_rename(name, new_name)
+  claim if succeeds { is_row_renamed(old self, self, name, new_name) }
+
+  index = @find_row(name)
+  if @rows.any(row => row.name == new_name) { fail Refusal.exists }
+
+  @rows[index].edit_value(row => row.rename(new_name))
+}
+
 // Whether the letters that a slide names all exist, and each block is as far from the anchor as
 // the first and has room to move.
 pub spec fn Alignment.can_slide(self, blocks: Blocks, target: Anchor) -> Bool {

@@ -29,6 +29,7 @@ pub type Command =
   | drop_note(id: NoteId)
   | set_aside(name: Name)
   | place(name: Name, beside: List<Name>)  // `beside` is empty if the request names none.
+  | rename_row(name: Name, new_name: Name)
 
 pub Command is Bytes
 
@@ -74,6 +75,7 @@ fn parse_command(text: Str, words: [Str]) -> Command {
   match words {
     ["ROW", name, cells] => :add_row(parse_name(name), RowText.of(cells) else fail Refusal.bad)
     ["DROP", "ROW", name] => :drop_row(parse_name(name))
+    ["RENAME", "ROW", name, new_name] => :rename_row(parse_name(name), parse_name(new_name))
     ["SLIDE", blocks, target] => :slide(parse_blocks(blocks), parse_anchor(target))
     ["INSERT", at, count] => :insert_columns(parse_anchor(at), parse_count(count))
     ["DELETE", at, count] => :delete_columns(parse_anchor(at), parse_count(count))
@@ -95,7 +97,7 @@ fn parse_command(text: Str, words: [Str]) -> Command {
 
 fn is_command(word: Str) -> Bool {
   word is "ROW" | "SLIDE" | "INSERT" | "DELETE" | "TREE" | "NOTE" | "DROP" | "EXPORT" | "TREES"
-    | "NOTES" | "VIEW" | "UNVIEW" | "PLACE" | "ASIDE" | "FITS"
+    | "NOTES" | "VIEW" | "UNVIEW" | "PLACE" | "ASIDE" | "FITS" | "RENAME"
 }
 
 const spaces = ascii_set_where(c => c.is_space())

@@ -4,7 +4,7 @@ pub type Refusal =
   | args     // It has the wrong number of arguments.
   | bad      // An argument is malformed or out of range.
   | stale    // The columns, or a row that the edit names, changed after the revision that it saw.
-  | exists   // That name is taken, or was once a row's.
+  | exists   // That name is taken, or was once another row's.
   | missing  // There's no such row, letter, tree or note.
   | edge     // The edit would reach past either end of the alignment.
   | blocked  // Other letters are in the way.

@@ -69,6 +69,8 @@ pub fn Row.new(name: Name, cells: [u8]) -> Row {
   Row { name, sequence: cells.filter(cell => cell != gap), cells, span: span_of(cells) }
 }
 
+pub fn Row.rename(edit self, name: Name) { @name = name }
+
 // Whether that letter of the sequence is in this column.
 pub spec fn holds_letter(cells: [u8], column: Int, letter: Int) -> Bool {
   0 <= column < cells.size and cells[column] != gap and ungapped(cells[..column]).size == letter

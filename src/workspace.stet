@@ -21,11 +21,15 @@ pub type Workspace {
   // on another sequence's.
   retired_names: Set<Name> = Set(),
 
+  // For the same reason, every name that a renamed row has had stays that row's. This maps each of
+  // them, including its first and its present one, to the name that the row was added with.
+  first_names: Map<Name, Name> = Map(),
+
   // The last revision that inserted or deleted columns.
   columns_changed_at: Int = 0,
 
-  // The last revision that added each row or slid its letters. A dropped row keeps its entry, since
-  // an edit that was stale stays stale.
+  // The last revision that added each row or slid its letters, by the row's first name. A dropped
+  // row keeps its entry, since an edit that was stale stays stale.
   row_changed_at: Map<Name, Int> = Map(),
 }
 
@@ -57,7 +61,14 @@ fn Workspace.is_stale(self, command: Command, seen: Int) -> Bool {
 }
 
 fn Workspace.has_row_changed(self, name: Name, since: Int) -> Bool {
-  @row_changed_at.get(name) is some(revision) and revision > since
+  @row_changed_at.get(first_name(@first_names, name)) is some(revision) and revision > since
+}
+
+// A row's first name identifies it, however often it's renamed.
+fn first_name(first_names: Map<Name, Name>, name: Name) -> Name { first_names.get(name) else name }
+
+fn Workspace.is_reserved(self, name: Name) -> Bool {
+  @retired_names.has(name) or @first_names.has(name)
 }
 
 fn Workspace.apply(edit self, command: Command) {
@@ -100,7 +111,7 @@ fn Workspace.apply(edit self, command: Command) {
 
   match command {
     :add_row(name, cells) => {
-      if @retired_names.has(name) { fail Refusal.exists }
+      if @is_reserved(name) { fail Refusal.exists }
       @alignment.add_row(name, cells.bytes)
       @row_changed_at[name] = @revision + 1
     }
@@ -113,7 +124,9 @@ fn Workspace.apply(edit self, command: Command) {
     :slide(blocks, target) => {
       distance = @alignment.distance_to(target, blocks[0])
       @alignment.slide(blocks, target)
-      if distance != 0 { record_slide(edit @row_changed_at, blocks, @revision + 1) }
+      if distance != 0 {
+        record_slide(edit @row_changed_at, @first_names, blocks, @revision + 1)
+      }
     }
     :insert_columns(at, count) => {
       @alignment.insert_columns(at, count)
@@ -130,15 +143,31 @@ fn Workspace.apply(edit self, command: Command) {
     :drop_note(id) => @alignment.drop_note(id)
     :set_aside(name) => @alignment.set_aside(name)
     :place(name, beside) => @alignment.place(name, beside)
+    :rename_row(name, new_name) => @rename_row(name, new_name)
   }
 
   @revision += 1
 }
 
-fn record_slide(edit changed_at: Map<Name, Int>, blocks: [Block], revision: Int) {
+fn Workspace.rename_row(edit self, name: Name, new_name: Name) {
+  _ = @alignment.find_row(name)  // Its refusal comes first.
+  first = first_name(@first_names, name)
+  if @is_reserved(new_name) and @first_names.get(new_name) != first { fail Refusal.exists }
+
+  @alignment.rename_row(name, new_name)
+  @first_names[name] = first
+  @first_names[new_name] = first
+}
+
+fn record_slide(
+  edit changed_at: Map<Name, Int>,
+  first_names: Map<Name, Name>,
+  blocks: [Block],
+  revision: Int,
+) {
   claim is_slide_recorded(old changed_at, changed_at, blocks, revision)
 
-  for block in blocks { changed_at[block.row] = revision }
+  for block in blocks { changed_at[first_name(first_names, block.row)] = revision }
 }
 
 spec fn is_slide_recorded(
@@ -158,8 +187,7 @@ spec fn is_slide_recorded(
 
 spec fn Workspace.allows(self, command: Command) -> Bool {
   match command {
-    :add_row(name, cells) =>
-      not @retired_names.has(name) and @alignment.can_add_row(name, cells.bytes)
+    :add_row(name, cells) => not @is_reserved(name) and @alignment.can_add_row(name, cells.bytes)
     :drop_row(name) => @retired_names.size < max_retired_names and @alignment.can_leave(name)
     :slide(blocks, target) => @alignment.can_slide(blocks, target)
     :insert_columns(at, count) => @alignment.can_insert(at, count)
@@ -170,6 +198,9 @@ spec fn Workspace.allows(self, command: Command) -> Bool {
     :drop_note(id) => @alignment.has_note(id)
     :set_aside(name) => @alignment.can_set_aside(name)
     :place(name, beside) => @alignment.can_place(name, beside)
+    :rename_row(name, new_name) => @alignment.can_rename(name, new_name)
+      and (not @is_reserved(new_name)
+        or @first_names.get(new_name) == first_name(@first_names, name))
   }
 }
 
@@ -195,6 +226,7 @@ spec fn are_rows_edited(before: Alignment, after: Alignment, command: Command, i
       and alignment.is_note_added(before.rows, after.rows, row, Note { id, letter, text })
     :drop_note(dropped) => alignment.same_cells(before.rows, after.rows)
       and alignment.is_note_dropped(before.rows, after.rows, dropped)
+    :rename_row(name, new_name) => alignment.is_row_renamed(before, after, name, new_name)
   }
 }
 
@@ -269,6 +301,7 @@ pub type Saved =
   | columns_changed(revision: Int)
   | row_changed(name: Name, revision: Int)
   | aside(name: Name)
+  | first_name(name: Name, first: Name)
 
 pub Saved is Bytes
 
@@ -280,6 +313,7 @@ pub Workspace is state_machine.InRows {
     save(:columns_changed(@columns_changed_at))
     for name, revision in @row_changed_at { save(:row_changed(name, revision)) }
     for name in @retired_names { save(:retired_name(name)) }
+    for name, first in @first_names { save(:first_name(name, first)) }
     for index, row in @alignment.rows {
       save(:row(row.name, row.cells))
       if @alignment.is_aside[index] { save(:aside(row.name)) }
@@ -306,6 +340,7 @@ pub Workspace is state_machine.InRows {
         :columns_changed(revision) => @columns_changed_at = revision
         :row_changed(name, revision) => @row_changed_at[name] = revision
         :retired_name(name) => _ = @retired_names.add(name)
+        :first_name(name, first) => @first_names[name] = first
         :row(name, cells) => @alignment.add_row(name, cells)
         :aside(name) => @alignment.set_aside(name)
         :note(row, note) => @alignment.add_note(row, note)

@@ -136,3 +136,69 @@ test "in a snapshot that doesn't say what changed when, every earlier revision i
   expect send(edit state, "INSERT gone:1 1 SEEN 5") == "ERR missing\n"
   expect send(edit state, "SLIDE a:1..2 b:3 SEEN 5") == "OK 7 1\nSCORE t 0 -2 0\n"
 }
+
+// ## Renaming
+
+test "a renamed row keeps its position, cells, notes and branches, and loses its old name" {
+  var state = state_after(["ROW a A-C", "ROW b AGT", "TREE a (b,a)", "NOTE a:2 a is odd"])
+  expect send(edit state, "RENAME ROW a A") == "OK 5 1\nSCORE a 2 0 0\n"
+  if each(false, true) { state = reloaded(state) }
+  expect send(edit state, "EXPORT") == "OK 5 4\n>A\nA-C\n>b\nAGT\n"
+  expect send(edit state, "TREES") == "OK 5 1\nTREE a 2 (b,A);\n"
+  expect send(edit state, "NOTES") == "OK 5 1\nNOTE 4 A:2 3 a is odd\n"
+
+  expect send(edit state, "TREE t (a,b)") == "ERR species\n"
+  for line in ["SLIDE a:2 b:2", "NOTE a:1 x", "FITS a", "DROP ROW a", "RENAME ROW a A"] {
+    expect send(edit state, line) == "ERR missing\n"
+  }
+}
+
+test "no row can have a name that was another's, even once that row is dropped" {
+  var state = state_after(["ROW a A", "ROW x C", "ROW gone G", "DROP ROW gone"])
+  for line in ["RENAME ROW a b", "RENAME ROW b c", "RENAME ROW x y"] { accept(edit state, line) }
+  if each(false, true) { accept(edit state, "DROP ROW c") }
+  if each(false, true) { state = reloaded(state) }
+
+  before = copy state
+  for name in ["a", "b", "c", "gone"] {
+    expect send(edit state, "ROW {name} T") == "ERR exists\n"
+    expect send(edit state, "RENAME ROW y {name}") == "ERR exists\n"
+    expect send(edit state, "RENAME ROW z {name}") == "ERR missing\n"
+  }
+
+  expect state == before
+}
+
+test "a row can take back any name that it had, but not the one that it has" {
+  var state = state_after(["ROW a A", "RENAME ROW a b", "RENAME ROW b c"])
+  if each(false, true) { state = reloaded(state) }
+  expect send(edit state, "RENAME ROW c c") == "ERR exists\n"
+  for line in ["RENAME ROW c a", "RENAME ROW a c", "RENAME ROW c b"] { accept(edit state, line) }
+  expect send(edit state, "EXPORT") == "OK 6 2\n>b\nA\n"
+}
+
+test "a rename makes nothing stale, and what was stale stays so under either name" {
+  var state = state_after(["ROW a A--", "ROW b CCC", "SLIDE a:1 b:2", "RENAME ROW a x"])
+  if each(false, true) { state = reloaded(state) }
+  for line in ["SLIDE x:1 b:3", "SLIDE b:1 x:1-1", "INSERT x:1 1", "DELETE x:1 1", "INSERT a:1 1"] {
+    expect send(edit state, "{line} SEEN 2") == "ERR stale\n"
+  }
+
+  expect send(edit state, "SLIDE a:1 b:3 SEEN 3") == "ERR missing\n"
+  expect send(edit state, "SLIDE x:1 b:3 SEEN 3") == "OK 5 0\n"
+
+  // It moved while it had another name.
+  accept(edit state, "RENAME ROW x a")
+  expect send(edit state, "INSERT a:1 1 SEEN 4") == "ERR stale\n"
+  expect send(edit state, "INSERT a:1 1 SEEN 5") == "OK 7 0\n"
+}
+
+test "renames don't count toward the limit on dropped rows, and aren't held to it" {
+  var state = Workspace { retired_names: Set.of(List.filled_by(99_999, i => Name("r{i}"))) }
+
+  for line in ["ROW a A", "ROW b A", "RENAME ROW a x", "DROP ROW x", "RENAME ROW b y"] {
+    accept(edit state, line)
+  }
+
+  expect send(edit state, "DROP ROW y") == "ERR full\n"
+}
