@@ -4,17 +4,17 @@
 import random
 
 data Cell { letter: u8, notes: List<Int> = [] }
-data Species { name: Text, cells: List<Cell?>, is_aside: Bool = false }
+data Species { id: Int, name: Text, cells: List<Cell?>, is_aside: Bool = false }
 type Clade = tip(Text) | fork(Clade, Clade)
 data NamedTree { name: Text, clade: Clade }
 
 // What an accepted edit did, found by comparing the rows before and after it.
-data Event { changed_columns: Bool, moved_rows: List<Text> }
+data Event { changed_columns: Bool, moved_rows: List<Int> }
 
 pub type Model {
   rows: List<Species> = [],
   trees: List<NamedTree> = [],
-  dropped_rows: List<Text> = [],
+  owners: Map<Text, Int> = Map(),  // every name that has been given, and the ID of its row
   revision: Int = 0,
   history: List<Event> = [],
   rng: random.Rng,
@@ -52,20 +52,22 @@ fn Model.column(self, anchor: Anchor) -> Int? {
 fn Model.check_seen(self, seen: Int?, names: [Text]) -> Text? {
   revision = try seen
   if not 1 <= revision <= @revision { return "bad" }
+  ids = names.filter_map(name => @owners.get(name))
   for event in @history[revision..] {
-    if event.changed_columns or names.any(name => event.moved_rows.has(name)) { return "stale" }
+    if event.changed_columns or ids.any(id => event.moved_rows.has(id)) { return "stale" }
   }
 
   none
 }
 
 fn Model.add_row(edit self, name: Str, text: Str) -> Text? {
-  if @dropped_rows.has(name) { return "exists" }
-  if @find(name) is not none { return "exists" }
+  if @owners.has(name) { return "exists" }
 
+  id = @revision + 1
+  @owners[name] = id
   width = max(@width(), text.size)
   cells = text.bytes.map(letter => if letter == '-' { none } else { some(Cell { letter }) })
-  @rows.push(Species { name, cells, is_aside: not @trees.is_empty() })
+  @rows.push(Species { id, name, cells, is_aside: not @trees.is_empty() })
   for edit row in @rows { row.cells.grow_to(width, none) }
   none
 }
@@ -74,7 +76,16 @@ fn Model.drop_row(edit self, name: Str) -> Text? {
   index = @find(name) else return "missing"
   if @leave_trees(name) is some(refusal) { return refusal }
   _ = @rows.remove(index)
-  @dropped_rows.push(name)
+  none
+}
+
+fn Model.rename_row(edit self, name: Str, new_name: Str) -> Text? {
+  index = @find(name) else return "missing"
+  if @find(new_name) is not none { return "exists" }
+  if @owners.get(new_name) is some(owner) and owner != @rows[index].id { return "exists" }
+  @owners[new_name] = @rows[index].id
+  @rows[index].name = new_name
+  for edit tree in @trees { tree.clade = tree.clade.renamed(name, new_name) }
   none
 }
 
@@ -211,6 +222,11 @@ fn Clade.newick(self) -> Text {
 fn Clade.without(self, name: Str) -> Clade? {
   :fork(left, right) = self else return if @newick() == name { none } else { self }
   Clade.fork(left.without(name) else return right, right.without(name) else return left)
+}
+
+fn Clade.renamed(self, name: Str, new_name: Str) -> Clade {
+  :fork(left, right) = self else return if @newick() == name { :tip(new_name) } else { self }
+  :fork(left.renamed(name, new_name), right.renamed(name, new_name))
 }
 
 fn Clade.branches(self) -> List<Clade> {
@@ -401,6 +417,8 @@ pub type Kind =
   | set_aside
   | place
   | place_beside
+  | rename_row
+  | rename_back
 
 fn one_of<T: Copy>(edit rng: random.Rng, items: [T]) -> T { items[rng.below(items.size)] }
 
@@ -408,7 +426,7 @@ fn one_of<T: Copy>(edit rng: random.Rng, items: [T]) -> T { items[rng.below(item
 pub fn Model.random_plan(edit self, rounds: Int) -> List<Kind> {
   var plan = List.filled(4, Kind.add_row) + List.filled(3, Kind.add_tree)
   for _ in 0..rounds {
-    match @rng.below(19) {
+    match @rng.below(22) {
       0 => plan.push(:insert)
       1..=2 => plan.push(:delete)
       3..=4 => plan.push(:add_note)
@@ -432,6 +450,10 @@ pub fn Model.random_plan(edit self, rounds: Int) -> List<Kind> {
         plan.push(:add_row)
         plan.grow_by(5, :place)
       }
+      19..=21 => {
+        plan.push(one_of(edit @rng, [Kind.rename_row, :rename_back]))
+        plan.push(one_of(edit @rng, [Kind.slide, :slide_together, :insert, :delete]))
+      }
       else => plan.push(:slide)
     }
   }
@@ -448,11 +470,13 @@ pub fn Model.random_window(edit self) -> Window {
 // Now and then, a request is made without regard to whether it can be accepted.
 fn Model.is_careless(edit self) -> Bool { @rng.below(12) == 11 }
 
-fn Model.random_row(edit self) -> Text {
-  if @rows.is_empty() or @is_careless() {
-    return "r{@rng.below(@rows.size + @dropped_rows.size + 1)}"
-  }
+fn Model.unused_name(self) -> Text { "r{@owners.size}" }
 
+// It may be a row's, or have been one's, or be unused.
+fn Model.random_name(edit self) -> Text { "r{@rng.below(@owners.size + 1)}" }
+
+fn Model.random_row(edit self) -> Text {
+  if @rows.is_empty() or @is_careless() { return @random_name() }
   @rows[@rng.below(@rows.size)].name
 }
 
@@ -512,6 +536,18 @@ fn Model.random_clade(edit self) -> Clade {
   clades[0]
 }
 
+// Pairs each row's name with each of its former ones.
+fn Model.ways_to_rename_back(self) -> List<(Text, Text)> {
+  var ways = List<(Text, Text)>()
+  for row in @rows {
+    for name, owner in @owners {
+      if owner == row.id and name != row.name { ways.push((row.name, name)) }
+    }
+  }
+
+  ways
+}
+
 // Makes one random edit of this kind in the model.
 pub fn Model.random_edit(edit self, kind: Kind) -> Exchange {
   before = copy self
@@ -528,11 +564,11 @@ pub fn Model.random_edit(edit self, kind: Kind) -> Exchange {
   if refusal is some(word) { return Exchange { request, reply: "ERR {word}\n" } }
   @revision += 1
   moved = @rows.filter(
-    row => not before.rows.any(was => was.name == row.name and was.columns() == row.columns())
+    row => not before.rows.any(was => was.id == row.id and was.columns() == row.columns())
   )
   @history.push(Event {
     changed_columns: kind is :insert | :delete,
-    moved_rows: moved.map(row => row.name),
+    moved_rows: moved.map(row => row.id),
   })
 
   Exchange { request, reply: @message("OK", @score_lines(before, is_edit: true)) }
@@ -548,7 +584,7 @@ fn Model.attempt(edit self, kind: Kind) -> (Text, Text?) {
   tree = "t{@rng.below(5)}"  // There are few names, so that they're often used again.
   match kind {
     :add_row => {
-      name = if @is_careless() { row } else { "r{@rows.size + @dropped_rows.size}" }
+      name = if @is_careless() { row } else { @unused_name() }
       cells = @random_cells()
       ("ROW {name} {cells}", @add_row(name, cells))
     }
@@ -590,6 +626,15 @@ fn Model.attempt(edit self, kind: Kind) -> (Text, Text?) {
       others = List.filled_by(1 + @rng.below(3), _ => @random_row())
       ("PLACE {name} BESIDE {others.join(",")}", @place(name, others))
     }
+    :rename_row => {
+      name = if @rng.below(4) == 0 { @random_name() } else { @unused_name() }
+      ("RENAME ROW {row} {name}", @rename_row(row, name))
+    }
+    :rename_back => {
+      ways = @ways_to_rename_back()
+      (name, former) = if ways.is_empty() { (row, row) } else { one_of(edit @rng, ways) }
+      ("RENAME ROW {name} {former}", @rename_row(name, former))
+    }
   }
 }
 
@@ -618,6 +663,8 @@ test "a few runs have every kind of edit accepted, and refused for each reason" 
     ("set_aside", "ok missing aside trees"),
     ("place", "ok missing placed"),
     ("place_beside", "ok missing placed aside"),
+    ("rename_row", "ok missing exists"),
+    ("rename_back", "ok"),
   ] {
     for word in words.words() { expect outcomes.has("{kind} {word}") }
   }
