@@ -246,6 +246,86 @@ test "joining survives a restart, as does being aside, and a refusal keeps the c
   })
 }
 
+// ## Renaming
+// Each of these steps goes on from the one before.
+
+fn rename_a_viewed_row() {
+  accept_all(["ROW a AAAACC", "ROW b AA-AATT", "ROW c GGGGCC", "ROW aa GGGGTT"])
+  accept_all(["TREE a ((a,b),(c,aa));", "TREE t ((a,c),(b,aa));", "NOTE a:5 a looks odd"])
+  expect send("viewer", "VIEW 1 7 1 2").starts_with("OK 7 ")
+  expect send("owner", "RENAME ROW a Lemur_catta") == "OK 8 2\nSCORE a 9 0 0\nSCORE t 11 0 2\n"
+  expect receive("viewer").lines() == [
+    "FRAME 8 6",
+    "SIZE 4 7",
+    "ROW Lemur_catta 1 AAAACC-",
+    "NOTE 7 Lemur_catta:5 5 a looks odd",
+    "ROW b 1 AA-AATT",
+    "SCORE a 9 0 0",
+    "SCORE t 11 0 2",
+  ]
+}
+
+fn use_the_new_name() {
+  expect send("owner", "TREES")
+    == "OK 8 2\nTREE a 9 ((Lemur_catta,b),(c,aa));\nTREE t 11 ((Lemur_catta,c),(b,aa));\n"
+  expect send("owner", "EXPORT").starts_with("OK 8 8\n>Lemur_catta\nAAAACC-\n")
+
+  scores = "SCORE a 9 0 0\nSCORE t 12 +1 3\n"
+  expect send("owner", "SLIDE Lemur_catta:3..6 b:3") == "OK 9 2\n{scores}"
+  expect receive("viewer").ends_with(scores)
+  expect send("owner", "NOTES") == "OK 9 1\nNOTE 7 Lemur_catta:5 6 a looks odd\n"
+}
+
+fn rename_a_row_that_is_aside() {
+  accept_all(["ROW RANO_417 GGGGTT", "RENAME ROW RANO_417 M.rufus"])
+  expect send("other", "VIEW 1 7 5 1")
+    == "OK 11 5\nSIZE 5 7\nROW M.rufus 1 GGGGTT-\nASIDE M.rufus\nSCORE a 9 0 0\nSCORE t 12 0 3\n"
+  expect send("owner", "FITS M.rufus") == "OK 11 2\nFIT a 9 0 3 (Lemur_catta,b)\nFIT t 12 0 1 aa\n"
+  expect send("owner", "PLACE M.rufus").starts_with("OK 12 ")
+}
+
+fn have_renames_refused() {
+  for (line, refusal) in [
+    ("RENAME", "args"),
+    ("RENAME ROW b", "args"),
+    ("RENAME TREE t u", "args"),
+    ("RENAME ROW b x SEEN 12", "args"),
+    ("RENAME ROW b:1", "args"),
+    ("RENAME ROW z x:1", "bad"),
+    ("RENAME ROW b:1 c", "bad"),
+    ("RENAME ROW z b", "missing"),
+    ("RENAME ROW b c", "exists"),
+    ("RENAME ROW b b", "exists"),
+  ] {
+    expect send("owner", line) == "ERR {refusal}\n"
+  }
+
+  expect send("owner", "RENAME ROW b {"n".repeat(65)}") == "ERR bad\n"
+  expect send("owner", "RENAME\nUNVIEW") == "ERR args\nOK 12 0\n"
+}
+
+test "a row goes by its new name everywhere, and after a restart" {
+  with_server(() => {
+    rename_a_viewed_row()
+    use_the_new_name()
+    rename_a_row_that_is_aside()
+    have_renames_refused()
+
+    accept_all(["RENAME ROW M.rufus M.lehilahytsara", "RENAME ROW b B"])
+    for stop in ["crash", "sigterm"] {
+      if stop == "crash" { power_loss() } else { send_sigterm() }
+      start([])
+      expect send(stop, "TREES").lines() == [
+        "OK 14 2",
+        "TREE a 9 (((Lemur_catta,B),M.lehilahytsara),(c,aa));",
+        "TREE t 12 ((Lemur_catta,c),(B,(aa,M.lehilahytsara)));",
+      ]
+      expect send(stop, "NOTES") == "OK 14 1\nNOTE 7 Lemur_catta:5 6 a looks odd\n"
+      expect send(stop, "RENAME ROW c M.rufus") == "ERR exists\n"
+    }
+  })
+}
+
 // ## Against the model
 
 fn expect_reply(connection: Str, exchange: Exchange) {
@@ -373,6 +453,32 @@ test "when the last two species are made to leave at once, one stays" {
       outcome = replies.join("") + send("owner", "TREES")
       expect outcome == "OK 4 1\nSCORE t 0 -1 0\nERR trees\nOK 4 1\nTREE t 0 b;\n"
         or outcome == "ERR trees\nOK 4 1\nSCORE t 0 -1 0\nOK 4 1\nTREE t 0 a;\n"
+    })
+  })
+}
+
+test "when two rows are given one name at once, only one gets it" {
+  with_server(() => {
+    simulate(only: [], () => {
+      accept_all(["ROW a A", "ROW b C"])
+      edits = ["RENAME ROW a x", "RENAME ROW b x"]
+      replies = tasks.map_index(2, i => send("editor-{i}", edits[i]))
+      outcome = replies.join("") + send("owner", "EXPORT")
+      expect outcome == "OK 3 0\nERR exists\nOK 3 4\n>x\nA\n>b\nC\n"
+        or outcome == "ERR exists\nOK 3 0\nOK 3 4\n>a\nA\n>x\nC\n"
+    })
+  })
+}
+
+test "a slide that races with renames moves the letter that it meant, or is refused" {
+  with_server(() => {
+    simulate(only: [], () => {
+      accept_all(["ROW a A-", "ROW b C-"])
+      edits = ["SLIDE a:1 a:1+1", "RENAME ROW a x", "RENAME ROW b a"]
+      replies = tasks.map_index(3, i => send("editor-{i}", edits[i]))
+      outcome = replies.join("") + send("owner", "EXPORT")
+      expect outcome == "OK 3 0\nOK 4 0\nERR exists\nOK 4 4\n>x\n-A\n>b\nC-\n"
+        or outcome == "ERR missing\nOK 3 0\nERR exists\nOK 3 4\n>x\nA-\n>b\nC-\n"
     })
   })
 }

@@ -90,6 +90,13 @@ test "a frame compares a tree that a row has joined only if it has left again" {
     == ["t 3 +1 0"]
 }
 
+test "a frame compares a tree only if its species have the names that were seen" {
+  slide = "SLIDE a:2 a:2+1"
+  expect scores_after_skipping([slide, "RENAME ROW a x"]) == ["t 3 0 0"]
+  expect scores_after_skipping([slide, "RENAME ROW a x", "RENAME ROW x a"]) == ["t 3 +1 0"]
+  expect scores_after_skipping([slide, "ROW e GG", "RENAME ROW e x"]) == ["t 3 +1 0"]
+}
+
 test "frames agree with the model, however many edits a viewer skips" (seed: u64) {
   var state = Workspace(), plain = Model(seed), shown = List<(Viewer, Window, Model)>()
   for kind in plain.random_plan(20) {

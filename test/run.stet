@@ -94,6 +94,11 @@ fn edit_while_viewed(edit client: Client, port: net.Port) {
   })
 }
 
+// Gives every row a name of the greatest length.
+fn rename_every_row(edit client: Client) {
+  for row in 0..row_count { _ = client.ask("RENAME ROW r{row} {row.zero_pad(64)}") }
+}
+
 fn check_sequences(edit client: Client, sequences: [Text]) {
   fasta = timed("export", () => client.ask("EXPORT"))
   for row, sequence in sequences {
@@ -239,6 +244,7 @@ fn main() {
     sequences = timed("fill", () => fill(edit client))
     edit_while_viewed(edit client, port)
     _ = timed("short slide", () => client.ask("SLIDE r0:32760..32767 r0:32760+1"))
+    timed("rename every row", () => rename_every_row(edit client))
     running = client.ask("TREES")
   })
 
@@ -254,6 +260,7 @@ fn main() {
     _ = client.ask("UNVIEW")
     check_sequences(edit client, sequences)
 
+    _ = client.ask("RENAME ROW {0.zero_pad(64)} r0")
     client.connection.send("NOTE r0:1 one too many\n")
     if client.read_line() != "ERR full" { panic("there's no limit on notes") }
 
