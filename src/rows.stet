@@ -151,9 +151,7 @@ pub spec fn is_slid(before: [u8], after: [u8], first: Int, last: Int, distance: 
 
 // Whether every letter is in the column that it was in.
 pub spec fn is_unmoved(before: Row, after: Row) -> Bool {
-  before.name == after.name
-    and before.sequence == after.sequence
-    and is_slid(before.cells, after.cells, 0, 0, 0)
+  before.sequence == after.sequence and is_slid(before.cells, after.cells, 0, 0, 0)
 }
 
 // Whether the row has those letters, and they have room to move by `distance`.

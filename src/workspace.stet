@@ -32,6 +32,14 @@ pub type Workspace {
   // row keeps its entry, since an edit that was stale stays stale.
   row_changed_at: Map<Name, Int> = Map(),
 }
+  // A first name is never free for another row, so it tells each row from the others.
+  claim every name: Name {
+    if @first_names.get(name) is some(first) { @first_names.has(first) }
+  }
+
+  claim every i, row in @alignment.rows {
+    every j in 0..i { @identity(row.name) != @identity(@alignment.rows[j].name) }
+  }
 
 pub fn Workspace.new() -> Workspace { Workspace {} }
 
@@ -67,6 +75,8 @@ fn Workspace.has_row_changed(self, name: Name, since: Int) -> Bool {
 // A row's first name identifies it, however often it's renamed.
 fn first_name(first_names: Map<Name, Name>, name: Name) -> Name { first_names.get(name) else name }
 
+spec fn Workspace.identity(self, name: Name) -> Name { @first_names.get(name) else name }
+
 fn Workspace.is_reserved(self, name: Name) -> Bool {
   @retired_names.has(name) or @first_names.has(name)
 }
@@ -85,9 +95,20 @@ fn Workspace.apply(edit self, command: Command) {
   // It records the changes that make older views stale, and no others.
   claim if succeeds { are_changes_recorded(old self, self, command) }
 
+  // A new name stands for the row that was renamed, and no name that was used changes its meaning.
+  claim if succeeds {
+    are_names_recorded(old self, self, command) and @keeps_names_of(old self)
+  }
+
   // Only a dropped row's name is retired.
   claim every name in @retired_names {
     (old @retired_names).has(name) or command == :drop_row(name)
+  }
+
+  // Only a rename's two names are kept from other rows.
+  claim every name, _ in @first_names {
+    (old @first_names).has(name)
+      or (command is :rename_row(from, to) and (name == from or name == to))
   }
 
   // An anchor in a row that has gone never lands on another sequence.
@@ -98,9 +119,11 @@ fn Workspace.apply(edit self, command: Command) {
   }
 
   // No command takes away or alters a sequence or a note, unless it's the one that drops it.
-  claim every before in old @alignment.rows {
-    command == :drop_row(before.name)
-      or any after in @alignment.rows { keeps(before.value, after.value, command) }
+  claim if succeeds {
+    every before in old @alignment.rows {
+      command == :drop_row(before.name)
+        or any after in @alignment.rows { keeps(before.value, after.value, command) }
+    }
   }
 
   // No command touches a tree, except to add or drop the tree or the row that it names.
@@ -151,8 +174,9 @@ fn Workspace.apply(edit self, command: Command) {
 
 fn Workspace.rename_row(edit self, name: Name, new_name: Name) {
   _ = @alignment.find_row(name)  // Its refusal comes first.
+  if @retired_names.has(new_name) { fail Refusal.exists }
   first = first_name(@first_names, name)
-  if @is_reserved(new_name) and @first_names.get(new_name) != first { fail Refusal.exists }
+  if @first_names.get(new_name) is some(owner) and owner != first { fail Refusal.exists }
 
   @alignment.rename_row(name, new_name)
   @first_names[name] = first
@@ -165,7 +189,7 @@ fn record_slide(
   blocks: [Block],
   revision: Int,
 ) {
-  claim is_slide_recorded(old changed_at, changed_at, blocks, revision)
+  claim is_slide_recorded(old changed_at, changed_at, first_names, blocks, revision)
 
   for block in blocks { changed_at[first_name(first_names, block.row)] = revision }
 }
@@ -173,11 +197,12 @@ fn record_slide(
 spec fn is_slide_recorded(
   before: Map<Name, Int>,
   after: Map<Name, Int>,
+  first_names: Map<Name, Name>,
   blocks: [Block],
   revision: Int,
 ) -> Bool {
   every name: Name {
-    if any block in blocks { block.row == name } {
+    if any block in blocks { first_name(first_names, block.row) == name } {
       after.get(name) is some(recorded) and recorded == revision
     } else {
       after.get(name) == before.get(name)
@@ -199,8 +224,8 @@ spec fn Workspace.allows(self, command: Command) -> Bool {
     :set_aside(name) => @alignment.can_set_aside(name)
     :place(name, beside) => @alignment.can_place(name, beside)
     :rename_row(name, new_name) => @alignment.can_rename(name, new_name)
-      and (not @is_reserved(new_name)
-        or @first_names.get(new_name) == first_name(@first_names, name))
+      and not @retired_names.has(new_name)
+      and (not @first_names.has(new_name) or @identity(new_name) == @identity(name))
   }
 }
 
@@ -261,7 +286,7 @@ spec fn are_changes_recorded(before: Workspace, after: Workspace, command: Comma
   after.columns_changed_at
       == (if changes_columns { after.revision } else { before.columns_changed_at })
     and every name: Name {
-      if changes_row(before.alignment, command, name) {
+      if changes_row(before, command, name) {
         after.row_changed_at.get(name) == after.revision
       } else {
         after.row_changed_at.get(name) == before.row_changed_at.get(name)
@@ -269,14 +294,33 @@ spec fn are_changes_recorded(before: Workspace, after: Workspace, command: Comma
     }
 }
 
-spec fn changes_row(before: Alignment, command: Command, name: Name) -> Bool {
+spec fn changes_row(before: Workspace, command: Command, first: Name) -> Bool {
   match command {
-    :add_row(added, _) => added == name
-    :slide(blocks, target) => before.distance_to(target, blocks[0]) returns distance
+    :add_row(added, _) => before.identity(added) == first
+    :slide(blocks, target) => before.alignment.distance_to(target, blocks[0]) returns distance
       and distance != 0
-      and any block in blocks { block.row == name }
+      and any block in blocks { before.identity(block.row) == first }
     else => false
   }
+}
+
+spec fn are_names_recorded(before: Workspace, after: Workspace, command: Command) -> Bool {
+  every name: Name {
+    was = if command is :rename_row(from, to) and name == to { from } else { name }
+    after.identity(name) == before.identity(was)
+  }
+}
+
+spec fn Workspace.keeps_names_of(self, earlier: Workspace) -> Bool {
+  every name: Name {
+    if earlier.has_used(name) {
+      @has_used(name) and @identity(name) == earlier.identity(name)
+    }
+  }
+}
+
+spec fn Workspace.has_used(self, name: Name) -> Bool {
+  @alignment.has_row(name) or @is_reserved(name)
 }
 
 spec fn Workspace.is_retired(self, name: Name) -> Bool {
@@ -284,7 +328,8 @@ spec fn Workspace.is_retired(self, name: Name) -> Bool {
 }
 
 spec fn keeps(before: Row, after: Row, command: Command) -> Bool {
-  after.name == before.name
+  after.name
+      == (if command is :rename_row(from, to) and from == before.name { to } else { before.name })
     and after.sequence == before.sequence
     and every note in before.notes { command == :drop_note(note.id) or after.notes.has(note) }
 }
@@ -340,8 +385,8 @@ pub Workspace is state_machine.InRows {
         :columns_changed(revision) => @columns_changed_at = revision
         :row_changed(name, revision) => @row_changed_at[name] = revision
         :retired_name(name) => _ = @retired_names.add(name)
-        :first_name(name, first) => @first_names[name] = first
-        :row(name, cells) => @alignment.add_row(name, cells)
+        :first_name(name, first) => @restore_first_name(name, first)
+        :row(name, cells) => @restore_row(name, cells)
         :aside(name) => @alignment.set_aside(name)
         :note(row, note) => @alignment.add_note(row, note)
         :tree(name, newick) => @alignment.add_tree(name, newick)
@@ -350,4 +395,17 @@ pub Workspace is state_machine.InRows {
       panic("a snapshot only holds what was once accepted")
     }
   }
+}
+
+// The names are saved before any row, so that each row can be checked against them.
+fn Workspace.restore_first_name(edit self, name: Name, first: Name) {
+  if not @alignment.rows.is_empty() { fail Refusal.bad }
+  @first_names[first] = first
+  @first_names[name] = first
+}
+
+fn Workspace.restore_row(edit self, name: Name, cells: [u8]) {
+  first = first_name(@first_names, name)
+  if @alignment.rows.any(row => first_name(@first_names, row.name) == first) { fail Refusal.exists }
+  @alignment.add_row(name, cells)
 }

@@ -36,11 +36,20 @@ test "loading stops at a row, a note or a tree that doesn't fit with the rest" {
     :note("a", Note { id: NoteId(2), letter: 1, text: "past the end" }),
     :tree("t", "(a,b);"),
     :aside("b"),
+    :first_name("a", "b"),
   )
   sim.allow_panics(1)
   expect tasks.isolated(() => {
     var state = state_after(["ROW a A"])
     state.restore(misfit)
+  }) fails tasks.StopReport { .. }
+}
+
+test "loading stops at two rows whose names belong to one" {
+  sim.allow_panics(1)
+  expect tasks.isolated(() => {
+    var state = state_after(["ROW a A", "RENAME ROW a b"])
+    state.restore(:row("a", ['C']))
   }) fails tasks.StopReport { .. }
 }
 
