@@ -193,11 +193,8 @@ pub fn Alignment.rename_row(edit self, name: Name, new_name: Name) {
   index = @find_row(name)
   if @rows.any(row => row.name == new_name) { fail Refusal.exists }
 
-  spec before = @rows
   @rows[index].edit_value(row => row.rename(new_name))
-  prove every candidate in @candidates { is_up_to_date(candidate, @rows, @width) } by {
-    same_columns_score_alike(candidate.tree.value, before, @rows, 0, @width, 0)
-  }
+  prove every candidate in @candidates { is_up_to_date(candidate, @rows, @width) }
 }
 
 // Whether the letters that a slide names all exist, and each block is as far from the anchor as

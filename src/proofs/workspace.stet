@@ -205,7 +205,6 @@ proof fn fresh_anchor_is_unmoved(seen: Workspace, now: Workspace, anchor: Anchor
   claim seen.alignment.column_at(anchor_as_seen(seen, now, anchor)) returns at
     and now.alignment.column_at(anchor) == at
 
-  fresh_row_is_unmoved(seen, now, anchor.row)
   rows.unmoved_letter_keeps_column(
     seen.alignment.rows[seen.alignment.find_row(name_as_seen(seen, now, anchor.row))].value,
     now.alignment.rows[now.alignment.find_row(anchor.row)].value,
