@@ -7,7 +7,7 @@ A TCP server where several researchers edit one alignment of lemur DNA. They sli
     stet build
     tmp/main --listen 127.0.0.1:7000 --data data
 
-There's no sign-in or encryption, so listen only where you trust everyone who can connect. Stop the server with SIGTERM before you upgrade it, since a new build won't replay an old build's log. Keep a copy of the data if you may go back, since a build that didn't have `ASIDE` can't read data in which a row is aside.
+There's no sign-in or encryption, so listen only where you trust everyone who can connect. Stop the server with SIGTERM before you upgrade it, since a new build won't replay an old build's log. Keep a copy of the data if you may go back, since a build that didn't have `ASIDE` can't read data in which a row is aside, and one that didn't have `RENAME` can't once any row has been renamed.
 
 Then try this in bash. The sequences are made up.
 
@@ -84,6 +84,7 @@ A request is one line of words, and everything counts from 1. Edits name letters
 | Request | What it does |
 |-|-|
 | `ROW name cells` | Adds a row of IUPAC letters and `-`. Shorter rows get gaps at the end, which count as unread. If there are trees, it starts aside. |
+| `RENAME ROW name newname` | Changes a row's name, and nothing else. |
 | `SLIDE block[,block…] anchor [SEEN revision]` | Slides blocks in different rows so that they all start at the anchor. They have to start in one column, and can only pass over gaps. |
 | `INSERT anchor count [SEEN revision]` | Inserts columns of gaps just before the anchor. |
 | `DELETE anchor count [SEEN revision]` | Deletes columns from the anchor on, if they hold only gaps. |
@@ -127,6 +128,16 @@ After `ERR args` and `ERR bad`, the refusals come in this order:
 3. `ERR aside`, for `ASIDE` of a row that's already aside, or such a row after `BESIDE`.
 4. `ERR trees`, for setting aside or dropping the trees' only species.
 
+### Renaming a row
+
+After `RENAME ROW RANO_417 M.rufus`, requests and replies use the new name. The row keeps its position, its cells, its notes and their IDs, its branch in every tree, and whether it's aside. A note's text and a tree's name stay as they are, even if they spell the old name. Case counts.
+
+**A name stays with the row that had it,** so that an edit from someone who hasn't seen the rename gets `ERR missing`, and can't land on another sequence. The row can take a former name back, but no other row can ever have it, so two rows can't swap names.
+
+After `ERR args` and `ERR bad` comes `ERR missing`, if there's no such row. Last is `ERR exists`, if any row has the new name, including this one, or another row once had it.
+
+A rename takes no `SEEN` and makes nothing stale. A frame compares a tree's species by name, so it gives a change of 0 if one of them has a different name than the viewer last saw.
+
 ### Gaps and unread ends
 
 The gaps before a row's first letter and after its last are **unread**, however they got there. An unread cell matches any base or a gap, so it never adds a mutation. A gap between two of a row's letters is a fifth state, which no letter matches, not even `N`. Views and exports show both as `-`, and a slide can turn one into the other.
@@ -138,7 +149,7 @@ The gaps before a row's first letter and after its last are **unread**, however 
 End a `SLIDE`, an `INSERT` or a `DELETE` with `SEEN` and the revision of the reply or frame that you looked at, as in `SLIDE a:1..2 b:3 SEEN 2`. It then lands in just the columns that it meant at that revision, or it's refused. It gets `ERR stale` exactly when an edit with a later revision, by anyone, including you:
 
 - inserted or deleted columns, anywhere, or
-- added a row that your request names in a block or its anchor, or slid any letter of such a row to another column.
+- added a row that your request names in a block or its anchor, or slid any letter of such a row to another column, whatever name the row had then.
 
 That holds even if the change was later reversed, so **it can refuse an edit that would have been harmless.** Look again, and send it with the new revision. Work on other rows, notes and trees makes nothing stale, and nor does a restart. A request that isn't stale is answered as it would be without `SEEN`.
 
@@ -165,7 +176,9 @@ The proofs begin once a request has been read as a command, and stop before its 
 - A slide puts the first letter of every block in its anchor's column, moves the rest of each block just as far, and moves no other letters. An insert or a delete only adds or removes gaps, at its anchor. All of that is about the alignment when the edit runs.
 - An accepted edit with `SEEN` lands in the columns that it meant at that revision, whatever edits came in between. That covers every letter of every block, every offset and every count. Across a restart, it's only tested.
 - A new row has its cells as they were sent, and adding it only puts gaps at the ends of rows. No other command moves a letter.
-- A dropped row's name never comes back.
+- A rename changes only the row's name. Every letter, gap, note, branch and score is as it was, and so are the rows' order and which of them are aside.
+- No two rows have the same name.
+- A dropped row's name never comes back. Whatever edits follow, a name that you saw never stands for another sequence. Across a restart, it's only tested.
 - A command is accepted exactly when its rules allow it. For a slide, that's when its letters exist, its blocks start in one column, and each block stays inside the alignment and passes over only gaps. With `SEEN`, an edit also has to get past the check for `ERR stale`, and it's only tested that one that isn't stale does. A new tree also has to get past the Newick reader, and it's only tested that valid Newick does.
 - A refused command changes nothing, and an accepted one takes the next revision.
 - No arithmetic or index in this program's code can go out of range, short of 2^56 edits.
@@ -174,10 +187,10 @@ The proofs begin once a request has been read as a command, and stop before its 
 
 - Reading requests and Newick, including that a tree has the branches that were written, and that the limits have the values above.
 - The wording of replies and frames: which rows and columns a view shows, a score's change and how far it's behind, and that a new `VIEW` replaces the last.
-- In `FITS`, the count of ties, the branch's text, and that of equal branches it's the one whose text ends first. Also the order of the refusals for joining and leaving, and which trees a frame compares.
+- In `FITS`, the count of ties, the branch's text, and that of equal branches it's the one whose text ends first. Also the order of the refusals for joining, leaving and renaming, and which trees a frame compares.
 - That `ERR stale` is given exactly when the rule above says, in that order among the refusals, and also after a restart or an upgrade.
 - That notes have different IDs, so that dropping one leaves no other with its ID.
-- That confirmed edits survive crashes, power failures and a full disk, and that a restart brings back the same alignment. The server stops if a snapshot's rows, notes and trees don't fit together.
+- That confirmed edits survive crashes, power failures and a full disk, and that a restart brings back the same alignment. The server stops if a snapshot's rows, names, notes and trees don't fit together.
 - That simultaneous edits land on their letters, apart from the two cases above, that viewers end up with the latest revision, and that a slow viewer delays nobody.
 - That whatever the limits allow can be exported, listed and viewed, with the longest names.
 - The largest alignment, loaded in one batch over real sockets, and who gets `ERR busy` when memory or connections run short (test/run.stet).
