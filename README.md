@@ -162,25 +162,40 @@ Without `SEEN`, the server doesn't know what you saw. A slide in several rows ge
 
 ## What's proved
 
-The proofs begin once a request has been read as a command, and stop before its reply is worded or anything is saved.
+The proofs are about what a command does to the alignment in memory. Reading a request, handing it to the proved code, wording its reply and saving it are only tested. So for every rule here, **it's only tested that it holds across a restart.**
+
+**Letters and notes**
 
 - Removing the gaps from a row gives back its sequence, and no command alters that sequence.
 - All rows are the same length.
+- A new row has its cells as they were sent, and adding it only puts gaps at the ends of rows.
+- Only `SLIDE`, `INSERT` and `DELETE` move letters. A slide puts the first letter of every block in its anchor's column, moves the rest of each block just as far, and moves no other letters. An insert or a delete only adds or removes gaps, at its anchor. These columns are measured when the edit runs.
+- An accepted edit with `SEEN` lands in the columns that it meant at that revision, whatever edits came in between.
 - A note stays on its letter until it or its row is dropped. Looking up a row's notes in some columns finds all of those and no others, each in the column that holds its letter.
-- Every tree has exactly the rows that aren't aside, once each. A command only changes whether its own row is aside, and a new row is aside exactly when there are trees.
-- `PLACE`, `ASIDE` and `DROP ROW` only add their row to each tree or take it out. The other species stay related as they were: two of them share a branch without a third exactly when they did before. No other command adds, drops or alters a tree other than the one that it names.
-- After an accepted `PLACE`, `ASIDE` of that row is accepted, and gives back every tree and score exactly.
-- No branch gives a tree a lower score than the one that `FITS` finds, and `PLACE row` takes that branch and gets that score. Which branch `BESIDE` takes is only tested.
-- Each tree's running score equals a count of every column from scratch, in which the rows that are aside have no part. A column's count is the fewest mutations that explain it on that tree: no choice of ancestors needs fewer, and some choice needs exactly that many. If any two of its species can't match in a column, it costs at least one.
+
+**Scores**
+
+- Each tree's running score equals a count of every column from scratch, leaving out the rows that are aside.
+- A column's count is the fewest mutations that explain it on that tree: no choice of ancestors needs fewer, and some choice needs exactly that many. If any two of the tree's species can't match in a column, it costs at least one.
 - A row's unread ends never add a mutation: whatever bases or gaps were really there, reading them couldn't give a column a lower count.
-- A slide puts the first letter of every block in its anchor's column, moves the rest of each block just as far, and moves no other letters. An insert or a delete only adds or removes gaps, at its anchor. All of that is about the alignment when the edit runs.
-- An accepted edit with `SEEN` lands in the columns that it meant at that revision, whatever edits came in between. That covers every letter of every block, every offset and every count. Across a restart, it's only tested.
-- A new row has its cells as they were sent, and adding it only puts gaps at the ends of rows. No other command moves a letter.
+
+**Trees**
+
+- Every tree has exactly the rows that aren't aside, once each. A new row starts aside exactly when there are trees, and only `PLACE` or `ASIDE` of that row changes whether it's aside.
+- `PLACE`, `ASIDE` and `DROP ROW` only add their row to each tree or take it out, and the other species stay related as they were. `TREE` and `DROP TREE` only add or drop the tree that they name. Nothing else changes a tree's branches.
+- `ASIDE` undoes a `PLACE` of the same row, if no other edit came in between: it's accepted, and gives back every tree and score exactly. **The reverse doesn't hold.** `ASIDE` forgets where the row was, so `PLACE` may put it elsewhere.
+- No branch gives a tree a lower score than the one that `FITS` finds. If no edit comes in between, `PLACE row` takes that branch and gets that score. Which branch `BESIDE` takes is only tested.
+
+**Names**
+
 - A rename changes only the row's name. Every letter, gap, note, branch and score is as it was, and so are the rows' order and which of them are aside.
 - No two rows have the same name.
-- A dropped row's name never comes back. Whatever edits follow, a name that you saw never stands for another sequence. Across a restart, it's only tested.
-- A command is accepted exactly when its rules allow it. For a slide, that's when its letters exist, its blocks start in one column, and each block stays inside the alignment and passes over only gaps. With `SEEN`, an edit also has to get past the check for `ERR stale`, and it's only tested that one that isn't stale does. A new tree also has to get past the Newick reader, and it's only tested that valid Newick does.
-- A refused command changes nothing, and an accepted one takes the next revision.
+- A dropped row's name never comes back. Whatever edits follow, a name that you saw never stands for another sequence.
+
+**Accepting and refusing**
+
+- A command is accepted exactly when its rules allow it. For a slide, that's when its letters exist, its blocks start in one column, and each block stays inside the alignment and passes over only gaps. But it's only tested that valid Newick is accepted, that an edit that isn't stale is never refused as stale, and that a refusal has the right word.
+- A refused command changes nothing, and an accepted one takes the next revision. `ERR down` is outside these rules: any edit can get it after a disk fault, in a shutdown or when memory is full, and may or may not have been saved.
 - No arithmetic or index in this program's code can go out of range, short of 2^56 edits.
 
 ## What's only tested
