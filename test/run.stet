@@ -1,51 +1,16 @@
 // Runs the built server over real sockets, with the largest alignment that its limits allow, and
 // then with a small one and little memory.
-import exec
 import net
 import random
 import settings
 import tasks
-import unix
-import server/listener
+import ./harness { Client, connect, timed, with_server }
 
 const row_count = 256
 const column_count = 32_768
 const tree_count = 32
 const note_count = 10_000
 const viewer_count = 50
-
-type Client { socket: net.Conn, connection: listener.Connection }
-
-fn connect(port: net.Port) -> Client {
-  socket = net.connect("127.0.0.1", port)
-  connection = listener.wrap_outgoing(socket.id(), 60s)
-  Client { socket, connection }
-}
-
-fn Client.read_line(edit self) -> Text { @connection.read_line(100_000).utf8_lossy() }
-
-// Reads a message of this kind, and returns the lines after its first.
-fn Client.receive(edit self, kind: Str) -> List<Text> {
-  header = @read_line()
-  [word, _, count] = header.words().list() else panic("the server said {header}")
-  if word != kind { panic("the server said {header}") }
-
-  var lines = List<Text>()
-  for _ in 0..(count.to_int() else panic("no count")) { lines.push(@read_line()) }
-  lines
-}
-
-fn Client.ask(edit self, request: Str) -> List<Text> {
-  @connection.send("{request}\n")
-  @receive("OK")
-}
-
-fn timed<T, E>(label: Str, work: fn() -> T fails E) -> T fails E {
-  started = Clock.monotonic()
-  value = work()
-  Console.print("{label}: {(Clock.monotonic() - started).ms()} ms")
-  value
-}
 
 // The tree is a ladder, which is the deepest kind.
 fn random_tree(edit rng: random.Rng, species: Size) -> Text {
@@ -211,30 +176,6 @@ fn fill_with_viewers(edit editor: Client, port: net.Port) {
   if viewers.is_empty() { panic("no viewer got in") }
   _ = editor.ask("ROW b ACGT")
   for edit viewer in viewers { _ = viewer.receive("FRAME") }
-}
-
-fn with_server<E>(port: net.Port, folder: Text, memory: Setting, work: fn(edit Client) fails E) {
-  program = Env.get("PROGRAM") else panic("PROGRAM isn't set")
-  command = exec.any_program(program, ["--listen", "127.0.0.1:{port}", "--data", folder])
-  limit = exec.EnvVar { name: "STET_MEMORY", value: memory }
-  :started(server) = exec.start(command, exec.Start {
-    output: :pipe,
-    error: :inherit,
-    settings: [limit],
-  }) else panic("the server didn't start")
-
-  if timed("start", () => Exec.stream(server, :output)?.next()) is none {
-    panic("the server didn't start")
-  }
-
-  var client = connect(port)
-  work(edit client)
-
-  // On Windows, :term is a kill.
-  stopped = exec.stop(server, :term, 30s)
-  if stopped is not :exited(0) and Process.system() is not :windows {
-    panic("the server didn't stop cleanly")
-  }
 }
 
 fn main() {
