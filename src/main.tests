@@ -1,4 +1,5 @@
 // These tests run the real main on a simulated network, disk and clock.
+import random
 import tasks
 import server/scenarios { power_loss, send_sigterm, set_disk_fault, start, wait, write_bytes }
 import ./model { Exchange, Model, Window }
@@ -539,5 +540,42 @@ test "half a request isn't run when its connection drops" {
 test "a line that's too long is refused after the replies to the lines before it" {
   with_server(() => {
     expect send("editor", "ROW a AC\nROW b {"A".repeat(70_000)}") == "OK 1 0\nERR long\n"
+  })
+}
+
+// ## Hanging up
+
+// The disk is slow meanwhile, so that the server is still busy with the batch when its sender goes.
+fn send_and_hang_up(batch: Str, stay_for: Duration = 0s) {
+  set_disk_fault(:slow(200ms), optional: true)
+  _ = write_bytes("sender", batch, 1ms)
+  wait(stay_for)
+  scenarios.close("sender")
+  wait(30s)
+  set_disk_fault(:ok)
+}
+
+test "whenever a sender hangs up, all of its whole lines are run, and no more" (seed: u64) {
+  with_server(() => {
+    var plain = Model(seed), rng = random.new(seed), batch = ""
+    for kind in plain.random_plan(5) {
+      // The spaces leave some of the batch waiting in the network, and split lines between reads.
+      ending = " ".repeat(rng.below(900)) + ["\n", "\r\n"][rng.below(2)]
+      batch.add(plain.random_edit(kind).request + ending)
+      if plain.listings().get(rng.below(15)) is some(query) { batch.add(query.request + ending) }
+    }
+
+    last = ["", "ROW unfinished A", "hello\nROW after A\n", "\nROW after A\n"][rng.below(4)]
+    send_and_hang_up(batch + last, stay_for: 150ms * rng.below(20))
+    for listing in plain.listings() { expect_reply("reader", listing) }
+  })
+}
+
+test "the rest of a batch is run if its sender hangs up unread, but not if it's disconnected first" {
+  with_server(() => {
+    accept_all(["ROW a {"A".repeat(30_000)}"])
+    stay_for = each(50s, 70s)
+    send_and_hang_up("ROW b C\n" + "EXPORT\n".repeat(5) + "ROW c G\n", stay_for)
+    expect send("reader", "UNVIEW") == if stay_for < 1m { "OK 3 0\n" } else { "OK 2 0\n" }
   })
 }
