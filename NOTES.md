@@ -16,6 +16,7 @@
 9. Joining and leaving never change how the other species are related, so `PLACE` and then `ASIDE` gives back every tree exactly.
 10. A rename changes only the row's name. Every letter, gap, note, branch and score is as it was.
 11. No two rows have the same name.
+12. Hanging up never cancels a whole request that the server has received.
 
 ## Other rules
 - A server holds one alignment.
@@ -38,7 +39,7 @@
 - A view stays on its columns, so an insert to its left shifts the letters in it. A region that's past the end shows no rows.
 - A viewer that falls behind skips to the latest revision. But any client is disconnected if it leaves the server waiting to write for a minute, or takes over 30 seconds to send one line.
 - A frame gives a score's change only if the viewer was last shown a tree with the same name, branches and species. Rows that are aside aren't among those, so they may have come, gone or been renamed since. For any other tree, including one with a species whose name is now different, the change is 0.
-- When memory is short, a reply or a frame of over 512 KB may wait, or get `ERR busy`. A smaller one never does.
+- When memory is short, a reply or a frame of over 512 KB may wait, or get `ERR busy`. A smaller one never does. A client that has only closed its sending side gets `ERR busy` without waiting, which stops the rest of its lines. One that has hung up needs no reply, so the rest are run.
 - A client that isn't viewing is disconnected after an hour of silence. A line that's empty or isn't UTF-8 isn't a command, so it ends the connection too.
 - A first line that looks like HTTP, such as `NOTE a:1 HTTP/1.1`, may close the connection.
 - A note is one line, with no control characters.

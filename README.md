@@ -74,6 +74,18 @@ The two slides line it up, and change no score. Now it fits beside the indri at 
 
 If it proves contaminated, `ASIDE sifaka` gives back the trees as they were, and `DROP ROW sifaka` also removes it for good.
 
+### Loading a file
+
+**Only a reply confirms an edit.** If you hang up without reading, as `cat rows.txt >/dev/tcp/…` does, the server still carries out every whole line that it has received, in order. But the network may discard the end of a large batch, and you won't hear of a refusal. So stay for the replies:
+
+```bash
+exec 3<>/dev/tcp/127.0.0.1/7000
+{ cat rows.txt; echo; echo; } >&3
+grep -E '^(OK|ERR) ' <&3
+```
+
+The empty line at the end makes the server answer `ERR unknown` and close the connection. Before that, there should be one `OK` for each line of the file.
+
 ## The protocol
 
 A request is one line of words, and everything counts from 1. Edits name letters and never columns, so they find those letters even if others have moved them since you looked. That stops at distances, which are measured when the edit runs, so add `SEEN` to be sure of those (see below).
@@ -109,7 +121,7 @@ A reply is `OK revision n` and n more lines, or `ERR word` (src/refusal.stet exp
 | `FIT tree score change ties branch` | The score that the tree would have, its change, how many branches give that score, and the one that `PLACE` would take. |
 | `TREE name score newick` | A line of `TREES`. |
 
-The server closes the connection after `ERR unknown` (not a command), `ERR long` (a line over 64 KB), `ERR busy` (no room for this client) and `ERR down` (a disk fault or a shutdown). After `ERR down` or no reply, an edit may or may not have been saved.
+The server closes the connection after `ERR unknown` (not a command), `ERR long` (a line over 64 KB), `ERR busy` (no room for this client) and `ERR down` (a disk fault or a shutdown). After `ERR down` or no reply, an edit may or may not have been saved. Whenever the server ends a connection, the rest of its lines aren't run. Hanging up cancels only an unfinished last line.
 
 The limits are 256 rows, 32,768 columns, 32 trees, 10,000 notes of 500 bytes, and views 1,000 columns wide. At that size, a short slide takes about a millisecond, plus up to a few more for each viewer, and one that changes every column holds up other clients for about half a second. `FITS`, `PLACE`, `ASIDE` and `DROP ROW` each hold them up for under a second.
 
@@ -207,6 +219,7 @@ The proofs are about what a command does to the alignment in memory. Reading a r
 - That notes have different IDs, so that dropping one leaves no other with its ID.
 - That confirmed edits survive crashes, power failures and a full disk, and that a restart brings back the same alignment. The server stops if a snapshot's rows, names, notes and trees don't fit together.
 - That simultaneous edits land on their letters, apart from the two cases above, that viewers end up with the latest revision, and that a slow viewer delays nobody.
+- That a client's whole lines are run after it hangs up, and not after its connection ends in another way (src/main.tests and test/batches.stet).
 - That whatever the limits allow can be exported, listed and viewed, with the longest names.
 - The largest alignment, loaded in one batch over real sockets, and who gets `ERR busy` when memory or connections run short (test/run.stet).
 - That `FITS` and `PLACE` answer within five seconds at the limits. slow/timed.sh checks that, since it needs an optimized build.

@@ -2,9 +2,12 @@
 // what's on disk.
 import error
 import net
+import streams
+import tasks
 import server/listener
 import server/state_machine
 import ./alignment { max_rows }
+import ./hang_ups
 import ./protocol { Submission }
 import ./refusal { Refusal }
 import ./replies { Inquiry, Lookup, Report, Viewer }
@@ -27,25 +30,58 @@ pub const options: listener.Options = listener.Options {
   memory_per_connection: 2 * small_reply_size,
 }
 
+// The client is still there, but has left the server waiting to write for too long.
+type Stalled {}
+
 pub fn handle_connection(edit connection: listener.Connection) {
-  serve_requests(edit connection) catch error.Error(failure) {
-    Log.line("can't serve a request: {failure}")
-    send(edit connection, "ERR down\n")
+  serve_requests(edit connection) catch ending {
+    match ending {
+      Refusal(reason) => send_last(edit connection, replies.refusal_line(reason))
+      error.Error(failure) => {
+        Log.line("can't serve a request: {failure}")
+        send_last(edit connection, "ERR down\n")
+      }
+      Stalled(_) | streams.LineTooLong(_) => fail listener.EndReason.aborted
+      listener.EndReason(reason) => fail reason
+    }
   }
 }
 
 fn serve_requests(edit connection: listener.Connection) {
+  answer_requests(edit connection) catch listener.EndReason.aborted {
+    run_leftovers(edit connection)
+  }
+}
+
+fn answer_requests(edit connection: listener.Connection) {
   var viewer: Viewer? = none
   loop {
     line = next_line(edit connection, edit viewer) else continue
-    reply = respond(edit connection, edit viewer, line) catch Refusal(reason) {
-      // The client may be speaking another protocol, so its later lines mustn't run as commands.
-      if reason is :unknown { return send(edit connection, "ERR unknown\n") }
-      replies.refusal_line(reason)
-    }
-
+    reply = respond(edit connection, edit viewer, line) catch Refusal(reason) { refuse(reason) }
+    read_ahead(edit connection)  // If the reply bounces, some systems discard what's still unread.
     send(edit connection, reply)
   }
+}
+
+// Carries out the whole lines of a client that has hung up. With nobody to answer, only its edits
+// need any work.
+fn run_leftovers(edit connection: listener.Connection) {
+  var lines = streams.LineReader.new_fail_fast(max_line_size + "\r\n".size)
+  while lines.next(() => hang_ups.next_leftover(edit connection)) and tasks.yield_now() {
+    if lines.line().size > max_line_size or not lines.line_with_ending().ends_with("\n") { return }
+    run_if_edit(lines.line()) catch Refusal(reason) { _ = refuse(reason) }
+  }
+}
+
+fn run_if_edit(line: [u8]) {
+  if protocol.parse(line) is :submit(submission) { _ = state_machine.execute(Engine, submission) }
+}
+
+// Returns a refusal's reply, or fails with one that ends the connection.
+fn refuse(reason: Refusal) -> Text {
+  // The client may be speaking another protocol, so its later lines mustn't run as commands.
+  if reason is :unknown { fail reason }
+  replies.refusal_line(reason)
 }
 
 // Waits for the next request. A viewer is first brought up to date, and this returns none if it
@@ -67,6 +103,11 @@ fn next_line(edit connection: listener.Connection, edit viewer: Viewer?) -> List
     if viewer is none { return connection.read_line(max_line_size) }
     connection.read_line_or(max_line_size, changed, () => watch.was_woken())
   })
+}
+
+// Buffers up to 64 KB of the input that has arrived, without waiting for more.
+fn read_ahead(edit connection: listener.Connection) {
+  _ = connection.wait_for(state_machine.on_change(), 0s, () => false)
 }
 
 fn respond(edit connection: listener.Connection, edit viewer: Viewer?, line: [u8]) -> Text {
@@ -94,8 +135,16 @@ fn ask(edit connection: listener.Connection, lookup: Lookup) -> Report {
   }
 
   if ask_within(lookup, small_reply_size) is some(report) { return report }
-  connection.reserve_memory(max_reply_size)
+  connection.reserve_memory(max_reply_size) catch :full { fail turn_away(connection.socket) }
   ask_within(lookup, max_reply_size) else panic("no reply is larger than the largest export")
+}
+
+// The listener stops a client's wait for memory as soon as it stops sending. If it's still reading,
+// `ERR busy` ends its connection as usual. But if it has gone, that's a hang-up like any other.
+fn turn_away(socket: net.Conn) -> listener.EndReason {
+  if not hang_ups.has_stopped_sending(socket) { return :full }
+  send_goodbye(socket, :full)
+  if hang_ups.does_write_bounce(socket) { :aborted } else { :closed }
 }
 
 fn ask_within(lookup: Lookup, room: Size) -> Report? {
@@ -105,6 +154,17 @@ fn ask_within(lookup: Lookup, room: Size) -> Report? {
 // A client may send a whole batch before it reads, so a plain `send` could leave each side waiting
 // for the other.
 fn send(edit connection: listener.Connection, text: Str) {
+  started = Clock.monotonic()
+  connection.send_while_reading(text, max_batch_size) catch :aborted {
+    if not hang_ups.was_write_refused(connection.socket, Clock.monotonic() - started) {
+      fail Stalled {}
+    }
+
+    fail listener.EndReason.aborted
+  }
+}
+
+fn send_last(edit connection: listener.Connection, text: Str) {
   connection.send_while_reading(text, max_batch_size)
 }
 
