@@ -247,6 +247,59 @@ test "joining survives a restart, as does being aside, and a refusal keeps the c
   })
 }
 
+// ## Going back
+
+fn add_rivals() {
+  accept_all(["ROW a AAAA", "ROW b AAAC", "ROW c GGGG", "ROW d GGGC"])
+  accept_all(["TREE t ((a,b),(c,d));", "TREE u ((a,c),(b,d));"])
+}
+
+// The first start replays the log, and the second loads a snapshot.
+fn crash_and_then_shut_down() {
+  scenarios.close("owner")
+  power_loss()
+  start([])
+  send_sigterm()
+  start([])
+}
+
+test "rows go back where they were, in reverse order, despite other edits and restarts" {
+  with_server(() => {
+    add_rivals()
+    expect send("owner", "ASIDE d") == "OK 7 2\nSCORE t 5 0 0\nSCORE u 5 -3 0\n"
+    expect send("owner", "PLACE d BACK") == "OK 8 2\nSCORE t 5 0 0\nSCORE u 8 +3 3\n"
+    expect send("owner", "TREES") == "OK 8 2\nTREE t 5 ((a,b),(c,d));\nTREE u 8 ((a,c),(b,d));\n"
+
+    accept_all(["ASIDE a", "ASIDE d", "RENAME ROW b B", "INSERT c:2 1", "ROW e GGGG"])
+    crash_and_then_shut_down()
+    for name in ["a", "e"] { expect send("owner", "PLACE {name} BACK") == "ERR back\n" }
+    expect send("owner", "PLACE d BACK") == "OK 14 2\nSCORE t 4 0 0\nSCORE u 4 0 0\n"
+    expect send("owner", "PLACE a BACK") == "OK 15 2\nSCORE t 5 +1 0\nSCORE u 8 +4 3\n"
+    expect send("owner", "TREES") == "OK 15 2\nTREE t 5 ((a,B),(c,d));\nTREE u 8 ((a,c),(B,d));\n"
+  })
+}
+
+test "a row can't go back once a tree has been added, or another row has joined or left" {
+  with_server(() => {
+    add_rivals()
+    expect send("owner", "PLACE z BACK") == "ERR missing\n"
+    expect send("owner", "PLACE a BACK") == "ERR placed\n"
+    accept_all(["ASIDE d"])
+    expect send("owner", "PLACE d BACK SEEN 7") == "ERR args\n"
+    accept_all(["DROP TREE u"])
+    expect send("owner", "PLACE d BACK") == "OK 9 1\nSCORE t 5 0 0\n"
+
+    accept_all(["ASIDE d", "TREE v (a,b,c);"])
+    expect send("owner", "PLACE d BACK") == "ERR back\n"
+    accept_all(["ASIDE c", "PLACE d"])
+    expect send("owner", "PLACE c BACK") == "ERR back\n"
+    accept_all(["ASIDE b", "DROP ROW d"])
+    expect send("owner", "PLACE b BACK") == "ERR back\n"
+    accept_all(["DROP TREE t", "DROP TREE v"])
+    expect send("owner", "PLACE b BACK") == "OK 18 0\n"
+  })
+}
+
 // ## Renaming
 // Each of these steps goes on from the one before.
 
