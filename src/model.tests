@@ -11,12 +11,20 @@ data NamedTree { name: Text, clade: Clade }
 // What an accepted edit did, found by comparing the rows before and after it.
 data Event { changed_columns: Bool, moved_rows: List<Int> }
 
+// Something that bears on whether a row can go back. Rows are given by their IDs.
+type TreeEvent =
+  | tree_added
+  | set_aside(row: Int, trees_before: List<NamedTree>)
+  | went_back(row: Int)
+  | joined_or_left
+
 pub type Model {
   rows: List<Species> = [],
   trees: List<NamedTree> = [],
   owners: Map<Text, Int> = Map(),  // every name that has been given, and the ID of its row
   revision: Int = 0,
   history: List<Event> = [],
+  tree_history: List<TreeEvent> = [],
   rng: random.Rng,
 }
 
@@ -75,7 +83,7 @@ fn Model.add_row(edit self, name: Str, text: Str) -> Text? {
 fn Model.drop_row(edit self, name: Str) -> Text? {
   index = @find(name) else return "missing"
   if @leave_trees(name) is some(refusal) { return refusal }
-  _ = @rows.remove(index)
+  if not @rows.remove(index).is_aside { @tree_history.push(:joined_or_left) }
   none
 }
 
@@ -160,6 +168,7 @@ fn Model.add_tree(edit self, name: Str, clade: Clade) -> Text? {
   if @trees.any(tree => tree.name == name) { return "exists" }
   if clade.tips().sorted() != @names_where(is_aside: false).sorted() { return "species" }
   @trees.push(NamedTree { name, clade })
+  @tree_history.push(:tree_added)
   none
 }
 
@@ -181,8 +190,10 @@ fn Model.leave_trees(edit self, name: Str) -> Text? {
 fn Model.set_aside(edit self, name: Str) -> Text? {
   index = @find(name) else return "missing"
   if @rows[index].is_aside { return "aside" }
+  trees_before = copy @trees
   if @leave_trees(name) is some(refusal) { return refusal }
   @rows[index].is_aside = true
+  @tree_history.push(:set_aside(@rows[index].id, trees_before))
   none
 }
 
@@ -200,7 +211,44 @@ fn Model.place(edit self, name: Str, beside: [Text]) -> Text? {
   })
 
   @rows[index].is_aside = false
+  @tree_history.push(:joined_or_left)
   none
+}
+
+// Brings back whole copies of the trees from before the row's latest ASIDE.
+fn Model.place_back(edit self, name: Str) -> Text? {
+  if @trees.is_empty() { return @place(name, []) }
+  index = @find(name) else return "missing"
+  if not @rows[index].is_aside { return "placed" }
+
+  id = @rows[index].id
+  at = @tree_history.find_last_where(event => event is :set_aside(row, _) and row == id)
+    else return "back"
+  if prevents_going_back(@tree_history[at + 1..]) { return "back" }
+
+  :set_aside(_, trees_before) = @tree_history[at] else panic("that's what was found")
+  remaining = trees_before.filter(was => @trees.any(tree => tree.name == was.name))
+  @trees = remaining.map(was => NamedTree { ..was, clade: @with_present_names(was.clade) })
+  @rows[index].is_aside = false
+  @tree_history.push(:went_back(id))
+  none
+}
+
+fn prevents_going_back(since: [TreeEvent]) -> Bool {
+  for i, event in since {
+    if event is :tree_added | :joined_or_left { return true }
+    if event is :set_aside(row, _) and not since[i..].has(:went_back(row)) { return true }
+  }
+
+  false
+}
+
+fn Model.with_present_names(self, clade: Clade) -> Clade {
+  match clade {
+    :tip(name) =>
+      :tip(@rows.first_where(row => row.id == @owners[name])?.name else panic("it's gone"))
+    :fork(left, right) => :fork(@with_present_names(left), @with_present_names(right))
+  }
 }
 
 // ## Trees
@@ -417,6 +465,7 @@ pub type Kind =
   | set_aside
   | place
   | place_beside
+  | place_back
   | rename_row
   | rename_back
 
@@ -426,7 +475,7 @@ fn one_of<T: Copy>(edit rng: random.Rng, items: [T]) -> T { items[rng.below(item
 pub fn Model.random_plan(edit self, rounds: Int) -> List<Kind> {
   var plan = List.filled(4, Kind.add_row) + List.filled(3, Kind.add_tree)
   for _ in 0..rounds {
-    match @rng.below(22) {
+    match @rng.below(24) {
       0 => plan.push(:insert)
       1..=2 => plan.push(:delete)
       3..=4 => plan.push(:add_note)
@@ -453,6 +502,13 @@ pub fn Model.random_plan(edit self, rounds: Int) -> List<Kind> {
       19..=21 => {
         plan.push(one_of(edit @rng, [Kind.rename_row, :rename_back]))
         plan.push(one_of(edit @rng, [Kind.slide, :slide_together, :insert, :delete]))
+      }
+      22..=23 => {
+        // Some rows leave, anything at all happens, and they try to come back.
+        leavers = 1 + @rng.below(3)
+        plan.grow_by(leavers, :set_aside)
+        plan.push(if @rng.below(3) == 0 { :drop_row } else { one_of(edit @rng, Kind.all) })
+        plan.grow_by(leavers + 1, :place_back)
       }
       else => plan.push(:slide)
     }
@@ -553,8 +609,8 @@ pub fn Model.random_edit(edit self, kind: Kind) -> Exchange {
   before = copy self
   var attempt = @attempt(kind)
 
-  // Most random slides and deletes have no room, so half the time this looks for one that does.
-  if kind is :slide | :slide_together | :delete and @rng.below(2) == 0 {
+  // Most random edits of these kinds are refused, so half the time this looks for one that isn't.
+  if kind is :slide | :slide_together | :delete | :place_back and @rng.below(2) == 0 {
     for _ in 0..40 {
       if attempt.1 is not none { attempt = @attempt(kind) }
     }
@@ -626,6 +682,10 @@ fn Model.attempt(edit self, kind: Kind) -> (Text, Text?) {
       others = List.filled_by(1 + @rng.below(3), _ => @random_row())
       ("PLACE {name} BESIDE {others.join(",")}", @place(name, others))
     }
+    :place_back => {
+      name = @random_aside_row()
+      ("PLACE {name} BACK", @place_back(name))
+    }
     :rename_row => {
       name = if @rng.below(4) == 0 { @random_name() } else { @unused_name() }
       ("RENAME ROW {row} {name}", @rename_row(row, name))
@@ -663,6 +723,7 @@ test "a few runs have every kind of edit accepted, and refused for each reason" 
     ("set_aside", "ok missing aside trees"),
     ("place", "ok missing placed"),
     ("place_beside", "ok missing placed aside"),
+    ("place_back", "ok missing placed back"),
     ("rename_row", "ok missing exists"),
     ("rename_back", "ok"),
   ] {
