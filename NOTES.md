@@ -17,6 +17,7 @@
 10. A rename changes only the row's name. Every letter, gap, note, branch and score is as it was.
 11. No two rows have the same name.
 12. Hanging up never cancels a whole request that the server has received.
+13. An accepted `PLACE row BACK` gives every remaining tree exactly the branches, in order, that it had before that row's latest `ASIDE`.
 
 ## Other rules
 - A server holds one alignment.

@@ -104,6 +104,7 @@ A request is one line of words, and everything counts from 1. Edits name letters
 | `FITS row` | Says what `PLACE row` would do now, and changes nothing. |
 | `PLACE row [BESIDE name[,name…]]` | Joins a row that's aside to every tree, where it gives the lowest score, or at the smallest branch that holds all those species. |
 | `ASIDE row` | Takes a row out of every tree. It keeps its cells and notes. |
+| `PLACE row BACK` | Undoes that row's latest `ASIDE`. |
 | `NOTE row:letter text` | Attaches a note to a letter. Its ID is the reply's revision. |
 | `DROP ROW name`, `DROP TREE name`, `DROP NOTE id` | Removes one. A dropped row leaves every tree. |
 | `VIEW column width [row height]` | Returns that region, and then sends it again after edits. A new `VIEW` replaces the last, and `UNVIEW` ends it. |
@@ -139,6 +140,18 @@ After `ERR args` and `ERR bad`, the refusals come in this order:
 2. `ERR placed`, for `PLACE` or `FITS` of a row that isn't aside.
 3. `ERR aside`, for `ASIDE` of a row that's already aside, or such a row after `BESIDE`.
 4. `ERR trees`, for setting aside or dropping the trees' only species.
+5. `ERR back`, as below.
+
+### Leaving a specimen out, and putting it back
+
+To see whether a result hangs on one specimen, send `ASIDE indri`, read the scores, and then send `PLACE indri BACK`. Every remaining tree gets exactly the branches, in order, that it had before. **A plain `PLACE` may put it elsewhere,** which can make two rivals alike.
+
+With no trees, `BACK` makes no difference. With trees, it gets `ERR back` exactly when the row has never been set aside, or since it last was:
+
+- a tree has been added, even one that was then dropped, or
+- another row has joined or left the trees, not counting an `ASIDE` and the `BACK` that undid it.
+
+So several rows go back in reverse order, and dropping one of them strands those that left before it. Other edits, dropped trees and restarts don't prevent it. A row that started aside hasn't been set aside, and nor has one that's aside in data from a build that didn't have `BACK`.
 
 ### Renaming a row
 
@@ -195,7 +208,7 @@ The proofs are about what a command does to the alignment in memory. Reading a r
 
 - Every tree has exactly the rows that aren't aside, once each. A new row starts aside exactly when there are trees, and only `PLACE` or `ASIDE` of that row changes whether it's aside.
 - `PLACE`, `ASIDE` and `DROP ROW` only add their row to each tree or take it out, and the other species stay related as they were. `TREE` and `DROP TREE` only add or drop the tree that they name. Nothing else changes a tree's branches.
-- `ASIDE` undoes a `PLACE` of the same row, if no other edit came in between: it's accepted, and gives back every tree and score exactly. **The reverse doesn't hold.** `ASIDE` forgets where the row was, so `PLACE` may put it elsewhere.
+- `ASIDE` undoes a `PLACE` of the same row, if no other edit came in between: it's accepted, and gives back every tree and score exactly. **The reverse takes `BACK`,** since a plain `PLACE` may put the row elsewhere.
 - No branch gives a tree a lower score than the one that `FITS` finds. If no edit comes in between, `PLACE row` takes that branch and gets that score. Which branch `BESIDE` takes is only tested.
 
 **Names**

@@ -7,18 +7,26 @@ import ./names { Name }
 import ./notes { max_notes, Note, NoteId }
 import ./refusal { Refusal }
 import ./rows { ColumnCount, max_columns, Row }
-import ./trees { Tree }
+import ./trees { Side, Tree }
 
 pub const max_rows = 256  // There are about 110 species of lemur.
 pub const max_trees = 32
 
 pub data Candidate { name: Name, tree: Frozen<Tree>, score: Score }
 
+// A row that was set aside, and where it was in each tree, by the tree's name. Copies of the trees
+// themselves would take tens of megabytes at the limits.
+pub data Departure { row: Size, paths: Map<Name, List<Side>> }
+
 pub type Alignment {
   pub readonly rows: List<Frozen<Row>> = [],
   pub readonly is_aside: List<Bool> = [],  // for each row, whether it's left out of the trees
   pub readonly width: ColumnCount = 0,
   pub readonly candidates: List<Candidate> = [],
+
+  // The departures that can still be undone, oldest first. Only the last one's paths fit the trees
+  // as they are now.
+  pub readonly departures: List<Departure> = [],
 }
   claim @rows.size <= max_rows and @is_aside.size == @rows.size
 
@@ -38,6 +46,10 @@ pub type Alignment {
 
   // Each running score equals a count made from scratch.
   claim every candidate in @candidates { is_up_to_date(candidate, @rows, @width) }
+
+  claim every departure in @departures {
+    departure.row < @rows.size and every each in @candidates { departure.paths.has(each.name) }
+  }
 
 spec fn is_up_to_date(candidate: Candidate, all: [Frozen<Row>], width: Int) -> Bool {
   trees.is_within(candidate.tree.value, all.size)
@@ -152,12 +164,27 @@ pub fn Alignment.drop_row(edit self, name: Name) {
     trees.dropped_tree_fits(each.tree.value, @is_aside, row)
   }
 
+  @departures = if @is_aside[row] { departures_after_dropping(@departures, row) } else { [] }
   _ = @rows.remove(row)
   _ = @is_aside.remove(row)
   if @rows.is_empty() { @width = 0 }
   @candidates = @candidates.map(
     each => scored(each.name, each.tree.without(row).after_dropping(row), @rows, @width)
   )
+}
+
+// A dropped row can't go back, so nor can any that left before it.
+fn departures_after_dropping(departures: [Departure], dropped: Size) -> List<Departure> {
+  first = if departures.find_last_where(each => each.row == dropped) is some(at) {
+    at + 1
+  } else {
+    0
+  }
+
+  departures[first..].map(each => Departure {
+    ..each,
+    row: if each.row > dropped { each.row - 1 } else { each.row },
+  })
 }
 
 pub spec fn Alignment.can_rename(self, name: Name, new_name: Name) -> Bool {
@@ -439,6 +466,7 @@ pub fn Alignment.add_tree(edit self, name: Name, newick: Str) {
 
   tree = trees.parse(newick, @row_names(), @is_aside)
   @candidates.push(scored(name, tree, @rows, @width))
+  @departures.clear()
 }
 
 fn scored(name: Name, take tree: Tree, all: [Frozen<Row>], width: ColumnCount) -> Candidate {
@@ -534,6 +562,7 @@ pub fn Alignment.place(edit self, name: Name, beside: [Name]) {
   })
 
   @is_aside[row] = false
+  @departures.clear()
 }
 
 pub spec fn Alignment.can_leave(self, name: Name) -> Bool {
@@ -580,8 +609,70 @@ pub fn Alignment.set_aside(edit self, name: Name) {
     trees.pruned_tree_fits(each.tree.value, @is_aside, row)
   }
 
+  if not @candidates.is_empty() {
+    @departures.push(Departure { row, paths: paths_to(row, @candidates) })
+  }
+
   @candidates = @candidates.map(each => scored(each.name, each.tree.without(row), @rows, @width))
   @is_aside[row] = true
+}
+
+fn paths_to(row: Size, candidates: [Candidate]) -> Map<Name, List<Side>> {
+  Map.of(candidates, each => (each.name, each.tree.path_to(row) else panic("the row isn't aside")))
+}
+
+pub spec fn Alignment.can_place_back(self, name: Name) -> Bool {
+  @find_row(name) returns row
+    and @is_aside[row]
+    and (@candidates.is_empty() or @departures.last()?.row == row)
+}
+
+// Undoes a row's latest `set_aside`.
+pub fn Alignment.place_back(edit self, name: Name) {
+  claim if fails { identical(self, old self) }
+  claim succeeds == (old self).can_place_back(name)
+  claim identical(@rows, old @rows) and @width == old @width
+  claim if succeeds {
+    @is_aside == (old @is_aside).with_item_at((old self).find_row(name), false)
+      and are_trees_rejoined(old self, @candidates)
+  }
+
+  row = @find_row(name)
+  if not @is_aside[row] { fail Refusal.placed }
+  if @candidates.is_empty() { return @place(name, []) }
+  latest = @departures.last() else fail Refusal.back
+  if latest.row != row { fail Refusal.back }
+
+  @candidates = @candidates.map(was => {
+    path = latest.paths[was.name]
+    proof trees.rejoined_tree_fits(was.tree.value, @is_aside, path, row)
+    scored(was.name, was.tree.with_row_back(path, row), @rows, @width)
+  })
+
+  @is_aside[row] = false
+  _ = @departures.pop()
+}
+
+// Whether each tree has regained the last row that left, by the path that's on record.
+pub spec fn are_trees_rejoined(before: Alignment, after: [Candidate]) -> Bool {
+  after.size == before.candidates.size and every i, was in before.candidates {
+    after[i].name == was.name
+      and before.departures.last() is some(latest)
+      and after[i].tree.value == latest.undone_in(was.name, was.tree.value)
+  }
+}
+
+spec fn Departure.undone_in(self, name: Name, tree: Tree) -> Tree {
+  path = @paths.get(name) else return tree
+  trees.rejoined(tree, path, @row)
+}
+
+// Adds a departure from a snapshot, once its rows and trees have been loaded.
+pub fn Alignment.restore_departure(edit self, name: Name, paths: Map<Name, List<Side>>) {
+  row = @find_row(name)
+  if not @is_aside[row] { fail Refusal.placed }
+  if not @candidates.all(each => paths.has(each.name)) { fail Refusal.missing }
+  @departures.push(Departure { row, paths })
 }
 
 // ## Notes

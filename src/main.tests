@@ -511,6 +511,19 @@ test "when the last two species are made to leave at once, one stays" {
   })
 }
 
+test "a row that races with another's leaving goes back exactly, or is refused" {
+  with_server(() => {
+    simulate(only: [], () => {
+      accept_all(["ROW a A", "ROW b A", "ROW c A", "TREE t ((a,b),c)", "ASIDE a"])
+      edits = ["PLACE a BACK", "ASIDE b"]
+      replies = tasks.map_index(2, i => send("editor-{i}", edits[i]))
+      outcome = replies[0] + send("owner", "TREES")
+      expect outcome == "OK 6 1\nSCORE t 0 0 0\nOK 7 1\nTREE t 0 (a,c);\n"
+        or outcome == "ERR back\nOK 6 1\nTREE t 0 c;\n"
+    })
+  })
+}
+
 test "when two rows are given one name at once, only one gets it" {
   with_server(() => {
     simulate(only: [], () => {

@@ -30,6 +30,7 @@ pub type Command =
   | set_aside(name: Name)
   | place(name: Name, beside: List<Name>)  // `beside` is empty if the request names none.
   | rename_row(name: Name, new_name: Name)
+  | place_back(name: Name)
 
 pub Command is Bytes
 
@@ -89,6 +90,7 @@ fn parse_command(text: Str, words: [Str]) -> Command {
     ["DROP", "NOTE", id] => :drop_note(NoteId(parse_number(id, Int.max_value())))
     ["PLACE", name] => :place(parse_name(name), [])
     ["PLACE", name, "BESIDE", others] => :place(parse_name(name), others.split(',').map(parse_name))
+    ["PLACE", name, "BACK"] => :place_back(parse_name(name))
     ["ASIDE", name] => :set_aside(parse_name(name))
     [word, ..] if is_command(word) => fail Refusal.args
     else => fail Refusal.unknown

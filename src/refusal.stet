@@ -14,4 +14,5 @@ pub type Refusal =
   | placed   // The row has to be aside, but it isn't.
   | aside    // The row has to be in the trees, but it's aside.
   | trees    // The trees would be left with no species.
+  | back     // The row was never set aside, or a tree or another row has come between.
   | full     // The alignment would go over one of its limits.

@@ -1,6 +1,7 @@
 // Family trees, and the Newick format that they're written in.
 part proofs/trees
 
+import bytes { Bytes }
 import scan
 import ./alignment { max_rows }
 import ./names { Name, name_characters }
@@ -262,5 +263,56 @@ pub fn Tree.after_dropping(self, dropped: Size) -> Tree {
   match self {
     :leaf(row) => :leaf(if row > dropped { row - 1 } else { row })
     :fork(left, right) => :fork(left.after_dropping(dropped), right.after_dropping(dropped))
+  }
+}
+
+// ## Going back
+
+// A path is the side to take at each fork, from the root down to a leaf.
+pub type Side = left | right
+
+pub Side is Bytes
+
+pub fn Tree.path_to(self, row: Size) -> List<Side>? {
+  claim (result is not none) == leaves_of(self).has(row)
+
+  // The path is all that it takes to undo the row's leaving.
+  claim if result is some(path) and leaves_of(self).count_of(row) == 1 {
+    if self == :leaf(row) {
+      path.is_empty()
+    } else {
+      not path.is_empty() and rejoined(pruned(self, row), path, row) == self
+    }
+  }
+
+  :fork(left, right) = self else return if self == :leaf(row) { some([]) } else { none }
+  if left.path_to(row) is some(rest) {
+    proof if not leaves_of(right).has(row) { stranger_leaves_no_trace(right, row) }
+    return [Side.left] + rest
+  }
+
+  proof stranger_leaves_no_trace(left, row)
+  [Side.right] + (try right.path_to(row))
+}
+
+// The tree with a new fork, so that the path leads to the row.
+pub spec fn rejoined(tree: Tree, path: [Side], row: Size) -> Tree {
+  goes_left = path.first() is some(:left)
+  if tree is :fork(left, right) and path.size > 1 {
+    if goes_left { return :fork(rejoined(left, path[1..], row), right) }
+    return :fork(left, rejoined(right, path[1..], row))
+  }
+
+  if goes_left { :fork(:leaf(row), tree) } else { :fork(tree, :leaf(row)) }
+}
+
+pub fn Tree.with_row_back(self, path: [Side], row: Size) -> Tree {
+  claim result == rejoined(self, path, row)
+
+  match (self, path) {
+    (:fork(left, right), [:left, _, ..]) => :fork(left.with_row_back(path[1..], row), right)
+    (:fork(left, right), [:right, _, ..]) => :fork(left, right.with_row_back(path[1..], row))
+    (_, [:left, ..]) => :fork(:leaf(row), self)
+    else => :fork(self, :leaf(row))
   }
 }

@@ -10,6 +10,7 @@ import ./notes { Note, NoteId }
 import ./protocol { Command, Submission }
 import ./refusal { Refusal }
 import ./rows { Row }
+import ./trees { Side }
 
 const max_retired_names = 100_000
 
@@ -166,6 +167,7 @@ fn Workspace.apply(edit self, command: Command) {
     :drop_note(id) => @alignment.drop_note(id)
     :set_aside(name) => @alignment.set_aside(name)
     :place(name, beside) => @alignment.place(name, beside)
+    :place_back(name) => @alignment.place_back(name)
     :rename_row(name, new_name) => @rename_row(name, new_name)
   }
 
@@ -223,6 +225,7 @@ spec fn Workspace.allows(self, command: Command) -> Bool {
     :drop_note(id) => @alignment.has_note(id)
     :set_aside(name) => @alignment.can_set_aside(name)
     :place(name, beside) => @alignment.can_place(name, beside)
+    :place_back(name) => @alignment.can_place_back(name)
     :rename_row(name, new_name) => @alignment.can_rename(name, new_name)
       and not @retired_names.has(new_name)
       and (not @first_names.has(new_name) or @identity(new_name) == @identity(name))
@@ -246,7 +249,8 @@ spec fn are_rows_edited(before: Alignment, after: Alignment, command: Command, i
     :delete_columns(anchor, count) => alignment.same_rows(before.rows, after.rows)
       and before.column_at(anchor) returns at
       and alignment.has_gap_columns(before.rows, after.rows, at, count)
-    :add_tree(_, _) | :drop_tree(_) | :set_aside(_) | :place(_, _) => after.rows == before.rows
+    :add_tree(_, _) | :drop_tree(_) | :set_aside(_) | :place(_, _) | :place_back(_) =>
+      after.rows == before.rows
     :add_note(row, letter, text) => alignment.same_cells(before.rows, after.rows)
       and alignment.is_note_added(before.rows, after.rows, row, Note { id, letter, text })
     :drop_note(dropped) => alignment.same_cells(before.rows, after.rows)
@@ -266,6 +270,7 @@ spec fn are_trees_edited(before: Alignment, after: Alignment, command: Command) 
     :place(name, beside) => before.find_row(name) returns row
       and alignment.are_trees_joined(before.candidates, after.candidates, row)
       and (not beside.is_empty() or alignment.is_placed_as_foretold(before, after, name))
+    :place_back(_) => alignment.are_trees_rejoined(before, after.candidates)
     else => alignment.same_trees(after.candidates, before.candidates)
   }
 }
@@ -276,7 +281,8 @@ spec fn aside_after(before: Alignment, command: Command) -> [Bool] {
     :add_row(_, _) => flags + [not before.candidates.is_empty()]
     :drop_row(name) if before.find_row(name) returns row => flags.without(row)
     :set_aside(name) if before.find_row(name) returns row => flags.with_item_at(row, true)
-    :place(name, _) if before.find_row(name) returns row => flags.with_item_at(row, false)
+    :place(name, _) | :place_back(name) if before.find_row(name) returns row =>
+      flags.with_item_at(row, false)
     else => flags
   }
 }
@@ -347,6 +353,7 @@ pub type Saved =
   | row_changed(name: Name, revision: Int)
   | aside(name: Name)
   | first_name(name: Name, first: Name)
+  | departure(row: Name, paths: Map<Name, List<Side>>)
 
 pub Saved is Bytes
 
@@ -365,10 +372,15 @@ pub Workspace is state_machine.InRows {
       for note in row.notes { save(:note(row.name, note)) }
     }
 
-    // The trees come last, or the rows after them would be restored as aside.
+    // The trees come after the rows, or those would be restored as aside.
     names = @alignment.row_names()
     for candidate in @alignment.candidates {
       save(:tree(candidate.name, candidate.tree.newick(names)))
+    }
+
+    // These come after the trees, since adding a tree forgets them.
+    for departure in @alignment.departures {
+      save(:departure(names[departure.row], departure.paths))
     }
   }
 
@@ -390,6 +402,7 @@ pub Workspace is state_machine.InRows {
         :aside(name) => @alignment.set_aside(name)
         :note(row, note) => @alignment.add_note(row, note)
         :tree(name, newick) => @alignment.add_tree(name, newick)
+        :departure(row, paths) => @alignment.restore_departure(row, paths)
       }
     } catch _ {
       panic("a snapshot only holds what was once accepted")

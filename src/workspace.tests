@@ -37,6 +37,7 @@ test "loading stops at a row, a note or a tree that doesn't fit with the rest" {
     :tree("t", "(a,b);"),
     :aside("b"),
     :first_name("a", "b"),
+    :departure("a", Map()),
   )
   sim.allow_panics(1)
   expect tasks.isolated(() => {
@@ -144,6 +145,44 @@ test "in a snapshot that doesn't say what changed when, every earlier revision i
   expect send(edit state, "INSERT gone:1 1 SEEN 4") == "ERR stale\n"
   expect send(edit state, "INSERT gone:1 1 SEEN 5") == "ERR missing\n"
   expect send(edit state, "SLIDE a:1..2 b:3 SEEN 5") == "OK 7 1\nSCORE t 0 -2 0\n"
+}
+
+// ## Going back
+
+test "dropping a row that's aside only strands the rows that left before it" {
+  var state = state_after(["ROW a A", "ROW b C", "ROW c G", "ROW d T", "ROW e A"])
+  for line in ["TREE t ((e,(a,d)),(c,b))", "ASIDE c", "ASIDE a", "ASIDE e", "DROP ROW a"] {
+    accept(edit state, line)
+  }
+
+  for line in ["ROW late A", "DROP ROW late", "RENAME ROW e E"] { accept(edit state, line) }
+  if each(false, true) { state = reloaded(state) }
+  accept(edit state, "PLACE E BACK")
+  expect send(edit state, "TREES") == "OK 14 1\nTREE t 2 ((E,d),b);\n"
+  expect send(edit state, "PLACE c BACK") == "ERR back\n"
+}
+
+test "a row that joins prevents going back, even if it leaves again" {
+  var state = state_after(["ROW a A", "ROW b C", "TREE t (a,b)", "ROW c G", "ASIDE a"])
+  for line in ["PLACE c", "ASIDE c"] { accept(edit state, line) }
+  expect send(edit state, "PLACE a BACK") == "ERR back\n"
+  accept(edit state, "PLACE c BACK")
+  expect send(edit state, "PLACE a BACK") == "ERR back\n"
+}
+
+test "in a snapshot that doesn't say where a row was, it was never set aside" {
+  var state = Workspace()
+  for saved in [
+    Saved.revision(4),
+    :row("a", ['A']),
+    :aside("a"),
+    :row("b", ['C']),
+    :tree("t", "b;"),
+  ] {
+    state.restore(saved)
+  }
+
+  expect send(edit state, "PLACE a BACK") == "ERR back\n"
 }
 
 // ## Renaming

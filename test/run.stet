@@ -112,8 +112,13 @@ fn place_last_row(edit client: Client) {
   _ = timed("ASIDE late", () => client.ask("ASIDE late"))
   if client.ask("TREES") != first_trees { panic("the trees didn't come back") }
 
-  // Dropping the first row moves all the others.
   _ = prompt_scores(edit client, "PLACE late BESIDE r1,r2")
+  with_first = client.ask("TREES")
+  _ = client.ask("ASIDE r0")
+  _ = prompt_scores(edit client, "PLACE r0 BACK")
+  if client.ask("TREES") != with_first { panic("the row didn't go back where it was") }
+
+  // Dropping the first row moves all the others.
   _ = client.ask("ASIDE r0")
   without_first = client.ask("TREES")
   _ = timed("DROP ROW r0", () => client.ask("DROP ROW r0"))

@@ -137,6 +137,30 @@ pub proof fn joined_tree_fits(tree: Tree, is_aside: [Bool], branch: Int, row: Si
   joining_adds_one_leaf(tree, branch, row)
 }
 
+proof fn rejoining_adds_one_leaf(tree: Tree, path: [Side], row: Size) {
+  spec after = leaves_of(rejoined(tree, path, row))
+  claim after.size == leaves_of(tree).size + 1
+  claim every other: Int {
+    after.count_of(other) == leaves_of(tree).count_of(other) + (if other == row { 1 } else { 0 })
+  }
+
+  claim every other: Int {
+    after.has(other) == (other == row or leaves_of(tree).has(other))
+  }
+
+  if tree is :fork(left, right) and path.size > 1 {
+    rejoining_adds_one_leaf(left, path[1..], row)
+    rejoining_adds_one_leaf(right, path[1..], row)
+  }
+}
+
+pub proof fn rejoined_tree_fits(tree: Tree, is_aside: [Bool], path: [Side], row: Size) {
+  require fits(tree, is_aside), row < is_aside.size, is_aside[row]
+  claim fits(rejoined(tree, path, row), is_aside.with_item_at(row, false))
+
+  rejoining_adds_one_leaf(tree, path, row)
+}
+
 pub proof fn pruned_tree_fits(tree: Tree, is_aside: [Bool], row: Size) {
   require fits(tree, is_aside), row < is_aside.size, tree != :leaf(row)
   claim fits(pruned(tree, row), is_aside.with_item_at(row, true))
