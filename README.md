@@ -209,6 +209,7 @@ The proofs are about what a command does to the alignment in memory. Reading a r
 - Every tree has exactly the rows that aren't aside, once each. A new row starts aside exactly when there are trees, and only `PLACE` or `ASIDE` of that row changes whether it's aside.
 - `PLACE`, `ASIDE` and `DROP ROW` only add their row to each tree or take it out, and the other species stay related as they were. `TREE` and `DROP TREE` only add or drop the tree that they name. Nothing else changes a tree's branches.
 - `ASIDE` undoes a `PLACE` of the same row, if no other edit came in between: it's accepted, and gives back every tree and score exactly. **The reverse takes `BACK`,** since a plain `PLACE` may put the row elsewhere.
+- An accepted `PLACE row BACK` gives every remaining tree exactly the branches, in order, that it had before that row's latest `ASIDE`, whatever edits came in between.
 - No branch gives a tree a lower score than the one that `FITS` finds. If no edit comes in between, `PLACE row` takes that branch and gets that score. Which branch `BESIDE` takes is only tested.
 
 **Names**
@@ -219,7 +220,7 @@ The proofs are about what a command does to the alignment in memory. Reading a r
 
 **Accepting and refusing**
 
-- A command is accepted exactly when its rules allow it. For a slide, that's when its letters exist, its blocks start in one column, and each block stays inside the alignment and passes over only gaps. But it's only tested that valid Newick is accepted, that an edit that isn't stale is never refused as stale, and that a refusal has the right word.
+- A command is accepted exactly when its rules allow it. For a slide, that's when its letters exist, its blocks start in one column, and each block stays inside the alignment and passes over only gaps. But it's only tested that valid Newick is accepted, that an edit that isn't stale is never refused as stale, that `ERR back` is given exactly when its rule says, and that a refusal has the right word.
 - A refused command changes nothing, and an accepted one takes the next revision. `ERR down` is outside these rules: any edit can get it after a disk fault, in a shutdown or when memory is full, and may or may not have been saved.
 - No arithmetic or index in this program's code can go out of range, short of 2^56 edits.
 

@@ -157,6 +157,10 @@ pub fn Alignment.drop_row(edit self, name: Name) {
       and is_row_dropped_from(old @candidates, @candidates, (old self).find_row(name))
   }
 
+  claim if succeeds {
+    are_departures_dropped(old self, @departures, (old self).find_row(name))
+  }
+
   row = @find_leaver(name)
   prove every each in @candidates {
     trees.fits(trees.renumbered(trees.pruned(each.tree.value, row), row), @is_aside.without(row))
@@ -173,8 +177,22 @@ pub fn Alignment.drop_row(edit self, name: Name) {
   )
 }
 
+// Whether the only departures left are some that came after the row had left the trees.
+pub spec fn are_departures_dropped(before: Alignment, after: [Departure], row: Size) -> Bool {
+  (after.is_empty() or before.is_aside[row]) and are_renumbered(before.departures, after, row)
+}
+
+spec fn are_renumbered(before: [Departure], after: [Departure], dropped: Size) -> Bool {
+  after.size <= before.size and every i, now in after {
+    was = before[before.size - after.size + i]
+    was.row == trees.was_at(now.row, dropped) and identical(now.paths, was.paths)
+  }
+}
+
 // A dropped row can't go back, so nor can any that left before it.
 fn departures_after_dropping(departures: [Departure], dropped: Size) -> List<Departure> {
+  claim are_renumbered(departures, result, dropped)
+
   first = if departures.find_last_where(each => each.row == dropped) is some(at) {
     at + 1
   } else {
@@ -599,6 +617,10 @@ pub fn Alignment.set_aside(edit self, name: Name) {
       and are_trees_pruned(old @candidates, @candidates, (old self).find_row(name))
   }
 
+  claim if succeeds {
+    is_departure_recorded(old self, self, (old self).find_row(name))
+  }
+
   // A row that's aside isn't a tree's only species, so the two refusals can't both apply.
   row = @find_leaver(name)
   if @is_aside[row] { fail Refusal.aside }
@@ -609,16 +631,29 @@ pub fn Alignment.set_aside(edit self, name: Name) {
     trees.pruned_tree_fits(each.tree.value, @is_aside, row)
   }
 
-  if not @candidates.is_empty() {
-    @departures.push(Departure { row, paths: paths_to(row, @candidates) })
-  }
+  if not @candidates.is_empty() { @departures.push(Departure { row, paths: @paths_to(row) }) }
 
   @candidates = @candidates.map(each => scored(each.name, each.tree.without(row), @rows, @width))
   @is_aside[row] = true
 }
 
-fn paths_to(row: Size, candidates: [Candidate]) -> Map<Name, List<Side>> {
-  Map.of(candidates, each => (each.name, each.tree.path_to(row) else panic("the row isn't aside")))
+// Whether there's one more departure, and undoing it would give back every tree.
+pub spec fn is_departure_recorded(before: Alignment, after: Alignment, row: Size) -> Bool {
+  if before.candidates.is_empty() { return true }
+  latest = after.departures.last() else return false
+  identical(after.departures[..after.departures.size - 1], before.departures[..])
+    and latest.row == row
+    and every was in before.candidates {
+      latest.undone_in(was.name, trees.pruned(was.tree.value, row)) == was.tree.value
+    }
+}
+
+fn Alignment.paths_to(self, row: Size) -> Map<Name, List<Side>> {
+  claim every each in @candidates {
+    result.get(each.name) is some(path) and each.tree.path_to(row) == path
+  }
+
+  Map.of(@candidates, each => (each.name, each.tree.path_to(row) else panic("the row isn't aside")))
 }
 
 pub spec fn Alignment.can_place_back(self, name: Name) -> Bool {

@@ -1,5 +1,5 @@
 // Everything that the server saves, and the commands that change it. Nothing here waits.
-part proofs/workspace
+part proofs/going_back, proofs/workspace
 
 import bytes { Bytes }
 import server/state_machine
@@ -10,7 +10,7 @@ import ./notes { Note, NoteId }
 import ./protocol { Command, Submission }
 import ./refusal { Refusal }
 import ./rows { Row }
-import ./trees { Side }
+import ./trees { Side, Tree }
 
 const max_retired_names = 100_000
 
@@ -129,6 +129,9 @@ fn Workspace.apply(edit self, command: Command) {
 
   // No command touches a tree, except to add or drop the tree or the row that it names.
   claim if succeeds { are_trees_edited(old @alignment, @alignment, command) }
+
+  // A departure is only kept while it's true of the trees.
+  claim if succeeds { are_departures_edited(old @alignment, @alignment, command) }
 
   // No command changes whether any other row is aside.
   claim if succeeds { @alignment.is_aside == aside_after(old @alignment, command) }
@@ -272,6 +275,19 @@ spec fn are_trees_edited(before: Alignment, after: Alignment, command: Command) 
       and (not beside.is_empty() or alignment.is_placed_as_foretold(before, after, name))
     :place_back(_) => alignment.are_trees_rejoined(before, after.candidates)
     else => alignment.same_trees(after.candidates, before.candidates)
+  }
+}
+
+spec fn are_departures_edited(before: Alignment, after: Alignment, command: Command) -> Bool {
+  (was, now) = (before.departures[..], after.departures[..])
+  match command {
+    :set_aside(name) =>
+      before.find_row(name) returns row and alignment.is_departure_recorded(before, after, row)
+    :place_back(_) => now.is_empty() or (not was.is_empty() and identical(now, was[..was.size - 1]))
+    :drop_row(name) =>
+      before.find_row(name) returns row and alignment.are_departures_dropped(before, now, row)
+    :add_tree(_, _) | :place(_, _) => now.is_empty()
+    else => identical(now, was)
   }
 }
 

@@ -44,7 +44,7 @@ pub proof fn renumbering_keeps_relations(tree: Tree, dropped: Size, a: Size, b: 
   }
 }
 
-spec fn was_at(row: Int, dropped: Int) -> Int {
+pub spec fn was_at(row: Int, dropped: Int) -> Int {
   if row >= dropped { row + 1 } else { row }
 }
 
@@ -159,6 +159,23 @@ pub proof fn rejoined_tree_fits(tree: Tree, is_aside: [Bool], path: [Side], row:
   claim fits(rejoined(tree, path, row), is_aside.with_item_at(row, false))
 
   rejoining_adds_one_leaf(tree, path, row)
+}
+
+pub proof fn renumbering_keeps_paths(
+  tree: Tree,
+  path: [Side],
+  row: Size,
+  was: Size,
+  dropped: Size,
+) {
+  require was == was_at(row, dropped)
+  claim rejoined(renumbered(tree, dropped), path, row)
+    == renumbered(rejoined(tree, path, was), dropped)
+
+  if tree is :fork(left, right) and path.size > 1 {
+    renumbering_keeps_paths(left, path[1..], row, was, dropped)
+    renumbering_keeps_paths(right, path[1..], row, was, dropped)
+  }
 }
 
 pub proof fn pruned_tree_fits(tree: Tree, is_aside: [Bool], row: Size) {
