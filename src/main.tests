@@ -198,7 +198,7 @@ test "an edit is stale only if its own rows have moved, before and after a resta
       expect send("after", "SLIDE a:1 b:3 {ending}") == "ERR args\n"
     }
 
-    expect send("after", "DROP TREE t SEEN 9") == "ERR args\n"
+    expect send("after", "DROP ROW a SEEN 9") == "ERR args\n"
     expect send("after", "SLIDE z:1 b:3 SEEN 9") == "ERR missing\n"
     expect send("after", "NOTE a:1 SEEN 2").starts_with("OK 10 ")
     expect send("after", "NOTES").ends_with("NOTE 10 a:1 1 SEEN 2\n")
@@ -297,6 +297,25 @@ test "a row can't go back once a tree has been added, or another row has joined 
     expect send("owner", "PLACE b BACK") == "ERR back\n"
     accept_all(["DROP TREE t", "DROP TREE v"])
     expect send("owner", "PLACE b BACK") == "OK 18 0\n"
+  })
+}
+
+// ## Dropping a tree
+
+test "a drop that says what it saw spares a tree that has since been replaced" {
+  with_server(() => {
+    add_rivals()
+    expect send("owner", "DROP TREE t SEEN 6") == "OK 7 1\nSCORE u 8 0 0\n"
+    expect send("owner", "DROP TREE t SEEN 6") == "ERR missing\n"
+    expect send("other", "TREE t ((a,d),(b,c));\nINSERT a:2 1").count("OK ") == 2
+
+    crash_and_then_shut_down()
+    for (seen, refusal) in [("6", "stale"), ("7", "stale"), ("10", "bad"), ("", "args")] {
+      expect send("owner", "DROP TREE t SEEN {seen}") == "ERR {refusal}\n"
+    }
+
+    expect send("owner", "DROP TREE u SEEN 6") == "OK 10 1\nSCORE t 8 0 0\n"
+    expect send("owner", "DROP TREE t SEEN 8") == "OK 11 0\n"
   })
 }
 
