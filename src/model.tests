@@ -9,7 +9,7 @@ type Clade = tip(Text) | fork(Clade, Clade)
 data NamedTree { name: Text, clade: Clade }
 
 // What an accepted edit did, found by comparing the rows before and after it.
-data Event { changed_columns: Bool, moved_rows: List<Int> }
+data Event { changed_columns: Bool, moved_rows: List<Int>, added_trees: List<Text> }
 
 // Something that bears on whether a row can go back. Rows are given by their IDs.
 type TreeEvent =
@@ -172,8 +172,13 @@ fn Model.add_tree(edit self, name: Str, clade: Clade) -> Text? {
   none
 }
 
-fn Model.drop_tree(edit self, name: Str) -> Text? {
+fn Model.drop_tree(edit self, name: Str, seen: Int?) -> Text? {
+  if seen is some(revision) and not 1 <= revision <= @revision { return "bad" }
   if not @trees.any(tree => tree.name == name) { return "missing" }
+  if seen is some(revision) and @history[revision..].any(event => event.added_trees.has(name)) {
+    return "stale"
+  }
+
   @trees.retain(tree => tree.name != name)
   none
 }
@@ -625,6 +630,9 @@ pub fn Model.random_edit(edit self, kind: Kind) -> Exchange {
   @history.push(Event {
     changed_columns: kind is :insert | :delete,
     moved_rows: moved.map(row => row.id),
+    added_trees: @trees
+      .map(tree => tree.name)
+      .filter(name => before.trees.all(was => was.name != name)),
   })
 
   Exchange { request, reply: @message("OK", @score_lines(before, is_edit: true)) }
@@ -659,7 +667,7 @@ fn Model.attempt(edit self, kind: Kind) -> (Text, Text?) {
     }
     :drop_tree => {
       name = if @trees.is_empty() or @is_careless() { tree } else { one_of(edit @rng, @trees).name }
-      ("DROP TREE {name}", @drop_tree(name))
+      ("DROP TREE {name}{ending}", @drop_tree(name, seen))
     }
     :add_note => ("NOTE {row}:{anchor.letter} note {@revision + 1}", @add_note(row, anchor.letter))
     :drop_note => {
@@ -717,7 +725,7 @@ test "a few runs have every kind of edit accepted, and refused for each reason" 
     ("insert", "ok bad stale missing edge"),
     ("delete", "ok bad stale missing edge blocked"),
     ("add_tree", "ok exists species"),
-    ("drop_tree", "ok missing"),
+    ("drop_tree", "ok bad stale missing"),
     ("add_note", "ok missing"),
     ("drop_note", "ok missing"),
     ("set_aside", "ok missing aside trees"),

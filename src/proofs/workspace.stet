@@ -1,5 +1,5 @@
 // Why an edit can't land on another row, and one that says what its sender saw can't land in other
-// columns.
+// columns or on another tree.
 part of workspace
 
 // Someone looks at a row, and then there are any edits at all. If a row now has the name that they
@@ -50,6 +50,27 @@ pub fn seen_edit_lands_as_meant(
   state.submit(Submission { command, seen: seen.revision }) catch _ { return proof_only(true) }
   proof fresh_edit_lands_as_meant(seen, before, state.alignment, command, NoteId(state.revision))
   proof_only(lands_as_meant(seen, before, state.alignment, command))
+}
+
+// Someone looks at a workspace, and any edits at all get in before they drop a tree. If they name
+// the revision that they saw and are accepted, that tree was there when they looked, and no other
+// has been added under its name. Nothing calls this. It's only here for its claim.
+pub fn seen_drop_spares_newer_trees(
+  seen: Workspace,
+  others: [Submission],
+  name: Name,
+) -> ProofOnly<Bool> {
+  claim result
+
+  var state = copy seen, was_added = false
+  for other in others {
+    state.submit(other) catch _ { continue }
+    if other.command is :add_tree(added, _) and added == name { was_added = true }
+  }
+
+  drop = Submission { command: :drop_tree(name), seen: seen.revision }
+  state.submit(drop) catch _ { return proof_only(true) }
+  proof_only(seen.alignment.has_tree(name) and not was_added)
 }
 
 // Whether an edit did what it asks for with every column measured in `seen`.
