@@ -18,6 +18,7 @@
 11. No two rows have the same name.
 12. Hanging up never cancels a whole request that the server has received.
 13. An accepted `PLACE row BACK` gives every remaining tree exactly the branches, in order, that it had before that row's latest `ASIDE`.
+14. `DROP TREE` with `SEEN` never drops a tree that was added after I looked.
 
 ## Other rules
 - A server holds one alignment.

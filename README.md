@@ -106,7 +106,7 @@ A request is one line of words, and everything counts from 1. Edits name letters
 | `ASIDE row` | Takes a row out of every tree. It keeps its cells and notes. |
 | `PLACE row BACK` | Undoes that row's latest `ASIDE`. |
 | `NOTE row:letter text` | Attaches a note to a letter. Its ID is the reply's revision. |
-| `DROP ROW name`, `DROP TREE name`, `DROP NOTE id` | Removes one. A dropped row leaves every tree. |
+| `DROP ROW name`, `DROP TREE name [SEEN revision]`, `DROP NOTE id` | Removes one. A dropped row leaves every tree. |
 | `VIEW column width [row height]` | Returns that region, and then sends it again after edits. A new `VIEW` replaces the last, and `UNVIEW` ends it. |
 | `TREES`, `NOTES`, `EXPORT` | Lists the trees, the notes, or the whole alignment as FASTA. |
 
@@ -178,7 +178,9 @@ End a `SLIDE`, an `INSERT` or a `DELETE` with `SEEN` and the revision of the rep
 
 That holds even if the change was later reversed, so **it can refuse an edit that would have been harmless.** Look again, and send it with the new revision. Work on other rows, notes and trees makes nothing stale, and nor does a restart. A request that isn't stale is answered as it would be without `SEEN`.
 
-The revision has to be from 1 to the current one, or it gets `ERR bad`, and any other extra words get `ERR args`. Those two refusals come before `ERR stale`, and all others after it. In data from a build that didn't have `SEEN`, every revision before the one that it stopped at is stale.
+A tree's name can be used again, so end a `DROP TREE` with `SEEN` too, or **you may drop someone else's new tree for good.** It gets `ERR stale` exactly when the tree that now has that name was added after that revision. With no such tree, it gets `ERR missing`.
+
+The revision has to be from 1 to the current one, or it gets `ERR bad`, and any other extra words get `ERR args`. Those two refusals come before `ERR stale`, and all others after it. In data from a build that didn't have `SEEN`, every revision before the one that it stopped at is stale. In data from one whose `DROP TREE` took none, trees count as added at that revision.
 
 Without `SEEN`, the server doesn't know what you saw. A slide in several rows gets `ERR apart` if someone has moved its blocks into different columns, and then takes a slide for each. But in two cases, an edit is accepted and may not land where you meant.
 
@@ -210,6 +212,7 @@ The proofs are about what a command does to the alignment in memory. Reading a r
 - `PLACE`, `ASIDE` and `DROP ROW` only add their row to each tree or take it out, and the other species stay related as they were. `TREE` and `DROP TREE` only add or drop the tree that they name. Nothing else changes a tree's branches.
 - `ASIDE` undoes a `PLACE` of the same row, if no other edit came in between: it's accepted, and gives back every tree and score exactly. **The reverse takes `BACK`,** since a plain `PLACE` may put the row elsewhere.
 - An accepted `PLACE row BACK` gives every remaining tree exactly the branches, in order, that it had before that row's latest `ASIDE`, whatever edits came in between.
+- `DROP TREE` with `SEEN` never drops a tree that was added after that revision.
 - No branch gives a tree a lower score than the one that `FITS` finds. If no edit comes in between, `PLACE row` takes that branch and gets that score. Which branch `BESIDE` takes is only tested.
 
 **Names**

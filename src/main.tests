@@ -543,6 +543,17 @@ test "a row that races with another's leaving goes back exactly, or is refused" 
   })
 }
 
+test "a drop that races with a tree's replacement never drops the new one" {
+  with_server(() => {
+    simulate(only: [], () => {
+      accept_all(["ROW a A", "ROW b A", "TREE t (a,b)"])
+      edits = ["DROP TREE t SEEN 3\nTREE t (b,a)", "NOTE a:1 x\nDROP TREE t SEEN 3"]
+      _ = tasks.map_index(2, i => send("editor-{i}", edits[i]))
+      expect send("owner", "TREES") == "OK 6 1\nTREE t 0 (b,a);\n"
+    })
+  })
+}
+
 test "when two rows are given one name at once, only one gets it" {
   with_server(() => {
     simulate(only: [], () => {

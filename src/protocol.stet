@@ -64,10 +64,11 @@ pub fn parse(line: [u8]) -> Request {
     ["VIEW", column, width] => :view(parse_region(column, width, "1", "{max_rows}"))
     ["VIEW", column, width, row, height] => :view(parse_region(column, width, row, height))
     ["UNVIEW"] => :unview
-    ["SLIDE" | "INSERT" | "DELETE", _, _, "SEEN", revision] => :submit(Submission {
-      command: parse_command(text, words[..3]),
-      seen: parse_number(revision, Int.max_value()),
-    })
+    ["SLIDE" | "INSERT" | "DELETE", _, _, "SEEN", revision]
+      | ["DROP", "TREE", _, "SEEN", revision] => :submit(Submission {
+        command: parse_command(text, words[..3]),
+        seen: parse_number(revision, Int.max_value()),
+      })
     else => :submit(Submission { command: parse_command(text, words) })
   }
 }

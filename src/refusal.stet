@@ -3,7 +3,7 @@ pub type Refusal =
   | unknown  // There's no such command.
   | args     // It has the wrong number of arguments.
   | bad      // An argument is malformed or out of range.
-  | stale    // The columns, or a row that the edit names, changed after the revision that it saw.
+  | stale    // The columns, a row or a tree that the edit relies on changed after what it saw.
   | exists   // That name is taken, or was once another row's.
   | missing  // There's no such row, letter, tree or note.
   | edge     // The edit would reach past either end of the alignment.

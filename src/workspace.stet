@@ -32,6 +32,9 @@ pub type Workspace {
   // The last revision that added each row or slid its letters, by the row's first name. A dropped
   // row keeps its entry, since an edit that was stale stays stale.
   row_changed_at: Map<Name, Int> = Map(),
+
+  // The revision that added each of the present trees.
+  tree_added_at: Map<Name, Int> = Map(),
 }
   // A first name is never free for another row, so it tells each row from the others.
   claim every name: Name {
@@ -41,6 +44,8 @@ pub type Workspace {
   claim every i, row in @alignment.rows {
     every j in 0..i { @identity(row.name) != @identity(@alignment.rows[j].name) }
   }
+
+  claim every name: Name { @tree_added_at.has(name) == @alignment.has_tree(name) }
 
 pub fn Workspace.new() -> Workspace { Workspace {} }
 
@@ -66,6 +71,10 @@ spec fn Workspace.is_fresh(self, submission: Submission) -> Bool {
 }
 
 fn Workspace.is_stale(self, command: Command, seen: Int) -> Bool {
+  if command is :drop_tree(name) {
+    return @tree_added_at.get(name) is some(added) and added > seen
+  }
+
   @columns_changed_at > seen or command.anchored_rows().any(name => @has_row_changed(name, seen))
 }
 
@@ -95,6 +104,7 @@ fn Workspace.apply(edit self, command: Command) {
 
   // It records the changes that make older views stale, and no others.
   claim if succeeds { are_changes_recorded(old self, self, command) }
+  claim if succeeds { are_new_trees_recorded(old self, self, command) }
 
   // A new name stands for the row that was renamed, and no name that was used changes its meaning.
   claim if succeeds {
@@ -163,8 +173,14 @@ fn Workspace.apply(edit self, command: Command) {
       @alignment.delete_columns(at, count)
       @columns_changed_at = @revision + 1
     }
-    :add_tree(name, newick) => @alignment.add_tree(name, newick)
-    :drop_tree(name) => @alignment.drop_tree(name)
+    :add_tree(name, newick) => {
+      @alignment.add_tree(name, newick)
+      @tree_added_at[name] = @revision + 1
+    }
+    :drop_tree(name) => {
+      @alignment.drop_tree(name)
+      _ = @tree_added_at.swap_remove(name)
+    }
     :add_note(row, letter, text) =>
       @alignment.add_note(row, Note { id: NoteId(@revision + 1), letter, text })
     :drop_note(id) => @alignment.drop_note(id)
@@ -326,6 +342,16 @@ spec fn changes_row(before: Workspace, command: Command, first: Name) -> Bool {
   }
 }
 
+spec fn are_new_trees_recorded(before: Workspace, after: Workspace, command: Command) -> Bool {
+  every name, revision in after.tree_added_at {
+    if command is :add_tree(added, _) and added == name {
+      revision == after.revision
+    } else {
+      before.tree_added_at.get(name) == revision
+    }
+  }
+}
+
 spec fn are_names_recorded(before: Workspace, after: Workspace, command: Command) -> Bool {
   every name: Name {
     was = if command is :rename_row(from, to) and name == to { from } else { name }
@@ -370,6 +396,7 @@ pub type Saved =
   | aside(name: Name)
   | first_name(name: Name, first: Name)
   | departure(row: Name, paths: Map<Name, List<Side>>)
+  | tree_added(name: Name, revision: Int)
 
 pub Saved is Bytes
 
@@ -394,7 +421,8 @@ pub Workspace is state_machine.InRows {
       save(:tree(candidate.name, candidate.tree.newick(names)))
     }
 
-    // These come after the trees, since adding a tree forgets them.
+    // These come after the trees, since loading a tree resets them.
+    for name, revision in @tree_added_at { save(:tree_added(name, revision)) }
     for departure in @alignment.departures {
       save(:departure(names[departure.row], departure.paths))
     }
@@ -417,7 +445,14 @@ pub Workspace is state_machine.InRows {
         :row(name, cells) => @restore_row(name, cells)
         :aside(name) => @alignment.set_aside(name)
         :note(row, note) => @alignment.add_note(row, note)
-        :tree(name, newick) => @alignment.add_tree(name, newick)
+        :tree(name, newick) => {
+          @alignment.add_tree(name, newick)
+          @tree_added_at[name] = @revision  // An old build's snapshot has no `tree_added`.
+        }
+        :tree_added(name, revision) => {
+          if not @tree_added_at.has(name) { fail Refusal.missing }
+          @tree_added_at[name] = revision
+        }
         :departure(row, paths) => @alignment.restore_departure(row, paths)
       }
     } catch _ {

@@ -38,6 +38,7 @@ test "loading stops at a row, a note or a tree that doesn't fit with the rest" {
     :aside("b"),
     :first_name("a", "b"),
     :departure("a", Map()),
+    :tree_added("t", 1),
   )
   sim.allow_panics(1)
   expect tasks.isolated(() => {
@@ -145,6 +146,8 @@ test "in a snapshot that doesn't say what changed when, every earlier revision i
   expect send(edit state, "INSERT gone:1 1 SEEN 4") == "ERR stale\n"
   expect send(edit state, "INSERT gone:1 1 SEEN 5") == "ERR missing\n"
   expect send(edit state, "SLIDE a:1..2 b:3 SEEN 5") == "OK 7 1\nSCORE t 0 -2 0\n"
+  expect send(edit state, "DROP TREE t SEEN 4") == "ERR stale\n"
+  expect send(edit state, "DROP TREE t SEEN 5") == "OK 8 0\n"
 }
 
 // ## Going back

@@ -64,6 +64,11 @@ pub fn seen_drop_spares_newer_trees(
 
   var state = copy seen, was_added = false
   for other in others {
+    invariant seen.revision <= state.revision
+    invariant if state.tree_added_at.get(name) is some(revision) {
+      if was_added { revision > seen.revision } else { seen.alignment.has_tree(name) }
+    }
+
     state.submit(other) catch _ { continue }
     if other.command is :add_tree(added, _) and added == name { was_added = true }
   }
