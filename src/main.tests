@@ -108,6 +108,17 @@ test "a viewer that has sent half a request still gets frames, and can finish it
   })
 }
 
+test "a viewer's batch gets one frame, which doesn't wait for an unfinished line" {
+  with_server(() => {
+    accept_all(["ROW a AC--", "ROW b ACGT", "TREE t (a,b);", "VIEW 1 4"])
+    expect write_bytes("owner", "SLIDE a:2 b:3\nSLIDE a:2 b:4\nNOTE a:1 hal", 1s)
+        .bytes()
+        .utf8_lossy()
+      == "OK 4 1\nSCORE t 2 +2 0\nOK 5 1\nSCORE t 3 +1 0\n"
+        + "FRAME 5 4\nSIZE 2 4\nROW a 1 A--C\nROW b 1 ACGT\nSCORE t 3 +3 0\n"
+  })
+}
+
 test "a viewer may stay silent, and doesn't hold up a shutdown" {
   with_server(() => {
     expect send("viewer", "VIEW 1 9") == "OK 0 1\nSIZE 0 0\n"

@@ -63,10 +63,28 @@ fn hang_up_while_memory_is_short(edit client: Client, port: net.Port) {
   await_reply(edit client, "NOTES", "NOTE 257 r0:1 1 hung up")
 }
 
+fn add_notes_while_viewing(edit client: Client) {
+  for row in 0..110 { _ = client.ask("ROW r{row} {"ACGT".repeat(285)}") }
+  _ = client.ask("VIEW 1 1000")
+  client.connection.send(List.filled_by(5000, i => "NOTE r{i % 110}:1 note {i}\n").join(""))
+
+  var replies = 0, frames = 0
+  loop {
+    line = client.read_line()
+    if line.starts_with("OK ") { replies += 1 }
+    if line.starts_with("FRAME ") { frames += 1 }
+    if frames >= 100 { panic("a viewer was flooded with frames") }
+    if line.starts_with("FRAME 5110 ") { break }
+  }
+
+  if replies != 5000 { panic("a request got no reply") }
+}
+
 fn main() {
   port = settings.port("PORT") else panic("PORT isn't set")
   with_server(port, "loaded", "64M", client => load_rows_and_hang_up(edit client, port))
   with_server(port, "mixed", "64M", client => hang_up_after_other_lines(edit client, port))
   with_server(port, "unread", "64M", client => hang_up_with_replies_unread(edit client, port))
   with_server(port, "short", "32M", client => hang_up_while_memory_is_short(edit client, port))
+  with_server(port, "viewed", "256M", client => add_notes_while_viewing(edit client))
 }
