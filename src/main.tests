@@ -119,6 +119,15 @@ test "a viewer's batch gets one frame, which doesn't wait for an unfinished line
   })
 }
 
+test "a request that arrives while a frame waits for the disk is answered first" {
+  with_server(() => {
+    accept_all(["VIEW 1 4"])
+    set_disk_fault(:slow(1s))
+    _ = write_bytes("editor", "ROW a A\n", 500ms)
+    expect send("owner", "NOTES") == "OK 1 0\nFRAME 1 2\nSIZE 1 1\nROW a 1 A\n"
+  })
+}
+
 test "a viewer may stay silent, and doesn't hold up a shutdown" {
   with_server(() => {
     expect send("viewer", "VIEW 1 9") == "OK 0 1\nSIZE 0 0\n"
@@ -416,6 +425,11 @@ fn expect_reply(connection: Str, exchange: Exchange) {
   expect send(connection, exchange.request) == exchange.reply
 }
 
+// The spaces leave some of a batch waiting in the network, and split its lines between reads.
+fn random_ending(edit rng: random.Rng) -> Text {
+  " ".repeat(rng.below(900)) + ["\n", "\r\n"][rng.below(2)]
+}
+
 test "two viewers that move about get the frames that the model says" (seed: u64) {
   with_server(() => {
     var plain = Model(seed), windows: List<Window?> = [none, none]
@@ -436,6 +450,26 @@ test "two viewers that move about get the frames that the model says" (seed: u64
           == if viewed is some(each) { plain.frame(each, seen) } else { "" }
       }
     }
+  })
+}
+
+test "any batch from a viewer gets all of its replies, and then just one frame" (seed: u64) {
+  with_server(() => {
+    var plain = Model(seed), rng = random.new(seed), batch = "", replies = ""
+    window = plain.random_window()
+    expect_reply("viewer", plain.view(window))
+
+    seen = copy plain
+    for kind in plain.random_plan(5) {
+      for exchange in [plain.random_edit(kind), plain.random_fits()][..1 + rng.below(2)] {
+        batch.add(exchange.request + random_ending(edit rng))
+        replies.add(exchange.reply)
+      }
+    }
+
+    last = ["", "ROW unfinished A"][rng.below(2)]
+    expect write_bytes("viewer", batch + last, 10s).bytes().utf8_lossy()
+      == replies + plain.frame(window, seen)
   })
 }
 
@@ -666,8 +700,7 @@ test "whenever a sender hangs up, all of its whole lines are run, and no more" (
   with_server(() => {
     var plain = Model(seed), rng = random.new(seed), batch = ""
     for kind in plain.random_plan(5) {
-      // The spaces leave some of the batch waiting in the network, and split lines between reads.
-      ending = " ".repeat(rng.below(900)) + ["\n", "\r\n"][rng.below(2)]
+      ending = random_ending(edit rng)
       batch.add(plain.random_edit(kind).request + ending)
       if plain.listings().get(rng.below(15)) is some(query) { batch.add(query.request + ending) }
     }
