@@ -110,7 +110,9 @@ A request is one line of words, and everything counts from 1. Edits name letters
 | `VIEW column width [row height]` | Returns that region, and then sends it again after edits. A new `VIEW` replaces the last, and `UNVIEW` ends it. |
 | `TREES`, `NOTES`, `EXPORT` | Lists the trees, the notes, or the whole alignment as FASTA. |
 
-A reply is `OK revision n` and n more lines, or `ERR word` (src/refusal.stet explains the words). A refused request changes nothing. An edit is answered once it's on disk, with a `SCORE` line for each tree. Between replies, a viewer also gets `FRAME revision n` and n more lines. You can send up to 16 MB of requests before you read anything, if the server has the memory.
+A reply is `OK revision n` and n more lines, or `ERR word` (src/refusal.stet explains the words). A refused request changes nothing. An edit is answered once it's on disk, with a `SCORE` line for each tree. Between replies, a viewer also gets `FRAME revision n` and n more lines. It gets none while a whole request of its own is waiting, and is brought up to date once none is.
+
+You can send up to 16 MB of requests before you read anything, if the server has the memory. But a client that leaves the server waiting to write for a minute is disconnected, so on a slow link, read as you send.
 
 | Line | Meaning |
 |-|-|
@@ -235,7 +237,7 @@ The proofs are about what a command does to the alignment in memory. Reading a r
 - That `ERR stale` is given exactly when the rule above says, in that order among the refusals, and also after a restart or an upgrade.
 - That notes have different IDs, so that dropping one leaves no other with its ID.
 - That confirmed edits survive crashes, power failures and a full disk, and that a restart brings back the same alignment. The server stops if a snapshot's rows, names, notes and trees don't fit together.
-- That simultaneous edits land on their letters, apart from the two cases above, that viewers end up with the latest revision, and that a slow viewer delays nobody.
+- That simultaneous edits land on their letters, apart from the two cases above, that viewers end up with the latest revision but get no frame while a request of their own is waiting, and that a slow viewer delays nobody.
 - That a client's whole lines are run after it hangs up, and not after its connection ends in another way (src/main.tests and test/batches.stet).
 - That whatever the limits allow can be exported, listed and viewed, with the longest names.
 - The largest alignment, loaded in one batch over real sockets, and who gets `ERR busy` when memory or connections run short (test/run.stet).

@@ -187,12 +187,16 @@ test "a client may send a long batch before it reads anything" {
   with_server(() => {
     accept_all(["ROW a {"A".repeat(1000)}"])
 
-    // The first part fills the network with replies or frames, and the second with requests.
-    first = each("EXPORT\n".repeat(100), "VIEW 1 1000\n" + "INSERT a:1 1\n".repeat(100))
+    // The exports fill the network with replies, and the second part fills it with requests.
+    last_frame = "FRAME 101 2\nSIZE 1 1100\nROW a 1 {"-".repeat(100)}{"A".repeat(900)}\n"
+    (first, frame) = each(
+      ("EXPORT\n".repeat(100), Text("")),
+      ("VIEW 1 1000\n" + "INSERT a:1 1\n".repeat(100), last_frame),
+    )
     second = "ROW a {"A".repeat(30_000)}\n".repeat(10)
     replies = write_bytes("owner", first + second, 10s).bytes().utf8_lossy()
     expect replies.count("OK ") == first.count("\n")
-    expect replies.ends_with("ERR exists\n".repeat(10))
+    expect replies.ends_with("ERR exists\n".repeat(10) + frame)
   })
 }
 

@@ -93,16 +93,26 @@ fn next_line(edit connection: listener.Connection, edit viewer: Viewer?) -> List
   // The watch begins before the lookup, so that an edit that comes in between isn't missed.
   changed = state_machine.on_change()
   changed.watch(watch => {
-    if viewer is some(seen) {
-      report = ask(edit connection, :refresh(seen))
-      send(edit connection, report.text)
-      viewer = report.viewer
-    }
-
+    refresh(edit connection, edit viewer)
     connection.mark_idle()  // A shutdown doesn't wait for a connection that is between requests.
     if viewer is none { return connection.read_line(max_line_size) }
     connection.read_line_or(max_line_size, changed, () => watch.was_woken())
   })
+}
+
+// Sends a viewer the frame that it's due, unless a request of its own is waiting.
+fn refresh(edit connection: listener.Connection, edit viewer: Viewer?) {
+  seen = viewer else return
+  if is_request_waiting(edit connection) { return }
+  report = ask(edit connection, :refresh(seen))
+  if is_request_waiting(edit connection) { return }  // One may have come during that wait.
+  send(edit connection, report.text)
+  viewer = report.viewer
+}
+
+fn is_request_waiting(edit connection: listener.Connection) -> Bool {
+  read_ahead(edit connection)
+  connection.buffered().has('\n')
 }
 
 // Buffers up to 64 KB of the input that has arrived, without waiting for more.
