@@ -253,3 +253,27 @@ test "renames don't count toward the limit on dropped rows, and aren't held to i
 
   expect send(edit state, "DROP ROW y") == "ERR full\n"
 }
+
+test "only so many renames can give a row a new name, but it can still take back a former one" {
+  set_time_limit(120s)
+  var state = state_after(["ROW a AC--", "ROW b AC--", "RENAME ROW a n1"])
+  for i in 1..100_000 { accept(edit state, "RENAME ROW n{i} n{i + 1}") }
+  for _ in 0..2 {
+    for (names, refusal) in [
+      ("n100000 x", "full"),
+      ("b x", "full"),
+      ("b n1", "exists"),
+      ("b b", "exists"),
+      ("n100000 b", "exists"),
+      ("z x", "missing"),
+    ] {
+      expect send(edit state, "RENAME ROW {names}") == "ERR {refusal}\n"
+    }
+
+    state = reloaded(state)
+  }
+
+  expect send(edit state, "RENAME ROW n100000 a") == "OK 100003 0\n"
+  for line in ["ROW x AC", "DROP ROW a"] { accept(edit state, line) }
+  expect send(edit state, "RENAME ROW b y") == "ERR full\n"
+}
