@@ -25,10 +25,13 @@ pub type Model {
   revision: Int = 0,
   history: List<Event> = [],
   tree_history: List<TreeEvent> = [],
+  new_names: Int,  // how many renames have given a row a name that it never had
   rng: random.Rng,
 }
 
-pub fn Model.new(seed: u64) -> Model { Model { rng: random.new(seed) } }
+pub fn Model.new(seed: u64, new_names: Int = 0) -> Model {
+  Model { new_names, rng: random.new(seed) }
+}
 
 fn Model.width(self) -> Int { @rows.first()?.cells.size else 0 }
 
@@ -91,6 +94,11 @@ fn Model.rename_row(edit self, name: Str, new_name: Str) -> Text? {
   index = @find(name) else return "missing"
   if @find(new_name) is not none { return "exists" }
   if @owners.get(new_name) is some(owner) and owner != @rows[index].id { return "exists" }
+  if not @owners.has(new_name) {
+    if @new_names >= 100_000 { return "full" }
+    @new_names += 1
+  }
+
   @owners[new_name] = @rows[index].id
   @rows[index].name = new_name
   for edit tree in @trees { tree.clade = tree.clade.renamed(name, new_name) }

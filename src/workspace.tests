@@ -277,3 +277,17 @@ test "only so many renames can give a row a new name, but it can still take back
   for line in ["ROW x AC", "DROP ROW a"] { accept(edit state, line) }
   expect send(edit state, "RENAME ROW b y") == "ERR full\n"
 }
+
+test "random edits agree with the model, from a snapshot that's near or over the limit on renames" {
+  set_time_limit(120s)
+  new_names = each(99_998, 100_005)
+  var start = Workspace()
+  for i in 0..new_names { start.restore(:first_name("n{i}", "dropped")) }
+  for seed in 0..10 {
+    var state = copy start, plain = Model(u64(seed), new_names)
+    for kind in plain.random_plan(100) {
+      change = plain.random_edit(kind)
+      expect send(edit state, change.request) == change.reply
+    }
+  }
+}

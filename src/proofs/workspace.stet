@@ -1,5 +1,5 @@
 // Why an edit can't land on another row, and one that says what its sender saw can't land in other
-// columns or on another tree.
+// columns or on another tree. And why the names that are kept for that can't pile up.
 part of workspace
 
 // Someone looks at a row, and then there are any edits at all. If a row now has the name that they
@@ -23,6 +23,19 @@ pub fn name_keeps_its_sequence(
   }
 
   proof_only(every row in state.alignment.rows { row.name != name or row.sequence == sequence })
+}
+
+// No run of edits makes a new server reserve names without end. A row's first rename reserves two.
+// Nothing calls this. It's only here for its claim.
+pub fn reserved_names_are_limited(edits: [Submission]) -> ProofOnly<Bool> {
+  claim result
+
+  var state = Workspace()
+  for next in edits {
+    state.submit(next) catch _ { continue }
+  }
+
+  proof_only(state.first_names.size + state.retired_names.size <= 300_000)
 }
 
 // Someone looks at a workspace, and any edits at all get in before theirs. If theirs names the
