@@ -1,9 +1,5 @@
 # Notes
 
-## Open questions
-- **May another row take a name that a rename gave up?** The ticket only refuses a name that's "taken". But an edit that was written for the old row would then land on another sequence, against rule 5. So it's refused, and two rows can't swap names.
-- **Should there be a limit on former names?** The ticket gives a rename no `ERR full`, so there's none, and they don't count toward the 100,000 dropped rows. Each is kept for good, so only the server's memory limits them.
-
 ## Rules that must always hold
 1. Removing the gaps from a row gives back its original sequence.
 2. All rows are the same length.

@@ -124,9 +124,9 @@ You can send up to 16 MB of requests before you read anything, if the server has
 | `FIT tree score change ties branch` | The score that the tree would have, its change, how many branches give that score, and the one that `PLACE` would take. |
 | `TREE name score newick` | A line of `TREES`. |
 
-The server closes the connection after `ERR unknown` (not a command), `ERR long` (a line over 64 KB), `ERR busy` (no room for this client) and `ERR down` (a disk fault or a shutdown). After `ERR down` or no reply, an edit may or may not have been saved. Whenever the server ends a connection, the rest of its lines aren't run. Hanging up cancels only an unfinished last line.
+The server closes the connection after `ERR unknown` (not a command), `ERR long` (a line over 64 KB), `ERR busy` (no room for this client) and `ERR down` (a disk fault, full memory or a shutdown). After `ERR down` or no reply, an edit may or may not have been saved. Whenever the server ends a connection, the rest of its lines aren't run. Hanging up cancels only an unfinished last line.
 
-The limits are 256 rows, 32,768 columns, 32 trees, 10,000 notes of 500 bytes, and views 1,000 columns wide. At that size, a short slide takes about a millisecond, plus up to a few more for each viewer, and one that changes every column holds up other clients for about half a second. `FITS`, `PLACE`, `ASIDE` and `DROP ROW` each hold them up for under a second.
+The limits are 256 rows, 32,768 columns, 32 trees, 10,000 notes of 500 bytes, 100,000 renames to new names, and views 1,000 columns wide. At that size, a short slide takes about a millisecond, plus up to a few more for each viewer, and one that changes every column holds up other clients for about half a second. `FITS`, `PLACE`, `ASIDE` and `DROP ROW` each hold them up for under a second.
 
 ### Joining and leaving
 
@@ -161,7 +161,7 @@ After `RENAME ROW RANO_417 M.rufus`, requests and replies use the new name. The 
 
 **A name stays with the row that had it,** so that an edit from someone who hasn't seen the rename gets `ERR missing`, and can't land on another sequence. The row can take a former name back, but no other row can ever have it, so two rows can't swap names.
 
-After `ERR args` and `ERR bad` comes `ERR missing`, if there's no such row. Last is `ERR exists`, if any row has the new name, including this one, or another row once had it.
+After `ERR args` and `ERR bad` comes `ERR missing`, if there's no such row. Next is `ERR exists`, if any row has the new name, including this one, or another row once had it. Last is `ERR full`, for a name that the row never had, once 100,000 renames have given such names. That count includes rows since dropped, and renames made by older builds. Taking back a former name doesn't count, and is still allowed.
 
 A rename takes no `SEEN` and makes nothing stale. A frame compares a tree's species by name, so it gives a change of 0 if one of them has a different name than the viewer last saw.
 
@@ -222,6 +222,7 @@ The proofs are about what a command does to the alignment in memory. Reading a r
 - A rename changes only the row's name. Every letter, gap, note, branch and score is as it was, and so are the rows' order and which of them are aside.
 - No two rows have the same name.
 - A dropped row's name never comes back. Whatever edits follow, a name that you saw never stands for another sequence.
+- No run of edits makes a new server reserve more than 300,000 names of renamed or dropped rows. How much memory those take isn't proved.
 
 **Accepting and refusing**
 

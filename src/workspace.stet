@@ -13,6 +13,7 @@ import ./rows { Row }
 import ./trees { Side, Tree }
 
 const max_retired_names = 100_000
+const max_new_names = 100_000
 
 pub type Workspace {
   pub readonly alignment: Alignment = Alignment(),
@@ -25,6 +26,9 @@ pub type Workspace {
   // For the same reason, every name that a renamed row has had stays that row's. This maps each of
   // them, including its first and its present one, to the name that the row was added with.
   first_names: Map<Name, Name> = Map(),
+
+  // How many renames have given a row a name that it never had.
+  new_name_count: Size = 0,
 
   // The last revision that inserted or deleted columns.
   columns_changed_at: Int = 0,
@@ -122,6 +126,9 @@ fn Workspace.apply(edit self, command: Command) {
       or (command is :rename_row(from, to) and (name == from or name == to))
   }
 
+  // Every name that's reserved counts toward a limit.
+  claim if succeeds { are_names_counted(old self, self, command) }
+
   // An anchor in a row that has gone never lands on another sequence.
   claim every name: Name {
     if (old self).is_retired(name) or (succeeds and command == :drop_row(name)) {
@@ -195,11 +202,17 @@ fn Workspace.apply(edit self, command: Command) {
 
 fn Workspace.rename_row(edit self, name: Name, new_name: Name) {
   _ = @alignment.find_row(name)  // Its refusal comes first.
-  if @retired_names.has(new_name) { fail Refusal.exists }
+  if @retired_names.has(new_name) or @alignment.rows.any(row => row.name == new_name) {
+    fail Refusal.exists
+  }
+
   first = first_name(@first_names, name)
   if @first_names.get(new_name) is some(owner) and owner != first { fail Refusal.exists }
+  is_new = not @first_names.has(new_name)
+  if is_new and @new_name_count >= max_new_names { fail Refusal.full }
 
   @alignment.rename_row(name, new_name)
+  if is_new { @new_name_count += 1 }
   @first_names[name] = first
   @first_names[new_name] = first
 }
@@ -247,7 +260,11 @@ spec fn Workspace.allows(self, command: Command) -> Bool {
     :place_back(name) => @alignment.can_place_back(name)
     :rename_row(name, new_name) => @alignment.can_rename(name, new_name)
       and not @retired_names.has(new_name)
-      and (not @first_names.has(new_name) or @identity(new_name) == @identity(name))
+      and if @first_names.has(new_name) {
+        @identity(new_name) == @identity(name)
+      } else {
+        @new_name_count < max_new_names
+      }
   }
 }
 
@@ -359,6 +376,13 @@ spec fn are_names_recorded(before: Workspace, after: Workspace, command: Command
   }
 }
 
+spec fn are_names_counted(before: Workspace, after: Workspace, command: Command) -> Bool {
+  added = if command is :rename_row(_, to) and not before.has_used(to) { 1 } else { 0 }
+  after.new_name_count == before.new_name_count + added
+    and after.first_names.size <= before.first_names.size + 2 * added
+    and after.retired_names.size <= max(before.retired_names.size, max_retired_names)
+}
+
 spec fn Workspace.keeps_names_of(self, earlier: Workspace) -> Bool {
   every name: Name {
     if earlier.has_used(name) {
@@ -466,6 +490,7 @@ fn Workspace.restore_first_name(edit self, name: Name, first: Name) {
   if not @alignment.rows.is_empty() { fail Refusal.bad }
   @first_names[first] = first
   @first_names[name] = first
+  if name != first { @new_name_count += 1 }
 }
 
 fn Workspace.restore_row(edit self, name: Name, cells: [u8]) {

@@ -32,6 +32,10 @@ pub fn reserved_names_are_limited(edits: [Submission]) -> ProofOnly<Bool> {
 
   var state = Workspace()
   for next in edits {
+    invariant state.first_names.size <= 2 * state.new_name_count
+    invariant state.new_name_count <= max_new_names
+      and state.retired_names.size <= max_retired_names
+
     state.submit(next) catch _ { continue }
   }
 
