@@ -7,7 +7,7 @@ A TCP server where several researchers edit one alignment of lemur DNA. They sli
     stet build
     tmp/main --listen 127.0.0.1:7000 --data data
 
-There's no sign-in or encryption, so listen only where you trust everyone who can connect. Stop the server with SIGTERM before you upgrade it, since a new build won't replay an old build's log. Keep a copy of the data if you may go back, since a build that didn't have `ASIDE` can't read data in which a row is aside, and one that didn't have `RENAME` can't once any row has been renamed.
+There's no sign-in or encryption, so listen only where you trust everyone who can connect. Stop the server with SIGTERM before you upgrade it, since a new build won't replay an old build's log. Keep a copy of the data if you may go back, since a build that didn't have `ASIDE` can't read data in which a row is aside, one that didn't have `RENAME` can't once any row has been renamed, and one that didn't have `BACK` may not once there has been a tree.
 
 Then try this in bash. The sequences are made up.
 
@@ -169,6 +169,8 @@ A rename takes no `SEEN` and makes nothing stale. A frame compares a tree's spec
 
 The gaps before a row's first letter and after its last are **unread**, however they got there. An unread cell matches any base or a gap, so it never adds a mutation. A gap between two of a row's letters is a fifth state, which no letter matches, not even `N`. Views and exports show both as `-`, and a slide can turn one into the other.
 
+**One long deletion can outvote several substitutions,** since it's scored in every column that it covers, even if it was a single event.
+
 **A lower score isn't always a better alignment.** Sliding a row's end clear of the others leaves its letters nothing to disagree with, which can lower the scores without improving the alignment.
 
 ### If others have edited since you looked
@@ -236,6 +238,7 @@ The proofs are about what a command does to the alignment in memory. Reading a r
 - The wording of replies and frames: which rows and columns a view shows, a score's change and how far it's behind, and that a new `VIEW` replaces the last.
 - In `FITS`, the count of ties, the branch's text, and that of equal branches it's the one whose text ends first. Also the order of the refusals for joining, leaving and renaming, and which trees a frame compares.
 - That `ERR stale` is given exactly when the rule above says, in that order among the refusals, and also after a restart or an upgrade.
+- That an older build's renames count toward the limit, and that its rows can't go `BACK`.
 - That notes have different IDs, so that dropping one leaves no other with its ID.
 - That confirmed edits survive crashes, power failures and a full disk, and that a restart brings back the same alignment. The server stops if a snapshot's rows, names, notes and trees don't fit together.
 - That simultaneous edits land on their letters, apart from the two cases above, that viewers end up with the latest revision but get no frame while a request of their own is waiting, and that a slow viewer delays nobody.
