@@ -291,7 +291,6 @@ pub fn Tree.path_to(self, row: Size) -> List<Side>? {
     return [Side.left] + rest
   }
 
-  proof stranger_leaves_no_trace(left, row)
   [Side.right] + (try right.path_to(row))
 }
 

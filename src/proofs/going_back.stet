@@ -71,7 +71,7 @@ proof fn edit_keeps_way_back(
   require command is not :drop_row(_), after.is_aside == aside_after(before.alignment, command)
   require are_trees_edited(before.alignment, after, command)
   require are_departures_edited(before.alignment, after, command)
-  claim can_only_regain(after, row, name, tree) by { cases command }
+  claim can_only_regain(after, row, name, tree)
 }
 
 proof fn drop_keeps_way_back(
