@@ -143,6 +143,22 @@ test "trees have different names and a limit" {
   expect send(edit state, "TREE last (a,b)") == "ERR full\n"
 }
 
+test "refusals keep their order at the limits" {
+  var state = state_after(["ROW a A"])
+  for i in 1..=32 { accept(edit state, "TREE t{i} a;") }
+  expect send(edit state, "TREE t1 (") == "ERR exists\n"
+  expect send(edit state, "TREE x (") == "ERR full\n"
+  expect send(edit state, "TREE x z;") == "ERR full\n"
+
+  accept(edit state, "ROW b A")
+  accept(edit state, "RENAME ROW b c")
+  for i in 0..254 { accept(edit state, "ROW r{i} A") }
+  expect send(edit state, "ROW a X") == "ERR bad\n"
+  expect send(edit state, "ROW a A") == "ERR exists\n"
+  expect send(edit state, "ROW b A") == "ERR exists\n"
+  expect send(edit state, "ROW x A") == "ERR full\n"
+}
+
 test "a dropped row takes its notes with it, and its name can't be used again" {
   var state = state_after(["ROW a ACGT", "ROW b AC", "NOTE a:1 x", "TREE t (a,b)"])
   for line in ["DROP TREE t", "DROP ROW a"] { accept(edit state, line) }

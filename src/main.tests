@@ -324,6 +324,31 @@ test "a row can't go back once a tree has been added, or another row has joined 
   })
 }
 
+test "a tree that came and went prevents going back, unless no trees are left" {
+  with_server(() => {
+    add_rivals()
+    accept_all(["ASIDE d", "TREE v (a,b,c);", "DROP TREE v"])
+    expect send("owner", "PLACE d BACK") == "ERR back\n"
+    accept_all(["DROP TREE t", "DROP TREE u"])
+    expect send("owner", "PLACE d BACK") == "OK 12 0\n"
+    accept_all(["ASIDE c", "TREE w (a,b,d);"])
+    expect send("owner", "PLACE c BACK") == "ERR back\n"
+  })
+}
+
+test "a frame compares a tree that a row left and went back to" {
+  with_server(() => {
+    add_rivals()
+    accept_all(["INSERT a:4+1 1", "VIEW 4 2 4 1"])
+    received = send("owner", "ASIDE d\nSLIDE d:4 d:4+1\nPLACE d BACK")
+    expect received.count("FRAME ") == 1
+    expect received.ends_with(
+      "OK 10 2\nSCORE t 6 +1 0\nSCORE u 9 +4 3\n"
+        + "FRAME 10 4\nSIZE 4 5\nROW d 4 -C\nSCORE t 6 +1 0\nSCORE u 9 +1 3\n"
+    )
+  })
+}
+
 // ## Dropping a tree
 
 test "a drop that says what it saw spares a tree that has since been replaced" {
@@ -419,6 +444,23 @@ test "a row goes by its new name everywhere, and after a restart" {
       ]
       expect send(stop, "NOTES") == "OK 14 1\nNOTE 7 Lemur_catta:5 6 a looks odd\n"
       expect send(stop, "RENAME ROW c M.rufus") == "ERR exists\n"
+    }
+  })
+}
+
+test "a dropped row is known by all of its names, after a crash and after a shutdown" {
+  with_server(() => {
+    accept_all(["ROW a A-", "ROW b CC", "RENAME ROW a x", "SLIDE x:1 b:2"])
+    accept_all(["RENAME ROW x y", "DROP ROW y"])
+    for stop in ["crash", "sigterm"] {
+      if stop == "crash" { power_loss() } else { send_sigterm() }
+      start([])
+      for name in ["a", "x", "y"] {
+        expect send(stop, "INSERT {name}:1 1 SEEN 3") == "ERR stale\n"
+        expect send(stop, "INSERT {name}:1 1 SEEN 4") == "ERR missing\n"
+        expect send(stop, "ROW {name} A") == "ERR exists\n"
+        expect send(stop, "RENAME ROW b {name}") == "ERR exists\n"
+      }
     }
   })
 }
@@ -691,7 +733,7 @@ test "a line that's too long is refused after the replies to the lines before it
 // ## Hanging up
 
 // The disk is slow meanwhile, so that the server is still busy with the batch when its sender goes.
-fn send_and_hang_up(batch: Str, stay_for: Duration = 0s) {
+fn send_and_hang_up(batch: [u8], stay_for: Duration = 0s) {
   set_disk_fault(:slow(200ms), optional: true)
   _ = write_bytes("sender", batch, 1ms)
   wait(stay_for)
@@ -721,5 +763,14 @@ test "the rest of a batch is run if its sender hangs up unread, but not if it's 
     stay_for = each(50s, 70s)
     send_and_hang_up("ROW b C\n" + "EXPORT\n".repeat(5) + "ROW c G\n", stay_for)
     expect send("reader", "UNVIEW") == if stay_for < 1m { "OK 3 0\n" } else { "OK 2 0\n" }
+  })
+}
+
+test "a refusal doesn't stop the lines of a sender that has hung up, but one that's no command does" {
+  with_server(() => {
+    before = "ROW\ta\tAC\r\nROW b AC\nFITS z\nVIEW 0 1\nRENAME\nROW c AC\n"
+    no_command = each(copy "row e AC".bytes, concat(["ROW e A", [0xff]]))
+    send_and_hang_up(concat([before, no_command, "\nROW d AC\n"]))
+    expect send("reader", "EXPORT") == "OK 3 6\n>a\nAC\n>b\nAC\n>c\nAC\n"
   })
 }
