@@ -229,14 +229,20 @@ pub spec fn is_row_renamed(
     }
 }
 
-// A tree holds its rows' positions and not their names, so no tree has to change.
-pub fn Alignment.rename_row(edit self, name: Name, new_name: Name) {
-  claim if fails { identical(self, old self) }
-  claim succeeds == (old self).can_rename(name, new_name)
-  claim if succeeds { is_row_renamed(old self, self, name, new_name) }
+// Returns the position of a row, if no row has the name that it's to get.
+pub fn Alignment.find_row_to_rename(self, name: Name, new_name: Name) -> Size {
+  claim succeeds == @can_rename(name, new_name)
+  claim if succeeds { result == @find_row(name) }
 
   index = @find_row(name)
   if @rows.any(row => row.name == new_name) { fail Refusal.exists }
+  index
+}
+
+// A tree holds its rows' positions and not their names, so no tree has to change.
+pub fn Alignment.rename_row(edit self, index: Size, new_name: Name) {
+  proved require index < @rows.size and not @has_row(new_name)
+  claim is_row_renamed(old self, self, (old @rows)[index].name, new_name)
 
   @rows[index].edit_value(row => row.rename(new_name))
   prove every candidate in @candidates { is_up_to_date(candidate, @rows, @width) }

@@ -5,6 +5,7 @@ import bytes { Bytes }
 import server/state_machine
 import ./alignment { Alignment }
 import ./anchors { Anchor, Block }
+import ./name_history { max_dropped_rows, max_new_names, NameHistory }
 import ./names { Name }
 import ./notes { Note, NoteId }
 import ./protocol { Command, Submission }
@@ -12,23 +13,10 @@ import ./refusal { Refusal }
 import ./rows { Row }
 import ./trees { Side, Tree }
 
-const max_retired_names = 100_000
-const max_new_names = 100_000
-
 pub type Workspace {
   pub readonly alignment: Alignment = Alignment(),
   pub readonly revision: Size = 0,  // How many commands have been accepted.
-
-  // A dropped row's name is never used again, or an edit that was meant for its letters could land
-  // on another sequence's.
-  retired_names: Set<Name> = Set(),
-
-  // For the same reason, every name that a renamed row has had stays that row's. This maps each of
-  // them, including its first and its present one, to the name that the row was added with.
-  first_names: Map<Name, Name> = Map(),
-
-  // How many renames have given a row a name that it never had.
-  new_name_count: Size = 0,
+  names: NameHistory = NameHistory(),
 
   // The last revision that inserted or deleted columns.
   columns_changed_at: Int = 0,
@@ -40,13 +28,11 @@ pub type Workspace {
   // The revision that added each of the present trees.
   tree_added_at: Map<Name, Int> = Map(),
 }
-  // A first name is never free for another row, so it tells each row from the others.
-  claim every name: Name {
-    if @first_names.get(name) is some(first) { @first_names.has(first) }
-  }
-
+  // No two rows have the same first name.
   claim every i, row in @alignment.rows {
-    every j in 0..i { @identity(row.name) != @identity(@alignment.rows[j].name) }
+    every j in 0..i {
+      @names.first_name_of(row.name) != @names.first_name_of(@alignment.rows[j].name)
+    }
   }
 
   claim every name: Name { @tree_added_at.has(name) == @alignment.has_tree(name) }
@@ -83,16 +69,7 @@ fn Workspace.is_stale(self, command: Command, seen: Int) -> Bool {
 }
 
 fn Workspace.has_row_changed(self, name: Name, since: Int) -> Bool {
-  @row_changed_at.get(first_name(@first_names, name)) is some(revision) and revision > since
-}
-
-// A row's first name identifies it, however often it's renamed.
-fn first_name(first_names: Map<Name, Name>, name: Name) -> Name { first_names.get(name) else name }
-
-spec fn Workspace.identity(self, name: Name) -> Name { @first_names.get(name) else name }
-
-fn Workspace.is_reserved(self, name: Name) -> Bool {
-  @retired_names.has(name) or @first_names.has(name)
+  @row_changed_at.get(@names.find_first_name(name)) is some(revision) and revision > since
 }
 
 fn Workspace.apply(edit self, command: Command) {
@@ -110,29 +87,29 @@ fn Workspace.apply(edit self, command: Command) {
   claim if succeeds { are_changes_recorded(old self, self, command) }
   claim if succeeds { are_new_trees_recorded(old self, self, command) }
 
-  // A new name stands for the row that was renamed, and no name that was used changes its meaning.
+  // A new name stands for the row that was renamed, and no name that was taken changes its meaning.
   claim if succeeds {
     are_names_recorded(old self, self, command) and @keeps_names_of(old self)
   }
 
-  // Only a dropped row's name is retired.
-  claim every name in @retired_names {
-    (old @retired_names).has(name) or command == :drop_row(name)
+  // Only a drop adds to the dropped names.
+  claim every name in @names.dropped {
+    (old @names.dropped).has(name) or command == :drop_row(name)
   }
 
   // Only a rename's two names are kept from other rows.
-  claim every name, _ in @first_names {
-    (old @first_names).has(name)
+  claim every name, _ in @names.first_names {
+    (old @names.first_names).has(name)
       or (command is :rename_row(from, to) and (name == from or name == to))
   }
 
-  // Every name that's reserved counts toward a limit.
+  // Every name in the history counts toward a limit.
   claim if succeeds { are_names_counted(old self, self, command) }
 
   // An anchor in a row that has gone never lands on another sequence.
   claim every name: Name {
-    if (old self).is_retired(name) or (succeeds and command == :drop_row(name)) {
-      @is_retired(name)
+    if (old self).is_dropped(name) or (succeeds and command == :drop_row(name)) {
+      @is_dropped(name)
     }
   }
 
@@ -155,21 +132,25 @@ fn Workspace.apply(edit self, command: Command) {
 
   match command {
     :add_row(name, cells) => {
-      if @is_reserved(name) { fail Refusal.exists }
+      if @names.has(name) { fail Refusal.exists }
       @alignment.add_row(name, cells.bytes)
       @row_changed_at[name] = @revision + 1
     }
     :drop_row(name) => {
-      _ = @alignment.find_leaver(name)  // Its refusals come before this limit's.
-      if @retired_names.size >= max_retired_names { fail Refusal.full }
+      _ = @alignment.find_leaver(name)  // Its refusals come before the history's.
+      @names.record_drop(name)
       @alignment.drop_row(name)
-      @retired_names.add(name)
+    }
+    :rename_row(name, new_name) => {
+      row = @alignment.find_row_to_rename(name, new_name)
+      @names.record_rename(name, new_name)
+      @alignment.rename_row(row, new_name)
     }
     :slide(blocks, target) => {
       distance = @alignment.distance_to(target, blocks[0])
       @alignment.slide(blocks, target)
       if distance != 0 {
-        record_slide(edit @row_changed_at, @first_names, blocks, @revision + 1)
+        record_slide(edit @row_changed_at, @names, blocks, @revision + 1)
       }
     }
     :insert_columns(at, count) => {
@@ -194,49 +175,31 @@ fn Workspace.apply(edit self, command: Command) {
     :set_aside(name) => @alignment.set_aside(name)
     :place(name, beside) => @alignment.place(name, beside)
     :place_back(name) => @alignment.place_back(name)
-    :rename_row(name, new_name) => @rename_row(name, new_name)
   }
 
   @revision += 1
 }
 
-fn Workspace.rename_row(edit self, name: Name, new_name: Name) {
-  _ = @alignment.find_row(name)  // Its refusal comes first.
-  if @retired_names.has(new_name) or @alignment.rows.any(row => row.name == new_name) {
-    fail Refusal.exists
-  }
-
-  first = first_name(@first_names, name)
-  if @first_names.get(new_name) is some(owner) and owner != first { fail Refusal.exists }
-  is_new = not @first_names.has(new_name)
-  if is_new and @new_name_count >= max_new_names { fail Refusal.full }
-
-  @alignment.rename_row(name, new_name)
-  if is_new { @new_name_count += 1 }
-  @first_names[name] = first
-  @first_names[new_name] = first
-}
-
 fn record_slide(
   edit changed_at: Map<Name, Int>,
-  first_names: Map<Name, Name>,
+  names: NameHistory,
   blocks: [Block],
   revision: Int,
 ) {
-  claim is_slide_recorded(old changed_at, changed_at, first_names, blocks, revision)
+  claim is_slide_recorded(old changed_at, changed_at, names, blocks, revision)
 
-  for block in blocks { changed_at[first_name(first_names, block.row)] = revision }
+  for block in blocks { changed_at[names.find_first_name(block.row)] = revision }
 }
 
 spec fn is_slide_recorded(
   before: Map<Name, Int>,
   after: Map<Name, Int>,
-  first_names: Map<Name, Name>,
+  names: NameHistory,
   blocks: [Block],
   revision: Int,
 ) -> Bool {
   every name: Name {
-    if any block in blocks { first_name(first_names, block.row) == name } {
+    if any block in blocks { names.first_name_of(block.row) == name } {
       after.get(name) is some(recorded) and recorded == revision
     } else {
       after.get(name) == before.get(name)
@@ -246,8 +209,8 @@ spec fn is_slide_recorded(
 
 spec fn Workspace.allows(self, command: Command) -> Bool {
   match command {
-    :add_row(name, cells) => not @is_reserved(name) and @alignment.can_add_row(name, cells.bytes)
-    :drop_row(name) => @retired_names.size < max_retired_names and @alignment.can_leave(name)
+    :add_row(name, cells) => not @names.has(name) and @alignment.can_add_row(name, cells.bytes)
+    :drop_row(name) => @names.can_drop() and @alignment.can_leave(name)
     :slide(blocks, target) => @alignment.can_slide(blocks, target)
     :insert_columns(at, count) => @alignment.can_insert(at, count)
     :delete_columns(at, count) => @alignment.can_delete(at, count)
@@ -258,13 +221,8 @@ spec fn Workspace.allows(self, command: Command) -> Bool {
     :set_aside(name) => @alignment.can_set_aside(name)
     :place(name, beside) => @alignment.can_place(name, beside)
     :place_back(name) => @alignment.can_place_back(name)
-    :rename_row(name, new_name) => @alignment.can_rename(name, new_name)
-      and not @retired_names.has(new_name)
-      and if @first_names.has(new_name) {
-        @identity(new_name) == @identity(name)
-      } else {
-        @new_name_count < max_new_names
-      }
+    :rename_row(name, new_name) =>
+      @alignment.can_rename(name, new_name) and @names.can_rename(name, new_name)
   }
 }
 
@@ -351,10 +309,10 @@ spec fn are_changes_recorded(before: Workspace, after: Workspace, command: Comma
 
 spec fn changes_row(before: Workspace, command: Command, first: Name) -> Bool {
   match command {
-    :add_row(added, _) => before.identity(added) == first
+    :add_row(added, _) => before.names.first_name_of(added) == first
     :slide(blocks, target) => before.alignment.distance_to(target, blocks[0]) returns distance
       and distance != 0
-      and any block in blocks { before.identity(block.row) == first }
+      and any block in blocks { before.names.first_name_of(block.row) == first }
     else => false
   }
 }
@@ -372,31 +330,32 @@ spec fn are_new_trees_recorded(before: Workspace, after: Workspace, command: Com
 spec fn are_names_recorded(before: Workspace, after: Workspace, command: Command) -> Bool {
   every name: Name {
     was = if command is :rename_row(from, to) and name == to { from } else { name }
-    after.identity(name) == before.identity(was)
+    after.names.first_name_of(name) == before.names.first_name_of(was)
   }
 }
 
 spec fn are_names_counted(before: Workspace, after: Workspace, command: Command) -> Bool {
-  added = if command is :rename_row(_, to) and not before.has_used(to) { 1 } else { 0 }
-  after.new_name_count == before.new_name_count + added
-    and after.first_names.size <= before.first_names.size + 2 * added
-    and after.retired_names.size <= max(before.retired_names.size, max_retired_names)
+  added = if command is :rename_row(_, to) and not before.is_taken(to) { 1 } else { 0 }
+  after.names.new_name_count == before.names.new_name_count + added
+    and after.names.first_names.size <= before.names.first_names.size + 2 * added
+    and after.names.dropped.size <= max(before.names.dropped.size, max_dropped_rows)
 }
 
 spec fn Workspace.keeps_names_of(self, earlier: Workspace) -> Bool {
   every name: Name {
-    if earlier.has_used(name) {
-      @has_used(name) and @identity(name) == earlier.identity(name)
+    if earlier.is_taken(name) {
+      @is_taken(name) and @names.first_name_of(name) == earlier.names.first_name_of(name)
     }
   }
 }
 
-spec fn Workspace.has_used(self, name: Name) -> Bool {
-  @alignment.has_row(name) or @is_reserved(name)
+// Whether any row has this name, or has ever had it.
+spec fn Workspace.is_taken(self, name: Name) -> Bool {
+  @alignment.has_row(name) or @names.has(name)
 }
 
-spec fn Workspace.is_retired(self, name: Name) -> Bool {
-  @retired_names.has(name) and not @alignment.has_row(name)
+spec fn Workspace.is_dropped(self, name: Name) -> Bool {
+  @names.dropped.has(name) and not @alignment.has_row(name)
 }
 
 spec fn keeps(before: Row, after: Row, command: Command) -> Bool {
@@ -431,8 +390,8 @@ pub Workspace is state_machine.InRows {
     save(:revision(@revision))
     save(:columns_changed(@columns_changed_at))
     for name, revision in @row_changed_at { save(:row_changed(name, revision)) }
-    for name in @retired_names { save(:retired_name(name)) }
-    for name, first in @first_names { save(:first_name(name, first)) }
+    for name in @names.dropped { save(:retired_name(name)) }
+    for name, first in @names.first_names { save(:first_name(name, first)) }
     for index, row in @alignment.rows {
       save(:row(row.name, row.cells))
       if @alignment.is_aside[index] { save(:aside(row.name)) }
@@ -464,7 +423,7 @@ pub Workspace is state_machine.InRows {
         }
         :columns_changed(revision) => @columns_changed_at = revision
         :row_changed(name, revision) => @row_changed_at[name] = revision
-        :retired_name(name) => _ = @retired_names.add(name)
+        :retired_name(name) => @names.restore_dropped(name)
         :first_name(name, first) => @restore_first_name(name, first)
         :row(name, cells) => @restore_row(name, cells)
         :aside(name) => @alignment.set_aside(name)
@@ -488,13 +447,11 @@ pub Workspace is state_machine.InRows {
 // The names are saved before any row, so that each row can be checked against them.
 fn Workspace.restore_first_name(edit self, name: Name, first: Name) {
   if not @alignment.rows.is_empty() { fail Refusal.bad }
-  @first_names[first] = first
-  @first_names[name] = first
-  if name != first { @new_name_count += 1 }
+  @names.restore_first_name(name, first)
 }
 
 fn Workspace.restore_row(edit self, name: Name, cells: [u8]) {
-  first = first_name(@first_names, name)
-  if @alignment.rows.any(row => first_name(@first_names, row.name) == first) { fail Refusal.exists }
+  first = @names.find_first_name(name)
+  if @alignment.rows.any(row => @names.find_first_name(row.name) == first) { fail Refusal.exists }
   @alignment.add_row(name, cells)
 }

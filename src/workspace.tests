@@ -25,7 +25,7 @@ test "random edits agree with the model, and a snapshot holds all of the result"
   }
 }
 
-test "a snapshot keeps retired names, and the columns that a dropped row left empty" {
+test "a snapshot keeps dropped names, and the columns that a dropped row left empty" {
   state = state_after(["ROW a ACGT", "ROW b AC", "DROP ROW a", "TREE t b;"])
   expect reloaded(state) == state
 }
@@ -55,9 +55,14 @@ test "loading stops at two rows whose names belong to one" {
   }) fails tasks.StopReport { .. }
 }
 
-test "only so many names can be retired" {
-  var state = Workspace { retired_names: Set.of(List.filled_by(99_999, i => Name("r{i}"))) }
+fn with_room_for_one_drop() -> Workspace {
+  var state = Workspace()
+  for i in 0..99_999 { state.restore(:retired_name("r{i}")) }
+  state
+}
 
+test "only so many rows can be dropped" {
+  var state = with_room_for_one_drop()
   for line in ["ROW a A", "ROW b A", "DROP ROW a"] { accept(edit state, line) }
   expect send(edit state, "DROP ROW b") == "ERR full\n"
   expect send(edit state, "DROP ROW z") == "ERR missing\n"
@@ -245,8 +250,7 @@ test "a rename makes nothing stale, and what was stale stays so under either nam
 }
 
 test "renames don't count toward the limit on dropped rows, and aren't held to it" {
-  var state = Workspace { retired_names: Set.of(List.filled_by(99_999, i => Name("r{i}"))) }
-
+  var state = with_room_for_one_drop()
   for line in ["ROW a A", "ROW b A", "RENAME ROW a x", "DROP ROW x", "RENAME ROW b y"] {
     accept(edit state, line)
   }

@@ -25,21 +25,21 @@ pub fn name_keeps_its_sequence(
   proof_only(every row in state.alignment.rows { row.name != name or row.sequence == sequence })
 }
 
-// No run of edits makes a new server reserve names without end. A row's first rename reserves two.
-// Nothing calls this. It's only here for its claim.
-pub fn reserved_names_are_limited(edits: [Submission]) -> ProofOnly<Bool> {
+// No run of edits makes a new server's history grow without end. A row's first rename adds two
+// names. Nothing calls this. It's only here for its claim.
+pub fn name_history_is_limited(edits: [Submission]) -> ProofOnly<Bool> {
   claim result
 
   var state = Workspace()
   for next in edits {
-    invariant state.first_names.size <= 2 * state.new_name_count
-    invariant state.new_name_count <= max_new_names
-      and state.retired_names.size <= max_retired_names
+    invariant state.names.first_names.size <= 2 * state.names.new_name_count
+    invariant state.names.new_name_count <= max_new_names
+      and state.names.dropped.size <= max_dropped_rows
 
     state.submit(next) catch _ { continue }
   }
 
-  proof_only(state.first_names.size + state.retired_names.size <= 300_000)
+  proof_only(state.names.first_names.size + state.names.dropped.size <= 300_000)
 }
 
 // Someone looks at a workspace, and any edits at all get in before theirs. If theirs names the
@@ -140,8 +140,9 @@ spec fn block_lands_as_meant(
 // renamed to it since.
 spec fn name_as_seen(seen: Workspace, now: Workspace, name: Name) -> Name {
   if seen.alignment.has_row(name) { return name }
-  index = seen.alignment.rows.find_where(was => seen.identity(was.name) == now.identity(name))
-    else return name
+  index = seen.alignment.rows.find_where(
+    was => seen.names.first_name_of(was.name) == now.names.first_name_of(name)
+  ) else return name
   seen.alignment.rows[index].name
 }
 
@@ -151,10 +152,10 @@ spec fn anchor_as_seen(seen: Workspace, now: Workspace, anchor: Anchor) -> Ancho
 
 // ## Lemmas
 
-// Whether the name has been used, and the only row that may have it has this sequence.
+// Whether the name is taken, and the only row that may have it has this sequence.
 spec fn Workspace.binds(self, name: Name, sequence: [u8]) -> Bool {
-  @has_used(name) and every row in @alignment.rows {
-    @identity(row.name) != @identity(name) or row.sequence == sequence
+  @is_taken(name) and every row in @alignment.rows {
+    @names.first_name_of(row.name) != @names.first_name_of(name) or row.sequence == sequence
   }
 }
 
@@ -180,7 +181,8 @@ spec fn Workspace.accounts_for_row(self, seen: Workspace, row: Row) -> Bool {
   @columns_changed_at > seen.revision
     or @has_row_changed(row.name, seen.revision)
     or any was in seen.alignment.rows {
-      seen.identity(was.name) == @identity(row.name) and rows.is_unmoved(was.value, row)
+      seen.names.first_name_of(was.name) == @names.first_name_of(row.name)
+        and rows.is_unmoved(was.value, row)
     }
 }
 
@@ -215,7 +217,7 @@ proof fn row_is_accounted_for(before: Workspace, after: Workspace, command: Comm
 
   if command is :rename_row(_, _) {
     (was, now) = (before.alignment.rows[i].value, after.alignment.rows[i].value)
-    prove before.identity(was.name) == after.identity(now.name)
+    prove before.names.first_name_of(was.name) == after.names.first_name_of(now.name)
     prove rows.is_unmoved(was, now)
   }
 }
