@@ -34,15 +34,6 @@ pub type Command =
 
 pub Command is Bytes
 
-// Returns the rows that a command names in its blocks and its anchor.
-pub fn Command.anchored_rows(self) -> List<Name> {
-  match self {
-    :slide(blocks, target) => blocks.map(block => block.row) + [target.row]
-    :insert_columns(at, _) | :delete_columns(at, _) => [at.row]
-    else => []
-  }
-}
-
 // A command, and the revision that its sender looked at, if it said. It's saved in the log as it
 // is.
 pub data Submission { command: Command, seen: Int? = none }

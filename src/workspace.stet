@@ -5,6 +5,7 @@ import bytes { Bytes }
 import server/state_machine
 import ./alignment { Alignment }
 import ./anchors { Anchor, Block }
+import ./change_history { ChangeHistory }
 import ./name_history { max_dropped_rows, max_new_names, NameHistory }
 import ./names { Name }
 import ./notes { Note, NoteId }
@@ -17,16 +18,7 @@ pub type Workspace {
   pub readonly alignment: Alignment = Alignment(),
   pub readonly revision: Size = 0,  // How many commands have been accepted.
   names: NameHistory = NameHistory(),
-
-  // The last revision that inserted or deleted columns.
-  columns_changed_at: Int = 0,
-
-  // The last revision that added each row or slid its letters, by the row's first name. A dropped
-  // row keeps its entry, since an edit that was stale stays stale.
-  row_changed_at: Map<Name, Int> = Map(),
-
-  // The revision that added each of the present trees.
-  tree_added_at: Map<Name, Int> = Map(),
+  changes: ChangeHistory = ChangeHistory(),
 }
   // No two rows have the same first name.
   claim every i, row in @alignment.rows {
@@ -35,7 +27,9 @@ pub type Workspace {
     }
   }
 
-  claim every name: Name { @tree_added_at.has(name) == @alignment.has_tree(name) }
+  claim every name: Name {
+    @changes.tree_added_at.has(name) == @alignment.has_tree(name)
+  }
 
 pub fn Workspace.new() -> Workspace { Workspace {} }
 
@@ -49,7 +43,7 @@ pub fn Workspace.submit(edit self, submission: Submission) {
 
   if submission.seen is some(seen) {
     if not 1 <= seen <= @revision { fail Refusal.bad }
-    if @is_stale(submission.command, seen) { fail Refusal.stale }
+    if @changes.is_stale(submission.command, seen, @names) { fail Refusal.stale }
   }
 
   @apply(submission.command)
@@ -57,19 +51,7 @@ pub fn Workspace.submit(edit self, submission: Submission) {
 
 spec fn Workspace.is_fresh(self, submission: Submission) -> Bool {
   seen = submission.seen else return true
-  1 <= seen <= @revision and not @is_stale(submission.command, seen)
-}
-
-fn Workspace.is_stale(self, command: Command, seen: Int) -> Bool {
-  if command is :drop_tree(name) {
-    return @tree_added_at.get(name) is some(added) and added > seen
-  }
-
-  @columns_changed_at > seen or command.anchored_rows().any(name => @has_row_changed(name, seen))
-}
-
-fn Workspace.has_row_changed(self, name: Name, since: Int) -> Bool {
-  @row_changed_at.get(@names.find_first_name(name)) is some(revision) and revision > since
+  1 <= seen <= @revision and not @changes.is_stale(submission.command, seen, @names)
 }
 
 fn Workspace.apply(edit self, command: Command) {
@@ -134,7 +116,7 @@ fn Workspace.apply(edit self, command: Command) {
     :add_row(name, cells) => {
       if @names.has(name) { fail Refusal.exists }
       @alignment.add_row(name, cells.bytes)
-      @row_changed_at[name] = @revision + 1
+      @changes.record_row(name, @revision + 1)
     }
     :drop_row(name) => {
       _ = @alignment.find_leaver(name)  // Its refusals come before the history's.
@@ -149,25 +131,23 @@ fn Workspace.apply(edit self, command: Command) {
     :slide(blocks, target) => {
       distance = @alignment.distance_to(target, blocks[0])
       @alignment.slide(blocks, target)
-      if distance != 0 {
-        record_slide(edit @row_changed_at, @names, blocks, @revision + 1)
-      }
+      if distance != 0 { @changes.record_slide(blocks, @names, @revision + 1) }
     }
     :insert_columns(at, count) => {
       @alignment.insert_columns(at, count)
-      @columns_changed_at = @revision + 1
+      @changes.record_columns(@revision + 1)
     }
     :delete_columns(at, count) => {
       @alignment.delete_columns(at, count)
-      @columns_changed_at = @revision + 1
+      @changes.record_columns(@revision + 1)
     }
     :add_tree(name, newick) => {
       @alignment.add_tree(name, newick)
-      @tree_added_at[name] = @revision + 1
+      @changes.record_tree(name, @revision + 1)
     }
     :drop_tree(name) => {
       @alignment.drop_tree(name)
-      _ = @tree_added_at.swap_remove(name)
+      @changes.forget_tree(name)
     }
     :add_note(row, letter, text) =>
       @alignment.add_note(row, Note { id: NoteId(@revision + 1), letter, text })
@@ -178,33 +158,6 @@ fn Workspace.apply(edit self, command: Command) {
   }
 
   @revision += 1
-}
-
-fn record_slide(
-  edit changed_at: Map<Name, Int>,
-  names: NameHistory,
-  blocks: [Block],
-  revision: Int,
-) {
-  claim is_slide_recorded(old changed_at, changed_at, names, blocks, revision)
-
-  for block in blocks { changed_at[names.find_first_name(block.row)] = revision }
-}
-
-spec fn is_slide_recorded(
-  before: Map<Name, Int>,
-  after: Map<Name, Int>,
-  names: NameHistory,
-  blocks: [Block],
-  revision: Int,
-) -> Bool {
-  every name: Name {
-    if any block in blocks { names.first_name_of(block.row) == name } {
-      after.get(name) is some(recorded) and recorded == revision
-    } else {
-      after.get(name) == before.get(name)
-    }
-  }
 }
 
 spec fn Workspace.allows(self, command: Command) -> Bool {
@@ -296,13 +249,13 @@ spec fn aside_after(before: Alignment, command: Command) -> [Bool] {
 
 spec fn are_changes_recorded(before: Workspace, after: Workspace, command: Command) -> Bool {
   changes_columns = command is :insert_columns(_, _) | :delete_columns(_, _)
-  after.columns_changed_at
-      == (if changes_columns { after.revision } else { before.columns_changed_at })
+  after.changes.columns_changed_at
+      == (if changes_columns { after.revision } else { before.changes.columns_changed_at })
     and every name: Name {
       if changes_row(before, command, name) {
-        after.row_changed_at.get(name) == after.revision
+        after.changes.row_changed_at.get(name) == after.revision
       } else {
-        after.row_changed_at.get(name) == before.row_changed_at.get(name)
+        after.changes.row_changed_at.get(name) == before.changes.row_changed_at.get(name)
       }
     }
 }
@@ -318,11 +271,11 @@ spec fn changes_row(before: Workspace, command: Command, first: Name) -> Bool {
 }
 
 spec fn are_new_trees_recorded(before: Workspace, after: Workspace, command: Command) -> Bool {
-  every name, revision in after.tree_added_at {
+  every name, revision in after.changes.tree_added_at {
     if command is :add_tree(added, _) and added == name {
       revision == after.revision
     } else {
-      before.tree_added_at.get(name) == revision
+      before.changes.tree_added_at.get(name) == revision
     }
   }
 }
@@ -388,8 +341,8 @@ pub Workspace is state_machine.InRows {
 
   fn each_row(self, save: fn(take Saved)) {
     save(:revision(@revision))
-    save(:columns_changed(@columns_changed_at))
-    for name, revision in @row_changed_at { save(:row_changed(name, revision)) }
+    save(:columns_changed(@changes.columns_changed_at))
+    for name, revision in @changes.row_changed_at { save(:row_changed(name, revision)) }
     for name in @names.dropped { save(:retired_name(name)) }
     for name, first in @names.first_names { save(:first_name(name, first)) }
     for index, row in @alignment.rows {
@@ -405,7 +358,7 @@ pub Workspace is state_machine.InRows {
     }
 
     // These come after the trees, since loading a tree resets them.
-    for name, revision in @tree_added_at { save(:tree_added(name, revision)) }
+    for name, revision in @changes.tree_added_at { save(:tree_added(name, revision)) }
     for departure in @alignment.departures {
       save(:departure(names[departure.row], departure.paths))
     }
@@ -419,10 +372,10 @@ pub Workspace is state_machine.InRows {
 
           // An old build's snapshot doesn't say what changed when, so every earlier view is stale.
           // In any other, `columns_changed` comes next.
-          @columns_changed_at = revision
+          @changes.record_columns(revision)
         }
-        :columns_changed(revision) => @columns_changed_at = revision
-        :row_changed(name, revision) => @row_changed_at[name] = revision
+        :columns_changed(revision) => @changes.record_columns(revision)
+        :row_changed(name, revision) => @changes.record_row(name, revision)
         :retired_name(name) => @names.restore_dropped(name)
         :first_name(name, first) => @restore_first_name(name, first)
         :row(name, cells) => @restore_row(name, cells)
@@ -430,11 +383,11 @@ pub Workspace is state_machine.InRows {
         :note(row, note) => @alignment.add_note(row, note)
         :tree(name, newick) => {
           @alignment.add_tree(name, newick)
-          @tree_added_at[name] = @revision  // An old build's snapshot has no `tree_added`.
+          @changes.record_tree(name, @revision)  // An old build's snapshot has no `tree_added`.
         }
         :tree_added(name, revision) => {
-          if not @tree_added_at.has(name) { fail Refusal.missing }
-          @tree_added_at[name] = revision
+          if not @changes.tree_added_at.has(name) { fail Refusal.missing }
+          @changes.record_tree(name, revision)
         }
         :departure(row, paths) => @alignment.restore_departure(row, paths)
       }

@@ -82,7 +82,7 @@ pub fn seen_drop_spares_newer_trees(
   var state = copy seen, was_added = false
   for other in others {
     invariant seen.revision <= state.revision
-    invariant if state.tree_added_at.get(name) is some(revision) {
+    invariant if state.changes.tree_added_at.get(name) is some(revision) {
       if was_added { revision > seen.revision } else { seen.alignment.has_tree(name) }
     }
 
@@ -178,12 +178,10 @@ spec fn Workspace.accounts_for(self, seen: Workspace) -> Bool {
 }
 
 spec fn Workspace.accounts_for_row(self, seen: Workspace, row: Row) -> Bool {
-  @columns_changed_at > seen.revision
-    or @has_row_changed(row.name, seen.revision)
-    or any was in seen.alignment.rows {
-      seen.names.first_name_of(was.name) == @names.first_name_of(row.name)
-        and rows.is_unmoved(was.value, row)
-    }
+  @changes.may_have_moved(row.name, seen.revision, @names) or any was in seen.alignment.rows {
+    seen.names.first_name_of(was.name) == @names.first_name_of(row.name)
+      and rows.is_unmoved(was.value, row)
+  }
 }
 
 proof fn edit_is_accounted_for(
@@ -236,7 +234,7 @@ proof fn accounts_add_up(
 
 proof fn fresh_row_is_unmoved(seen: Workspace, now: Workspace, name: Name) {
   require now.accounts_for(seen), now.keeps_names_of(seen), now.alignment.has_row(name)
-  require now.columns_changed_at <= seen.revision, not now.has_row_changed(name, seen.revision)
+  require not now.changes.may_have_moved(name, seen.revision, now.names)
   claim seen.alignment.find_row(name_as_seen(seen, now, name)) returns i
     and now.alignment.find_row(name) returns j
     and rows.is_unmoved(seen.alignment.rows[i].value, now.alignment.rows[j].value)
@@ -245,8 +243,7 @@ proof fn fresh_row_is_unmoved(seen: Workspace, now: Workspace, name: Name) {
 proof fn fresh_anchor_is_unmoved(seen: Workspace, now: Workspace, anchor: Anchor) {
   require now.accounts_for(seen), now.keeps_names_of(seen)
   require now.alignment.has_letter(anchor.row, anchor.letter)
-  require now.columns_changed_at <= seen.revision,
-    not now.has_row_changed(anchor.row, seen.revision)
+  require not now.changes.may_have_moved(anchor.row, seen.revision, now.names)
   claim seen.alignment.column_at(anchor_as_seen(seen, now, anchor)) returns at
     and now.alignment.column_at(anchor) == at
 
@@ -265,7 +262,7 @@ proof fn fresh_edit_lands_as_meant(
   id: NoteId,
 ) {
   require before.accounts_for(seen), before.keeps_names_of(seen)
-  require not before.is_stale(command, seen.revision)
+  require not before.changes.is_stale(command, seen.revision, before.names)
   require before.allows(command), are_rows_edited(before.alignment, after, command, id)
   claim lands_as_meant(seen, before, after, command)
 
