@@ -1,10 +1,16 @@
 // Drives a Workspace by the protocol's lines, without a network or a disk.
 import ./protocol
+import ./refusal { Goodbye, Refusal }
 import ./replies
 import ./workspace { Workspace }
 
 pub fn send(edit state: Workspace, line: Str) -> Text {
-  respond(edit state, line) catch e { "ERR {e.name}\n" }
+  respond(edit state, line) catch failure {
+    match failure {
+      Refusal(reason) => replies.refusal_line(reason)
+      Goodbye(reason) => replies.goodbye_line(reason)
+    }
+  }
 }
 
 fn respond(edit state: Workspace, line: Str) -> Text {

@@ -4,7 +4,7 @@ import ./alignment { max_rows }
 import ./anchors { Anchor, Block, Blocks, LetterIndex, Offset }
 import ./names { Name }
 import ./notes { NoteId, NoteText }
-import ./refusal { Refusal }
+import ./refusal { Goodbye, Refusal }
 import ./rows { ColumnCount, max_columns, RowText }
 
 pub type Request = submit(Submission) | query(Query) | view(Region) | unview
@@ -45,7 +45,7 @@ pub Submission is Bytes {
 }
 
 pub fn parse(line: [u8]) -> Request {
-  text = line.utf8() else fail Refusal.unknown
+  text = line.utf8() else fail Goodbye.unknown
   words = text.words().list()
   match words[..] {
     ["EXPORT"] => :query(:export)
@@ -85,7 +85,7 @@ fn parse_command(text: Str, words: [Str]) -> Command {
     ["PLACE", name, "BACK"] => :place_back(parse_name(name))
     ["ASIDE", name] => :set_aside(parse_name(name))
     [word, ..] if is_command(word) => fail Refusal.args
-    else => fail Refusal.unknown
+    else => fail Goodbye.unknown
   }
 }
 

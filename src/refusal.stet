@@ -1,6 +1,7 @@
-// Why a request was refused. The client gets "ERR" and the case's name, and nothing has changed.
+// The words that can follow "ERR" in a reply.
+
+// Why a request was refused. Nothing has changed, and the connection stays open.
 pub type Refusal =
-  | unknown  // There's no such command.
   | args     // It has the wrong number of arguments.
   | bad      // An argument is malformed or out of range.
   | stale    // The columns, a row or a tree that the edit relies on changed after what it saw.
@@ -16,3 +17,10 @@ pub type Refusal =
   | trees    // The trees would be left with no species.
   | back     // The row was never set aside, or a tree or another row has come between.
   | full     // The alignment would go over one of its limits.
+
+// Why the server is ending a connection. The rest of its lines aren't run.
+pub type Goodbye =
+  | unknown  // A line isn't a command, so the client may be speaking another protocol.
+  | long     // A line is too long.
+  | busy     // There's no room for this client, or for its reply.
+  | down     // The disk has failed, memory is full or the server is stopping.

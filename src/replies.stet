@@ -2,7 +2,7 @@
 import ./alignment { Candidate }
 import ./names { Name }
 import ./protocol { Query, Region, Submission }
-import ./refusal { Refusal }
+import ./refusal { Goodbye, Refusal }
 import ./rows { Row }
 import ./trees
 import ./workspace { Workspace }
@@ -84,6 +84,8 @@ fn answer(state: Workspace, query: Query) -> Text {
 }
 
 pub fn refusal_line(reason: Refusal) -> Text { "ERR {reason.name}\n" }
+
+pub fn goodbye_line(reason: Goodbye) -> Text { "ERR {reason.name}\n" }
 
 // The first line says how many more there are.
 fn message(kind: Str, revision: Int, lines: [Text]) -> Text {

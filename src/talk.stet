@@ -9,7 +9,7 @@ import server/state_machine
 import ./alignment { max_rows }
 import ./hang_ups
 import ./protocol { Submission }
-import ./refusal { Refusal }
+import ./refusal { Goodbye, Refusal }
 import ./replies { Inquiry, Lookup, Report, Viewer }
 import ./rows { max_columns }
 import ./workspace { Workspace }
@@ -36,10 +36,10 @@ type Stalled {}
 pub fn handle_connection(edit connection: listener.Connection) {
   serve_requests(edit connection) catch ending {
     match ending {
-      Refusal(reason) => send_last(edit connection, replies.refusal_line(reason))
+      Goodbye(reason) => send_last(edit connection, reason)
       error.Error(failure) => {
         Log.line("can't serve a request: {failure}")
-        send_last(edit connection, "ERR down\n")
+        send_last(edit connection, :down)
       }
       Stalled(_) | streams.LineTooLong(_) => fail listener.EndReason.aborted
       listener.EndReason(reason) => fail reason
@@ -57,7 +57,10 @@ fn answer_requests(edit connection: listener.Connection) {
   var viewer: Viewer? = none
   loop {
     line = next_line(edit connection, edit viewer) else continue
-    reply = respond(edit connection, edit viewer, line) catch Refusal(reason) { refuse(reason) }
+    reply = respond(edit connection, edit viewer, line) catch Refusal(reason) {
+      replies.refusal_line(reason)
+    }
+
     read_ahead(edit connection)  // If the reply bounces, some systems discard what's still unread.
     send(edit connection, reply)
   }
@@ -69,19 +72,12 @@ fn run_leftovers(edit connection: listener.Connection) {
   var lines = streams.LineReader.new_fail_fast(max_line_size + "\r\n".size)
   while lines.next(() => hang_ups.next_leftover(edit connection)) and tasks.yield_now() {
     if lines.line().size > max_line_size or not lines.line_with_ending().ends_with("\n") { return }
-    run_if_edit(lines.line()) catch Refusal(reason) { _ = refuse(reason) }
+    run_if_edit(lines.line()) catch Refusal(_) {}
   }
 }
 
 fn run_if_edit(line: [u8]) {
   if protocol.parse(line) is :submit(submission) { _ = state_machine.execute(Engine, submission) }
-}
-
-// Returns a refusal's reply, or fails with one that ends the connection.
-fn refuse(reason: Refusal) -> Text {
-  // The client may be speaking another protocol, so its later lines mustn't run as commands.
-  if reason is :unknown { fail reason }
-  replies.refusal_line(reason)
 }
 
 // Waits for the next request. A viewer is first brought up to date, and this returns none if it
@@ -174,14 +170,14 @@ fn send(edit connection: listener.Connection, text: Str) {
   }
 }
 
-fn send_last(edit connection: listener.Connection, text: Str) {
-  connection.send_while_reading(text, max_batch_size)
+fn send_last(edit connection: listener.Connection, reason: Goodbye) {
+  connection.send_while_reading(replies.goodbye_line(reason), max_batch_size)
 }
 
 pub fn send_goodbye(socket: net.Conn, reason: listener.EndReason) {
   match reason {
-    :full => _ = Net.write(socket, "ERR busy\n")
-    :too_long => _ = Net.write(socket, "ERR long\n")
+    :full => _ = Net.write(socket, replies.goodbye_line(:busy))
+    :too_long => _ = Net.write(socket, replies.goodbye_line(:long))
     :draining | :idle | :stopped(_) | :closed | :aborted => {}
   }
 }
