@@ -25,7 +25,7 @@ fn run_listener(address: net.Address) {
     talk.options,
     port => Console.line("listening on {address.line_with_port(port)}"),
     connection => talk.handle_connection(edit connection),
-    talk.send_goodbye,
+    talk.explain_ending,
   )
   if not has_listened { tasks.quit(1) }
 }

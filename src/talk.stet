@@ -2,12 +2,10 @@
 // what's on disk.
 import error
 import net
-import streams
-import tasks
 import server/listener
 import server/state_machine
 import ./alignment { max_rows }
-import ./hang_ups
+import ./hang_ups { HungUp }
 import ./protocol { Submission }
 import ./refusal { Goodbye, Refusal }
 import ./replies { Inquiry, Lookup, Report, Viewer }
@@ -30,26 +28,21 @@ pub const options: listener.Options = listener.Options {
   memory_per_connection: 2 * small_reply_size,
 }
 
-// The client is still there, but has left the server waiting to write for too long.
-type Stalled {}
-
+// Answers a client for as long as it's there, and finishes its edits if it hangs up.
 pub fn handle_connection(edit connection: listener.Connection) {
-  serve_requests(edit connection) catch ending {
+  {
+    answer_requests(edit connection) catch HungUp(_) {
+      hang_ups.each_leftover_line(edit connection, max_line_size, line => run_unanswered(line))
+    }
+  } catch ending {
     match ending {
-      Goodbye(reason) => send_last(edit connection, reason)
+      Goodbye(reason) => send_goodbye(edit connection, reason)
       error.Error(failure) => {
         Log.line("can't serve a request: {failure}")
-        send_last(edit connection, :down)
+        send_goodbye(edit connection, :down)
       }
-      Stalled(_) | streams.LineTooLong(_) => fail listener.EndReason.aborted
       listener.EndReason(reason) => fail reason
     }
-  }
-}
-
-fn serve_requests(edit connection: listener.Connection) {
-  answer_requests(edit connection) catch listener.EndReason.aborted {
-    run_leftovers(edit connection)
   }
 }
 
@@ -66,18 +59,11 @@ fn answer_requests(edit connection: listener.Connection) {
   }
 }
 
-// Carries out the whole lines of a client that has hung up. With nobody to answer, only its edits
-// need any work.
-fn run_leftovers(edit connection: listener.Connection) {
-  var lines = streams.LineReader.new_fail_fast(max_line_size + "\r\n".size)
-  while lines.next(() => hang_ups.next_leftover(edit connection)) and tasks.yield_now() {
-    if lines.line().size > max_line_size or not lines.line_with_ending().ends_with("\n") { return }
-    run_if_edit(lines.line()) catch Refusal(_) {}
-  }
-}
-
-fn run_if_edit(line: [u8]) {
-  if protocol.parse(line) is :submit(submission) { _ = state_machine.execute(Engine, submission) }
+// With nobody to answer, only an edit needs any work, and a refusal goes unheard.
+fn run_unanswered(line: [u8]) {
+  {
+    if protocol.parse(line) is :submit(submission) { _ = state_machine.execute(Engine, submission) }
+  } catch Refusal(_) {}
 }
 
 // Waits for the next request. A viewer is first brought up to date, and this returns none if it
@@ -91,8 +77,10 @@ fn next_line(edit connection: listener.Connection, edit viewer: Viewer?) -> List
   changed.watch(watch => {
     refresh(edit connection, edit viewer)
     connection.mark_idle()  // A shutdown doesn't wait for a connection that is between requests.
-    if viewer is none { return connection.read_line(max_line_size) }
-    connection.read_line_or(max_line_size, changed, () => watch.was_woken())
+    hang_ups.while_reading(() => {
+      if viewer is none { return some(connection.read_line(max_line_size)) }
+      connection.read_line_or(max_line_size, changed, () => watch.was_woken())
+    })
   })
 }
 
@@ -111,9 +99,10 @@ fn is_request_waiting(edit connection: listener.Connection) -> Bool {
   connection.buffered().has('\n')
 }
 
-// Buffers up to 64 KB of the input that has arrived, without waiting for more.
+// Buffers up to 64 KB of the input that has arrived. The listener only does that as part of a wait,
+// so this is a wait of no time, for nothing. It still has to name a Notify, and any would do.
 fn read_ahead(edit connection: listener.Connection) {
-  _ = connection.wait_for(state_machine.on_change(), 0s, () => false)
+  _ = hang_ups.while_reading(() => connection.wait_for(state_machine.on_change(), 0s, () => false))
 }
 
 fn respond(edit connection: listener.Connection, edit viewer: Viewer?, line: [u8]) -> Text {
@@ -141,16 +130,8 @@ fn ask(edit connection: listener.Connection, lookup: Lookup) -> Report {
   }
 
   if ask_within(lookup, small_reply_size) is some(report) { return report }
-  connection.reserve_memory(max_reply_size) catch :full { fail turn_away(connection.socket) }
+  hang_ups.reserve_memory(edit connection, max_reply_size)
   ask_within(lookup, max_reply_size) else panic("no reply is larger than the largest export")
-}
-
-// The listener stops a client's wait for memory as soon as it stops sending. If it's still reading,
-// `ERR busy` ends its connection as usual. But if it has gone, that's a hang-up like any other.
-fn turn_away(socket: net.Conn) -> listener.EndReason {
-  if not hang_ups.has_stopped_sending(socket) { return :full }
-  send_goodbye(socket, :full)
-  if hang_ups.does_write_bounce(socket) { :aborted } else { :closed }
 }
 
 fn ask_within(lookup: Lookup, room: Size) -> Report? {
@@ -160,21 +141,15 @@ fn ask_within(lookup: Lookup, room: Size) -> Report? {
 // A client may send a whole batch before it reads, so a plain `send` could leave each side waiting
 // for the other.
 fn send(edit connection: listener.Connection, text: Str) {
-  started = Clock.monotonic()
-  connection.send_while_reading(text, max_batch_size) catch :aborted {
-    if not hang_ups.was_write_refused(connection.socket, Clock.monotonic() - started) {
-      fail Stalled {}
-    }
-
-    fail listener.EndReason.aborted
-  }
+  hang_ups.send(edit connection, text, max_batch_size)
 }
 
-fn send_last(edit connection: listener.Connection, reason: Goodbye) {
+fn send_goodbye(edit connection: listener.Connection, reason: Goodbye) {
   connection.send_while_reading(replies.goodbye_line(reason), max_batch_size)
 }
 
-pub fn send_goodbye(socket: net.Conn, reason: listener.EndReason) {
+// The listener calls this when it has ended a connection for a reason of its own.
+pub fn explain_ending(socket: net.Conn, reason: listener.EndReason) {
   match reason {
     :full => _ = Net.write(socket, replies.goodbye_line(:busy))
     :too_long => _ = Net.write(socket, replies.goodbye_line(:long))
