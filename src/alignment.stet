@@ -22,8 +22,8 @@ pub type Alignment {
   pub readonly width: ColumnCount = 0,
   pub readonly candidates: List<Candidate> = [],
 
-  // The departures that can still be undone, oldest first. Only the last one's paths fit the trees
-  // as they are now.
+  // The departures that can still be undone, oldest first. Only the last one's paths are for the
+  // trees as they are now. `update_departures` says how long each lasts.
   pub readonly departures: List<Departure> = [],
 }
   claim @rows.size <= max_rows and @is_aside.size == @rows.size
@@ -166,7 +166,8 @@ pub fn Alignment.drop_row(edit self, name: Name) {
     trees.dropped_tree_fits(each.tree.value, @is_aside, row)
   }
 
-  @departures = if @is_aside[row] { departures_after_dropping(@departures, row) } else { [] }
+  event: TreeEvent = if @is_aside[row] { :dropped_while_aside(row) } else { :dropped_from_trees }
+  update_departures(edit @departures, event)
   _ = @rows.remove(row)
   _ = @is_aside.remove(row)
   if @rows.is_empty() { @width = 0 }

@@ -3,7 +3,7 @@ part workspace/snapshots, workspace/specs, proofs/going_back, proofs/workspace
 
 import bytes { Bytes }
 import server/state_machine
-import ./alignment { Alignment }
+import ./alignment { Alignment, Departure }
 import ./anchors { Anchor, Block }
 import ./change_history { ChangeHistory }
 import ./name_history { max_dropped_rows, max_new_names, NameHistory }

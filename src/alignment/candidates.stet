@@ -45,7 +45,7 @@ pub fn Alignment.add_tree(edit self, name: Name, newick: Str) {
 
   tree = trees.parse(newick, @row_names(), @is_aside)
   @candidates.push(scored(name, tree, @rows, @width))
-  @departures.clear()
+  update_departures(edit @departures, :tree_added)
 }
 
 fn scored(name: Name, take tree: Tree, all: [Frozen<Row>], width: ColumnCount) -> Candidate {

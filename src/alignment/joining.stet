@@ -72,7 +72,7 @@ pub fn Alignment.place(edit self, name: Name, beside: [Name]) {
   })
 
   @is_aside[row] = false
-  @departures.clear()
+  update_departures(edit @departures, :placed)
 }
 
 pub spec fn Alignment.can_leave(self, name: Name) -> Bool {
@@ -123,8 +123,7 @@ pub fn Alignment.set_aside(edit self, name: Name) {
     trees.pruned_tree_fits(each.tree.value, @is_aside, row)
   }
 
-  if not @candidates.is_empty() { @departures.push(Departure { row, paths: @paths_to(row) }) }
-
+  @record_departure(row)
   @candidates = @candidates.map(each => scored(each.name, each.tree.without(row), @rows, @width))
   @is_aside[row] = true
 }

@@ -26,42 +26,7 @@ pub fn placing_can_be_undone(start: Alignment, name: Name, beside: [Name]) -> Pr
   proof_only(state.candidates == start.candidates and state.is_aside == start.is_aside)
 }
 
-// What the tree of that name becomes if rows go back in turn until this one has, or none if it
-// can't.
-pub spec fn unwound(tree: Tree, name: Name, departures: [Departure], row: Size) -> Tree? {
-  latest = departures.last() else return none
-  earlier = latest.undone_in(name, tree)
-  if latest.row == row { return earlier }
-  unwound(earlier, name, departures[..departures.size - 1], row)
-}
-
 // ## Lemmas
-
-pub proof fn renumbering_keeps_unwinding(
-  tree: Tree,
-  name: Name,
-  before: [Departure],
-  after: [Departure],
-  row: Size,
-  was: Size,
-  dropped: Size,
-) {
-  require are_renumbered(before, after, dropped), was == trees.was_at(row, dropped)
-  decreases after.size
-  claim if unwound(trees.renumbered(tree, dropped), name, after, row) is some(now) {
-    unwound(tree, name, before, was) is some(then) and now == trees.renumbered(then, dropped)
-  }
-
-  if after.last() is some(latest) and before.last() is some(original) {
-    if original.paths.get(name) is some(path) {
-      trees.renumbering_keeps_paths(tree, path, latest.row, original.row, dropped)
-    }
-
-    (rest_before, rest_after) = (before[..before.size - 1], after[..after.size - 1])
-    earlier = original.undone_in(name, tree)
-    renumbering_keeps_unwinding(earlier, name, rest_before, rest_after, row, was, dropped)
-  }
-}
 
 // Columns are scored one by one, so ranges of them add up.
 proof fn score_splits(tree: Tree, all: [Frozen<Row>], from: Int, middle: Int, to: Int) {

@@ -1,4 +1,5 @@
-// Why a row that goes back gives the trees the branches that they had.
+// Why a row that goes back gives the trees the branches that they had. The proof unwinds the
+// departures on record, from the latest to that row's, and shows that no edit changes the outcome.
 part of workspace
 
 // Someone sets a row aside, and then there are any edits at all. If the one that next places it is
@@ -48,11 +49,19 @@ pub fn back_undoes_aside(
 
 // ## Lemmas
 
+// What the tree of that name becomes if rows go back in turn until this one has, or none if it
+// can't.
+spec fn unwound(tree: Tree, name: Name, departures: [Departure], row: Size) -> Tree? {
+  latest = departures.last() else return none
+  earlier = latest.undone_in(name, tree)
+  if latest.row == row { return earlier }
+  unwound(earlier, name, departures[..departures.size - 1], row)
+}
+
 // Whether the row's going back, if it still can, would make the tree of that name this one.
 spec fn can_only_regain(now: Alignment, row: Size, name: Name, tree: Tree) -> Bool {
   every each in now.candidates {
-    if each.name == name
-        and alignment.unwound(each.tree.value, name, now.departures, row) is some(regained) {
+    if each.name == name and unwound(each.tree.value, name, now.departures, row) is some(regained) {
       regained == tree
     }
   }
@@ -93,8 +102,34 @@ proof fn drop_keeps_way_back(
       and before.candidates.find_where(each => each.name == name) is some(i) {
     current = before.candidates[i].tree.value
     trees.stranger_leaves_no_trace(current, dropped)
-    alignment.renumbering_keeps_unwinding(
+    renumbering_keeps_unwinding(
       current, name, before.departures, after.departures, row, was, dropped,
     )
+  }
+}
+
+proof fn renumbering_keeps_unwinding(
+  tree: Tree,
+  name: Name,
+  before: [Departure],
+  after: [Departure],
+  row: Size,
+  was: Size,
+  dropped: Size,
+) {
+  require alignment.are_renumbered(before, after, dropped), was == trees.was_at(row, dropped)
+  decreases after.size
+  claim if unwound(trees.renumbered(tree, dropped), name, after, row) is some(now) {
+    unwound(tree, name, before, was) is some(then) and now == trees.renumbered(then, dropped)
+  }
+
+  if after.last() is some(latest) and before.last() is some(original) {
+    if original.paths.get(name) is some(path) {
+      trees.renumbering_keeps_paths(tree, path, latest.row, original.row, dropped)
+    }
+
+    (rest_before, rest_after) = (before[..before.size - 1], after[..after.size - 1])
+    earlier = original.undone_in(name, tree)
+    renumbering_keeps_unwinding(earlier, name, rest_before, rest_after, row, was, dropped)
   }
 }
