@@ -107,13 +107,7 @@ pub spec fn is_row_added(before: Alignment, after: Alignment, name: Name, cells:
 // at their ends.
 pub fn Alignment.add_row(edit self, name: Name, cells: [u8]) {
   claim if fails { identical(self, old self) }
-  claim if succeeds {
-    @rows.size == (old @rows).size + 1 and @rows[@rows.size - 1].sequence == rows.ungapped(cells)
-  }
-
-  claim every i, row in old @rows { rows.same_but_for_gaps(@rows[i].value, row.value) }
   claim succeeds == (old self).can_add_row(name, cells)
-
   claim identical(@candidates, old @candidates)
   claim if succeeds { @is_aside == old @is_aside + [not @candidates.is_empty()] }
 

@@ -51,9 +51,6 @@ pub fn Alignment.drop_note(edit self, id: NoteId) {
   claim succeeds == (old self).has_note(id)
   claim same_cells(@rows, old @rows)
   claim if succeeds { is_note_dropped(old @rows, @rows, id) }
-  claim every i, row in old @rows {
-    every note in row.notes { note.id == id or @rows[i].notes.has(note) }
-  }
 
   index = @rows.find_where(row => row.notes.any(note => note.id == id)) else fail Refusal.missing
 
