@@ -1,5 +1,4 @@
-import ./helpers { accept, grid, send, state_after }
-import ./workspace { Workspace }
+import ./helpers { accept, accept_all, four_specimens, grid, send, state_after, with_late_specimen }
 
 test "a block slides either way, and keeps the gaps inside it" {
   var state = state_after(["ROW a AC-G--T", "ROW b ACGTACG"])
@@ -21,8 +20,7 @@ test "blocks in several rows slide together, or not at all" {
 
 test "a slide goes to the letter that it names, even if that has moved since" {
   var state = state_after(["ROW a G----", "ROW b --G--"])
-  accept(edit state, "SLIDE b:1 b:1+2")
-  accept(edit state, "SLIDE a:1 b:1")
+  accept_all(edit state, ["SLIDE b:1 b:1+2", "SLIDE a:1 b:1"])
   expect grid(state) == "----G ----G"
 }
 
@@ -40,8 +38,7 @@ test "columns of gaps are inserted and deleted beside a letter, wherever it is b
   expect grid(state) == "--AC--G --AC-TG"
   accept(edit state, "INSERT a:3+1 1")
   expect grid(state) == "--AC--G- --AC-TG-"
-  accept(edit state, "DELETE a:1-2 2")
-  accept(edit state, "DELETE b:4+1 1")
+  accept_all(edit state, ["DELETE a:1-2 2", "DELETE b:4+1 1"])
   expect grid(state) == "AC--G AC-TG"
 }
 
@@ -51,8 +48,7 @@ expect (max_rows, max_columns, max_trees, max_notes) == (256, 32_768, 32, 10_000
 test "the alignment can grow to its limits, and no further" {
   var state = state_after(["ROW a A", "INSERT a:1 {max_columns - 1}"])
   expect send(edit state, "INSERT a:1 1") == "ERR full\n"
-  accept(edit state, "SLIDE a:1 a:1-{max_columns - 1}")
-  accept(edit state, "DELETE a:1+1 {max_columns - 1}")
+  accept_all(edit state, ["SLIDE a:1 a:1-{max_columns - 1}", "DELETE a:1+1 {max_columns - 1}"])
   expect grid(state) == "A"
 
   for i in 1..max_rows { accept(edit state, "ROW r{i} A") }
@@ -150,8 +146,7 @@ test "refusals keep their order at the limits" {
   expect send(edit state, "TREE x (") == "ERR full\n"
   expect send(edit state, "TREE x z;") == "ERR full\n"
 
-  accept(edit state, "ROW b A")
-  accept(edit state, "RENAME ROW b c")
+  accept_all(edit state, ["ROW b A", "RENAME ROW b c"])
   for i in 0..254 { accept(edit state, "ROW r{i} A") }
   expect send(edit state, "ROW a X") == "ERR bad\n"
   expect send(edit state, "ROW a A") == "ERR exists\n"
@@ -160,29 +155,23 @@ test "refusals keep their order at the limits" {
 }
 
 test "a dropped row takes its notes with it, and its name can't be used again" {
-  var state = state_after(["ROW a ACGT", "ROW b AC", "NOTE a:1 x", "TREE t (a,b)"])
-  for line in ["DROP TREE t", "DROP ROW a"] { accept(edit state, line) }
+  var state = state_after(["ROW a ACGT", "ROW b AC", "NOTE a:1 x", "TREE t (a,b)", "DROP ROW a"])
   expect grid(state) == "AC--"
-  expect send(edit state, "NOTES") == "OK 6 0\n"
+  expect send(edit state, "NOTES") == "OK 5 0\n"
   expect send(edit state, "DROP ROW a") == "ERR missing\n"
   expect send(edit state, "ROW a TTTT") == "ERR exists\n"
+}
 
-  for line in ["DROP ROW b", "ROW c G"] { accept(edit state, line) }
-  expect grid(state) == "G"
+test "the columns go with the last row" {
+  expect grid(state_after(["ROW a ACGT", "ROW b AC", "DROP ROW a", "DROP ROW b", "ROW c G"])) == "G"
 }
 
 // ## Joining and leaving
 
-fn with_late_specimen() -> Workspace {
-  var state = state_after(["ROW a AAAACC", "ROW b AAAATT", "ROW c GGGGCC", "ROW d GGGGTT"])
-  for line in ["TREE ab ((a,b),(c,d));", "TREE ac ((a,c),(b,d));"] { accept(edit state, line) }
+test "lining up a late specimen changes no score, but changes where it fits" {
+  var state = state_after(four_specimens)
   expect send(edit state, "ROW e GGGTC") == "OK 7 2\nSCORE ab 8 0 0\nSCORE ac 10 0 2\n"
   accept(edit state, "NOTE e:1 late")
-  state
-}
-
-test "lining up a late specimen changes no score, but changes where it fits" {
-  var state = with_late_specimen()
   expect send(edit state, "VIEW 1 6 4 2").lines() == [
     "OK 8 7",
     "SIZE 5 6",
@@ -199,14 +188,8 @@ test "lining up a late specimen changes no score, but changes where it fits" {
   expect send(edit state, "EXPORT").ends_with(">e\n-GGGTC\n")
 }
 
-fn with_lined_up_specimen() -> Workspace {
-  var state = with_late_specimen()
-  accept(edit state, "SLIDE e:1..5 d:2")
-  state
-}
-
 test "a specimen joins each tree where it fits best, and leaves them as they were" {
-  var state = with_lined_up_specimen()
+  var state = state_after(with_late_specimen)
   expect send(edit state, "PLACE e") == "OK 10 2\nSCORE ab 8 0 0\nSCORE ac 10 0 2\n"
   expect not send(edit state, "VIEW 1 6 4 2").contains("ASIDE")
   expect send(edit state, "TREES")
@@ -221,7 +204,7 @@ test "a specimen joins each tree where it fits best, and leaves them as they wer
 }
 
 test "a specimen can join at the smallest branch that holds some species" {
-  var state = with_lined_up_specimen()
+  var state = state_after(with_late_specimen)
   accept(edit state, "PLACE e BESIDE {each("a,b", "b,a,a", "a,".repeat(30_000) + "b")}")
   expect send(edit state, "TREES")
     == "OK 10 2\nTREE ab 8 (((a,b),e),(c,d));\nTREE ac 10 (((a,c),(b,d)),e);\n"
@@ -233,7 +216,7 @@ test "a specimen can join at the smallest branch that holds some species" {
 }
 
 test "a refused join or leave is told why, and changes nothing" {
-  var state = with_lined_up_specimen()
+  var state = state_after(with_late_specimen)
   before = copy state
   for (line, refusal) in [
     ("PLACE", "args"),
@@ -265,7 +248,7 @@ test "a refused join or leave is told why, and changes nothing" {
 
 test "a tree can shrink to one species, and with no trees a row only changes sides" {
   var state = state_after(["ROW x TTTT", "ROW a AC--", "ROW b ACGT", "ASIDE x", "TREE t (a,b);"])
-  for line in ["SLIDE a:2 b:3", "DROP ROW x", "ROW y ACGTAA"] { accept(edit state, line) }
+  accept_all(edit state, ["SLIDE a:2 b:3", "DROP ROW x", "ROW y ACGTAA"])
   for (line, reply) in [
     ("ASIDE a", "OK 9 1\nSCORE t 0 -2 0"),
     ("TREES", "OK 9 1\nTREE t 0 b;"),
@@ -286,7 +269,7 @@ test "a tree can shrink to one species, and with no trees a row only changes sid
 
 test "a row that's set aside leaves every tree, and keeps its cells and notes" {
   var state = state_after(["ROW a AAC", "ROW b AAT", "ROW c GGC", "NOTE c:1 odd"])
-  for line in ["TREE t ((a,b),c);", "TREE u (a,(c,b));"] { accept(edit state, line) }
+  accept_all(edit state, ["TREE t ((a,b),c);", "TREE u (a,(c,b));"])
   expect send(edit state, "ASIDE c") == "OK 7 2\nSCORE t 1 -2 0\nSCORE u 1 -2 0\n"
   expect send(edit state, "TREES") == "OK 7 2\nTREE t 1 (a,b);\nTREE u 1 (a,b);\n"
   expect send(edit state, "VIEW 1 3 3 1").lines()[2..5]
@@ -301,7 +284,7 @@ test "a row that's set aside leaves every tree, and keeps its cells and notes" {
 test "a row starts aside only if there are trees, and stays so when they're dropped" {
   var state = state_after(["ROW a AC", "ROW b AG", "TREE t (a,b);"])
   expect send(edit state, "ROW c TTTT") == "OK 4 1\nSCORE t 1 0 0\n"
-  for line in ["DROP TREE t", "ROW d A"] { accept(edit state, line) }
+  accept_all(edit state, ["DROP TREE t", "ROW d A"])
   expect state.alignment.is_aside == [false, false, true, false]
   expect grid(state) == "AC-- AG-- TTTT A---"
 }
@@ -320,7 +303,7 @@ test "a dropped row leaves every tree, and the rows after it keep their places" 
 test "the last species can only be set aside if there are no trees" {
   var state = state_after(["ROW a A", "TREE t a;"])
   expect send(edit state, "ASIDE a") == "ERR trees\n"
-  for line in ["DROP TREE t", "ASIDE a"] { accept(edit state, line) }
+  accept_all(edit state, ["DROP TREE t", "ASIDE a"])
   expect send(edit state, "TREE t a;") == "ERR species\n"
 }
 
@@ -358,7 +341,7 @@ test "an unread cell matches a gap, and an N doesn't" {
   var state = state_after(["ROW a A-A", "ROW b A--", "ROW c ANA"])
   expect send(edit state, "TREE t (a,b,c);") == "OK 4 1\nSCORE t 1 0 0\n"
 
-  for line in ["DROP TREE t", "DROP ROW c"] { accept(edit state, line) }
+  accept_all(edit state, ["DROP TREE t", "DROP ROW c"])
   expect send(edit state, "TREE t (a,b);") == "OK 7 1\nSCORE t 0 0 0\n"
 }
 
@@ -367,7 +350,7 @@ test "an unread cell matches a gap, and an N doesn't" {
 
 fn grid_after(edits: [Str]) -> Text {
   var state = state_after(["ROW a AG---", "ROW b AG---", "ROW c ACCGT"])
-  for line in edits { accept(edit state, line) }
+  accept_all(edit state, edits)
   grid(state)
 }
 
@@ -382,7 +365,7 @@ test "a slide is refused if someone has moved its blocks apart since" {
 test "blocks that start in different columns take a slide each, since an insert could part them" {
   var state = state_after(["ROW a G-----", "ROW b --T---", "ROW c AGCTAA"])
   expect send(edit state, "SLIDE a:1,b:1 c:2") == "ERR apart\n"
-  for line in ["INSERT c:2 1", "SLIDE a:1 c:2", "SLIDE b:1 c:4"] { accept(edit state, line) }
+  accept_all(edit state, ["INSERT c:2 1", "SLIDE a:1 c:2", "SLIDE b:1 c:4"])
   expect grid(state) == "--G---- ----T-- A-GCTAA"
 }
 

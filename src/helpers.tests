@@ -1,4 +1,5 @@
-// Drives a Workspace by the protocol's lines, without a network or a disk.
+// Drives a Workspace by the protocol's lines, without a network or a disk. It also has the lines
+// that tests in several files start from.
 import ./protocol
 import ./refusal { Goodbye, Refusal }
 import ./replies
@@ -24,9 +25,13 @@ fn respond(edit state: Workspace, line: Str) -> Text {
 
 pub fn accept(edit state: Workspace, line: Str) { expect send(edit state, line).starts_with("OK ") }
 
+pub fn accept_all(edit state: Workspace, lines: [Str]) {
+  for line in lines { accept(edit state, line) }
+}
+
 pub fn state_after(lines: [Str]) -> Workspace {
   var state = Workspace()
-  for line in lines { accept(edit state, line) }
+  accept_all(edit state, lines)
   state
 }
 
@@ -34,3 +39,16 @@ pub fn state_after(lines: [Str]) -> Workspace {
 pub fn grid(state: Workspace) -> Text {
   state.alignment.rows.map(row => row.cells.utf8_lossy()).join(" ")
 }
+
+pub const four_specimens: List<Str> = [
+  "ROW a AAAACC",
+  "ROW b AAAATT",
+  "ROW c GGGGCC",
+  "ROW d GGGGTT",
+  "TREE ab ((a,b),(c,d));",
+  "TREE ac ((a,c),(b,d));",
+]
+
+// A fifth has come late, and has been lined up but not placed.
+pub const with_late_specimen: List<Str> =
+  four_specimens + ["ROW e GGGTC", "NOTE e:1 late", "SLIDE e:1..5 d:2"]

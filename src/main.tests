@@ -2,6 +2,7 @@
 import random
 import tasks
 import server/scenarios { power_loss, send_sigterm, set_disk_fault, start, wait, write_bytes }
+import ./helpers { with_late_specimen }
 import ./model { Exchange, Model, Window }
 
 with scenarios
@@ -229,15 +230,9 @@ test "an edit is stale only if its own rows have moved, before and after a resta
   })
 }
 
-fn add_late_specimen() {
-  accept_all(["ROW a AAAACC", "ROW b AAAATT", "ROW c GGGGCC", "ROW d GGGGTT"])
-  accept_all(["TREE ab ((a,b),(c,d));", "TREE ac ((a,c),(b,d));"])
-  accept_all(["ROW e GGGTC", "NOTE e:1 late", "SLIDE e:1..5 d:2"])
-}
-
 test "a viewer sees a specimen join, with no change for a tree whose species are different" {
   with_server(() => {
-    add_late_specimen()
+    accept_all(with_late_specimen)
     expect send("viewer", "VIEW 3 1 5 1").contains("ROW e 2 G\nASIDE e\n")
 
     accept_all(["PLACE e BESIDE a,b"])
@@ -250,7 +245,7 @@ test "a viewer sees a specimen join, with no change for a tree whose species are
 
 test "joining survives a restart, as does being aside, and a refusal keeps the connection" {
   with_server(() => {
-    add_late_specimen()
+    accept_all(with_late_specimen)
     expect send("before", "FITS a\nFITS z\nFITS\nPLACE e BESIDE\nASIDE\nASIDE e\nUNVIEW")
       == "ERR placed\nERR missing\nERR args\nERR args\nERR args\nERR aside\nOK 9 0\n"
 

@@ -1,4 +1,4 @@
-import ./helpers { accept, send, state_after }
+import ./helpers { accept_all, send, state_after }
 
 test "a keyword can be a name" {
   var state = state_after([
@@ -11,8 +11,7 @@ test "a keyword can be a name" {
   ])
   expect send(edit state, "TREES") == "OK 6 1\nTREE SEEN 2 ((BACK,BESIDE),SEEN);\n"
 
-  accept(edit state, "ASIDE BESIDE")
-  accept(edit state, "PLACE BESIDE BESIDE SEEN")
+  accept_all(edit state, ["ASIDE BESIDE", "PLACE BESIDE BESIDE SEEN"])
   expect send(edit state, "TREES") == "OK 8 1\nTREE SEEN 2 (BACK,(SEEN,BESIDE));\n"
   expect send(edit state, "DROP TREE SEEN SEEN 3") == "ERR stale\n"
   expect send(edit state, "DROP TREE SEEN SEEN 4") == "OK 9 0\n"

@@ -1,4 +1,4 @@
-import ./helpers { send, state_after }
+import ./helpers { accept, accept_all, send, state_after }
 import ./model { Model, Window }
 
 test "a view has the cells and notes inside its region, and every score" {
@@ -27,7 +27,7 @@ test "a frame gives each score's change since that viewer's last frame" {
   var state = state_after(["ROW a GAC--T", "ROW b GAC--T", "TREE t (a,b)"])
   region = Region { first_column: 0, width: 6, first_row: 0, height: 1 }
   viewer = look_up(state, :view(region)).viewer else panic("a view has a viewer")
-  for line in ["SLIDE a:3 a:3+2", "SLIDE a:2 a:2+2"] { helpers.accept(edit state, line) }
+  accept_all(edit state, ["SLIDE a:3 a:3+2", "SLIDE a:2 a:2+2"])
   expect look_up(state, :refresh(viewer)).text
     == "FRAME 5 3\nSIZE 2 6\nROW a 1 G--ACT\nSCORE t 4 +4 0\n"
 }
@@ -40,7 +40,7 @@ fn scores_after_skipping(edits: [Str]) -> List<Text> {
   first = look_up(state, :view(region))
   expect first.text.ends_with("SCORE t 2 0 0\n")
 
-  for line in edits { helpers.accept(edit state, line) }
+  accept_all(edit state, edits)
   frame = look_up(state, :refresh(first.viewer else panic("a view has a viewer"))).text
   frame.lines().filter_map(line => Text(try line.strip_prefix("SCORE ")))
 }
@@ -67,7 +67,7 @@ test "a frame compares a tree whatever rows have come and gone aside, even from 
   region = Region { first_column: 0, width: 6, first_row: 0, height: 256 }
   var viewer = look_up(state, :view(region)).viewer else panic("a view has a viewer"), total = 0
   for i, line in ["SLIDE a:2 b:3", "DROP ROW x", "ROW y ACGTAA"] {
-    helpers.accept(edit state, line)
+    accept(edit state, line)
     if i < 2 and each(true, false) { continue }  // The viewer skips this frame.
 
     frame = look_up(state, :refresh(viewer))
@@ -127,16 +127,16 @@ test "README's example, in which one slide changes which tree is best, and a spe
   expect send(edit state, "SLIDE indri:10..15 mouse:13")
     == "OK 8 2\nSCORE mouse_ringtail 9 0 1\nSCORE mouse_indri 8 -2 0\n"
 
-  helpers.accept(edit state, "ROW sifaka ACCAATCGTAAA")
+  accept(edit state, "ROW sifaka ACCAATCGTAAA")
   expect send(edit state, "FITS sifaka").lines()[1..]
     == ["FIT mouse_ringtail 16 +7 3 (ayeaye,indri)", "FIT mouse_indri 15 +7 3 (ayeaye,ringtail)"]
 
-  helpers.accept(edit state, "SLIDE sifaka:7..12 indri:10")
-  helpers.accept(edit state, "SLIDE sifaka:1..6 indri:4")
+  accept(edit state, "SLIDE sifaka:7..12 indri:10")
+  accept(edit state, "SLIDE sifaka:1..6 indri:4")
   expect send(edit state, "FITS sifaka").lines()[1..]
     == ["FIT mouse_ringtail 9 0 1 indri", "FIT mouse_indri 8 0 1 indri"]
 
-  helpers.accept(edit state, "PLACE sifaka")
+  accept(edit state, "PLACE sifaka")
   expect send(edit state, "TREES").lines()[1..] == [
     "TREE mouse_ringtail 9 ((ayeaye,(indri,sifaka)),(mouse,ringtail));",
     "TREE mouse_indri 8 ((ayeaye,ringtail),(mouse,(indri,sifaka)));",

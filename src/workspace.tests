@@ -1,6 +1,6 @@
 import sim
 import tasks
-import ./helpers { accept, grid, send, state_after }
+import ./helpers { accept, accept_all, grid, send, state_after }
 import ./model { Model }
 
 fn reloaded(state: Workspace) -> Workspace {
@@ -63,7 +63,7 @@ fn with_room_for_one_drop() -> Workspace {
 
 test "only so many rows can be dropped" {
   var state = with_room_for_one_drop()
-  for line in ["ROW a A", "ROW b A", "DROP ROW a"] { accept(edit state, line) }
+  accept_all(edit state, ["ROW a A", "ROW b A", "DROP ROW a"])
   expect send(edit state, "DROP ROW b") == "ERR full\n"
   expect send(edit state, "DROP ROW z") == "ERR missing\n"
 
@@ -93,7 +93,7 @@ test "a block, an offset and a count are all stale once columns have come or gon
 
 test "a slide makes any edit that names one of its rows stale, even once it's reversed" {
   var state = state_after(["ROW a A-", "ROW b C-", "ROW c G-", "ROW d T-"])
-  for line in ["SLIDE c:1,d:1 a:1+1", "SLIDE c:1,d:1 a:1"] { accept(edit state, line) }
+  accept_all(edit state, ["SLIDE c:1,d:1 a:1+1", "SLIDE c:1,d:1 a:1"])
   for line in ["SLIDE a:1,d:1 b:1+1", "SLIDE a:1 d:1+1", "INSERT d:1 1", "DELETE d:1+1 1"] {
     expect send(edit state, "{line} SEEN 4") == "ERR stale\n"
   }
@@ -159,11 +159,15 @@ test "in a snapshot that doesn't say what changed when, every earlier revision i
 
 test "dropping a row that's aside only strands the rows that left before it" {
   var state = state_after(["ROW a A", "ROW b C", "ROW c G", "ROW d T", "ROW e A"])
-  for line in ["TREE t ((e,(a,d)),(c,b))", "ASIDE c", "ASIDE a", "ASIDE e", "DROP ROW a"] {
-    accept(edit state, line)
-  }
+  accept_all(edit state, [
+    "TREE t ((e,(a,d)),(c,b))",
+    "ASIDE c",
+    "ASIDE a",
+    "ASIDE e",
+    "DROP ROW a",
+  ])
 
-  for line in ["ROW late A", "DROP ROW late", "RENAME ROW e E"] { accept(edit state, line) }
+  accept_all(edit state, ["ROW late A", "DROP ROW late", "RENAME ROW e E"])
   if each(false, true) { state = reloaded(state) }
   accept(edit state, "PLACE E BACK")
   expect send(edit state, "TREES") == "OK 14 1\nTREE t 2 ((E,d),b);\n"
@@ -172,7 +176,7 @@ test "dropping a row that's aside only strands the rows that left before it" {
 
 test "a row that joins prevents going back, even if it leaves again" {
   var state = state_after(["ROW a A", "ROW b C", "TREE t (a,b)", "ROW c G", "ASIDE a"])
-  for line in ["PLACE c", "ASIDE c"] { accept(edit state, line) }
+  accept_all(edit state, ["PLACE c", "ASIDE c"])
   expect send(edit state, "PLACE a BACK") == "ERR back\n"
   accept(edit state, "PLACE c BACK")
   expect send(edit state, "PLACE a BACK") == "ERR back\n"
@@ -211,7 +215,7 @@ test "a renamed row keeps its position, cells, notes and branches, and loses its
 
 test "no row can have a name that was another's, even once that row is dropped" {
   var state = state_after(["ROW a A", "ROW x C", "ROW gone G", "DROP ROW gone"])
-  for line in ["RENAME ROW a b", "RENAME ROW b c", "RENAME ROW x y"] { accept(edit state, line) }
+  accept_all(edit state, ["RENAME ROW a b", "RENAME ROW b c", "RENAME ROW x y"])
   if each(false, true) { accept(edit state, "DROP ROW c") }
   if each(false, true) { state = reloaded(state) }
 
@@ -229,7 +233,7 @@ test "a row can take back any name that it had, but not the one that it has" {
   var state = state_after(["ROW a A", "RENAME ROW a b", "RENAME ROW b c"])
   if each(false, true) { state = reloaded(state) }
   expect send(edit state, "RENAME ROW c c") == "ERR exists\n"
-  for line in ["RENAME ROW c a", "RENAME ROW a c", "RENAME ROW c b"] { accept(edit state, line) }
+  accept_all(edit state, ["RENAME ROW c a", "RENAME ROW a c", "RENAME ROW c b"])
   expect send(edit state, "EXPORT") == "OK 6 2\n>b\nA\n"
 }
 
@@ -251,9 +255,7 @@ test "a rename makes nothing stale, and what was stale stays so under either nam
 
 test "renames don't count toward the limit on dropped rows, and aren't held to it" {
   var state = with_room_for_one_drop()
-  for line in ["ROW a A", "ROW b A", "RENAME ROW a x", "DROP ROW x", "RENAME ROW b y"] {
-    accept(edit state, line)
-  }
+  accept_all(edit state, ["ROW a A", "ROW b A", "RENAME ROW a x", "DROP ROW x", "RENAME ROW b y"])
 
   expect send(edit state, "DROP ROW y") == "ERR full\n"
 }
@@ -278,7 +280,7 @@ test "only so many renames can give a row a new name, but it can still take back
   }
 
   expect send(edit state, "RENAME ROW n100000 a") == "OK 100003 0\n"
-  for line in ["ROW x AC", "DROP ROW a"] { accept(edit state, line) }
+  accept_all(edit state, ["ROW x AC", "DROP ROW a"])
   expect send(edit state, "RENAME ROW b y") == "ERR full\n"
 }
 
