@@ -17,6 +17,27 @@ fn send(connection: Str, request: Str) -> Text {
   write_bytes(connection, "{request}\n", 10s).bytes().utf8_lossy()
 }
 
+fn receive(connection: Str) -> Text { write_bytes(connection, "", 1s).bytes().utf8_lossy() }
+
+fn accept_all(lines: [Str]) {
+  for line in lines { expect send("owner", line).starts_with("OK ") }
+}
+
+// A crash leaves a log of commands to replay, and a shutdown leaves a snapshot to load.
+type Stop = crash | shutdown
+
+// This also gives "owner" a new connection in place of the one that it loses.
+fn restart(stop: Stop) {
+  match stop {
+    :crash => power_loss()
+    :shutdown => send_sigterm()
+  }
+
+  scenarios.close("owner")
+  start([])
+  expect receive("owner") == ""
+}
+
 test "clients share the rows, which are padded to one length" {
   with_server(() => {
     expect send("ann", "ROW catta ACGT") == "OK 1 0\n"
@@ -39,26 +60,18 @@ test "a line that isn't a command closes the connection, and the lines after it 
   })
 }
 
-// A shutdown leaves a snapshot, and a power failure leaves a log of commands.
 test "confirmed edits survive a shutdown or a power failure" {
   with_server(() => {
-    expect send("before", "ROW catta AC-GT") == "OK 1 0\n"
-    expect send("before", "ROW indri ACGT") == "OK 2 0\n"
-    expect send("before", "TREE pair (catta,indri)") == "OK 3 1\nSCORE pair 2 0 0\n"
-    expect send("before", "SLIDE indri:3..4 catta:3") == "OK 4 1\nSCORE pair 0 -2 0\n"
-    expect send("before", "NOTE indri:4 check this") == "OK 5 1\nSCORE pair 0 0 0\n"
-    if each(true, false) { power_loss() } else { send_sigterm() }
-    start([])
-    expect send("after", "EXPORT") == "OK 5 4\n>catta\nAC-GT\n>indri\nAC-GT\n"
-    expect send("after", "TREES") == "OK 5 1\nTREE pair 0 (catta,indri);\n"
-    expect send("after", "NOTES") == "OK 5 1\nNOTE 5 indri:4 5 check this\n"
+    expect send("owner", "ROW catta AC-GT") == "OK 1 0\n"
+    expect send("owner", "ROW indri ACGT") == "OK 2 0\n"
+    expect send("owner", "TREE pair (catta,indri)") == "OK 3 1\nSCORE pair 2 0 0\n"
+    expect send("owner", "SLIDE indri:3..4 catta:3") == "OK 4 1\nSCORE pair 0 -2 0\n"
+    expect send("owner", "NOTE indri:4 check this") == "OK 5 1\nSCORE pair 0 0 0\n"
+    restart(each(Stop.all))
+    expect send("owner", "EXPORT") == "OK 5 4\n>catta\nAC-GT\n>indri\nAC-GT\n"
+    expect send("owner", "TREES") == "OK 5 1\nTREE pair 0 (catta,indri);\n"
+    expect send("owner", "NOTES") == "OK 5 1\nNOTE 5 indri:4 5 check this\n"
   })
-}
-
-fn receive(connection: Str) -> Text { write_bytes(connection, "", 1s).bytes().utf8_lossy() }
-
-fn accept_all(lines: [Str]) {
-  for line in lines { expect send("owner", line).starts_with("OK ") }
 }
 
 test "a viewer is sent its region and the scores after each edit, until it stops viewing" {
@@ -205,28 +218,27 @@ test "an edit is stale only if its own rows have moved, before and after a resta
   with_server(() => {
     accept_all(["ROW a AC----", "ROW b TTACGT", "ROW c G-----"])
     accept_all(["SLIDE c:1 b:5", "NOTE a:1 check", "TREE t (a,b,c);", "SLIDE a:1 a:1"])
-    expect send("before", "SLIDE a:2 c:1 SEEN 3") == "ERR stale\n"
-    expect send("before", "SLIDE a:2 b:4 SEEN 1") == "ERR stale\n"
-    expect send("before", "SLIDE a:2 b:4 SEEN 3") == "OK 8 1\nSCORE t 3 +1 0\n"
+    expect send("owner", "SLIDE a:2 c:1 SEEN 3") == "ERR stale\n"
+    expect send("owner", "SLIDE a:2 b:4 SEEN 1") == "ERR stale\n"
+    expect send("owner", "SLIDE a:2 b:4 SEEN 3") == "OK 8 1\nSCORE t 3 +1 0\n"
 
-    if each(true, false) { power_loss() } else { send_sigterm() }
-    start([])
-    expect send("after", "SLIDE a:1 b:3 SEEN 7") == "ERR stale\n"
-    expect send("after", "SLIDE c:1 b:6 SEEN 3") == "ERR stale\n"
-    expect send("after", "SLIDE c:1 b:6 SEEN 4") == "OK 9 1\nSCORE t 4 +1 0\n"
+    restart(each(Stop.all))
+    expect send("owner", "SLIDE a:1 b:3 SEEN 7") == "ERR stale\n"
+    expect send("owner", "SLIDE c:1 b:6 SEEN 3") == "ERR stale\n"
+    expect send("owner", "SLIDE c:1 b:6 SEEN 4") == "OK 9 1\nSCORE t 4 +1 0\n"
 
     for ending in ["SEEN 10", "SEEN 0", "SEEN x", "SEEN -1", "SEEN 99999999999999999999"] {
-      expect send("after", "SLIDE a:1 b:3 {ending}") == "ERR bad\n"
+      expect send("owner", "SLIDE a:1 b:3 {ending}") == "ERR bad\n"
     }
 
     for ending in ["SEEN", "SAW 9", "seen 9", "SEEN 9 SEEN 9"] {
-      expect send("after", "SLIDE a:1 b:3 {ending}") == "ERR args\n"
+      expect send("owner", "SLIDE a:1 b:3 {ending}") == "ERR args\n"
     }
 
-    expect send("after", "DROP ROW a SEEN 9") == "ERR args\n"
-    expect send("after", "SLIDE z:1 b:3 SEEN 9") == "ERR missing\n"
-    expect send("after", "NOTE a:1 SEEN 2").starts_with("OK 10 ")
-    expect send("after", "NOTES").ends_with("NOTE 10 a:1 1 SEEN 2\n")
+    expect send("owner", "DROP ROW a SEEN 9") == "ERR args\n"
+    expect send("owner", "SLIDE z:1 b:3 SEEN 9") == "ERR missing\n"
+    expect send("owner", "NOTE a:1 SEEN 2").starts_with("OK 10 ")
+    expect send("owner", "NOTES").ends_with("NOTE 10 a:1 1 SEEN 2\n")
   })
 }
 
@@ -246,22 +258,21 @@ test "a viewer sees a specimen join, with no change for a tree whose species are
 test "joining survives a restart, as does being aside, and a refusal keeps the connection" {
   with_server(() => {
     accept_all(with_late_specimen)
-    expect send("before", "FITS a\nFITS z\nFITS\nPLACE e BESIDE\nASIDE\nASIDE e\nUNVIEW")
+    expect send("owner", "FITS a\nFITS z\nFITS\nPLACE e BESIDE\nASIDE\nASIDE e\nUNVIEW")
       == "ERR placed\nERR missing\nERR args\nERR args\nERR args\nERR aside\nOK 9 0\n"
 
     accept_all(["TREE ad (a,d,(b,c));", "ROW n NNNNNN"])
-    expect send("before", "FITS n") == "OK 11 3\nFIT ab 8 0 5 a\nFIT ac 10 0 5 a\nFIT ad 12 0 5 a\n"
+    expect send("owner", "FITS n") == "OK 11 3\nFIT ab 8 0 5 a\nFIT ac 10 0 5 a\nFIT ad 12 0 5 a\n"
     accept_all(["PLACE n"])
 
-    if each(true, false) { power_loss() } else { send_sigterm() }
-    start([])
-    expect send("after", "TREES").lines() == [
+    restart(each(Stop.all))
+    expect send("owner", "TREES").lines() == [
       "OK 12 3",
       "TREE ab 8 (((a,n),b),(c,d));",
       "TREE ac 10 (((a,n),c),(b,d));",
       "TREE ad 12 (((a,n),d),(b,c));",
     ]
-    expect send("after", "VIEW 1 6 5 2")
+    expect send("owner", "VIEW 1 6 5 2")
       .contains("ROW e 1 -GGGTC\nASIDE e\nNOTE 8 e:1 2 late\nROW n 1 NNNNNN\nSCORE ")
   })
 }
@@ -273,15 +284,6 @@ fn add_rivals() {
   accept_all(["TREE t ((a,b),(c,d));", "TREE u ((a,c),(b,d));"])
 }
 
-// The first start replays the log, and the second loads a snapshot.
-fn crash_and_then_shut_down() {
-  scenarios.close("owner")
-  power_loss()
-  start([])
-  send_sigterm()
-  start([])
-}
-
 test "rows go back where they were, in reverse order, despite other edits and restarts" {
   with_server(() => {
     add_rivals()
@@ -290,7 +292,7 @@ test "rows go back where they were, in reverse order, despite other edits and re
     expect send("owner", "TREES") == "OK 8 2\nTREE t 5 ((a,b),(c,d));\nTREE u 8 ((a,c),(b,d));\n"
 
     accept_all(["ASIDE a", "ASIDE d", "RENAME ROW b B", "INSERT c:2 1", "ROW e GGGG"])
-    crash_and_then_shut_down()
+    for stop in Stop.all { restart(stop) }
     for name in ["a", "e"] { expect send("owner", "PLACE {name} BACK") == "ERR back\n" }
     expect send("owner", "PLACE d BACK") == "OK 14 2\nSCORE t 4 0 0\nSCORE u 4 0 0\n"
     expect send("owner", "PLACE a BACK") == "OK 15 2\nSCORE t 5 +1 0\nSCORE u 8 +4 3\n"
@@ -353,7 +355,7 @@ test "a drop that says what it saw spares a tree that has since been replaced" {
     expect send("owner", "DROP TREE t SEEN 6") == "ERR missing\n"
     expect send("other", "TREE t ((a,d),(b,c));\nINSERT a:2 1").count("OK ") == 2
 
-    crash_and_then_shut_down()
+    for stop in Stop.all { restart(stop) }
     for (seen, refusal) in [("6", "stale"), ("7", "stale"), ("10", "bad"), ("", "args")] {
       expect send("owner", "DROP TREE t SEEN {seen}") == "ERR {refusal}\n"
     }
@@ -364,81 +366,96 @@ test "a drop that says what it saw spares a tree that has since been replaced" {
 }
 
 // ## Renaming
-// Each of these steps goes on from the one before.
 
-fn rename_a_viewed_row() {
+fn add_rows_to_rename() {
   accept_all(["ROW a AAAACC", "ROW b AA-AATT", "ROW c GGGGCC", "ROW aa GGGGTT"])
   accept_all(["TREE a ((a,b),(c,aa));", "TREE t ((a,c),(b,aa));", "NOTE a:5 a looks odd"])
-  expect send("viewer", "VIEW 1 7 1 2").starts_with("OK 7 ")
-  expect send("owner", "RENAME ROW a Lemur_catta") == "OK 8 2\nSCORE a 9 0 0\nSCORE t 11 0 2\n"
-  expect receive("viewer").lines() == [
-    "FRAME 8 6",
-    "SIZE 4 7",
-    "ROW Lemur_catta 1 AAAACC-",
-    "NOTE 7 Lemur_catta:5 5 a looks odd",
-    "ROW b 1 AA-AATT",
-    "SCORE a 9 0 0",
-    "SCORE t 11 0 2",
-  ]
 }
 
-fn use_the_new_name() {
-  expect send("owner", "TREES")
-    == "OK 8 2\nTREE a 9 ((Lemur_catta,b),(c,aa));\nTREE t 11 ((Lemur_catta,c),(b,aa));\n"
-  expect send("owner", "EXPORT").starts_with("OK 8 8\n>Lemur_catta\nAAAACC-\n")
-
-  scores = "SCORE a 9 0 0\nSCORE t 12 +1 3\n"
-  expect send("owner", "SLIDE Lemur_catta:3..6 b:3") == "OK 9 2\n{scores}"
-  expect receive("viewer").ends_with(scores)
-  expect send("owner", "NOTES") == "OK 9 1\nNOTE 7 Lemur_catta:5 6 a looks odd\n"
-}
-
-fn rename_a_row_that_is_aside() {
-  accept_all(["ROW RANO_417 GGGGTT", "RENAME ROW RANO_417 M.rufus"])
-  expect send("other", "VIEW 1 7 5 1")
-    == "OK 11 5\nSIZE 5 7\nROW M.rufus 1 GGGGTT-\nASIDE M.rufus\nSCORE a 9 0 0\nSCORE t 12 0 3\n"
-  expect send("owner", "FITS M.rufus") == "OK 11 2\nFIT a 9 0 3 (Lemur_catta,b)\nFIT t 12 0 1 aa\n"
-  expect send("owner", "PLACE M.rufus").starts_with("OK 12 ")
-}
-
-fn have_renames_refused() {
-  for (line, refusal) in [
-    ("RENAME", "args"),
-    ("RENAME ROW b", "args"),
-    ("RENAME TREE t u", "args"),
-    ("RENAME ROW b x SEEN 12", "args"),
-    ("RENAME ROW b:1", "args"),
-    ("RENAME ROW z x:1", "bad"),
-    ("RENAME ROW b:1 c", "bad"),
-    ("RENAME ROW z b", "missing"),
-    ("RENAME ROW b c", "exists"),
-    ("RENAME ROW b b", "exists"),
-  ] {
-    expect send("owner", line) == "ERR {refusal}\n"
-  }
-
-  expect send("owner", "RENAME ROW b {"n".repeat(65)}") == "ERR bad\n"
-  expect send("owner", "RENAME\nUNVIEW") == "ERR args\nOK 12 0\n"
-}
-
-test "a row goes by its new name everywhere, and after a restart" {
+test "a viewer sees a row's new name, and the notes' text and the trees' names stay" {
   with_server(() => {
-    rename_a_viewed_row()
-    use_the_new_name()
-    rename_a_row_that_is_aside()
-    have_renames_refused()
+    add_rows_to_rename()
+    expect send("viewer", "VIEW 1 7 1 2").starts_with("OK 7 ")
+    expect send("owner", "RENAME ROW a Lemur_catta") == "OK 8 2\nSCORE a 9 0 0\nSCORE t 11 0 2\n"
+    expect receive("viewer").lines() == [
+      "FRAME 8 6",
+      "SIZE 4 7",
+      "ROW Lemur_catta 1 AAAACC-",
+      "NOTE 7 Lemur_catta:5 5 a looks odd",
+      "ROW b 1 AA-AATT",
+      "SCORE a 9 0 0",
+      "SCORE t 11 0 2",
+    ]
+  })
+}
 
+test "requests and replies use a row's new name" {
+  with_server(() => {
+    add_rows_to_rename()
+    accept_all(["RENAME ROW a Lemur_catta"])
+    expect send("viewer", "VIEW 1 7 1 2").starts_with("OK 8 ")
+    expect send("owner", "TREES")
+      == "OK 8 2\nTREE a 9 ((Lemur_catta,b),(c,aa));\nTREE t 11 ((Lemur_catta,c),(b,aa));\n"
+    expect send("owner", "EXPORT").starts_with("OK 8 8\n>Lemur_catta\nAAAACC-\n")
+
+    scores = "SCORE a 9 0 0\nSCORE t 12 +1 3\n"
+    expect send("owner", "SLIDE Lemur_catta:3..6 b:3") == "OK 9 2\n{scores}"
+    expect receive("viewer").ends_with(scores)
+    expect send("owner", "NOTES") == "OK 9 1\nNOTE 7 Lemur_catta:5 6 a looks odd\n"
+  })
+}
+
+test "a row that's aside stays so when it's renamed, and is placed by its new name" {
+  with_server(() => {
+    add_rows_to_rename()
+    accept_all(["RENAME ROW a Lemur_catta", "SLIDE Lemur_catta:3..6 b:3"])
+    accept_all(["ROW RANO_417 GGGGTT", "RENAME ROW RANO_417 M.rufus"])
+    expect send("other", "VIEW 1 7 5 1")
+      == "OK 11 5\nSIZE 5 7\nROW M.rufus 1 GGGGTT-\nASIDE M.rufus\nSCORE a 9 0 0\nSCORE t 12 0 3\n"
+    expect send("owner", "FITS M.rufus")
+      == "OK 11 2\nFIT a 9 0 3 (Lemur_catta,b)\nFIT t 12 0 1 aa\n"
+    expect send("owner", "PLACE M.rufus").starts_with("OK 12 ")
+  })
+}
+
+test "a refused rename is told why, and keeps the connection" {
+  with_server(() => {
+    add_rows_to_rename()
+    for (line, refusal) in [
+      ("RENAME", "args"),
+      ("RENAME ROW b", "args"),
+      ("RENAME TREE t u", "args"),
+      ("RENAME ROW b x SEEN 7", "args"),
+      ("RENAME ROW b:1", "args"),
+      ("RENAME ROW z x:1", "bad"),
+      ("RENAME ROW b:1 c", "bad"),
+      ("RENAME ROW z b", "missing"),
+      ("RENAME ROW b c", "exists"),
+      ("RENAME ROW b b", "exists"),
+    ] {
+      expect send("owner", line) == "ERR {refusal}\n"
+    }
+
+    expect send("owner", "RENAME ROW b {"n".repeat(65)}") == "ERR bad\n"
+    expect send("owner", "RENAME\nUNVIEW") == "ERR args\nOK 7 0\n"
+  })
+}
+
+test "new names survive a crash and a shutdown, and former ones stay taken" {
+  with_server(() => {
+    add_rows_to_rename()
+    accept_all(["RENAME ROW a Lemur_catta", "SLIDE Lemur_catta:3..6 b:3"])
+    accept_all(["ROW RANO_417 GGGGTT", "RENAME ROW RANO_417 M.rufus", "PLACE M.rufus"])
     accept_all(["RENAME ROW M.rufus M.lehilahytsara", "RENAME ROW b B"])
-    for stop in ["crash", "sigterm"] {
-      if stop == "crash" { power_loss() } else { send_sigterm() }
-      start([])
-      expect send(stop, "TREES").lines() == [
+    for stop in Stop.all {
+      restart(stop)
+      expect send("owner", "TREES").lines() == [
         "OK 14 2",
         "TREE a 9 (((Lemur_catta,B),M.lehilahytsara),(c,aa));",
         "TREE t 12 ((Lemur_catta,c),(B,(aa,M.lehilahytsara)));",
       ]
-      expect send(stop, "NOTES") == "OK 14 1\nNOTE 7 Lemur_catta:5 6 a looks odd\n"
-      expect send(stop, "RENAME ROW c M.rufus") == "ERR exists\n"
+      expect send("owner", "NOTES") == "OK 14 1\nNOTE 7 Lemur_catta:5 6 a looks odd\n"
+      expect send("owner", "RENAME ROW c M.rufus") == "ERR exists\n"
     }
   })
 }
@@ -447,14 +464,13 @@ test "a dropped row is known by all of its names, after a crash and after a shut
   with_server(() => {
     accept_all(["ROW a A-", "ROW b CC", "RENAME ROW a x", "SLIDE x:1 b:2"])
     accept_all(["RENAME ROW x y", "DROP ROW y"])
-    for stop in ["crash", "sigterm"] {
-      if stop == "crash" { power_loss() } else { send_sigterm() }
-      start([])
+    for stop in Stop.all {
+      restart(stop)
       for name in ["a", "x", "y"] {
-        expect send(stop, "INSERT {name}:1 1 SEEN 3") == "ERR stale\n"
-        expect send(stop, "INSERT {name}:1 1 SEEN 4") == "ERR missing\n"
-        expect send(stop, "ROW {name} A") == "ERR exists\n"
-        expect send(stop, "RENAME ROW b {name}") == "ERR exists\n"
+        expect send("owner", "INSERT {name}:1 1 SEEN 3") == "ERR stale\n"
+        expect send("owner", "INSERT {name}:1 1 SEEN 4") == "ERR missing\n"
+        expect send("owner", "ROW {name} A") == "ERR exists\n"
+        expect send("owner", "RENAME ROW b {name}") == "ERR exists\n"
       }
     }
   })
@@ -518,13 +534,11 @@ test "every kind of edit survives shutdowns and power failures" (seed: u64) {
   with_server(() => {
     var plain = Model(seed)
     for step, kind in plain.random_plan(20) {
-      expect_reply("editor", plain.random_edit(kind))
+      expect_reply("owner", plain.random_edit(kind))
       if step % 9 < 8 { continue }
 
-      scenarios.close("editor")
-      if step % 2 == 0 { power_loss() } else { send_sigterm() }
-      start([])
-      for listing in plain.listings() { expect_reply("editor", listing) }
+      restart(if step % 2 == 0 { :crash } else { :shutdown })
+      for listing in plain.listings() { expect_reply("owner", listing) }
     }
   })
 }

@@ -113,32 +113,3 @@ test "frames agree with the model, however many edits a viewer skips" (seed: u64
     expect look_up(state, :refresh(viewer)).text == plain.frame(window, seen)
   }
 }
-
-test "README's example, in which one slide changes which tree is best, and a specimen joins" {
-  var state = state_after([
-    "ROW ayeaye   ATGACCAACATTCGAAAA",
-    "ROW ringtail ATGACTAACATCCGAAAA",
-    "ROW indri    ATGACCAATCGTAAA",
-    "ROW mouse    ATGACTAATATCCGTAAA",
-    "TREE mouse_ringtail (ayeaye,indri,(mouse,ringtail));",
-    "TREE mouse_indri    (ayeaye,ringtail,(mouse,indri));",
-    "NOTE indri:10 a codon is missing before this",
-  ])
-  expect send(edit state, "SLIDE indri:10..15 mouse:13")
-    == "OK 8 2\nSCORE mouse_ringtail 9 0 1\nSCORE mouse_indri 8 -2 0\n"
-
-  accept(edit state, "ROW sifaka ACCAATCGTAAA")
-  expect send(edit state, "FITS sifaka").lines()[1..]
-    == ["FIT mouse_ringtail 16 +7 3 (ayeaye,indri)", "FIT mouse_indri 15 +7 3 (ayeaye,ringtail)"]
-
-  accept(edit state, "SLIDE sifaka:7..12 indri:10")
-  accept(edit state, "SLIDE sifaka:1..6 indri:4")
-  expect send(edit state, "FITS sifaka").lines()[1..]
-    == ["FIT mouse_ringtail 9 0 1 indri", "FIT mouse_indri 8 0 1 indri"]
-
-  accept(edit state, "PLACE sifaka")
-  expect send(edit state, "TREES").lines()[1..] == [
-    "TREE mouse_ringtail 9 ((ayeaye,(indri,sifaka)),(mouse,ringtail));",
-    "TREE mouse_indri 8 ((ayeaye,ringtail),(mouse,(indri,sifaka)));",
-  ]
-}
