@@ -3,7 +3,8 @@
 // a time, puts names at a tree's tips, and scores a tree by trying every state at each fork.
 import random
 
-data Cell { letter: u8, notes: List<Int> = [] }
+data Note { id: Int, text: Text }
+data Cell { letter: u8, notes: List<Note> = [] }
 data Species { id: Int, name: Text, cells: List<Cell?>, is_aside: Bool = false }
 type Clade = tip(Text) | fork(Clade, Clade)
 data NamedTree { name: Text, clade: Clade }
@@ -50,10 +51,70 @@ fn Species.is_unread(self, column: Int) -> Bool {
 }
 
 // ## Edits
-// Letters count from 1. Each edit returns the word that refuses it, or none.
+// Letters count from 1.
 
 data Anchor { row: Text, letter: Int, offset: Int = 0 }
 data Block { row: Text, first: Int, last: Int }
+
+type Edit =
+  | add_row(name: Text, cells: Text)
+  | drop_row(name: Text)
+  | rename_row(name: Text, new_name: Text)
+  | slide(blocks: List<Block>, anchor: Anchor, seen: Int?)
+  | insert(anchor: Anchor, count: Int, seen: Int?)
+  | delete(anchor: Anchor, count: Int, seen: Int?)
+  | add_note(row: Text, letter: Int, text: Text)
+  | drop_note(id: Int)
+  | add_tree(name: Text, clade: Clade)
+  | drop_tree(name: Text, seen: Int?)
+  | set_aside(name: Text)
+  | place(name: Text, beside: List<Text>)
+  | place_back(name: Text)
+
+// Makes an edit if the rules allow it, and returns the reply.
+fn Model.answer(edit self, change: Edit) -> Text {
+  before = copy self
+  if @carry_out(change) is some(refusal) { return "ERR {refusal}\n" }
+
+  @revision += 1
+  moved = @rows.filter(
+    row => not before.rows.any(was => was.id == row.id and was.columns() == row.columns())
+  )
+  @history.push(Event {
+    changed_columns: change is :insert(_, _, _) | :delete(_, _, _),
+    moved_rows: moved.map(row => row.id),
+    added_trees: @trees
+      .map(tree => tree.name)
+      .filter(name => before.trees.all(was => was.name != name)),
+  })
+
+  @message("OK", @score_lines(before, is_edit: true))
+}
+
+fn Model.would_accept(self, change: Edit) -> Bool {
+  var trial = copy self
+  trial.carry_out(change) is none
+}
+
+// Like each of the edits below, this returns the word that refuses it, or none.
+fn Model.carry_out(edit self, change: Edit) -> Text? {
+  match change {
+    :add_row(name, cells) => @add_row(name, cells)
+    :drop_row(name) => @drop_row(name)
+    :rename_row(name, new_name) => @rename_row(name, new_name)
+    :slide(blocks, anchor, seen) =>
+      @check_seen(seen, blocks.map(block => block.row) + [anchor.row]) else @slide(blocks, anchor)
+    :insert(anchor, count, seen) => @check_seen(seen, [anchor.row]) else @insert(anchor, count)
+    :delete(anchor, count, seen) => @check_seen(seen, [anchor.row]) else @delete(anchor, count)
+    :add_note(row, letter, text) => @add_note(row, letter, text)
+    :drop_note(id) => @drop_note(id)
+    :add_tree(name, clade) => @add_tree(name, clade)
+    :drop_tree(name, seen) => @drop_tree(name, seen)
+    :set_aside(name) => @set_aside(name)
+    :place(name, beside) => @place(name, beside)
+    :place_back(name) => @place_back(name)
+  }
+}
 
 fn Model.column(self, anchor: Anchor) -> Int? {
   columns = @rows[try @find(anchor.row)].columns()
@@ -150,10 +211,10 @@ fn Model.delete(edit self, anchor: Anchor, count: Int) -> Text? {
   none
 }
 
-fn Model.add_note(edit self, name: Str, letter: Int) -> Text? {
+fn Model.add_note(edit self, name: Str, letter: Int, text: Str) -> Text? {
   edit row = @rows[@find(name) else return "missing"]
   column = row.columns().get(letter - 1) else return "missing"
-  if edit row.cells[column] is some(cell) { cell.notes.push(@revision + 1) }
+  if edit row.cells[column] is some(cell) { cell.notes.push(Note { id: @revision + 1, text }) }
   none
 }
 
@@ -161,7 +222,7 @@ fn Model.drop_note(edit self, id: Int) -> Text? {
   if not @note_ids().has(id) { return "missing" }
   for edit row in @rows {
     for edit slot in row.cells {
-      if edit slot is some(cell) { cell.notes.retain(each => each != id) }
+      if edit slot is some(cell) { cell.notes.retain(note => note.id != id) }
     }
   }
 
@@ -169,7 +230,7 @@ fn Model.drop_note(edit self, id: Int) -> Text? {
 }
 
 fn Model.note_ids(self) -> List<Int> {
-  @rows.flat_map(row => row.cells.flat_map(cell => cell?.notes else []))
+  @rows.flat_map(row => row.cells.flat_map(cell => cell?.notes else [])).map(note => note.id)
 }
 
 fn Model.add_tree(edit self, name: Str, clade: Clade) -> Text? {
@@ -388,8 +449,8 @@ fn Species.note_lines(self, from: Int, to: Int) -> List<Text> {
   var notes = List<(Int, Text)>()
   for i, column in @columns() {
     if not from <= column < to { continue }
-    for id in @cells[column]?.notes else [] {
-      notes.push((id, "NOTE {id} {@name}:{i + 1} {column + 1} note {id}"))
+    for note in @cells[column]?.notes else [] {
+      notes.push((note.id, "NOTE {note.id} {@name}:{i + 1} {column + 1} {note.text}"))
     }
   }
 
@@ -617,101 +678,96 @@ fn Model.ways_to_rename_back(self) -> List<(Text, Text)> {
   ways
 }
 
+fn Model.random_anchor(edit self) -> Anchor {
+  row = @random_row()
+  Anchor { row, letter: @random_letter(row), offset: @rng.below(5) - 2 }
+}
+
+// There are few of these, so that they're often used again.
+fn Model.random_tree_name(edit self) -> Text { "t{@rng.below(5)}" }
+
+fn Model.random_tree(edit self) -> Text {
+  if @trees.is_empty() or @is_careless() { return @random_tree_name() }
+  one_of(edit @rng, @trees).name
+}
+
+fn Model.random_note(edit self) -> Int {
+  ids = @note_ids()
+  if ids.is_empty() or @is_careless() { return 1 + @rng.below(@revision + 1) }
+  one_of(edit @rng, ids)
+}
+
+fn Model.draw_edit(edit self, kind: Kind) -> Edit {
+  row = @random_row()
+  match kind {
+    :add_row => :add_row(if @is_careless() { row } else { @unused_name() }, @random_cells())
+    :drop_row => :drop_row(row)
+    :slide => :slide(@random_blocks(1), @random_anchor(), @random_seen())
+    :slide_together => :slide(@random_blocks(3), @random_anchor(), @random_seen())
+    :insert => :insert(@random_anchor(), 1 + @rng.below(2), @random_seen())
+    :delete => :delete(@random_anchor(), 1 + @rng.below(2), @random_seen())
+    :add_tree => :add_tree(@random_tree_name(), @random_clade())
+    :drop_tree => :drop_tree(@random_tree(), @random_seen())
+    :add_note => :add_note(row, @random_letter(row), "note {@revision + 1}")
+    :drop_note => :drop_note(@random_note())
+    :set_aside => :set_aside(row)
+    :place => :place(@random_aside_row(), [])
+    :place_beside =>
+      :place(@random_aside_row(), List.filled_by(1 + @rng.below(3), _ => @random_row()))
+    :place_back => :place_back(@random_aside_row())
+    :rename_row =>
+      :rename_row(row, if @rng.below(4) == 0 { @random_name() } else { @unused_name() })
+    :rename_back => {
+      ways = @ways_to_rename_back()
+      (name, former) = if ways.is_empty() { (row, row) } else { one_of(edit @rng, ways) }
+      :rename_row(name, former)
+    }
+  }
+}
+
 // Makes one random edit of this kind in the model.
 pub fn Model.random_edit(edit self, kind: Kind) -> Exchange {
-  before = copy self
-  var attempt = @attempt(kind)
+  var change = @draw_edit(kind)
 
   // Most random edits of these kinds are refused, so half the time this looks for one that isn't.
   if kind is :slide | :slide_together | :delete | :place_back and @rng.below(2) == 0 {
     for _ in 0..40 {
-      if attempt.1 is not none { attempt = @attempt(kind) }
+      if @would_accept(change) { break }
+      change = @draw_edit(kind)
     }
   }
 
-  (request, refusal) = attempt
-  if refusal is some(word) { return Exchange { request, reply: "ERR {word}\n" } }
-  @revision += 1
-  moved = @rows.filter(
-    row => not before.rows.any(was => was.id == row.id and was.columns() == row.columns())
-  )
-  @history.push(Event {
-    changed_columns: kind is :insert | :delete,
-    moved_rows: moved.map(row => row.id),
-    added_trees: @trees
-      .map(tree => tree.name)
-      .filter(name => before.trees.all(was => was.name != name)),
-  })
-
-  Exchange { request, reply: @message("OK", @score_lines(before, is_edit: true)) }
+  Exchange { request: request_for(change), reply: @answer(change) }
 }
 
-fn Model.attempt(edit self, kind: Kind) -> (Text, Text?) {
-  row = @random_row()
-  anchor = Anchor { row, letter: @random_letter(row), offset: @rng.below(5) - 2 }
-  at = "{row}:{anchor.letter}{if anchor.offset < 0 { "" } else { "+" }}{anchor.offset}"
-  count = 1 + @rng.below(2)
-  seen = @random_seen()
-  ending = if seen is some(revision) { " SEEN {revision}" } else { "" }
-  tree = "t{@rng.below(5)}"  // There are few names, so that they're often used again.
-  match kind {
-    :add_row => {
-      name = if @is_careless() { row } else { @unused_name() }
-      cells = @random_cells()
-      ("ROW {name} {cells}", @add_row(name, cells))
-    }
-    :drop_row => ("DROP ROW {row}", @drop_row(row))
-    :slide | :slide_together => {
-      blocks = @random_blocks(if kind == :slide { 1 } else { 3 })
+fn request_for(change: Edit) -> Text {
+  match change {
+    :add_row(name, cells) => "ROW {name} {cells}"
+    :drop_row(name) => "DROP ROW {name}"
+    :rename_row(name, new_name) => "RENAME ROW {name} {new_name}"
+    :slide(blocks, anchor, seen) => {
       words = blocks.map(block => "{block.row}:{block.first}..{block.last}")
-      names = blocks.map(block => block.row) + [row]
-      ("SLIDE {words.join(",")} {at}{ending}", @check_seen(seen, names) else @slide(blocks, anchor))
+      "SLIDE {words.join(",")} {anchor_text(anchor)}{seen_text(seen)}"
     }
-    :insert => ("INSERT {at} {count}{ending}", @check_seen(seen, [row]) else @insert(anchor, count))
-    :delete => ("DELETE {at} {count}{ending}", @check_seen(seen, [row]) else @delete(anchor, count))
-    :add_tree => {
-      clade = @random_clade()
-      ("TREE {tree} {clade.newick()}", @add_tree(tree, clade))
-    }
-    :drop_tree => {
-      name = if @trees.is_empty() or @is_careless() { tree } else { one_of(edit @rng, @trees).name }
-      ("DROP TREE {name}{ending}", @drop_tree(name, seen))
-    }
-    :add_note => ("NOTE {row}:{anchor.letter} note {@revision + 1}", @add_note(row, anchor.letter))
-    :drop_note => {
-      ids = @note_ids()
-      id = if ids.is_empty() or @is_careless() {
-        1 + @rng.below(@revision + 1)
-      } else {
-        one_of(edit @rng, ids)
-      }
-
-      ("DROP NOTE {id}", @drop_note(id))
-    }
-    :set_aside => ("ASIDE {row}", @set_aside(row))
-    :place => {
-      name = @random_aside_row()
-      ("PLACE {name}", @place(name, []))
-    }
-    :place_beside => {
-      name = @random_aside_row()
-      others = List.filled_by(1 + @rng.below(3), _ => @random_row())
-      ("PLACE {name} BESIDE {others.join(",")}", @place(name, others))
-    }
-    :place_back => {
-      name = @random_aside_row()
-      ("PLACE {name} BACK", @place_back(name))
-    }
-    :rename_row => {
-      name = if @rng.below(4) == 0 { @random_name() } else { @unused_name() }
-      ("RENAME ROW {row} {name}", @rename_row(row, name))
-    }
-    :rename_back => {
-      ways = @ways_to_rename_back()
-      (name, former) = if ways.is_empty() { (row, row) } else { one_of(edit @rng, ways) }
-      ("RENAME ROW {name} {former}", @rename_row(name, former))
-    }
+    :insert(anchor, count, seen) => "INSERT {anchor_text(anchor)} {count}{seen_text(seen)}"
+    :delete(anchor, count, seen) => "DELETE {anchor_text(anchor)} {count}{seen_text(seen)}"
+    :add_note(row, letter, text) => "NOTE {row}:{letter} {text}"
+    :drop_note(id) => "DROP NOTE {id}"
+    :add_tree(name, clade) => "TREE {name} {clade.newick()}"
+    :drop_tree(name, seen) => "DROP TREE {name}{seen_text(seen)}"
+    :set_aside(name) => "ASIDE {name}"
+    :place(name, []) => "PLACE {name}"
+    :place(name, beside) => "PLACE {name} BESIDE {beside.join(",")}"
+    :place_back(name) => "PLACE {name} BACK"
   }
+}
+
+fn anchor_text(anchor: Anchor) -> Text {
+  "{anchor.row}:{anchor.letter}{if anchor.offset < 0 { "" } else { "+" }}{anchor.offset}"
+}
+
+fn seen_text(seen: Int?) -> Text {
+  if seen is some(revision) { " SEEN {revision}" } else { "" }
 }
 
 test "a few runs have every kind of edit accepted, and refused for each reason" {
