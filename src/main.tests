@@ -2,6 +2,7 @@
 import random
 import tasks
 import server/scenarios { power_loss, send_sigterm, set_disk_fault, start, wait, write_bytes }
+import ./dice { Dice }
 import ./helpers { with_late_specimen }
 import ./model { Exchange, Model, Window }
 
@@ -489,11 +490,11 @@ fn random_ending(edit rng: random.Rng) -> Text {
 
 test "two viewers that move about get the frames that the model says" (seed: u64) {
   with_server(() => {
-    var plain = Model(seed), windows: List<Window?> = [none, none]
-    for step, kind in plain.random_plan(20) {
+    var plain = Model(), dice = Dice(seed), windows: List<Window?> = [none, none]
+    for step, kind in dice.draw_plan(20) {
       // They take turns to move or to stop, so each view lasts for two edits.
       mover = step % 2
-      window = plain.random_window()
+      window = dice.draw_window(plain)
       windows[mover] = if step % 5 == 4 { none } else { window }
       expect_reply(
         "viewer-{mover}",
@@ -501,7 +502,7 @@ test "two viewers that move about get the frames that the model says" (seed: u64
       )
 
       seen = copy plain
-      expect_reply("editor", plain.random_edit(kind))
+      expect_reply("editor", dice.make_edit(edit plain, kind))
       for i, viewed in windows {
         expect receive("viewer-{i}")
           == if viewed is some(each) { plain.frame(each, seen) } else { "" }
@@ -512,13 +513,14 @@ test "two viewers that move about get the frames that the model says" (seed: u64
 
 test "any batch from a viewer gets all of its replies, and then just one frame" (seed: u64) {
   with_server(() => {
-    var plain = Model(seed), rng = random.new(seed), batch = "", replies = ""
-    window = plain.random_window()
+    var plain = Model(), dice = Dice(seed), rng = random.new(seed), batch = "", replies = ""
+    window = dice.draw_window(plain)
     expect_reply("viewer", plain.view(window))
 
     seen = copy plain
-    for kind in plain.random_plan(5) {
-      for exchange in [plain.random_edit(kind), plain.random_fits()][..1 + rng.below(2)] {
+    for kind in dice.draw_plan(5) {
+      for exchange in [dice.make_edit(edit plain, kind), dice.draw_fits(plain)][..1
+          + rng.below(2)] {
         batch.add(exchange.request + random_ending(edit rng))
         replies.add(exchange.reply)
       }
@@ -532,9 +534,9 @@ test "any batch from a viewer gets all of its replies, and then just one frame" 
 
 test "every kind of edit survives shutdowns and power failures" (seed: u64) {
   with_server(() => {
-    var plain = Model(seed)
-    for step, kind in plain.random_plan(20) {
-      expect_reply("owner", plain.random_edit(kind))
+    var plain = Model(), dice = Dice(seed)
+    for step, kind in dice.draw_plan(20) {
+      expect_reply("owner", dice.make_edit(edit plain, kind))
       if step % 9 < 8 { continue }
 
       restart(if step % 2 == 0 { :crash } else { :shutdown })
@@ -753,10 +755,10 @@ fn send_and_hang_up(batch: [u8], stay_for: Duration = 0s) {
 
 test "whenever a sender hangs up, all of its whole lines are run, and no more" (seed: u64) {
   with_server(() => {
-    var plain = Model(seed), rng = random.new(seed), batch = ""
-    for kind in plain.random_plan(5) {
+    var plain = Model(), dice = Dice(seed), rng = random.new(seed), batch = ""
+    for kind in dice.draw_plan(5) {
       ending = random_ending(edit rng)
-      batch.add(plain.random_edit(kind).request + ending)
+      batch.add(dice.make_edit(edit plain, kind).request + ending)
       if plain.listings().get(rng.below(15)) is some(query) { batch.add(query.request + ending) }
     }
 

@@ -1,13 +1,14 @@
-// A plain model of the server, which makes up requests and says what their replies should be. It
-// shares no code with the server. It keeps each note inside its letter's cell, moves letters one at
-// a time, puts names at a tree's tips, and scores a tree by trying every state at each fork.
-import random
+// A plain model of the server, which says what the reply to each request should be. It shares no
+// code with the server. It keeps each note inside its letter's cell, moves letters one at a time,
+// puts names at a tree's tips, and scores a tree by trying every state at each fork.
+//
+// dice.tests makes up the requests.
 
 data Note { id: Int, text: Text }
 data Cell { letter: u8, notes: List<Note> = [] }
-data Species { id: Int, name: Text, cells: List<Cell?>, is_aside: Bool = false }
-type Clade = tip(Text) | fork(Clade, Clade)
-data NamedTree { name: Text, clade: Clade }
+pub data Species { id: Int, name: Text, cells: List<Cell?>, is_aside: Bool = false }
+pub type Clade = tip(Text) | fork(Clade, Clade)
+pub data NamedTree { name: Text, clade: Clade }
 
 // What an accepted edit did, found by comparing the rows before and after it.
 data Event { changed_columns: Bool, moved_rows: List<Int>, added_trees: List<Text> }
@@ -20,29 +21,26 @@ type TreeEvent =
   | joined_or_left
 
 pub type Model {
-  rows: List<Species> = [],
-  trees: List<NamedTree> = [],
-  owners: Map<Text, Int> = Map(),  // every name that has been given, and the ID of its row
-  revision: Int = 0,
+  pub readonly rows: List<Species> = [],
+  pub readonly trees: List<NamedTree> = [],
+  pub readonly owners: Map<Text, Int> = Map(),  // every name ever given, and its row's ID
+  pub readonly revision: Int = 0,
   history: List<Event> = [],
   tree_history: List<TreeEvent> = [],
   new_names: Int,  // how many renames have given a row a name that it never had
-  rng: random.Rng,
 }
 
-pub fn Model.new(seed: u64, new_names: Int = 0) -> Model {
-  Model { new_names, rng: random.new(seed) }
-}
+pub fn Model.new(new_names: Int = 0) -> Model { Model { new_names } }
 
-fn Model.width(self) -> Int { @rows.first()?.cells.size else 0 }
+pub fn Model.width(self) -> Int { @rows.first()?.cells.size else 0 }
 
-fn Model.find(self, name: Str) -> Size? { @rows.find_where(row => row.name == name) }
+pub fn Model.find(self, name: Str) -> Size? { @rows.find_where(row => row.name == name) }
 
-fn Model.names_where(self, is_aside: Bool) -> List<Text> {
+pub fn Model.names_where(self, is_aside: Bool) -> List<Text> {
   @rows.filter(row => row.is_aside == is_aside).map(row => row.name)
 }
 
-fn Species.columns(self) -> List<Int> {
+pub fn Species.columns(self) -> List<Int> {
   List.filled_by(@cells.size, i => i).filter(i => @cells[i] is not none)
 }
 
@@ -53,10 +51,10 @@ fn Species.is_unread(self, column: Int) -> Bool {
 // ## Edits
 // Letters count from 1.
 
-data Anchor { row: Text, letter: Int, offset: Int = 0 }
-data Block { row: Text, first: Int, last: Int }
+pub data Anchor { row: Text, letter: Int, offset: Int = 0 }
+pub data Block { row: Text, first: Int, last: Int }
 
-type Edit =
+pub type Edit =
   | add_row(name: Text, cells: Text)
   | drop_row(name: Text)
   | rename_row(name: Text, new_name: Text)
@@ -72,7 +70,7 @@ type Edit =
   | place_back(name: Text)
 
 // Makes an edit if the rules allow it, and returns the reply.
-fn Model.answer(edit self, change: Edit) -> Text {
+pub fn Model.answer(edit self, change: Edit) -> Text {
   before = copy self
   if @carry_out(change) is some(refusal) { return "ERR {refusal}\n" }
 
@@ -91,7 +89,7 @@ fn Model.answer(edit self, change: Edit) -> Text {
   @message("OK", @score_lines(before, is_edit: true))
 }
 
-fn Model.would_accept(self, change: Edit) -> Bool {
+pub fn Model.would_accept(self, change: Edit) -> Bool {
   var trial = copy self
   trial.carry_out(change) is none
 }
@@ -116,7 +114,7 @@ fn Model.carry_out(edit self, change: Edit) -> Text? {
   }
 }
 
-fn Model.column(self, anchor: Anchor) -> Int? {
+pub fn Model.column(self, anchor: Anchor) -> Int? {
   columns = @rows[try @find(anchor.row)].columns()
   (try columns.get(anchor.letter - 1)) + anchor.offset
 }
@@ -229,7 +227,7 @@ fn Model.drop_note(edit self, id: Int) -> Text? {
   none
 }
 
-fn Model.note_ids(self) -> List<Int> {
+pub fn Model.note_ids(self) -> List<Int> {
   @rows.flat_map(row => row.cells.flat_map(cell => cell?.notes else [])).map(note => note.id)
 }
 
@@ -334,7 +332,7 @@ fn Clade.tips(self) -> List<Text> {
   }
 }
 
-fn Clade.newick(self) -> Text {
+pub fn Clade.newick(self) -> Text {
   match self {
     :tip(name) => name
     :fork(left, right) => "({left.newick()},{right.newick()})"
@@ -500,7 +498,7 @@ pub fn Model.frame(self, window: Window, seen: Model) -> Text {
 
 pub fn Model.unview(self) -> Exchange { Exchange { request: "UNVIEW", reply: @message("OK", []) } }
 
-fn Model.fits(self, name: Str) -> Text {
+pub fn Model.fits(self, name: Str) -> Text {
   index = @find(name) else return "ERR missing\n"
   if not @rows[index].is_aside { return "ERR placed\n" }
   @message("OK", @trees.map(tree => {
@@ -521,284 +519,4 @@ pub fn Model.listings(self) -> List<Exchange> {
     @view(Window { column: 1, width: 1000 }),
     @unview(),
   ]
-}
-
-// ## Random requests
-
-pub type Kind =
-  | add_row
-  | drop_row
-  | slide
-  | slide_together
-  | insert
-  | delete
-  | add_tree
-  | drop_tree
-  | add_note
-  | drop_note
-  | set_aside
-  | place
-  | place_beside
-  | place_back
-  | rename_row
-  | rename_back
-
-fn one_of<T: Copy>(edit rng: random.Rng, items: [T]) -> T { items[rng.below(items.size)] }
-
-// Returns the kinds of edit to try in turn, beginning with four rows and three trees.
-pub fn Model.random_plan(edit self, rounds: Int) -> List<Kind> {
-  var plan = List.filled(4, Kind.add_row) + List.filled(3, Kind.add_tree)
-  for _ in 0..rounds {
-    match @rng.below(24) {
-      0 => plan.push(:insert)
-      1..=2 => plan.push(:delete)
-      3..=4 => plan.push(:add_note)
-      5..=9 => plan.push(one_of(edit @rng, Kind.all))
-      10 => {
-        // Rows come and go differently once the trees have gone.
-        plan.grow_by(5, :drop_tree)
-        for _ in 0..2 { plan.push(one_of(edit @rng, [Kind.add_row, :drop_row])) }
-        plan.grow_by(3, :add_tree)
-      }
-      11..=12 => plan.push(:slide_together)
-      16 => plan.push(one_of(edit @rng, [Kind.add_row, :add_row, :drop_row, :set_aside]))
-      17 => {
-        plan.push(one_of(edit @rng, [Kind.add_row, :set_aside]))
-        plan.push(one_of(edit @rng, [Kind.place, :place_beside]))
-      }
-      18 if @rng.below(3) == 0 => {
-        // This often leaves the trees with one species, and then grows them back.
-        plan.grow_by(8, :set_aside)
-        plan.push(:drop_row)
-        plan.push(:add_row)
-        plan.grow_by(5, :place)
-      }
-      19..=21 => {
-        plan.push(one_of(edit @rng, [Kind.rename_row, :rename_back]))
-        plan.push(one_of(edit @rng, [Kind.slide, :slide_together, :insert, :delete]))
-      }
-      22..=23 => {
-        // Some rows leave, anything at all happens, and they try to come back.
-        leavers = 1 + @rng.below(3)
-        plan.grow_by(leavers, :set_aside)
-        plan.push(if @rng.below(3) == 0 { :drop_row } else { one_of(edit @rng, Kind.all) })
-        plan.grow_by(leavers + 1, :place_back)
-      }
-      else => plan.push(:slide)
-    }
-  }
-
-  plan
-}
-
-pub fn Model.random_window(edit self) -> Window {
-  window = Window { column: 1 + @rng.below(@width() + 1), width: 1 + @rng.below(8) }
-  if @rng.below(2) == 0 { return window }
-  Window { ..window, row: 1 + @rng.below(@rows.size + 1), height: 1 + @rng.below(3) }
-}
-
-// Now and then, a request is made without regard to whether it can be accepted.
-fn Model.is_careless(edit self) -> Bool { @rng.below(12) == 11 }
-
-fn Model.unused_name(self) -> Text { "r{@owners.size}" }
-
-// It may be a row's, or have been one's, or be unused.
-fn Model.random_name(edit self) -> Text { "r{@rng.below(@owners.size + 1)}" }
-
-fn Model.random_row(edit self) -> Text {
-  if @rows.is_empty() or @is_careless() { return @random_name() }
-  @rows[@rng.below(@rows.size)].name
-}
-
-fn Model.random_aside_row(edit self) -> Text {
-  names = @names_where(is_aside: true)
-  if names.is_empty() or @is_careless() { @random_row() } else { one_of(edit @rng, names) }
-}
-
-pub fn Model.random_fits(edit self) -> Exchange {
-  name = @random_aside_row()
-  Exchange { request: "FITS {name}", reply: @fits(name) }
-}
-
-fn Model.random_letter(edit self, name: Str) -> Int {
-  count = @rows[@find(name) else return 1].columns().size
-  1 + @rng.below(if @is_careless() { count + 1 } else { count })
-}
-
-fn Model.letter_in(self, name: Str, column: Int?) -> Int? {
-  1 + (try @rows[try @find(name)].columns().find(try column))
-}
-
-fn Model.random_blocks(edit self, most: Int) -> List<Block> {
-  var names = List<Text>()
-  for _ in 0..most { names.push_unique(@random_row()) }
-
-  // Where it can, each block starts in the same column as the first.
-  lead = @column(Anchor { row: names[0], letter: @random_letter(names[0]) })
-  names.map(row => {
-    first = @letter_in(row, lead) else @random_letter(row)
-    Block { row, first, last: first + one_of(edit @rng, [0, 0, 1, 2]) }
-  })
-}
-
-fn Model.random_seen(edit self) -> Int? {
-  long_ago = @rng.below(@revision + 1)
-  if @is_careless() { return one_of(edit @rng, [0, long_ago, @revision + 1]) }
-  if @rng.below(2) == 0 { none } else { @revision - one_of(edit @rng, [0, 0, 1, 1, 2, 3, 5]) }
-}
-
-fn Model.random_cells(edit self) -> Text {
-  var cells = List.filled_by(7 + @rng.below(5), _ => one_of(edit @rng, "ACGTR----".bytes))
-  cells[4] = 'A'  // A row needs a letter.
-  cells.utf8_lossy()
-}
-
-fn Model.random_clade(edit self) -> Clade {
-  var clades = @names_where(is_aside: false).map(name => Clade.tip(name))
-  if @is_careless() { _ = clades.pop() }
-  if clades.is_empty() or @is_careless() { clades.push(:tip(@random_row())) }
-  while clades.size > 1 {
-    left = clades.remove(@rng.below(clades.size))
-    right = clades.remove(@rng.below(clades.size))
-    clades.push(:fork(left, right))
-  }
-
-  clades[0]
-}
-
-// Pairs each row's name with each of its former ones.
-fn Model.ways_to_rename_back(self) -> List<(Text, Text)> {
-  var ways = List<(Text, Text)>()
-  for row in @rows {
-    for name, owner in @owners {
-      if owner == row.id and name != row.name { ways.push((row.name, name)) }
-    }
-  }
-
-  ways
-}
-
-fn Model.random_anchor(edit self) -> Anchor {
-  row = @random_row()
-  Anchor { row, letter: @random_letter(row), offset: @rng.below(5) - 2 }
-}
-
-// There are few of these, so that they're often used again.
-fn Model.random_tree_name(edit self) -> Text { "t{@rng.below(5)}" }
-
-fn Model.random_tree(edit self) -> Text {
-  if @trees.is_empty() or @is_careless() { return @random_tree_name() }
-  one_of(edit @rng, @trees).name
-}
-
-fn Model.random_note(edit self) -> Int {
-  ids = @note_ids()
-  if ids.is_empty() or @is_careless() { return 1 + @rng.below(@revision + 1) }
-  one_of(edit @rng, ids)
-}
-
-fn Model.draw_edit(edit self, kind: Kind) -> Edit {
-  row = @random_row()
-  match kind {
-    :add_row => :add_row(if @is_careless() { row } else { @unused_name() }, @random_cells())
-    :drop_row => :drop_row(row)
-    :slide => :slide(@random_blocks(1), @random_anchor(), @random_seen())
-    :slide_together => :slide(@random_blocks(3), @random_anchor(), @random_seen())
-    :insert => :insert(@random_anchor(), 1 + @rng.below(2), @random_seen())
-    :delete => :delete(@random_anchor(), 1 + @rng.below(2), @random_seen())
-    :add_tree => :add_tree(@random_tree_name(), @random_clade())
-    :drop_tree => :drop_tree(@random_tree(), @random_seen())
-    :add_note => :add_note(row, @random_letter(row), "note {@revision + 1}")
-    :drop_note => :drop_note(@random_note())
-    :set_aside => :set_aside(row)
-    :place => :place(@random_aside_row(), [])
-    :place_beside =>
-      :place(@random_aside_row(), List.filled_by(1 + @rng.below(3), _ => @random_row()))
-    :place_back => :place_back(@random_aside_row())
-    :rename_row =>
-      :rename_row(row, if @rng.below(4) == 0 { @random_name() } else { @unused_name() })
-    :rename_back => {
-      ways = @ways_to_rename_back()
-      (name, former) = if ways.is_empty() { (row, row) } else { one_of(edit @rng, ways) }
-      :rename_row(name, former)
-    }
-  }
-}
-
-// Makes one random edit of this kind in the model.
-pub fn Model.random_edit(edit self, kind: Kind) -> Exchange {
-  var change = @draw_edit(kind)
-
-  // Most random edits of these kinds are refused, so half the time this looks for one that isn't.
-  if kind is :slide | :slide_together | :delete | :place_back and @rng.below(2) == 0 {
-    for _ in 0..40 {
-      if @would_accept(change) { break }
-      change = @draw_edit(kind)
-    }
-  }
-
-  Exchange { request: request_for(change), reply: @answer(change) }
-}
-
-fn request_for(change: Edit) -> Text {
-  match change {
-    :add_row(name, cells) => "ROW {name} {cells}"
-    :drop_row(name) => "DROP ROW {name}"
-    :rename_row(name, new_name) => "RENAME ROW {name} {new_name}"
-    :slide(blocks, anchor, seen) => {
-      words = blocks.map(block => "{block.row}:{block.first}..{block.last}")
-      "SLIDE {words.join(",")} {anchor_text(anchor)}{seen_text(seen)}"
-    }
-    :insert(anchor, count, seen) => "INSERT {anchor_text(anchor)} {count}{seen_text(seen)}"
-    :delete(anchor, count, seen) => "DELETE {anchor_text(anchor)} {count}{seen_text(seen)}"
-    :add_note(row, letter, text) => "NOTE {row}:{letter} {text}"
-    :drop_note(id) => "DROP NOTE {id}"
-    :add_tree(name, clade) => "TREE {name} {clade.newick()}"
-    :drop_tree(name, seen) => "DROP TREE {name}{seen_text(seen)}"
-    :set_aside(name) => "ASIDE {name}"
-    :place(name, []) => "PLACE {name}"
-    :place(name, beside) => "PLACE {name} BESIDE {beside.join(",")}"
-    :place_back(name) => "PLACE {name} BACK"
-  }
-}
-
-fn anchor_text(anchor: Anchor) -> Text {
-  "{anchor.row}:{anchor.letter}{if anchor.offset < 0 { "" } else { "+" }}{anchor.offset}"
-}
-
-fn seen_text(seen: Int?) -> Text {
-  if seen is some(revision) { " SEEN {revision}" } else { "" }
-}
-
-test "a few runs have every kind of edit accepted, and refused for each reason" {
-  var outcomes = Set<Text>()
-  for seed in 0..40 {
-    var model = Model(u64(seed))
-    for kind in model.random_plan(60) {
-      Exchange { request, reply } = model.random_edit(kind)
-      if kind == :slide_together and not request.has(',') { continue }  // It only drew one row.
-      outcomes.add("{kind.name} {reply.trim().strip_prefix("ERR ") else "ok"}")
-    }
-  }
-
-  for (kind, words) in [
-    ("add_row", "ok exists"),
-    ("drop_row", "ok missing trees"),
-    ("slide", "ok bad stale missing edge blocked"),
-    ("slide_together", "ok bad stale missing edge blocked apart"),
-    ("insert", "ok bad stale missing edge"),
-    ("delete", "ok bad stale missing edge blocked"),
-    ("add_tree", "ok exists species"),
-    ("drop_tree", "ok bad stale missing"),
-    ("add_note", "ok missing"),
-    ("drop_note", "ok missing"),
-    ("set_aside", "ok missing aside trees"),
-    ("place", "ok missing placed"),
-    ("place_beside", "ok missing placed aside"),
-    ("place_back", "ok missing placed back"),
-    ("rename_row", "ok missing exists"),
-    ("rename_back", "ok"),
-  ] {
-    for word in words.words() { expect outcomes.has("{kind} {word}") }
-  }
 }

@@ -1,3 +1,4 @@
+import ./dice { Dice }
 import ./helpers { accept, accept_all, send, state_after }
 import ./model { Model, Window }
 
@@ -98,12 +99,15 @@ test "a frame compares a tree only if its species have the names that were seen"
 }
 
 test "frames agree with the model, however many edits a viewer skips" (seed: u64) {
-  var state = Workspace(), plain = Model(seed), shown = List<(Viewer, Window, Model)>()
-  for kind in plain.random_plan(20) {
-    change = plain.random_edit(kind)
+  var state = Workspace()
+  var plain = Model()
+  var dice = Dice(seed)
+  var shown = List<(Viewer, Window, Model)>()
+  for kind in dice.draw_plan(20) {
+    change = dice.make_edit(edit plain, kind)
     expect send(edit state, change.request) == change.reply
 
-    window = plain.random_window()
+    window = dice.draw_window(plain)
     :view(region) = protocol.parse(window.request()) else panic("that was a view")
     viewer = look_up(state, :view(region)).viewer else panic("a view has a viewer")
     shown.push((viewer, window, plain))

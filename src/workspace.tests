@@ -1,5 +1,6 @@
 import sim
 import tasks
+import ./dice { Dice }
 import ./helpers { accept, accept_all, grid, send, state_after }
 import ./model { Model }
 
@@ -10,13 +11,13 @@ fn reloaded(state: Workspace) -> Workspace {
 }
 
 test "random edits agree with the model, and a snapshot holds all of the result" (seed: u64) {
-  var state = Workspace(), plain = Model(seed)
-  for kind in plain.random_plan(60) {
-    change = plain.random_edit(kind)
+  var state = Workspace(), plain = Model(), dice = Dice(seed)
+  for kind in dice.draw_plan(60) {
+    change = dice.make_edit(edit plain, kind)
     expect send(edit state, change.request) == change.reply
 
-    window = plain.random_window()
-    fits = plain.random_fits()
+    window = dice.draw_window(plain)
+    fits = dice.draw_fits(plain)
     for query in [plain.view(window), fits] + plain.listings() {
       expect send(edit state, query.request) == query.reply
     }
@@ -290,9 +291,9 @@ test "random edits agree with the model, from a snapshot that's near or over the
   var start = Workspace()
   for i in 0..new_names { start.restore(:first_name("n{i}", "dropped")) }
   for seed in 0..10 {
-    var state = copy start, plain = Model(u64(seed), new_names)
-    for kind in plain.random_plan(100) {
-      change = plain.random_edit(kind)
+    var state = copy start, plain = Model(new_names), dice = Dice(u64(seed))
+    for kind in dice.draw_plan(100) {
+      change = dice.make_edit(edit plain, kind)
       expect send(edit state, change.request) == change.reply
     }
   }
