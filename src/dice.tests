@@ -28,50 +28,65 @@ pub type Kind =
   | rename_row
   | rename_back
 
+// A plan is a run of episodes. Each is drawn in proportion to its weight.
+table Episode       | weight: Size {
+  any_edit          | 15
+  slide             | 11
+  slide_together    | 6
+  insert            | 3
+  delete            | 6
+  add_note          | 6
+  rename_and_move   | 9
+  come_or_go        | 3
+  join              | 3
+  leave_and_go_back | 6
+  replace_trees     | 3
+  shrink_and_regrow | 1
+}
+
 // Returns the kinds of edit to try in turn, beginning with four rows and three trees.
-pub fn Dice.draw_plan(edit self, rounds: Int) -> List<Kind> {
+pub fn Dice.draw_plan(edit self, episodes: Int) -> List<Kind> {
+  choices = Episode.all.flat_map(episode => List.filled(episode.weight, episode))
   var plan = List.filled(4, Kind.add_row) + List.filled(3, Kind.add_tree)
-  for _ in 0..rounds {
-    match @rng.below(24) {
-      0 => plan.push(:insert)
-      1..=2 => plan.push(:delete)
-      3..=4 => plan.push(:add_note)
-      5..=9 => plan.push(@one_of(Kind.all))
-      10 => {
-        // Rows come and go differently once the trees have gone.
-        plan.grow_by(5, :drop_tree)
-        for _ in 0..2 { plan.push(@one_of([Kind.add_row, :drop_row])) }
-        plan.grow_by(3, :add_tree)
-      }
-      11..=12 => plan.push(:slide_together)
-      16 => plan.push(@one_of([Kind.add_row, :add_row, :drop_row, :set_aside]))
-      17 => {
-        plan.push(@one_of([Kind.add_row, :set_aside]))
-        plan.push(@one_of([Kind.place, :place_beside]))
-      }
-      18 if @rng.below(3) == 0 => {
-        // This often leaves the trees with one species, and then grows them back.
-        plan.grow_by(8, :set_aside)
-        plan.push(:drop_row)
-        plan.push(:add_row)
-        plan.grow_by(5, :place)
-      }
-      19..=21 => {
-        plan.push(@one_of([Kind.rename_row, :rename_back]))
-        plan.push(@one_of([Kind.slide, :slide_together, :insert, :delete]))
-      }
-      22..=23 => {
-        // Some rows leave, anything at all happens, and they try to come back.
-        leavers = 1 + @rng.below(3)
-        plan.grow_by(leavers, :set_aside)
-        plan.push(if @rng.below(3) == 0 { :drop_row } else { @one_of(Kind.all) })
-        plan.grow_by(leavers + 1, :place_back)
-      }
-      else => plan.push(:slide)
-    }
+  for _ in 0..episodes {
+    episode = @one_of(choices)
+    plan.append(@draw_kinds(episode))
   }
 
   plan
+}
+
+fn Dice.draw_kinds(edit self, episode: Episode) -> List<Kind> {
+  match episode {
+    :any_edit => [@one_of(Kind.all)]
+    :slide => [:slide]
+    :slide_together => [:slide_together]
+    :insert => [:insert]
+    :delete => [:delete]
+    :add_note => [:add_note]
+    :rename_and_move => [
+      @one_of([Kind.rename_row, :rename_back]),
+      @one_of([Kind.slide, :slide_together, :insert, :delete]),
+    ]
+    :come_or_go => [@one_of([Kind.add_row, :add_row, :drop_row, :set_aside])]
+    :join => [@one_of([Kind.add_row, :set_aside]), @one_of([Kind.place, :place_beside])]
+
+    // Some rows leave, anything at all happens, and they try to come back.
+    :leave_and_go_back => {
+      leavers = 1 + @rng.below(3)
+      between = if @rng.below(3) == 0 { Kind.drop_row } else { @one_of(Kind.all) }
+      List.filled(leavers, Kind.set_aside) + [between] + List.filled(leavers + 1, Kind.place_back)
+    }
+
+    // Rows come and go differently once the trees have gone.
+    :replace_trees => List.filled(5, Kind.drop_tree)
+      + List.filled_by(2, _ => @one_of([Kind.add_row, :drop_row]))
+      + List.filled(3, Kind.add_tree)
+
+    // This often leaves the trees with one species, and then grows them back.
+    :shrink_and_regrow =>
+      List.filled(8, Kind.set_aside) + [Kind.drop_row, :add_row] + List.filled(5, Kind.place)
+  }
 }
 
 // ## Arguments
