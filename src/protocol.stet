@@ -44,55 +44,125 @@ pub Submission is Bytes {
   fn upgrade(take command: Command) -> Submission { Submission { command } }
 }
 
+// A line's first word alone decides whether it's a command. Each command then checks how many
+// arguments it has before it reads any, so that `ERR args` comes before `ERR bad`.
 pub fn parse(line: [u8]) -> Request {
   text = line.utf8() else fail Goodbye.unknown
   words = text.words().list()
-  match words[..] {
-    ["EXPORT"] => :query(:export)
-    ["TREES"] => :query(:trees)
-    ["NOTES"] => :query(:notes)
-    ["FITS", name] => :query(:fits(parse_name(name)))
-    ["VIEW", column, width] => :view(parse_region(column, width, "1", "{max_rows}"))
-    ["VIEW", column, width, row, height] => :view(parse_region(column, width, row, height))
-    ["UNVIEW"] => :unview
-    ["SLIDE" | "INSERT" | "DELETE", _, _, "SEEN", revision]
-      | ["DROP", "TREE", _, "SEEN", revision] => :submit(Submission {
-        command: parse_command(text, words[..3]),
-        seen: parse_number(revision, Int.max_value()),
-      })
-    else => :submit(Submission { command: parse_command(text, words) })
-  }
-}
+  if words.is_empty() { fail Goodbye.unknown }
 
-fn parse_command(text: Str, words: [Str]) -> Command {
-  match words {
-    ["ROW", name, cells] => :add_row(parse_name(name), RowText.of(cells) else fail Refusal.bad)
-    ["DROP", "ROW", name] => :drop_row(parse_name(name))
-    ["RENAME", "ROW", name, new_name] => :rename_row(parse_name(name), parse_name(new_name))
-    ["SLIDE", blocks, target] => :slide(parse_blocks(blocks), parse_anchor(target))
-    ["INSERT", at, count] => :insert_columns(parse_anchor(at), parse_count(count))
-    ["DELETE", at, count] => :delete_columns(parse_anchor(at), parse_count(count))
-    ["TREE", name, _, ..] => :add_tree(parse_name(name), after_words(text, 2))
-    ["DROP", "TREE", name] => :drop_tree(parse_name(name))
-    ["NOTE", at, _, ..] => {
-      (row, letter) = cut_row(at)
-      note = NoteText.of(after_words(text, 2)) else fail Refusal.bad
-      :add_note(row, parse_letter(letter), note)
-    }
-    ["DROP", "NOTE", id] => :drop_note(NoteId(parse_number(id, Int.max_value())))
-    ["PLACE", name] => :place(parse_name(name), [])
-    ["PLACE", name, "BESIDE", others] => :place(parse_name(name), others.split(',').map(parse_name))
-    ["PLACE", name, "BACK"] => :place_back(parse_name(name))
-    ["ASIDE", name] => :set_aside(parse_name(name))
-    [word, ..] if is_command(word) => fail Refusal.args
+  args = words[1..]
+  match words[0] {
+    "ROW" => submit(parse_row(args))
+    "RENAME" => submit(parse_rename(args))
+    "SLIDE" => parse_slide(args)
+    "INSERT" => parse_columns(args, (at, count) => :insert_columns(at, count))
+    "DELETE" => parse_columns(args, (at, count) => :delete_columns(at, count))
+    "TREE" => submit(parse_tree(args, text))
+    "NOTE" => submit(parse_note(args, text))
+    "PLACE" => submit(parse_place(args))
+    "ASIDE" => submit(:set_aside(parse_only_name(args)))
+    "DROP" => parse_drop(args)
+    "FITS" => :query(:fits(parse_only_name(args)))
+    "EXPORT" => without_args(args, :query(:export))
+    "TREES" => without_args(args, :query(:trees))
+    "NOTES" => without_args(args, :query(:notes))
+    "VIEW" => :view(parse_view(args))
+    "UNVIEW" => without_args(args, :unview)
     else => fail Goodbye.unknown
   }
 }
 
-fn is_command(word: Str) -> Bool {
-  word is "ROW" | "SLIDE" | "INSERT" | "DELETE" | "TREE" | "NOTE" | "DROP" | "EXPORT" | "TREES"
-    | "NOTES" | "VIEW" | "UNVIEW" | "PLACE" | "ASIDE" | "FITS" | "RENAME"
+fn submit(take command: Command, seen: Int? = none) -> Request {
+  :submit(Submission { command, seen })
 }
+
+// ## Each command's arguments
+
+fn without_args(args: [Str], take request: Request) -> Request {
+  if not args.is_empty() { fail Refusal.args }
+  request
+}
+
+fn parse_only_name(args: [Str]) -> Name {
+  [name] = args else fail Refusal.args
+  parse_name(name)
+}
+
+fn parse_row(args: [Str]) -> Command {
+  [name, cells] = args else fail Refusal.args
+  :add_row(parse_name(name), RowText.of(cells) else fail Refusal.bad)
+}
+
+fn parse_rename(args: [Str]) -> Command {
+  ["ROW", name, new_name] = args else fail Refusal.args
+  :rename_row(parse_name(name), parse_name(new_name))
+}
+
+fn parse_slide(args: [Str]) -> Request {
+  [blocks, target, ..] = args else fail Refusal.args
+  seen = parse_seen(args[2..])
+  submit(:slide(parse_blocks(blocks), parse_anchor(target)), seen)
+}
+
+fn parse_columns(args: [Str], command: fn(take Anchor, ColumnCount) -> Command) -> Request {
+  [at, count, ..] = args else fail Refusal.args
+  seen = parse_seen(args[2..])
+  submit(command(parse_anchor(at), parse_count(count)), seen)
+}
+
+// A tree and a note run to the end of the line, so neither can be followed by `SEEN`.
+fn parse_tree(args: [Str], line: Str) -> Command {
+  [name, _, ..] = args else fail Refusal.args
+  :add_tree(parse_name(name), after_words(line, 2))
+}
+
+fn parse_note(args: [Str], line: Str) -> Command {
+  [at, _, ..] = args else fail Refusal.args
+  (row, letter) = cut_row(at)
+  note = NoteText.of(after_words(line, 2)) else fail Refusal.bad
+  :add_note(row, parse_letter(letter), note)
+}
+
+fn parse_place(args: [Str]) -> Command {
+  match args {
+    [name] => :place(parse_name(name), [])
+    [name, "BESIDE", others] => :place(parse_name(name), others.split(',').map(parse_name))
+    [name, "BACK"] => :place_back(parse_name(name))
+    else => fail Refusal.args
+  }
+}
+
+fn parse_drop(args: [Str]) -> Request {
+  match args {
+    ["ROW", name] => submit(:drop_row(parse_name(name)))
+    ["NOTE", id] => submit(:drop_note(NoteId(parse_number(id, Int.max_value()))))
+    ["TREE", name, ..] => {
+      seen = parse_seen(args[2..])
+      submit(:drop_tree(parse_name(name)), seen)
+    }
+    else => fail Refusal.args
+  }
+}
+
+fn parse_view(args: [Str]) -> Region {
+  match args {
+    [column, width] => parse_region(column, width, "1", "{max_rows}")
+    [column, width, row, height] => parse_region(column, width, row, height)
+    else => fail Refusal.args
+  }
+}
+
+// Reads the words that are left after a command's own arguments.
+fn parse_seen(ending: [Str]) -> Int? {
+  match ending {
+    [] => none
+    ["SEEN", revision] => parse_number(revision, Int.max_value())
+    else => fail Refusal.args
+  }
+}
+
+// ## Words
 
 const spaces = ascii_set_where(c => c.is_space())
 
