@@ -40,7 +40,7 @@ pub type Alignment {
   claim every row in @rows { row.cells.size == @width }
 
   // Every tree has exactly the rows that aren't aside.
-  claim every candidate in @candidates { trees.fits(candidate.tree.value, @is_aside) }
+  claim every candidate in @candidates { trees.has_right_species(candidate.tree.value, @is_aside) }
 
   // Each running score equals a count made from scratch.
   claim every candidate in @candidates { is_up_to_date(candidate, @rows, @width) }
@@ -155,9 +155,12 @@ pub fn Alignment.drop_row(edit self, name: Name) {
 
   row = @find_leaver(name)
   prove every each in @candidates {
-    trees.fits(trees.renumbered(trees.pruned(each.tree.value, row), row), @is_aside.without(row))
+    trees.has_right_species(
+      trees.renumbered(trees.pruned(each.tree.value, row), row),
+      @is_aside.without(row),
+    )
   } by {
-    trees.dropped_tree_fits(each.tree.value, @is_aside, row)
+    trees.dropping_keeps_right_species(each.tree.value, @is_aside, row)
   }
 
   event: TreeEvent = if @is_aside[row] { :dropped_while_aside(row) } else { :dropped_from_trees }

@@ -17,7 +17,7 @@ pub fn send(edit state: Workspace, line: Str) -> Text {
 fn respond(edit state: Workspace, line: Str) -> Text {
   match protocol.parse(line) {
     :submit(submission) => replies.execute(edit state, submission)
-    :query(query) => replies.look_up(state, :query(query)).text
+    :list(listing) => replies.look_up(state, :list(listing)).text
     :view(region) => replies.look_up(state, :view(region)).text
     :unview => replies.look_up(state, :revision).text
   }

@@ -1,7 +1,7 @@
 // align --listen HOST:PORT [--data DIR]
 //
 // A server where several people edit one DNA alignment. README.md describes its protocol.
-must only panic explicitly  // A panic in a command or a query would end the server for everyone.
+must only panic explicitly  // A panic in a command or a lookup would end the server for everyone.
 
 import cli
 import net
@@ -40,7 +40,7 @@ fn main() {
       folder,
       Workspace.new,
       execute: replies.execute,
-      look_up: replies.look_up_if_it_fits,
+      look_up: replies.look_up_within_room,
       serve: () => run_listener(options.listen),
     )
   }

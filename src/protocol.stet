@@ -7,9 +7,10 @@ import ./notes { NoteId, NoteText }
 import ./refusal { Goodbye, Refusal }
 import ./rows { ColumnCount, max_columns, RowText }
 
-pub type Request = submit(Submission) | query(Query) | view(Region) | unview
+pub type Request = submit(Submission) | list(Listing) | view(Region) | unview
 
-pub type Query = export | trees | notes | fits(Name)
+// What a client can have listed once, unlike a view, which is kept up to date.
+pub type Listing = export | trees | notes | fits(Name)
 
 const max_view_width = 1_000
 
@@ -63,10 +64,10 @@ pub fn parse(line: [u8]) -> Request {
     "PLACE" => submit(parse_place(args))
     "ASIDE" => submit(:set_aside(parse_only_name(args)))
     "DROP" => parse_drop(args)
-    "FITS" => :query(:fits(parse_only_name(args)))
-    "EXPORT" => without_args(args, :query(:export))
-    "TREES" => without_args(args, :query(:trees))
-    "NOTES" => without_args(args, :query(:notes))
+    "FITS" => :list(:fits(parse_only_name(args)))
+    "EXPORT" => without_args(args, :list(:export))
+    "TREES" => without_args(args, :list(:trees))
+    "NOTES" => without_args(args, :list(:notes))
     "VIEW" => :view(parse_view(args))
     "UNVIEW" => without_args(args, :unview)
     else => fail Goodbye.unknown

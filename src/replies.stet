@@ -1,7 +1,7 @@
-// Runs commands and queries for the engine, and words their replies.
+// Runs commands and lookups for the engine, and words their replies.
 import ./alignment { Candidate }
 import ./names { Name }
-import ./protocol { Query, Region, Submission }
+import ./protocol { Listing, Region, Submission }
 import ./refusal { Goodbye, Refusal }
 import ./rows { Row }
 import ./trees
@@ -15,10 +15,11 @@ pub data Viewer {
   candidates: List<Candidate>,
 }
 
-pub type Lookup = query(Query) | view(Region) | refresh(Viewer) | revision
+// Anything that reads the workspace and changes nothing.
+pub type Lookup = list(Listing) | view(Region) | refresh(Viewer) | revision
 
 // A lookup, and how many bytes of reply its client has room for.
-pub data Inquiry { lookup: Lookup, room: Size }
+pub data LookupWithRoom { lookup: Lookup, room: Size }
 
 // The text to send, and for a view, what the viewer will then have seen.
 pub data Report { text: Text, viewer: Viewer? = none }
@@ -29,16 +30,17 @@ pub fn execute(edit state: Workspace, submission: Submission) -> Text {
   message("OK", state.revision, score_lines(state.alignment.candidates, before))
 }
 
-pub fn look_up_if_it_fits(state: Workspace, inquiry: Inquiry) -> Report? {
-  claim if result is some(sent) { sent.text.size <= inquiry.room }
+// Returns none if the reply needs more room than its client has.
+pub fn look_up_within_room(state: Workspace, asked: LookupWithRoom) -> Report? {
+  claim if result is some(sent) { sent.text.size <= asked.room }
 
-  report = look_up(state, inquiry.lookup)
-  if report.text.size <= inquiry.room { report } else { none }
+  report = look_up(state, asked.lookup)
+  if report.text.size <= asked.room { report } else { none }
 }
 
 pub fn look_up(state: Workspace, lookup: Lookup) -> Report {
   match lookup {
-    :query(query) => Report { text: answer(state, query) }
+    :list(listing) => Report { text: list(state, listing) }
     :view(region) => show(state, "OK", region, [])
     :refresh(viewer) if viewer.revision == state.revision => Report { text: "", viewer }
     :refresh(viewer) => show(state, "FRAME", viewer.region, viewer.comparable_candidates(state))
@@ -71,8 +73,8 @@ fn show(state: Workspace, kind: Str, region: Region, before: [Candidate]) -> Rep
   }
 }
 
-fn answer(state: Workspace, query: Query) -> Text {
-  match query {
+fn list(state: Workspace, listing: Listing) -> Text {
+  match listing {
     :export => message("OK", state.revision, fasta_lines(state))
     :trees => message("OK", state.revision, tree_lines(state))
     :notes => {

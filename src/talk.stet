@@ -1,4 +1,4 @@
-// Handles one connection. A command gets its reply only once it's on disk, and a query sees only
+// Handles one connection. A command gets its reply only once it's on disk, and a lookup sees only
 // what's on disk.
 import error
 import net
@@ -8,16 +8,16 @@ import ./alignment { max_rows }
 import ./hang_ups { HungUp }
 import ./protocol { Submission }
 import ./refusal { Goodbye, Refusal }
-import ./replies { Inquiry, Lookup, Report, Viewer }
+import ./replies { LookupWithRoom, Lookup, Report, Viewer }
 import ./rows { max_columns }
 import ./workspace { Workspace }
 
 pub shared port Engine =
-  state_machine.Machine<Workspace, Submission, Inquiry, Text, Refusal, Report?>
+  state_machine.Machine<Workspace, Submission, LookupWithRoom, Text, Refusal, Report?>
 
 const max_line_size = 2 * max_columns
 const max_reply_size = max_rows * (max_columns + 100)  // An export is the largest.
-const small_reply_size = 512 << 10  // The widest view fits, unless it has many notes.
+const small_reply_size = 512 << 10  // Enough for the widest view, unless it has many notes.
 const max_batch_size = 16 << 20  // Enough for the most rows, trees and notes.
 
 pub const options: listener.Options = listener.Options {
@@ -108,7 +108,7 @@ fn read_ahead(edit connection: listener.Connection) {
 fn respond(edit connection: listener.Connection, edit viewer: Viewer?, line: [u8]) -> Text {
   match protocol.parse(line) {
     :submit(submission) => state_machine.execute(Engine, submission)
-    :query(query) => ask(edit connection, :query(query)).text
+    :list(listing) => ask(edit connection, :list(listing)).text
     :view(region) => {
       report = ask(edit connection, :view(region))
       viewer = report.viewer
@@ -121,8 +121,8 @@ fn respond(edit connection: listener.Connection, edit viewer: Viewer?, line: [u8
   }
 }
 
-// A small reply fits in the connection's own memory. Only a large one competes with other clients
-// for more, which can mean a wait or `ERR busy`.
+// A small reply is built in the connection's own memory. Only a large one competes with other
+// clients for more, which can mean a wait or `ERR busy`.
 fn ask(edit connection: listener.Connection, lookup: Lookup) -> Report {
   // The engine is never promised room that this connection doesn't have.
   claim before ask_within(_, room) {
@@ -135,7 +135,7 @@ fn ask(edit connection: listener.Connection, lookup: Lookup) -> Report {
 }
 
 fn ask_within(lookup: Lookup, room: Size) -> Report? {
-  state_machine.look_up(Engine, Inquiry { lookup, room })
+  state_machine.look_up(Engine, LookupWithRoom { lookup, room })
 }
 
 // A client may send a whole batch before it reads, so a plain `send` could leave each side waiting

@@ -1,7 +1,7 @@
 import ./alignment { max_trees }
 import ./helpers { accept }
 import ./notes { max_note_size, max_notes }
-import ./protocol { Query }
+import ./protocol { Listing }
 
 // Everything is at its limit, and the notes are on the letter with the longest number.
 fn fullest_workspace() -> Workspace {
@@ -17,17 +17,17 @@ fn fullest_workspace() -> Workspace {
   state
 }
 
-test "the largest reply of every kind fits in the room that's reserved" {
+test "the largest reply of every kind is within the room that's reserved" {
   set_time_limit(120s)
   var state = fullest_workspace()
   :view(region) = protocol.parse("VIEW {max_columns - 999} 1000") else panic("that was a view")
-  for lookup in [Lookup.query(:export), :query(:trees), :query(:notes), :view(region)] {
+  for lookup in [Lookup.list(:export), :list(:trees), :list(:notes), :view(region)] {
     expect replies.look_up(state, lookup).text.size <= max_reply_size
   }
 
   leaver = state.alignment.rows[0].name
   accept(edit state, "ASIDE {leaver}")
-  expect replies.look_up(state, :query(:fits(leaver))).text.size <= max_reply_size
+  expect replies.look_up(state, :list(:fits(leaver))).text.size <= max_reply_size
 
   // A view is longer for each row that's aside.
   for name in state.alignment.row_names()[..max_trees] { accept(edit state, "DROP TREE {name}") }

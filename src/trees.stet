@@ -20,7 +20,7 @@ pub spec fn leaves_of(tree: Tree) -> [Int] {
 }
 
 // Whether the tree names each row that isn't aside exactly once, and nothing else.
-pub spec fn fits(tree: Tree, is_aside: [Bool]) -> Bool {
+pub spec fn has_right_species(tree: Tree, is_aside: [Bool]) -> Bool {
   is_within(tree, is_aside.size)
     and leaves_of(tree).size + is_aside.count(it => it) == is_aside.size
     and every row in 0..is_aside.size {
@@ -28,7 +28,7 @@ pub spec fn fits(tree: Tree, is_aside: [Bool]) -> Bool {
     }
 }
 
-// Whether its leaves are all rows, and don't outnumber them. Unlike `fits`, this holds of branches.
+// Whether its leaves are all rows, and don't outnumber them. This holds of a tree's branches too.
 pub spec fn is_within(tree: Tree, row_count: Int) -> Bool {
   leaves_of(tree).size <= row_count and every row in leaves_of(tree) { 0 <= row < row_count }
 }
@@ -40,7 +40,7 @@ pub spec fn is_within(tree: Tree, row_count: Int) -> Bool {
 // with three at the top, so that's allowed. Where the root goes makes no difference to a score.
 pub fn parse(newick: Str, species: [Name], is_aside: [Bool]) -> Tree {
   require is_aside.size == species.size
-  claim if succeeds { fits(result, is_aside) }
+  claim if succeeds { has_right_species(result, is_aside) }
 
   var input = scan.new(newick, scan.Comments { open: "[", close: "]" })
   var is_named = copy is_aside  // A row that's aside is refused, as if it were named twice.

@@ -78,7 +78,7 @@ pub fn Alignment.place_back(edit self, name: Name) {
 
   @candidates = @candidates.map(was => {
     path = latest.paths[was.name]
-    proof trees.rejoined_tree_fits(was.tree.value, @is_aside, path, row)
+    proof trees.rejoining_keeps_right_species(was.tree.value, @is_aside, path, row)
     scored(was.name, was.tree.with_row_back(path, row), @rows, @width)
   })
 

@@ -67,7 +67,7 @@ pub fn Alignment.place(edit self, name: Name, beside: [Name]) {
 
   @candidates = List.filled_by(branches.size, i => {
     was = @candidates[i]
-    proof trees.joined_tree_fits(was.tree.value, @is_aside, branches[i], row)
+    proof trees.joining_keeps_right_species(was.tree.value, @is_aside, branches[i], row)
     scored(was.name, was.tree.with_row_at(branches[i], row), @rows, @width)
   })
 
@@ -118,9 +118,9 @@ pub fn Alignment.set_aside(edit self, name: Name) {
   if @is_aside[row] { fail Refusal.aside }
 
   prove every each in @candidates {
-    trees.fits(trees.pruned(each.tree.value, row), @is_aside.with_item_at(row, true))
+    trees.has_right_species(trees.pruned(each.tree.value, row), @is_aside.with_item_at(row, true))
   } by {
-    trees.pruned_tree_fits(each.tree.value, @is_aside, row)
+    trees.leaving_keeps_right_species(each.tree.value, @is_aside, row)
   }
 
   @record_departure(row)

@@ -83,7 +83,7 @@ pub proof fn every_difference_counts(
   row: Size,
   other: Size,
 ) {
-  require trees.fits(tree, is_aside), is_aside.size == column.size
+  require trees.has_right_species(tree, is_aside), is_aside.size == column.size
   require row < column.size, other < column.size, not is_aside[row], not is_aside[other]
   require every state: State {
     not (can_be(column[row], state) and can_be(column[other], state))

@@ -130,9 +130,9 @@ proof fn leaving_takes_one_leaf(tree: Tree, row: Size) {
   }
 }
 
-pub proof fn joined_tree_fits(tree: Tree, is_aside: [Bool], branch: Int, row: Size) {
-  require fits(tree, is_aside), row < is_aside.size, is_aside[row]
-  claim fits(joined(tree, branch, row), is_aside.with_item_at(row, false))
+pub proof fn joining_keeps_right_species(tree: Tree, is_aside: [Bool], branch: Int, row: Size) {
+  require has_right_species(tree, is_aside), row < is_aside.size, is_aside[row]
+  claim has_right_species(joined(tree, branch, row), is_aside.with_item_at(row, false))
 
   joining_adds_one_leaf(tree, branch, row)
 }
@@ -154,9 +154,9 @@ proof fn rejoining_adds_one_leaf(tree: Tree, path: [Side], row: Size) {
   }
 }
 
-pub proof fn rejoined_tree_fits(tree: Tree, is_aside: [Bool], path: [Side], row: Size) {
-  require fits(tree, is_aside), row < is_aside.size, is_aside[row]
-  claim fits(rejoined(tree, path, row), is_aside.with_item_at(row, false))
+pub proof fn rejoining_keeps_right_species(tree: Tree, is_aside: [Bool], path: [Side], row: Size) {
+  require has_right_species(tree, is_aside), row < is_aside.size, is_aside[row]
+  claim has_right_species(rejoined(tree, path, row), is_aside.with_item_at(row, false))
 
   rejoining_adds_one_leaf(tree, path, row)
 }
@@ -178,9 +178,9 @@ pub proof fn renumbering_keeps_paths(
   }
 }
 
-pub proof fn pruned_tree_fits(tree: Tree, is_aside: [Bool], row: Size) {
-  require fits(tree, is_aside), row < is_aside.size, tree != :leaf(row)
-  claim fits(pruned(tree, row), is_aside.with_item_at(row, true))
+pub proof fn leaving_keeps_right_species(tree: Tree, is_aside: [Bool], row: Size) {
+  require has_right_species(tree, is_aside), row < is_aside.size, tree != :leaf(row)
+  claim has_right_species(pruned(tree, row), is_aside.with_item_at(row, true))
 
   leaving_keeps_other_leaves(tree, row)
   if is_aside[row] {
@@ -205,11 +205,11 @@ proof fn renumbering_moves_leaves(tree: Tree, dropped: Size) {
   }
 }
 
-pub proof fn dropped_tree_fits(tree: Tree, is_aside: [Bool], row: Size) {
-  require fits(tree, is_aside), row < is_aside.size <= max_rows, tree != :leaf(row)
-  claim fits(renumbered(pruned(tree, row), row), is_aside.without(row))
+pub proof fn dropping_keeps_right_species(tree: Tree, is_aside: [Bool], row: Size) {
+  require has_right_species(tree, is_aside), row < is_aside.size <= max_rows, tree != :leaf(row)
+  claim has_right_species(renumbered(pruned(tree, row), row), is_aside.without(row))
 
-  pruned_tree_fits(tree, is_aside, row)
+  leaving_keeps_right_species(tree, is_aside, row)
   renumbering_moves_leaves(pruned(tree, row), row)
 }
 
