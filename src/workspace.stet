@@ -1,4 +1,5 @@
 // Everything that the server saves, and the commands that change it. Nothing here waits.
+// name_history.stet says which row may have a name, and change_history.stet judges `SEEN`.
 part workspace/snapshots, workspace/specs, proofs/going_back, proofs/workspace
 
 import bytes { Bytes }

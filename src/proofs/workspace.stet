@@ -1,5 +1,5 @@
 // Why an edit can't land on another row, and one that says what its sender saw can't land in other
-// columns or on another tree. And why the names that are kept for that can't pile up.
+// columns or on another tree. And why the history of names can't grow without end.
 part of workspace
 
 // Someone looks at a row, and then there are any edits at all. If a row now has the name that they
